@@ -1,0 +1,17 @@
+import server/scenarios { anonymous, kill, start }
+import ./helpers { log_in, sign_up, with_server }
+
+with scenarios
+
+test "a token works after a crash, and until its member logs out" {
+  with_server(() => {
+    ann = sign_up("ann")
+    kill()
+    start([])
+    expect ann.get("/me").text_at("name") == "ann"
+    expect ann.post("/logout", "").status() == 204
+    expect ann.get("/me").status() == 401
+    expect anonymous().get("/me").status() == 401
+    expect log_in("ann").get("/me").text_at("name") == "ann"
+  })
+}
