@@ -1,10 +1,14 @@
-// Signing up, logging in, and each member's own account.
+// Signing up, logging in, appointing moderators and welcoming newcomers.
+import error
 import json { Json }
-import server/http { Anyone, NoLimit, Request, Response, SignedIn }
+import server/http { Anyone, NoLimit, Request, Response, SignedIn, Staff }
 import server/members
 import server/saved_state { Draft }
 import server/verbs { Verbs }
-import ./state { Account, database }
+import ./access { admin_role, moderator_role }
+import ./credits { Account }
+import ./paging { Listing, Wanted }
+import ./state { database }
 
 pub fn add_routes(edit router: http.Router<Text>) {
   // These hash a password, so they get a longer time limit.
@@ -15,15 +19,40 @@ pub fn add_routes(edit router: http.Router<Text>) {
 
   router.write("POST /logout", log_out)
   router.read("GET /me", show_me)
+  router.read("GET /members", list_members)
+  router.write("POST /members/:id/welcome", welcome)
+  router.write("PUT /moderators/:id", appoint)
+  router.write("DELETE /moderators/:id", dismiss)
 }
 
-data AccountView is Json { id: Text, name: Text }
+// The admin comes from the settings. If the role went to whoever joined first, a stranger could
+// take over a new server.
+pub fn add_admin() {
+  members.add_admin_from_env_with(
+    "ADMIN_NAME",
+    "ADMIN_PASSWORD",
+    database,
+    role: admin_role,
+    (Draft { state, .. }, admin) => state.open_account(admin.id, admin.name),
+  )
+}
+
+data AccountView is Json { id: Text, name: Text, is_welcomed: Bool, available: Int }
+
+fn view(id: Str, account: Account) -> AccountView {
+  AccountView {
+    id,
+    name: account.name,
+    is_welcomed: account.is_welcomed(),
+    available: account.available(),
+  }
+}
 
 // server/members limits the rate of sign-ups and logins itself.
 fn join(_: Anyone<NoLimit>, request: Request) -> Response {
   login = members.login_in(request, "name")
   members.sign_up_and_log_in(request, login, database, (Draft { state, .. }, member) => {
-    state.accounts.insert(member.id, Account { name: member.name })
+    state.open_account(member.id, member.name)
     member.to_member().to_response(201)
   })
 }
@@ -37,8 +66,37 @@ fn log_out(caller: SignedIn<Text>, request: Request) -> Response {
 }
 
 fn show_me(caller: SignedIn<Text>, request: Request) -> AccountView {
-  database.read(request, state => AccountView {
-    id: caller.id,
-    name: state.account(caller.id).name,
+  database.read(request, state => view(caller.id, state.account(caller.id)))
+}
+
+fn list_members(_: Staff<Text>, request: Request, wanted: Wanted) -> Listing<AccountView> {
+  database.read(request, state => {
+    Listing(
+      state.accounts.all().page(wanted.from, wanted.limit, (id, account) => view(id, account))
+    )
+  })
+}
+
+fn welcome(caller: Staff<Text>, request: Request, id: Str) -> Response {
+  database.write(request, caller, (state, tx) => {
+    state.welcome(tx, id)
+    http.json_of(200, view(id, state.account(id)))
+  })
+}
+
+fn appoint(caller: Staff<Text>, request: Request, id: Str) -> Response {
+  set_role(caller, request, id, moderator_role)
+}
+
+fn dismiss(caller: Staff<Text>, request: Request, id: Str) -> Response {
+  set_role(caller, request, id, 0)
+}
+
+fn set_role(caller: Staff<Text>, request: Request, id: Str, role: Int) -> Response {
+  if caller.role < admin_role { fail error.forbidden("Only the admin chooses moderators.") }
+  database.write(request, caller, (_, tx) => {
+    members.set_role(edit tx, id, role, members.as_staff(caller), database)
+    tx.withhold_stored_responses(id)  // A repeated request mustn't show what an old role could see.
+    http.empty(204)
   })
 }

@@ -9,6 +9,7 @@ import server/config
 import server/http
 import server/members
 import server/saved_state
+import ./access
 import ./accounts
 import ./state { database }
 
@@ -28,12 +29,14 @@ pub fn main() {
 
   http_config = http.Config {
     max_body: 65_536,
+    staff_role: access.moderator_role,
     logged_params: ["id"],  // The log shows each write's :id, so it mustn't be a secret.
   }
 
   // Check the settings first, since opening the data may upgrade it, and that can't be undone.
   http_config.validate(host)
   with saved_state.Store = database.open() {
+    accounts.add_admin()
     cores.each(config.core_count(port), _ => {
       http.serve(
         host,

@@ -2,13 +2,20 @@
 import server/access_test { Customer }
 import server/request_search
 import server/scenarios
-import ./scenes/helpers { log_in, sign_up, with_server }
+import ./scenes/helpers { log_in, sign_up, welcome, with_server }
 
 with scenarios
 
 fn set_up_customer(name: Str) -> Customer {
   (owner, spare) = (sign_up(name), log_in(name))
-  Customer { people: [owner], leavers: [(spare, spare.new_request("POST", "/logout", ""))] }
+  admin = log_in("admin")
+  expect welcome(admin, owner).status() == 200
+  Customer {
+    people: [owner],
+    staff: [admin],
+    staff_only: ["/members/*", "/moderators/*"],
+    leavers: [(spare, spare.new_request("POST", "/logout", ""))],
+  }
 }
 
 test "each route keeps members apart" {

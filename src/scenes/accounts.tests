@@ -1,5 +1,5 @@
 import server/scenarios { anonymous, kill, start }
-import ./helpers { log_in, sign_up, with_server }
+import ./helpers { id_of, log_in, refusal, sign_up, welcome, with_server }
 
 with scenarios
 
@@ -13,5 +13,40 @@ test "a token works after a crash, and until its member logs out" {
     expect ann.get("/me").status() == 401
     expect anonymous().get("/me").status() == 401
     expect log_in("ann").get("/me").text_at("name") == "ann"
+  })
+}
+
+test "a newcomer gets five credits from a moderator, once" {
+  with_server(() => {
+    (admin, ann) = (log_in("admin"), sign_up("ann"))
+    expect ann.get("/me").int_at("available") == 0
+    expect welcome(ann, ann).status() == 403
+    expect welcome(admin, ann).status() == 200
+    expect refusal(welcome(admin, ann)) == "409 already_welcomed"
+    expect ann.get("/me").int_at("available") == 5
+    expect admin.post("/members/nobody/welcome", "").status() == 404
+  })
+}
+
+test "only the admin appoints and dismisses moderators" {
+  with_server(() => {
+    (admin, ann, bo) = (log_in("admin"), sign_up("ann"), sign_up("bo"))
+    expect ann.put("/moderators/{id_of(ann)}", "").status() == 403
+    expect admin.put("/moderators/{id_of(ann)}", "").status() == 204
+    expect ann.get("/members").int_at("items.size") == 3
+    expect ann.put("/moderators/{id_of(bo)}", "").status() == 403
+    expect ann.delete("/moderators/{id_of(admin)}").status() == 403
+    expect admin.delete("/moderators/{id_of(ann)}").status() == 204
+    expect welcome(ann, bo).status() == 403
+  })
+}
+
+test "a list comes in pages" {
+  with_server(() => {
+    (admin, _, _) = (log_in("admin"), sign_up("ann"), sign_up("bo"))
+    first = admin.get("/members?limit=2")
+    last = admin.get("/members?limit=2&from={first.text_at("next")}")
+    expect first.int_at("items.size") == 2 and last.int_at("items.size") == 1
+    expect last.json_at("next") == "null"
   })
 }

@@ -1,8 +1,10 @@
 // Helpers for the tests that run the real server on a simulated network, disk and clock.
-import server/scenarios { TestClient, anonymous, as_user }
+import server/scenarios { Reply, TestClient, anonymous, as_user }
 import ../main
 
-pub fn with_server(scene: fn()) { scenarios.run(main.main, scene) }
+pub fn with_server(scene: fn()) {
+  scenarios.run(main.main, settings: ["ADMIN_NAME=admin", "ADMIN_PASSWORD=admin password"], scene)
+}
 
 pub fn sign_up(name: Str) -> TestClient { enter("/join", name) }
 
@@ -11,3 +13,12 @@ pub fn log_in(name: Str) -> TestClient { enter("/login", name) }
 fn enter(path: Str, name: Str) -> TestClient {
   as_user(name).with_login(anonymous().post(path, "name={name}&password={name}+password", :form))
 }
+
+pub fn id_of(member: TestClient) -> Text { member.get("/me").text_at("id") }
+
+pub fn welcome(moderator: TestClient, newcomer: TestClient) -> Reply {
+  moderator.post("/members/{id_of(newcomer)}/welcome", "")
+}
+
+// The status and code of an error, as in "409 already_welcomed".
+pub fn refusal(reply: Reply) -> Text { "{reply.status()} {reply.text_at("error")}" }

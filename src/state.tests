@@ -1,0 +1,41 @@
+// These tests break each rule in rules.stet on purpose. The routes never do, so nothing else would
+// notice if a rule were weakened.
+
+// Dee has been welcomed, and Tom hasn't.
+fn sample() -> State {
+  var state = State {}
+  for name in ["dee", "tom"] { state.open_account(name, name) }
+  state.welcome(change_by("mod"), "dee")
+  state
+}
+
+// Only "mod" is a moderator.
+fn change_by(member: Str) -> Tx {
+  role = if member == "mod" { access.moderator_role } else { 0 }
+  saved_state.fake_tx(member, Moment.epoch(), role)
+}
+
+// Returns the name of the first rule that this edit of the sample breaks, or "".
+fn broken_by(member: Str, make_edit: fn(edit State)) -> Text {
+  before = sample()
+  var after = copy before, tx = change_by(member)
+  make_edit(edit after)
+  saved_state.run_rules(before, after, edit tx)
+  if tx.broken_rule is some(rule) { "{rule.text()}" } else { "" }
+}
+
+fn State.edit_account(edit self, member: Str, change: fn(edit Account)) {
+  expect @accounts.update(member, change)
+}
+
+test "an account is never closed" {
+  expect broken_by("mod", state => state.accounts.remove("tom")) == "an account is never closed"
+}
+
+test "only a moderator grants credits, and once" {
+  rule = "only a moderator grants credits, and once"
+  expect broken_by("mod", state => state.edit_account("tom", it => it.granted = 5)) == ""
+  expect broken_by("tom", state => state.edit_account("tom", it => it.granted = 5)) == rule
+  expect broken_by("mod", state => state.edit_account("tom", it => it.granted = 6)) == rule
+  expect broken_by("mod", state => state.edit_account("dee", it => it.granted = 10)) == rule
+}
