@@ -8,13 +8,19 @@ import server/auth
 import server/config
 import server/http
 import server/members
+import server/private_rows
 import server/saved_state
 import ./access
 import ./accounts
+import ./prototypes
 import ./state { database }
+
+// A stored rulebook can only be read through this one function, which checks who's asking.
+claim never uses private_rows.read_as except [access.read_rulebook]
 
 fn add_routes(edit router: http.Router<Text>) {
   accounts.add_routes(edit router)
+  prototypes.add_routes(edit router)
   router.health("/healthz", () => true)
 }
 

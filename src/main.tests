@@ -2,7 +2,7 @@
 import server/access_test { Customer }
 import server/request_search
 import server/scenarios
-import ./scenes/helpers { log_in, sign_up, welcome, with_server }
+import ./scenes/helpers { add_prototype, log_in, rulebook, sign_up, welcome, with_server }
 
 with scenarios
 
@@ -10,6 +10,8 @@ fn set_up_customer(name: Str) -> Customer {
   (owner, spare) = (sign_up(name), log_in(name))
   admin = log_in("admin")
   expect welcome(admin, owner).status() == 200
+  game = add_prototype(owner)
+  expect rulebook(owner, game, 1).status() == 200
   Customer {
     people: [owner],
     staff: [admin],

@@ -6,7 +6,8 @@ pub State is saved_state.Stored {
   keeps_members = true
 
   fn rules(before: State, after: State, edit tx: Tx) {
-    State { accounts } = after  // A new table won't compile until it's listed here.
+    // A new table won't compile until it's listed here.
+    State { accounts, prototypes, revisions } = after
 
     // ## Credits
 
@@ -22,5 +23,22 @@ pub State is saved_state.Stored {
 
     kept_welcomed_once = tx.keeps_rule("only a moderator grants credits, and once", welcomed_once)
     proved require kept_welcomed_once
+
+    // ## Rulebooks
+
+    own_prototypes = prototypes.all_changes(before.prototypes, (_, was, now) => {
+      now?.designer == tx.user_id and (was is none or was?.designer == tx.user_id)
+    })
+
+    kept_own_prototypes = tx.keeps_rule("a prototype stays its designer's", own_prototypes)
+    proved require kept_own_prototypes
+
+    only_added = revisions.all_changes(before.revisions, ((prototype, _), was, now) => {
+      was is none and now?.owner == tx.user_id and prototypes.get(prototype)?.designer == tx.user_id
+    })
+
+    kept_only_added =
+      tx.keeps_rule("only its designer adds a revision, and it never changes", only_added)
+    proved require kept_only_added
   }
 }

@@ -1,11 +1,19 @@
 // These tests break each rule in rules.stet on purpose. The routes never do, so nothing else would
 // notice if a rule were weakened.
 
-// Dee has been welcomed, and Tom hasn't.
+// Dee has been welcomed, and Tom hasn't. Dee's game has two revisions.
 fn sample() -> State {
   var state = State {}
   for name in ["dee", "tom"] { state.open_account(name, name) }
   state.welcome(change_by("mod"), "dee")
+  state.prototypes.insert("game", Prototype {
+    designer: "dee",
+    title: "Game",
+    summary: none,
+    latest_revision: 0,
+  })
+
+  for _ in 0..2 { state.add_revision(change_by("dee"), "game", "Roll.") }
   state
 }
 
@@ -38,4 +46,22 @@ test "only a moderator grants credits, and once" {
   expect broken_by("tom", state => state.edit_account("tom", it => it.granted = 5)) == rule
   expect broken_by("mod", state => state.edit_account("tom", it => it.granted = 6)) == rule
   expect broken_by("mod", state => state.edit_account("dee", it => it.granted = 10)) == rule
+}
+
+test "a prototype stays its designer's" {
+  expect broken_by(each("dee", "tom"), state => {
+    expect state.prototypes.update("game", it => it.designer = "tom")
+  }) == "a prototype stays its designer's"
+}
+
+fn State.force_revision(edit self, number: Int, owner: Str) {
+  @revisions.put(("game", number), Private(owner, Revision { rulebook: "Draw." }))
+}
+
+test "only its designer adds a revision, and it never changes" {
+  rule = "only its designer adds a revision, and it never changes"
+  expect broken_by("dee", state => state.force_revision(3, "dee")) == ""
+  expect broken_by("dee", state => state.force_revision(1, "dee")) == rule
+  expect broken_by("dee", state => state.revisions.remove(("game", 1))) == rule
+  expect broken_by("tom", state => state.force_revision(3, each("dee", "tom"))) == rule
 }

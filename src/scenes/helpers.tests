@@ -1,4 +1,5 @@
 // Helpers for the tests that run the real server on a simulated network, disk and clock.
+import json
 import server/scenarios { Reply, TestClient, anonymous, as_user }
 import ../main
 
@@ -22,3 +23,18 @@ pub fn welcome(moderator: TestClient, newcomer: TestClient) -> Reply {
 
 // The status and code of an error, as in "409 already_welcomed".
 pub fn refusal(reply: Reply) -> Text { "{reply.status()} {reply.text_at("error")}" }
+
+// Returns its id. The first revision reads "NAME's rules".
+pub fn add_prototype(designer: TestClient) -> Text {
+  body = json.object().put("title", "A game").put("rulebook", "{designer.name}'s rules").finish()
+  designer.post("/prototypes", body).text_at("id")
+}
+
+pub fn revise(designer: TestClient, prototype: Str, rulebook: Str) -> Reply {
+  body = json.object().put("rulebook", rulebook).finish()
+  designer.post("/prototypes/{prototype}/revisions", body)
+}
+
+pub fn rulebook(reader: TestClient, prototype: Str, revision: Int) -> Reply {
+  reader.get("/prototypes/{prototype}/revisions/{revision}")
+}
