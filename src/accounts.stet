@@ -37,7 +37,7 @@ pub fn add_admin() {
   )
 }
 
-data AccountView is Json { id: Text, name: Text, is_welcomed: Bool, available: Int }
+data AccountView is Json { id: Text, name: Text, is_welcomed: Bool, available: Int, held: Int }
 
 fn view(id: Str, account: Account) -> AccountView {
   AccountView {
@@ -45,6 +45,7 @@ fn view(id: Str, account: Account) -> AccountView {
     name: account.name,
     is_welcomed: account.is_welcomed(),
     available: account.available(),
+    held: account.held,
   }
 }
 

@@ -13,6 +13,7 @@ import server/saved_state
 import ./access
 import ./accounts
 import ./prototypes
+import ./sessions
 import ./state { database }
 
 // A stored rulebook can only be read through this one function, which checks who's asking.
@@ -21,6 +22,7 @@ claim never uses private_rows.read_as except [access.read_rulebook]
 fn add_routes(edit router: http.Router<Text>) {
   accounts.add_routes(edit router)
   prototypes.add_routes(edit router)
+  sessions.add_routes(edit router)
   router.health("/healthz", () => true)
 }
 

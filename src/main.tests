@@ -2,7 +2,7 @@
 import server/access_test { Customer }
 import server/request_search
 import server/scenarios
-import ./scenes/helpers { add_prototype, log_in, rulebook, sign_up, welcome, with_server }
+import ./scenes/helpers { add_prototype, log_in, offer, rulebook, sign_up, welcome, with_server }
 
 with scenarios
 
@@ -12,6 +12,7 @@ fn set_up_customer(name: Str) -> Customer {
   expect welcome(admin, owner).status() == 200
   game = add_prototype(owner)
   expect rulebook(owner, game, 1).status() == 200
+  expect offer(owner, game, 2).status() == 201
   Customer {
     people: [owner],
     staff: [admin],
@@ -22,7 +23,12 @@ fn set_up_customer(name: Str) -> Customer {
 
 test "each route keeps members apart" {
   set_time_limit(5m)
-  access_test.run(with_server, set_up_customer)
+  access_test.run(with_server, set_up_customer, [
+    // Every member may find every session.
+    :shared("GET /sessions"),
+    :shared("GET /sessions/:id"),
+    :shared_input("POST /sessions", "host"),
+  ])
 }
 
 test "no sequence of requests breaks a rule" (seed: request_search.Seed) {

@@ -7,11 +7,15 @@ import server/saved_state { Tx }
 import server/store
 import ./access
 import ./credits { Account, welcome_credits }
+import ./seat { Seat, Terms }
 import ./texts { Note, Rulebook, Title }
 
 // Anyone can sign up, so a member can't store much until a moderator has welcomed them.
 const max_revisions = 500
 const max_revisions_before_welcome = 5
+
+// Canceled sessions are kept, so credits alone don't limit how many a member can store.
+const max_sessions = 2_000
 
 // Its revisions are numbered from 1.
 pub data Prototype { designer: Text, title: Title, summary: Note?, latest_revision: Size }
@@ -24,12 +28,40 @@ pub PrototypeIndexes is store.Indexes<Text, Prototype> {
 
 pub data Revision { rulebook: Rulebook }
 
+pub type SeatCount = Int where 1 <= it <= 20
+pub data Session { terms: Terms, place: Note }
+
+// An organizer is a session's designer or its host.
+pub data SessionIndexes {
+  starts: store.Index<Moment>,
+  designer: store.Index<Text>,
+  organizer: store.Index<Text>,
+}
+
+pub SessionIndexes is store.Indexes<Text, Session> {
+  fn add_keys(edit self, _id: Text, session: Session) {
+    Terms { designer, host, starts, .. } = session.terms
+    @starts.add(starts)
+    @designer.add(designer)
+    @organizer.add(designer)
+    if host != designer { @organizer.add(host) }
+  }
+}
+
+pub data SeatIndexes { session: store.Index<Text> }
+
+pub SeatIndexes is store.Indexes<Text, Seat> {
+  fn add_keys(edit self, _id: Text, seat: Seat) { @session.add(seat.session) }
+}
+
 pub type State {
   pub readonly accounts: store.Table<Text, Account> = store.Table(),  // by member id
   pub readonly prototypes: store.Table<Text, Prototype, store.InMemory, PrototypeIndexes> =
     store.Table(),
   // By prototype and number. Only access.read_rulebook can look inside one.
   pub readonly revisions: store.Table<(Text, Int), Private<Revision>> = store.Table(),
+  pub readonly sessions: store.Table<Text, Session, store.InMemory, SessionIndexes> = store.Table(),
+  pub readonly seats: store.Table<Text, Seat, store.InMemory, SeatIndexes> = store.Table(),
 }
 
 pub State is store.Tables
@@ -95,4 +127,42 @@ fn State.check_room_for_revision(self, designer: Str) {
   if own.sum(prototype => prototype.latest_revision) >= limit {
     fail error.conflict("You may store {limit} revisions in all.", code: "over_quota")
   }
+}
+
+// ## Sessions
+
+pub fn State.session(self, id: Str) -> Session {
+  @sessions.get(id) else panic("a session is never removed")
+}
+
+// Holds one of the designer's credits for each seat, and returns the session's id.
+pub fn State.offer_session(edit self, edit tx: Tx, session: Session, seats: SeatCount) -> Text {
+  @check_terms(tx, session.terms)
+  id = tx.new_id()
+  @sessions.insert(id, session)
+  for _ in 0..seats {
+    @offer_seat(tx.new_id(), Seat { session: id, terms: session.terms })
+  }
+
+  id
+}
+
+fn State.check_terms(self, tx: Tx, terms: Terms) {
+  _ = access.own_prototype(self, tx, terms.prototype)
+  error.check(@revisions.has((terms.prototype, terms.revision)), "There's no such revision.")
+  error.check(@accounts.has(terms.host), "The host has to be a member's id.")
+  error.check(terms.starts > tx.now, "The session has to start in the future.")
+  if @sessions.count_by(it => it.designer, terms.designer) >= max_sessions {
+    fail error.conflict("You may offer {max_sessions} sessions in all.", code: "over_quota")
+  }
+}
+
+fn State.offer_seat(edit self, id: Str, seat: Seat) {
+  account = @account(seat.terms.designer)
+  if account.available() < 1 {
+    fail error.conflict("Each seat takes a credit that isn't held.", code: "not_enough_credits")
+  }
+
+  @accounts.put(seat.terms.designer, Account { ..account, held: account.held + 1 })
+  @seats.insert(id, seat)
 }

@@ -1,10 +1,11 @@
 // These tests break each rule in rules.stet on purpose. The routes never do, so nothing else would
 // notice if a rule were weakened.
 
-// Dee has been welcomed, and Tom hasn't. Dee's game has two revisions.
+// Dee has been welcomed, and Tom hasn't. Dee's game has two revisions, and Hal hosts a
+// session for the first, which has one seat.
 fn sample() -> State {
   var state = State {}
-  for name in ["dee", "tom"] { state.open_account(name, name) }
+  for name in ["dee", "hal", "tom"] { state.open_account(name, name) }
   state.welcome(change_by("mod"), "dee")
   state.prototypes.insert("game", Prototype {
     designer: "dee",
@@ -14,8 +15,22 @@ fn sample() -> State {
   })
 
   for _ in 0..2 { state.add_revision(change_by("dee"), "game", "Roll.") }
+  state.sessions.insert("friday", Session { terms: sample_terms(), place: "The cafe" })
+  state.offer_seat("seat", sample_seat())
   state
 }
+
+fn sample_terms() -> Terms {
+  Terms {
+    designer: "dee",
+    host: "hal",
+    prototype: "game",
+    revision: 1,
+    starts: Moment.epoch() + 1h,
+  }
+}
+
+fn sample_seat() -> Seat { Seat { session: "friday", terms: sample_terms() } }
 
 // Only "mod" is a moderator.
 fn change_by(member: Str) -> Tx {
@@ -64,4 +79,36 @@ test "only its designer adds a revision, and it never changes" {
   expect broken_by("dee", state => state.force_revision(1, "dee")) == rule
   expect broken_by("dee", state => state.revisions.remove(("game", 1))) == rule
   expect broken_by("tom", state => state.force_revision(3, each("dee", "tom"))) == rule
+}
+
+fn State.edit_seat(edit self, change: fn(edit Seat)) { expect @seats.update("seat", change) }
+
+fn State.force_seats(edit self, count: Int) {
+  for number in 0..count { @seats.insert("{number}", sample_seat()) }
+  @edit_account("dee", it => it.held += count)
+}
+
+test "nobody spends what's held or isn't theirs" {
+  expect broken_by("dee", state => state.force_seats(4)) == ""
+  expect broken_by("dee", state => state.force_seats(5))
+    == "nobody spends what's held or isn't theirs"
+  expect broken_by("tom", state => state.force_seats(1)) == "a seat keeps its session's terms"
+}
+
+test "one credit is held for each unsettled seat" {
+  rule = "one credit is held for each unsettled seat"
+  expect broken_by("dee", state => state.edit_account("dee", it => it.held = each(0, 2))) == rule
+  expect broken_by("dee", state => state.seats.insert("free", sample_seat())) == rule
+}
+
+test "a session and its seats keep their terms" {
+  rule = "only its designer offers a game, on terms that never change"
+  stolen = Session { terms: Terms { ..sample_terms(), designer: "tom" }, place: "Elsewhere" }
+  expect broken_by("tom", state => state.sessions.insert("monday", stolen)) == rule
+  expect broken_by("dee", state => {
+    expect state.sessions.update("friday", it => it.terms.revision = 2)
+  }) == rule
+
+  expect broken_by("dee", state => state.edit_seat(it => it.terms.revision = 2))
+    == "a seat keeps its session's terms"
 }

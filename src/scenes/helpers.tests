@@ -1,6 +1,6 @@
 // Helpers for the tests that run the real server on a simulated network, disk and clock.
 import json
-import server/scenarios { Reply, TestClient, anonymous, as_user }
+import server/scenarios { Reply, TestClient, anonymous, as_user, checkpoint }
 import ../main
 
 pub fn with_server(scene: fn()) {
@@ -37,4 +37,53 @@ pub fn revise(designer: TestClient, prototype: Str, rulebook: Str) -> Reply {
 
 pub fn rulebook(reader: TestClient, prototype: Str, revision: Int) -> Reply {
   reader.get("/prototypes/{prototype}/revisions/{revision}")
+}
+
+// Offers a session that starts in an hour. The host is a member's id.
+pub fn offer(
+  designer: TestClient,
+  prototype: Str,
+  seats: Int,
+  host: Str? = none,
+  revision: Int = 1,
+  starts_in: Duration = 1h,
+) -> Reply {
+  body = json.object()
+    .put("prototype", prototype)
+    .put("revision", revision)
+    .put("seats", seats)
+    .put("starts", "{Moment.from_ms(checkpoint().at) + starts_in}")
+    .put("place", "The cafe")
+    .put("host", host)
+  designer.post("/sessions", body.finish())
+}
+
+// A member's credits, as (available, held).
+pub fn balance(member: TestClient) -> (Int, Int) {
+  account = member.get("/me")
+  (account.int_at("available"), account.int_at("held"))
+}
+
+// The usual people. Dee has five credits and a game, Hal hosts, and Tom and Tia test.
+pub data Club {
+  admin: TestClient,
+  dee: TestClient,
+  hal: TestClient,
+  tom: TestClient,
+  tia: TestClient,
+  game: Text,
+}
+
+pub fn with_club(scene: fn(Club)) {
+  with_server(() => {
+    (admin, dee) = (log_in("admin"), sign_up("dee"))
+    expect welcome(admin, dee).status() == 200
+    (hal, tom, tia) = (sign_up("hal"), sign_up("tom"), sign_up("tia"))
+    scene(Club { admin, dee, hal, tom, tia, game: add_prototype(dee) })
+  })
+}
+
+// Dee offers a session that Hal hosts. Returns its id.
+pub fn Club.session(self, seats: Int, revision: Int = 1) -> Text {
+  offer(@dee, @game, seats, id_of(@hal), revision).text_at("id")
 }

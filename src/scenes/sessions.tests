@@ -1,0 +1,51 @@
+import tasks
+import server/scenarios { wait }
+import ./helpers { Club, balance, offer, refusal, with_club }
+
+with scenarios
+
+test "offering seats holds their credits, which can't be spent again" {
+  with_club((Club { dee, game, .. }) => {
+    expect offer(dee, game, 3).int_at("seats") == 3
+    expect balance(dee) == (2, 3)
+    expect refusal(offer(dee, game, 3)) == "409 not_enough_credits"
+    expect balance(dee) == (2, 3)
+    expect offer(dee, game, 2).status() == 201
+    expect balance(dee) == (0, 5)
+  })
+}
+
+test "offers made at the same time can't share credits" {
+  with_club((Club { dee, game, .. }) => {
+    statuses = simulate(only: [], () => tasks.map_index(3, _ => offer(dee, game, 2).status()))
+    expect statuses.sorted() == [201, 201, 409]
+    expect balance(dee) == (1, 4)
+  })
+}
+
+test "an offer needs a revision of your own game, a real host and a time to come" {
+  with_club((Club { dee, tom, game, .. }) => {
+    expect offer(tom, game, 1).status() == 404
+    expect offer(dee, game, 1, revision: 2).status() == 400
+    expect offer(dee, game, 1, host: "nobody").status() == 400
+    expect offer(dee, game, 1, starts_in: 0s).status() == 400
+    for seats in [-1, 0, 21] { expect offer(dee, game, seats).status() == 400 }
+    expect balance(dee) == (5, 0)
+  })
+}
+
+test "everyone sees the sessions to come, soonest first, and organizers keep seeing theirs" {
+  with_club(club => {
+    Club { dee, hal, tom, game, .. } = club
+    later = offer(dee, game, 1, starts_in: 5h).text_at("id")
+    sooner = club.session(1)
+    listed = tom.get("/sessions")
+    expect listed.text_at("items.0.id") == sooner and listed.text_at("items.1.id") == later
+    expect tom.get("/sessions/{sooner}").text_at("host") == "hal"
+
+    wait(2h)
+    expect tom.get("/sessions").int_at("items.size") == 1
+    expect [dee, hal, tom].map(member => member.get("/me/sessions").int_at("items.size"))
+      == [2, 1, 0]
+  })
+}

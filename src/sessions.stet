@@ -1,0 +1,94 @@
+// Offering sessions, and finding them.
+import error
+import json { Json }
+import server/http { Created, Reply, Request, Response, SignedIn }
+import server/verbs { Verbs }
+import ./paging { Listing, Wanted }
+import ./seat { Terms }
+import ./state { database, SeatCount, Session, State }
+import ./texts { Note }
+
+pub fn add_routes(edit router: http.Router<Text>) {
+  router.write("POST /sessions", offer)
+  router.read("GET /sessions", list_upcoming)
+  router.read("GET /sessions/:id", show)
+  router.read("GET /me/sessions", list_own)
+}
+
+// Any member may see this much of any session.
+data SessionView is Json {
+  id: Text,
+  prototype: Text,
+  revision: Int,
+  title: Text,
+  summary: Text?,
+  designer: Text,
+  host: Text,
+  starts: Moment,
+  place: Text,
+  seats: Int,
+}
+
+fn view(state: State, id: Str, session: Session) -> SessionView {
+  terms = session.terms
+  prototype = state.prototype(terms.prototype)
+  seats = state.seats.all_with_key(it => it.session, id).values()
+  SessionView {
+    id,
+    prototype: terms.prototype,
+    revision: terms.revision,
+    title: prototype.title,
+    summary: prototype.summary,
+    designer: state.account(terms.designer).name,
+    host: state.account(terms.host).name,
+    starts: terms.starts,
+    place: session.place,
+    seats: seats.size,
+  }
+}
+
+// `host` is a member's id. Without one, the designer is the host.
+data Offer is Json {
+  prototype: Text,
+  revision: Int,
+  seats: SeatCount,
+  starts: Moment,
+  place: Note,
+  host: Text? = none,
+}
+
+fn offer(caller: SignedIn<Text>, request: Request, new: Offer) -> Response {
+  database.write(request, caller, (state, tx) => {
+    terms = Terms {
+      designer: tx.user_id,
+      host: new.host else tx.user_id,
+      prototype: new.prototype,
+      revision: new.revision,
+      starts: new.starts,
+    }
+
+    id = state.offer_session(edit tx, Session { terms, place: new.place }, new.seats)
+    Created(view(state, id, state.session(id))).respond()
+  })
+}
+
+fn show(_: SignedIn<Text>, request: Request, id: Str) -> SessionView {
+  database.read(request, state => view(state, id, error.found(state.sessions.get(id))))
+}
+
+// Soonest first.
+fn list_upcoming(_: SignedIn<Text>, request: Request, wanted: Wanted) -> Listing<SessionView> {
+  now = Clock.now()
+  database.read(request, state => {
+    upcoming = state.sessions.all_by(it => it.starts).after(now)
+    Listing(upcoming.page(wanted.from, wanted.limit, (id, session) => view(state, id, session)))
+  })
+}
+
+// Those that the caller offered or hosts, newest first.
+fn list_own(caller: SignedIn<Text>, request: Request, wanted: Wanted) -> Listing<SessionView> {
+  database.read(request, state => {
+    own = state.sessions.all_with_key(it => it.organizer, caller.id).reversed()
+    Listing(own.page(wanted.from, wanted.limit, (id, session) => view(state, id, session)))
+  })
+}
