@@ -3,13 +3,22 @@ import error
 import server/http { SignedIn }
 import server/private_rows
 import server/saved_state { Tx }
+import ./seat { Actor, Seat, Terms }
 import ./state { Prototype, State }
 
 // A role includes those below it. Everyone else has role 0.
 pub const moderator_role = 1
 pub const admin_role = 2
 
-pub fn is_by_moderator(tx: Tx) -> Bool { tx.role >= moderator_role }
+// Who a change is made by.
+pub fn actor(tx: Tx) -> Actor {
+  Actor { id: tx.user_id, is_moderator: tx.role >= moderator_role }
+}
+
+// Who a read is for.
+pub fn viewer(caller: SignedIn<Text>) -> Actor {
+  Actor { id: caller.id, is_moderator: caller.role >= moderator_role }
+}
 
 // Someone else's prototype gets 404, as if it didn't exist.
 pub fn own_prototype(state: State, tx: Tx, id: Str) -> Prototype {
@@ -20,11 +29,32 @@ pub fn own_prototype(state: State, tx: Tx, id: Str) -> Prototype {
   fail error.not_found()
 }
 
-// Returns none if there's no such revision, or the caller may not see it.
+// Returns none if there's no such revision, or the caller may not see it. Hosts and moderators have
+// no special right to one, since they may be testers too.
 pub fn read_rulebook(state: State, caller: SignedIn<Text>, prototype: Str, number: Int) -> Text? {
-  claim (result is not none) == (state.revisions.get((prototype, number))?.owner == caller.id)
+  claim (result is not none)
+    == (state.revisions.get((prototype, number)) is some(row)
+      and (row.owner == caller.id
+        or state.assignments.get((caller.id, prototype))?.revision == number))
 
   stored = try state.revisions.get((prototype, number))
-  if stored.owner != caller.id { return none }
+  assigned = state.assignments.get((caller.id, prototype))?.revision
+  if stored.owner != caller.id and assigned != number { return none }
   stored.read(private_rows.read_as(stored.owner))?.rulebook
+}
+
+// Whether they may see all of a session's seats. A tester sees only their own.
+fn oversees(member: Actor, terms: Terms) -> Bool {
+  member.is_moderator or terms.is_organizer(member.id)
+}
+
+pub fn check_oversees(member: Actor, terms: Terms) {
+  if not oversees(member, terms) { fail error.forbidden("You don't run that session.") }
+}
+
+// Someone else's seat gets 404, as if it didn't exist.
+pub fn visible_seat(state: State, member: Actor, id: Str) -> Seat {
+  seat = error.found(state.seats.get(id))
+  if not (oversees(member, seat.terms) or seat.is_tester(member.id)) { fail error.not_found() }
+  seat
 }

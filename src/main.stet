@@ -13,6 +13,7 @@ import server/saved_state
 import ./access
 import ./accounts
 import ./prototypes
+import ./seats
 import ./sessions
 import ./state { database }
 
@@ -23,6 +24,7 @@ fn add_routes(edit router: http.Router<Text>) {
   accounts.add_routes(edit router)
   prototypes.add_routes(edit router)
   sessions.add_routes(edit router)
+  seats.add_routes(edit router)
   router.health("/healthz", () => true)
 }
 

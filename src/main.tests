@@ -2,7 +2,9 @@
 import server/access_test { Customer }
 import server/request_search
 import server/scenarios
-import ./scenes/helpers { add_prototype, log_in, offer, rulebook, sign_up, welcome, with_server }
+import ./scenes/helpers {
+  add_prototype, log_in, offer, rulebook, sign_up, take_seat, welcome, with_server,
+}
 
 with scenarios
 
@@ -12,9 +14,10 @@ fn set_up_customer(name: Str) -> Customer {
   expect welcome(admin, owner).status() == 200
   game = add_prototype(owner)
   expect rulebook(owner, game, 1).status() == 200
-  expect offer(owner, game, 2).status() == 201
+  tester = sign_up("{name}-tester")
+  expect take_seat(tester, offer(owner, game, 2).text_at("id")).status() == 201
   Customer {
-    people: [owner],
+    people: [owner, tester],
     staff: [admin],
     staff_only: ["/members/*", "/moderators/*"],
     leavers: [(spare, spare.new_request("POST", "/logout", ""))],
@@ -24,7 +27,9 @@ fn set_up_customer(name: Str) -> Customer {
 test "each route keeps members apart" {
   set_time_limit(5m)
   access_test.run(with_server, set_up_customer, [
-    // Every member may find every session.
+    // Every member may find every session, and take a seat at it.
+    :grants_access("POST /sessions/:id/seats"),
+    :shared("POST /sessions/:id/seats"),
     :shared("GET /sessions"),
     :shared("GET /sessions/:id"),
     :shared_input("POST /sessions", "host"),

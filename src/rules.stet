@@ -7,7 +7,7 @@ pub State is saved_state.Stored {
 
   fn rules(before: State, after: State, edit tx: Tx) {
     // A new table won't compile until it's listed here.
-    State { accounts, prototypes, revisions, sessions, seats } = after
+    State { accounts, prototypes, revisions, sessions, seats, assignments } = after
 
     // ## Credits
 
@@ -60,6 +60,19 @@ pub State is saved_state.Stored {
       tx.keeps_rule("only its designer adds a revision, and it never changes", only_added)
     proved require kept_only_added
 
+    one_revision = assignments.all_changes(before.assignments, ((tester, prototype), was, now) => {
+      now is some(assignment)
+        and (was is none or was?.revision == assignment.revision)
+        and seats.get(assignment.seat) is some(seat)
+        and seat.booking?.tester == tester
+        and seat.terms.prototype == prototype
+        and seat.terms.revision == assignment.revision
+    })
+
+    kept_one_revision =
+      tx.keeps_rule("a tester is assigned their seat's revision, and never another", one_revision)
+    proved require kept_one_revision
+
     // ## Sessions
 
     own_sessions = sessions.all_changes(before.sessions, (_, was, now) => {
@@ -87,5 +100,30 @@ pub State is saved_state.Stored {
 
     kept_seats_keep_terms = tx.keeps_rule("a seat keeps its session's terms", seats_keep_terms)
     proved require kept_seats_keep_terms
+
+    // ## Seats
+
+    own_bookings = seats.all_changes(before.seats, (id, was, now) => {
+      (old_tester, new_tester) = (was?.booking?.tester, now?.booking?.tester)
+      old_tester == new_tester
+        or (old_tester == tx.user_id and new_tester is none)
+        or (old_tester is none
+          and new_tester == tx.user_id
+          and now is some(seat)
+          and assignments.get((tx.user_id, seat.terms.prototype))?.seat == id)
+    })
+
+    kept_own_bookings = tx.keeps_rule("only its tester takes or leaves a seat", own_bookings)
+    proved require kept_own_bookings
+
+    only_strangers = seats.all_changes(before.seats, (_, was, now) => {
+      seat = now else return true
+      tester = seat.booking?.tester else return true
+      was?.booking?.tester == tester
+        or (tester != seat.terms.designer and tester != seat.terms.host)
+    })
+
+    kept_only_strangers = tx.keeps_rule("no designer or host is their own tester", only_strangers)
+    proved require kept_only_strangers
   }
 }

@@ -27,6 +27,7 @@ data SessionView is Json {
   starts: Moment,
   place: Text,
   seats: Int,
+  open_seats: Int,
 }
 
 fn view(state: State, id: Str, session: Session) -> SessionView {
@@ -44,6 +45,7 @@ fn view(state: State, id: Str, session: Session) -> SessionView {
     starts: terms.starts,
     place: session.place,
     seats: seats.size,
+    open_seats: seats.count(seat => seat.status() == :open),
   }
 }
 

@@ -7,7 +7,7 @@ import server/saved_state { Tx }
 import server/store
 import ./access
 import ./credits { Account, welcome_credits }
-import ./seat { Seat, Terms }
+import ./seat { Action, Seat, Terms }
 import ./texts { Note, Rulebook, Title }
 
 // Anyone can sign up, so a member can't store much until a moderator has welcomed them.
@@ -48,11 +48,18 @@ pub SessionIndexes is store.Indexes<Text, Session> {
   }
 }
 
-pub data SeatIndexes { session: store.Index<Text> }
+pub data SeatIndexes { session: store.Index<Text>, tester: store.Index<Text> }
 
 pub SeatIndexes is store.Indexes<Text, Seat> {
-  fn add_keys(edit self, _id: Text, seat: Seat) { @session.add(seat.session) }
+  fn add_keys(edit self, _id: Text, seat: Seat) {
+    @session.add(seat.session)
+    if seat.booking is some(booking) { @tester.add(booking.tester) }
+  }
 }
+
+// The one revision of a prototype that a tester may ever see, and the seat that they last took for
+// it. It outlasts the seat, or a tester could read every revision by taking seats and leaving them.
+pub data Assignment { revision: Int, seat: Text }
 
 pub type State {
   pub readonly accounts: store.Table<Text, Account> = store.Table(),  // by member id
@@ -62,6 +69,8 @@ pub type State {
   pub readonly revisions: store.Table<(Text, Int), Private<Revision>> = store.Table(),
   pub readonly sessions: store.Table<Text, Session, store.InMemory, SessionIndexes> = store.Table(),
   pub readonly seats: store.Table<Text, Seat, store.InMemory, SeatIndexes> = store.Table(),
+  // By tester and prototype.
+  pub readonly assignments: store.Table<(Text, Text), Assignment> = store.Table(),
 }
 
 pub State is store.Tables
@@ -79,7 +88,7 @@ pub fn State.open_account(edit self, member: Str, name: Str) {
 }
 
 pub fn State.welcome(edit self, tx: Tx, member: Str) {
-  if not access.is_by_moderator(tx) { fail error.forbidden() }
+  if not access.actor(tx).is_moderator { fail error.forbidden() }
   account = error.found(@accounts.get(member))
   if account.is_welcomed() {
     fail error.conflict("They've had their first credits.", code: "already_welcomed")
@@ -165,4 +174,43 @@ fn State.offer_seat(edit self, id: Str, seat: Seat) {
 
   @accounts.put(seat.terms.designer, Account { ..account, held: account.held + 1 })
   @seats.insert(id, seat)
+}
+
+// ## Seats
+
+pub fn State.seat(self, id: Str) -> Seat { @seats.get(id) else panic("a seat is never removed") }
+
+// Seats go to whoever asks first. Returns the id of the one that they got.
+pub fn State.take_seat(edit self, tx: Tx, session: Str) -> Text {
+  if not @sessions.has(session) { fail error.not_found() }
+  ids = @seats.all_with_key(it => it.session, session).keys()
+  id = ids.first_where(each_id => @seat(each_id).status() == :open)
+    else fail error.conflict("The session has no open seat.", code: "no_open_seat")
+  @act_on_seat(tx, id, :book)
+  id
+}
+
+// Every change to a seat goes through here.
+pub fn State.act_on_seat(edit self, tx: Tx, id: Str, action: Action) {
+  seat = @seat(id).after(access.actor(tx), action, tx.now) catch refusal {
+    fail error.new(refusal.status, "{refusal.message}", code: "{refusal}")
+  }
+
+  if action is :book { @assign(tx.user_id, id, seat.terms) }
+  @seats.put(id, seat)
+}
+
+// A playtest is only blind once, so a tester has one seat for a game, and at one revision.
+fn State.assign(edit self, tester: Str, seat: Str, terms: Terms) {
+  if @assignments.get((tester, terms.prototype)) is some(earlier) {
+    if @seat(earlier.seat).is_tester(tester) {
+      fail error.conflict("You've already had a seat for this game.", code: "already_seated")
+    }
+
+    if earlier.revision != terms.revision {
+      fail error.conflict("You were assigned another revision of this game.", code: "not_blind")
+    }
+  }
+
+  @assignments.put((tester, terms.prototype), Assignment { revision: terms.revision, seat })
 }

@@ -1,5 +1,6 @@
 // These tests break each rule in rules.stet on purpose. The routes never do, so nothing else would
 // notice if a rule were weakened.
+import ./seat { Booking }
 
 // Dee has been welcomed, and Tom hasn't. Dee's game has two revisions, and Hal hosts a
 // session for the first, which has one seat.
@@ -32,15 +33,22 @@ fn sample_terms() -> Terms {
 
 fn sample_seat() -> Seat { Seat { session: "friday", terms: sample_terms() } }
 
+// The same, after Tom has taken the seat.
+fn booked() -> State {
+  var state = sample()
+  state.act_on_seat(change_by("tom"), "seat", :book)
+  state
+}
+
 // Only "mod" is a moderator.
 fn change_by(member: Str) -> Tx {
   role = if member == "mod" { access.moderator_role } else { 0 }
   saved_state.fake_tx(member, Moment.epoch(), role)
 }
 
-// Returns the name of the first rule that this edit of the sample breaks, or "".
-fn broken_by(member: Str, make_edit: fn(edit State)) -> Text {
-  before = sample()
+// Returns the name of the first rule that this edit breaks, or "".
+fn broken_by(member: Str, from: State? = none, make_edit: fn(edit State)) -> Text {
+  before = from else sample()
   var after = copy before, tx = change_by(member)
   make_edit(edit after)
   saved_state.run_rules(before, after, edit tx)
@@ -111,4 +119,30 @@ test "a session and its seats keep their terms" {
 
   expect broken_by("dee", state => state.edit_seat(it => it.terms.revision = 2))
     == "a seat keeps its session's terms"
+}
+
+fn State.force_booking(edit self, tester: Str, revision: Int = 1) {
+  @edit_seat(it => it.booking = Booking { tester })
+  @assignments.put((tester, "game"), Assignment { revision, seat: "seat" })
+}
+
+test "a tester is assigned their seat's revision, and never another" {
+  rule = "a tester is assigned their seat's revision, and never another"
+  expect broken_by("tom", state => state.force_booking("tom")) == ""
+  expect broken_by("tom", state => state.force_booking("tom", revision: 2)) == rule
+  expect broken_by("tom", from: booked(), state => state.assignments.remove(("tom", "game")))
+    == rule
+}
+
+test "only its tester takes or leaves a seat" {
+  rule = "only its tester takes or leaves a seat"
+  expect broken_by("dee", state => state.force_booking("tom")) == rule
+  expect broken_by("dee", from: booked(), state => state.edit_seat(it => it.booking = none)) == rule
+  expect broken_by("tom", from: booked(), state => state.edit_seat(it => it.booking = none)) == ""
+}
+
+test "no designer or host is their own tester" {
+  member = each("dee", "hal")
+  expect broken_by(member, state => state.force_booking(member))
+    == "no designer or host is their own tester"
 }

@@ -87,3 +87,9 @@ pub fn with_club(scene: fn(Club)) {
 pub fn Club.session(self, seats: Int, revision: Int = 1) -> Text {
   offer(@dee, @game, seats, id_of(@hal), revision).text_at("id")
 }
+
+pub fn take_seat(tester: TestClient, session: Str) -> Reply {
+  tester.post("/sessions/{session}/seats", "")
+}
+
+pub fn leave(tester: TestClient, seat: Str) -> Reply { tester.post("/seats/{seat}/leave", "") }
