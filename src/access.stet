@@ -3,12 +3,16 @@ import error
 import server/http { SignedIn }
 import server/private_rows
 import server/saved_state { Tx }
+import server/verbs
 import ./seat { Actor, Seat, Terms }
 import ./state { Prototype, State }
 
 // A role includes those below it. Everyone else has role 0.
 pub const moderator_role = 1
 pub const admin_role = 2
+
+// A route's caller who is a moderator or the admin.
+pub type Moderator = verbs.HasRole<Text, moderator_role>
 
 // Who a change is made by.
 pub fn actor(tx: Tx) -> Actor {
@@ -50,6 +54,13 @@ fn oversees(member: Actor, terms: Terms) -> Bool {
 
 pub fn check_oversees(member: Actor, terms: Terms) {
   if not oversees(member, terms) { fail error.forbidden("You don't run that session.") }
+}
+
+// A designer reads feedback once they've paid for it, so they gain nothing by refusing to pay.
+pub fn may_read_feedback(member: Actor, seat: Seat) -> Bool {
+  seat.is_tester(member.id)
+    or seat.may_be_judged_by(member)
+    or (member.id == seat.terms.designer and seat.status() == :paid)
 }
 
 // Someone else's seat gets 404, as if it didn't exist.

@@ -37,7 +37,15 @@ pub fn add_admin() {
   )
 }
 
-data AccountView is Json { id: Text, name: Text, is_welcomed: Bool, available: Int, held: Int }
+data AccountView is Json {
+  id: Text,
+  name: Text,
+  is_welcomed: Bool,
+  available: Int,
+  held: Int,
+  earned: Int,
+  spent: Int,
+}
 
 fn view(id: Str, account: Account) -> AccountView {
   AccountView {
@@ -46,6 +54,8 @@ fn view(id: Str, account: Account) -> AccountView {
     is_welcomed: account.is_welcomed(),
     available: account.available(),
     held: account.held,
+    earned: account.earned,
+    spent: account.spent,
   }
 }
 

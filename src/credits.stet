@@ -3,9 +3,15 @@
 // What a moderator gives each newcomer. These are the only credits that are ever created.
 pub const welcome_credits = 5
 
-// `held` is what's set aside for the seats that they've offered.
-pub data Account { name: Text, granted: Size = 0, held: Size = 0 }
+// The rules in rules.stet tie each of these counts to the rows that it comes from.
+pub data Account {
+  name: Text,
+  granted: Size = 0,
+  earned: Size = 0,  // paid seats that they tested
+  spent: Size = 0,   // paid seats that they offered
+  held: Size = 0,    // seats that they offered, and that aren't settled
+}
 
 pub fn Account.is_welcomed(self) -> Bool { @granted > 0 }
 
-pub fn Account.available(self) -> Int { @granted - @held }
+pub fn Account.available(self) -> Int { @granted + @earned - @spent - @held }

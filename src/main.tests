@@ -1,9 +1,10 @@
 // Tests of the whole server. They find each route by themselves.
 import server/access_test { Customer }
 import server/request_search
-import server/scenarios
+import server/scenarios { move_clock }
 import ./scenes/helpers {
-  add_prototype, log_in, offer, rulebook, sign_up, take_seat, welcome, with_server,
+  add_prototype, attend, confirm, leave, log_in, offer, rulebook, sign_up, submit, take_seat,
+  welcome, with_server,
 }
 
 with scenarios
@@ -14,12 +15,22 @@ fn set_up_customer(name: Str) -> Customer {
   expect welcome(admin, owner).status() == 200
   game = add_prototype(owner)
   expect rulebook(owner, game, 1).status() == 200
-  tester = sign_up("{name}-tester")
-  expect take_seat(tester, offer(owner, game, 2).text_at("id")).status() == 201
+  testers = ["early", "late"].map(when => sign_up("{name}-{when}"))
+  session = offer(owner, game, 3).text_at("id")
+  seats = testers.map(tester => take_seat(tester, session).text_at("id"))
+  move_clock(1h)
+  for at, seat in seats { expect submit(testers[at], seat).status() == 200 }
+  expect attend(owner, seats[0]).status() == 200
+  expect confirm(admin, seats[0]).text_at("status") == "paid"
+
+  // The tester spends that credit on a session that's still to come.
+  upcoming = offer(testers[0], add_prototype(testers[0]), 1, starts_in: 24h).text_at("id")
+  expect leave(owner, take_seat(owner, upcoming).text_at("id")).status() == 200
+  expect take_seat(owner, upcoming).status() == 201
   Customer {
-    people: [owner, tester],
+    people: [owner, testers[0], testers[1]],
     staff: [admin],
-    staff_only: ["/members/*", "/moderators/*"],
+    staff_only: ["/members/*", "/moderators/*", "/moderation/*"],
     leavers: [(spare, spare.new_request("POST", "/logout", ""))],
   }
 }
@@ -37,5 +48,6 @@ test "each route keeps members apart" {
 }
 
 test "no sequence of requests breaks a rule" (seed: request_search.Seed) {
+  set_time_limit(5m)
   request_search.run(with_server, seed, set_up_customer)
 }

@@ -35,13 +35,37 @@ pub State is saved_state.Stored {
     held_adds_up = seats.totals_match(
       before.seats,
       key: seat => seat.terms.designer,
-      amount: _ => 1,
+      amount: seat => if is_settled(seat) { 0 } else { 1 },
       totals: accounts,
       totals_before: before.accounts,
       total: account => account.held,
     )
     kept_held_adds_up = tx.keeps_rule("one credit is held for each unsettled seat", held_adds_up)
     proved require kept_held_adds_up
+
+    earned_adds_up = seats.totals_match(
+      before.seats,
+      key: seat => seat.booking?.tester else "",
+      amount: seat => if has_both_confirmations(seat) { 1 } else { 0 },
+      totals: accounts,
+      totals_before: before.accounts,
+      total: account => account.earned,
+    )
+    kept_earned_adds_up =
+      tx.keeps_rule("a tester earns one credit per confirmed seat", earned_adds_up)
+    proved require kept_earned_adds_up
+
+    spent_adds_up = seats.totals_match(
+      before.seats,
+      key: seat => seat.terms.designer,
+      amount: seat => if has_both_confirmations(seat) { 1 } else { 0 },
+      totals: accounts,
+      totals_before: before.accounts,
+      total: account => account.spent,
+    )
+    kept_spent_adds_up =
+      tx.keeps_rule("a designer spends one credit per confirmed seat", spent_adds_up)
+    proved require kept_spent_adds_up
 
     // ## Rulebooks
 
@@ -125,5 +149,43 @@ pub State is saved_state.Stored {
 
     kept_only_strangers = tx.keeps_rule("no designer or host is their own tester", only_strangers)
     proved require kept_only_strangers
+
+    stays_settled = seats.all_old_rows(before.seats, seat => not is_settled(seat))
+    kept_stays_settled = tx.keeps_rule("a settled seat never changes", stays_settled)
+    proved require kept_stays_settled
+
+    host_confirms = seats.all_changes(before.seats, (_, was, now) => {
+      seat = now else return true
+      has_attended(was) or not has_attended(seat) or tx.user_id == seat.terms.host
+    })
+
+    kept_host_confirms = tx.keeps_rule("only the host confirms attendance", host_confirms)
+    proved require kept_host_confirms
+
+    outsider_confirms = seats.all_changes(before.seats, (_, was, now) => {
+      seat = now else return true
+      has_good_feedback(was) or not has_good_feedback(seat) or is_outside_moderator(tx, seat)
+    })
+
+    kept_outsider_confirms =
+      tx.keeps_rule("only an outside moderator confirms feedback", outsider_confirms)
+    proved require kept_outsider_confirms
   }
+}
+
+// The rules have their own words for these, so that a slip in seat.stet can't change them too.
+
+fn has_attended(seat: Seat?) -> Bool { seat?.booking?.attendance is some(:confirmed) }
+
+fn has_good_feedback(seat: Seat?) -> Bool { seat?.booking?.feedback is some(:confirmed(_)) }
+
+fn has_both_confirmations(seat: Seat) -> Bool { has_attended(seat) and has_good_feedback(seat) }
+
+fn is_settled(seat: Seat) -> Bool { has_both_confirmations(seat) }
+
+fn is_outside_moderator(tx: Tx, seat: Seat) -> Bool {
+  tx.role >= access.moderator_role
+    and tx.user_id != seat.terms.designer
+    and tx.user_id != seat.terms.host
+    and seat.booking?.tester != tx.user_id
 }

@@ -1,56 +1,148 @@
 // The life of one seat: who may do what to it, and when. Nothing here reads the store or the clock.
+import ./texts { Note, Report }
 
 // What a session was offered on. They never change, and each of its seats has a copy.
 pub data Terms { designer: Text, host: Text, prototype: Text, revision: Int, starts: Moment }
 
 pub fn Terms.is_organizer(self, member: Str) -> Bool { member == @designer or member == @host }
 
-pub data Booking { tester: Text }
+pub type Attendance = unreported | confirmed | absent
 
-// A seat is worth one credit, which is held from when it's offered.
+pub type Feedback =
+  | missing
+  | submitted(Report)
+  | confirmed(Report)
+  | rejected(report: Report, reason: Note)
+
+pub data Booking {
+  tester: Text,
+  attendance: Attendance = :unreported,
+  feedback: Feedback = :missing,
+}
+
+// A seat is worth one credit, which is held from when it's offered until the seat is settled.
 pub data Seat { session: Text, terms: Terms, booking: Booking? = none }
 
-pub type Status = open | taken
+pub table Status | is_settled: Bool {
+  open           | false
+  taken          | false
+  paid           | true
+}
 
+// The status isn't stored. A seat is paid by having both confirmations, so their order can't
+// matter.
 pub fn Seat.status(self) -> Status {
-  if @booking is none { :open } else { :taken }
+  booking = @booking else return :open
+  if booking.attendance == :confirmed and booking.feedback is :confirmed(_) {
+    :paid
+  } else {
+    :taken
+  }
 }
 
 pub fn Seat.is_tester(self, member: Str) -> Bool { @booking?.tester == member }
 
 pub data Actor { id: Text, is_moderator: Bool = false }
 
-pub type Action = book | leave
+// A moderator can't judge a seat that they have a part in.
+pub fn Seat.may_be_judged_by(self, actor: Actor) -> Bool {
+  actor.is_moderator and not @terms.is_organizer(actor.id) and not @is_tester(actor.id)
+}
 
-pub table Refusal | status: u16 | message: Literal {
-  own_session     | 403         | "You can't test your own game, or at a session that you host."
-  not_tester      | 403         | "Only the seat's tester can do that."
-  not_open        | 409         | "That seat is taken."
-  started         | 409         | "The session has started."
+pub fn Seat.needs_moderator(self) -> Bool {
+  @status() == :taken and @booking?.feedback is some(:submitted(_))
+}
+
+pub type Action =
+  | book
+  | leave
+  | confirm_attendance
+  | report_absence
+  | submit_feedback(Report)
+  | confirm_feedback
+  | reject_feedback(Note)
+
+pub table Refusal   | status: u16 | message: Literal {
+  own_session       | 403         | "You can't test your own game, or at a session that you host."
+  not_tester        | 403         | "Only the seat's tester can do that."
+  not_host          | 403         | "Only the session's host can do that."
+  not_impartial     | 403         | "That takes a moderator who has no part in the seat."
+  settled           | 409         | "The seat has been settled."
+  started           | 409         | "The session has started."
+  not_started       | 409         | "The session hasn't started."
+  not_open          | 409         | "That seat is taken."
+  not_taken         | 409         | "Nobody has taken that seat."
+  already_reported  | 409         | "The tester's attendance has been reported."
+  already_submitted | 409         | "The feedback has been submitted."
+  nothing_to_review | 409         | "No feedback is waiting for review."
 }
 
 // Returns the seat as it is after the action, or fails with a Refusal.
 pub fn Seat.after(self, actor: Actor, action: Action, now: Moment) -> Seat {
   if @wrong_person(actor, action) is some(refusal) { fail refusal }
-  if @wrong_time(now) is some(refusal) { fail refusal }
+  if @wrong_time(action, now) is some(refusal) { fail refusal }
+  var next = self
   match action {
     :book => {
       if @booking is not none { fail Refusal.not_open }
-      Seat { ..self, booking: Booking { tester: actor.id } }
+      next.booking = Booking { tester: actor.id }
     }
-    :leave => Seat { ..self, booking: none }
+    :leave => next.booking = none
+    :confirm_attendance => next.booked().report(:confirmed)
+    :report_absence => next.booked().report(:absent)
+    :submit_feedback(report) => next.booked().submit(report)
+    :confirm_feedback => next.booked().review(none)
+    :reject_feedback(reason) => next.booked().review(reason)
   }
+
+  next
 }
 
 fn Seat.wrong_person(self, actor: Actor, action: Action) -> Refusal? {
   (is_allowed, refusal) = match action {
     :book => (not @terms.is_organizer(actor.id), Refusal.own_session)
-    :leave => (@is_tester(actor.id), Refusal.not_tester)
+    :leave | :submit_feedback(_) => (@is_tester(actor.id), Refusal.not_tester)
+    :confirm_attendance | :report_absence => (actor.id == @terms.host, Refusal.not_host)
+    :confirm_feedback | :reject_feedback(_) => (@may_be_judged_by(actor), Refusal.not_impartial)
   }
 
   if is_allowed { none } else { refusal }
 }
 
-fn Seat.wrong_time(self, now: Moment) -> Refusal? {
-  if now >= @terms.starts { :started } else { none }
+fn Seat.wrong_time(self, action: Action, now: Moment) -> Refusal? {
+  if @status().is_settled { return :settled }
+  match action {
+    :book | :leave => if @has_started(now) { :started } else { none }
+    :confirm_attendance
+      | :report_absence
+      | :submit_feedback(_)
+      | :confirm_feedback
+      | :reject_feedback(_) => if @has_started(now) { none } else { :not_started }
+  }
+}
+
+// Once anything is on record it stays started, even if the clock is set back.
+fn Seat.has_started(self, now: Moment) -> Bool {
+  now >= @terms.starts
+    or (@booking is some(booking)
+      and (booking.attendance != :unreported or booking.feedback is not :missing))
+}
+
+fn Seat.booked(self) -> edit Booking fails Refusal { @booking else fail Refusal.not_taken }
+
+// A host may correct an absence, but can't take back a confirmation.
+fn Booking.report(edit self, attendance: Attendance) {
+  if @attendance == :confirmed or @attendance == attendance { fail Refusal.already_reported }
+  @attendance = attendance
+}
+
+// Only rejected feedback can be replaced, so a tester can't swap it while a moderator reads it.
+fn Booking.submit(edit self, report: Report) {
+  if @feedback is :submitted(_) | :confirmed(_) { fail Refusal.already_submitted }
+  @feedback = :submitted(report)
+}
+
+fn Booking.review(edit self, objection: Note?) {
+  :submitted(report) = @feedback else fail Refusal.nothing_to_review
+  @feedback = if objection is some(reason) { :rejected(report, reason) } else { :confirmed(report) }
 }

@@ -3,10 +3,12 @@ import error
 import json { Json }
 import server/http { Created, Reply, Request, Response, SignedIn }
 import server/verbs { Verbs }
-import ./access
+import ./access { Moderator }
 import ./paging { Listing, Wanted }
-import ./seat { Action, Seat, Status }
-import ./state { database, State }
+import ./seat { Action }
+import ./seat_views { SeatView, view }
+import ./state { database }
+import ./texts { Note, Report }
 
 pub fn add_routes(edit router: http.Router<Text>) {
   router.write("POST /sessions/:id/seats", take_seat)
@@ -14,37 +16,20 @@ pub fn add_routes(edit router: http.Router<Text>) {
   router.read("GET /me/seats", list_own)
   router.read("GET /seats/:id", show)
   router.write("POST /seats/:id/leave", leave)
-}
-
-data SeatView is Json {
-  id: Text,
-  session: Text,
-  prototype: Text,
-  revision: Int,
-  starts: Moment,
-  status: Status,
-  tester: Text?,
-}
-
-fn view(state: State, id: Str, seat: Seat) -> SeatView {
-  SeatView {
-    id,
-    session: seat.session,
-    prototype: seat.terms.prototype,
-    revision: seat.terms.revision,
-    starts: seat.terms.starts,
-    status: seat.status(),
-    tester: seat.booking.map(booking => state.account(booking.tester).name),
-  }
+  router.write("POST /seats/:id/attendance", report_attendance)
+  router.write("POST /seats/:id/feedback", submit_feedback)
+  router.read("GET /moderation/seats", list_for_moderator)
+  router.write("POST /moderation/seats/:id/confirm-feedback", confirm_feedback)
+  router.write("POST /moderation/seats/:id/reject-feedback", reject_feedback)
 }
 
 // ## Reading
 
 fn show(caller: SignedIn<Text>, request: Request, id: Str) -> SeatView {
-  database.read(
-    request,
-    state => view(state, id, access.visible_seat(state, access.viewer(caller), id)),
-  )
+  database.read(request, state => {
+    viewer = access.viewer(caller)
+    view(state, viewer, id, access.visible_seat(state, viewer, id))
+  })
 }
 
 fn list_at_session(
@@ -54,16 +39,31 @@ fn list_at_session(
   wanted: Wanted,
 ) -> Listing<SeatView> {
   database.read(request, state => {
-    access.check_oversees(access.viewer(caller), error.found(state.sessions.get(id)).terms)
+    viewer = access.viewer(caller)
+    access.check_oversees(viewer, error.found(state.sessions.get(id)).terms)
     seats = state.seats.all_with_key(it => it.session, id)
-    Listing(seats.page(wanted.from, wanted.limit, (seat_id, seat) => view(state, seat_id, seat)))
+    Listing(
+      seats.page(wanted.from, wanted.limit, (seat_id, seat) => view(state, viewer, seat_id, seat))
+    )
   })
 }
 
 fn list_own(caller: SignedIn<Text>, request: Request, wanted: Wanted) -> Listing<SeatView> {
   database.read(request, state => {
+    viewer = access.viewer(caller)
     own = state.seats.all_with_key(it => it.tester, caller.id).reversed()
-    Listing(own.page(wanted.from, wanted.limit, (id, seat) => view(state, id, seat)))
+    Listing(own.page(wanted.from, wanted.limit, (id, seat) => view(state, viewer, id, seat)))
+  })
+}
+
+// The seats that this moderator can decide, oldest session first.
+fn list_for_moderator(moderator: Moderator, request: Request, wanted: Wanted) -> Listing<SeatView> {
+  viewer = access.viewer(moderator.caller)
+  database.read(request, state => {
+    waiting = state.seats.all_by(it => it.needing_moderator)
+    Listing(waiting.page(wanted.from, wanted.limit, (id, seat) => {
+      if seat.may_be_judged_by(viewer) { view(state, viewer, id, seat) } else { none }
+    }))
   })
 }
 
@@ -72,7 +72,7 @@ fn list_own(caller: SignedIn<Text>, request: Request, wanted: Wanted) -> Listing
 fn take_seat(caller: SignedIn<Text>, request: Request, id: Str) -> Response {
   database.write(request, caller, (state, tx) => {
     seat_id = state.take_seat(tx, id)
-    Created(view(state, seat_id, state.seat(seat_id))).respond()
+    Created(view(state, access.actor(tx), seat_id, state.seat(seat_id))).respond()
   })
 }
 
@@ -80,10 +80,42 @@ fn leave(caller: SignedIn<Text>, request: Request, id: Str) -> Response {
   act(caller, request, id, :leave)
 }
 
+data Attended is Json { attended: Bool }
+
+fn report_attendance(
+  caller: SignedIn<Text>,
+  request: Request,
+  id: Str,
+  body: Attended,
+) -> Response {
+  act(caller, request, id, if body.attended { :confirm_attendance } else { :report_absence })
+}
+
+data NewFeedback is Json { text: Report }
+
+fn submit_feedback(
+  caller: SignedIn<Text>,
+  request: Request,
+  id: Str,
+  body: NewFeedback,
+) -> Response {
+  act(caller, request, id, :submit_feedback(body.text))
+}
+
+fn confirm_feedback(moderator: Moderator, request: Request, id: Str) -> Response {
+  act(moderator.caller, request, id, :confirm_feedback)
+}
+
+data Objection is Json { reason: Note }
+
+fn reject_feedback(moderator: Moderator, request: Request, id: Str, body: Objection) -> Response {
+  act(moderator.caller, request, id, :reject_feedback(body.reason))
+}
+
 fn act(caller: SignedIn<Text>, request: Request, id: Str, action: Action) -> Response {
   database.write(request, caller, (state, tx) => {
     _ = access.visible_seat(state, access.actor(tx), id)
     state.act_on_seat(tx, id, action)
-    http.json_of(200, view(state, id, state.seat(id)))
+    http.json_of(200, view(state, access.actor(tx), id, state.seat(id)))
   })
 }

@@ -48,12 +48,17 @@ pub SessionIndexes is store.Indexes<Text, Session> {
   }
 }
 
-pub data SeatIndexes { session: store.Index<Text>, tester: store.Index<Text> }
+pub data SeatIndexes {
+  session: store.Index<Text>,
+  tester: store.Index<Text>,
+  needing_moderator: store.Index<Moment>,  // by when the session started
+}
 
 pub SeatIndexes is store.Indexes<Text, Seat> {
   fn add_keys(edit self, _id: Text, seat: Seat) {
     @session.add(seat.session)
     if seat.booking is some(booking) { @tester.add(booking.tester) }
+    if seat.needs_moderator() { @needing_moderator.add(seat.terms.starts) }
   }
 }
 
@@ -83,18 +88,23 @@ pub fn State.account(self, member: Str) -> Account {
   @accounts.get(member) else panic("signing up opens an account, and none is ever closed")
 }
 
+fn State.edit_account(edit self, member: Str, change: fn(edit Account)) {
+  var account = @account(member)
+  change(edit account)
+  @accounts.put(member, account)
+}
+
 pub fn State.open_account(edit self, member: Str, name: Str) {
   @accounts.insert(member, Account { name })
 }
 
 pub fn State.welcome(edit self, tx: Tx, member: Str) {
   if not access.actor(tx).is_moderator { fail error.forbidden() }
-  account = error.found(@accounts.get(member))
-  if account.is_welcomed() {
+  if error.found(@accounts.get(member)).is_welcomed() {
     fail error.conflict("They've had their first credits.", code: "already_welcomed")
   }
 
-  @accounts.put(member, Account { ..account, granted: welcome_credits })
+  @edit_account(member, newcomer => newcomer.granted = welcome_credits)
 }
 
 // ## Prototypes
@@ -167,12 +177,11 @@ fn State.check_terms(self, tx: Tx, terms: Terms) {
 }
 
 fn State.offer_seat(edit self, id: Str, seat: Seat) {
-  account = @account(seat.terms.designer)
-  if account.available() < 1 {
+  if @account(seat.terms.designer).available() < 1 {
     fail error.conflict("Each seat takes a credit that isn't held.", code: "not_enough_credits")
   }
 
-  @accounts.put(seat.terms.designer, Account { ..account, held: account.held + 1 })
+  @edit_account(seat.terms.designer, account => account.held += 1)
   @seats.insert(id, seat)
 }
 
@@ -198,6 +207,19 @@ pub fn State.act_on_seat(edit self, tx: Tx, id: Str, action: Action) {
 
   if action is :book { @assign(tx.user_id, id, seat.terms) }
   @seats.put(id, seat)
+
+  // A settled seat refuses every action, so if this one is settled, it has only just been.
+  if seat.status() == :paid { @pay(seat) }
+}
+
+fn State.pay(edit self, seat: Seat) {
+  tester = seat.booking?.tester else panic("a paid seat has a tester")
+  @edit_account(seat.terms.designer, account => {
+    account.held -= 1
+    account.spent += 1
+  })
+
+  @edit_account(tester, account => account.earned += 1)
 }
 
 // A playtest is only blind once, so a tester has one seat for a game, and at one revision.

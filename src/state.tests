@@ -1,6 +1,6 @@
 // These tests break each rule in rules.stet on purpose. The routes never do, so nothing else would
 // notice if a rule were weakened.
-import ./seat { Booking }
+import ./seat { Attendance, Booking, Feedback }
 
 // Dee has been welcomed, and Tom hasn't. Dee's game has two revisions, and Hal hosts a
 // session for the first, which has one seat.
@@ -47,16 +47,15 @@ fn change_by(member: Str) -> Tx {
 }
 
 // Returns the name of the first rule that this edit breaks, or "".
-fn broken_by(member: Str, from: State? = none, make_edit: fn(edit State)) -> Text {
-  before = from else sample()
-  var after = copy before, tx = change_by(member)
-  make_edit(edit after)
-  saved_state.run_rules(before, after, edit tx)
-  if tx.broken_rule is some(rule) { "{rule.text()}" } else { "" }
+fn broken_by(member: Str, make_edit: fn(edit State)) -> Text {
+  sample().broken_by(member, make_edit)
 }
 
-fn State.edit_account(edit self, member: Str, change: fn(edit Account)) {
-  expect @accounts.update(member, change)
+fn State.broken_by(self, member: Str, make_edit: fn(edit State)) -> Text {
+  var after = copy self, tx = change_by(member)
+  make_edit(edit after)
+  saved_state.run_rules(self, after, edit tx)
+  if tx.broken_rule is some(rule) { "{rule.text()}" } else { "" }
 }
 
 test "an account is never closed" {
@@ -130,19 +129,63 @@ test "a tester is assigned their seat's revision, and never another" {
   rule = "a tester is assigned their seat's revision, and never another"
   expect broken_by("tom", state => state.force_booking("tom")) == ""
   expect broken_by("tom", state => state.force_booking("tom", revision: 2)) == rule
-  expect broken_by("tom", from: booked(), state => state.assignments.remove(("tom", "game")))
-    == rule
+  expect booked().broken_by("tom", state => state.assignments.remove(("tom", "game"))) == rule
 }
 
 test "only its tester takes or leaves a seat" {
   rule = "only its tester takes or leaves a seat"
   expect broken_by("dee", state => state.force_booking("tom")) == rule
-  expect broken_by("dee", from: booked(), state => state.edit_seat(it => it.booking = none)) == rule
-  expect broken_by("tom", from: booked(), state => state.edit_seat(it => it.booking = none)) == ""
+  expect booked().broken_by("dee", state => state.edit_seat(it => it.booking = none)) == rule
+  expect booked().broken_by("tom", state => state.edit_seat(it => it.booking = none)) == ""
 }
 
 test "no designer or host is their own tester" {
   member = each("dee", "hal")
   expect broken_by(member, state => state.force_booking(member))
     == "no designer or host is their own tester"
+}
+
+// Gives Tom's seat these marks, and moves its credit to him if `pays`.
+fn State.force_marks(edit self, attendance: Attendance, feedback: Feedback, pays: Bool = false) {
+  @edit_seat(it => it.booking = Booking {
+    ..(it.booking else panic("it's booked")),
+    attendance,
+    feedback,
+  })
+
+  if pays { @pay(@seat("seat")) }
+}
+
+fn marked(attendance: Attendance, feedback: Feedback, pays: Bool = false) -> State {
+  var state = booked()
+  state.force_marks(attendance, feedback, pays)
+  state
+}
+
+test "a credit is earned and spent only for a confirmed seat" {
+  attended = marked(:confirmed, :submitted("Fun."))
+  expect attended.broken_by(
+    "mod",
+    state => state.force_marks(:confirmed, :confirmed("Fun."), pays: true),
+  ) == ""
+  expect attended.broken_by("mod", state => state.edit_account("tom", it => it.earned += 1))
+    == "a tester earns one credit per confirmed seat"
+  expect attended.broken_by("mod", state => state.edit_account("dee", it => it.spent += 1))
+    == "a designer spends one credit per confirmed seat"
+}
+
+test "a settled seat never changes" {
+  paid = marked(:confirmed, :confirmed("Fun."), pays: true)
+  expect paid.broken_by("mod", state => state.force_marks(:confirmed, :confirmed("Dull.")))
+    == "a settled seat never changes"
+}
+
+test "each confirmation comes from the right person" {
+  expect booked().broken_by("hal", state => state.force_marks(:confirmed, :missing)) == ""
+  expect booked().broken_by(each("tom", "dee"), state => state.force_marks(:confirmed, :missing))
+    == "only the host confirms attendance"
+  expect booked().broken_by(
+    each("tom", "dee", "hal"),
+    state => state.force_marks(:unreported, :confirmed("Fun.")),
+  ) == "only an outside moderator confirms feedback"
 }

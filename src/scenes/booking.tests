@@ -70,7 +70,7 @@ test "a seat is hidden from other testers, and can't be left once the session st
     session = club.session(2)
     seat = take_seat(tom, session).text_at("id")
     expect tom.get("/me/seats").text_at("items.0.id") == seat
-    expect hal.get("/sessions/{session}/seats").text_at("items.0.tester") == "tom"
+    expect hal.get("/sessions/{session}/seats").text_at("items.0.booking.tester") == "tom"
     expect tia.get("/sessions/{session}/seats").status() == 403
     expect tia.get("/seats/{seat}").status() == 404
     expect leave(tia, seat).status() == 404

@@ -1,6 +1,6 @@
 // Helpers for the tests that run the real server on a simulated network, disk and clock.
 import json
-import server/scenarios { Reply, TestClient, anonymous, as_user, checkpoint }
+import server/scenarios { Reply, TestClient, anonymous, as_user, checkpoint, move_clock }
 import ../main
 
 pub fn with_server(scene: fn()) {
@@ -93,3 +93,30 @@ pub fn take_seat(tester: TestClient, session: Str) -> Reply {
 }
 
 pub fn leave(tester: TestClient, seat: Str) -> Reply { tester.post("/seats/{seat}/leave", "") }
+
+pub fn attend(host: TestClient, seat: Str, attended: Bool = true) -> Reply {
+  host.post("/seats/{seat}/attendance", json.object().put("attended", attended).finish())
+}
+
+// The feedback reads "NAME got lost".
+pub fn submit(tester: TestClient, seat: Str) -> Reply {
+  tester.post(
+    "/seats/{seat}/feedback",
+    json.object().put("text", "{tester.name} got lost").finish(),
+  )
+}
+
+pub fn confirm(moderator: TestClient, seat: Str) -> Reply {
+  moderator.post("/moderation/seats/{seat}/confirm-feedback", "")
+}
+
+pub fn reject(moderator: TestClient, seat: Str) -> Reply {
+  moderator.post("/moderation/seats/{seat}/reject-feedback", `{"reason":"Say where."}`)
+}
+
+// Tom takes the only seat at a session, which then starts. Returns the seat's id.
+pub fn Club.played_seat(self) -> Text {
+  seat = take_seat(@tom, @session(1)).text_at("id")
+  move_clock(1h)
+  seat
+}

@@ -1,0 +1,53 @@
+// A seat as it's sent to someone who may see it.
+import json { Json }
+import ./access
+import ./seat { Actor, Attendance, Booking, Feedback, Seat, Status }
+import ./state { State }
+
+pub data SeatView {
+  id: Text,
+  session: Text,
+  prototype: Text,
+  revision: Int,
+  starts: Moment,
+  status: Status,
+  booking: BookingView?,
+}
+
+pub SeatView is Json
+
+pub data BookingView { tester: Text, attendance: Attendance, feedback: FeedbackView }
+pub type FeedbackStatus = missing | submitted | confirmed | rejected
+pub data FeedbackView { status: FeedbackStatus, text: Text? = none, reason: Text? = none }
+
+pub fn view(state: State, viewer: Actor, id: Str, seat: Seat) -> SeatView {
+  SeatView {
+    id,
+    session: seat.session,
+    prototype: seat.terms.prototype,
+    revision: seat.terms.revision,
+    starts: seat.terms.starts,
+    status: seat.status(),
+    booking: seat.booking.map(booking => {
+      booking_view(state, booking, shows_feedback: access.may_read_feedback(viewer, seat))
+    }),
+  }
+}
+
+fn booking_view(state: State, booking: Booking, shows_feedback: Bool) -> BookingView {
+  feedback = feedback_view(booking.feedback)
+  BookingView {
+    tester: state.account(booking.tester).name,
+    attendance: booking.attendance,
+    feedback: if shows_feedback { feedback } else { FeedbackView { status: feedback.status } },
+  }
+}
+
+fn feedback_view(feedback: Feedback) -> FeedbackView {
+  match feedback {
+    :missing => FeedbackView { status: :missing }
+    :submitted(text) => FeedbackView { status: :submitted, text }
+    :confirmed(text) => FeedbackView { status: :confirmed, text }
+    :rejected(text, reason) => FeedbackView { status: :rejected, text, reason }
+  }
+}
