@@ -3,8 +3,8 @@ import server/access_test { Customer }
 import server/request_search
 import server/scenarios { move_clock }
 import ./scenes/helpers {
-  add_prototype, attend, confirm, leave, log_in, offer, rulebook, sign_up, submit, take_seat,
-  welcome, with_server,
+  add_prototype, attend, cancel, confirm, leave, log_in, offer, rulebook, sign_up, submit,
+  take_seat, welcome, with_server,
 }
 
 with scenarios
@@ -22,6 +22,8 @@ fn set_up_customer(name: Str) -> Customer {
   for at, seat in seats { expect submit(testers[at], seat).status() == 200 }
   expect attend(owner, seats[0]).status() == 200
   expect confirm(admin, seats[0]).text_at("status") == "paid"
+
+  expect cancel(owner, offer(owner, game, 1).text_at("id")).status() == 200
 
   // The tester spends that credit on a session that's still to come.
   upcoming = offer(testers[0], add_prototype(testers[0]), 1, starts_in: 24h).text_at("id")

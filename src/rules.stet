@@ -154,6 +154,14 @@ pub State is saved_state.Stored {
     kept_stays_settled = tx.keeps_rule("a settled seat never changes", stays_settled)
     proved require kept_stays_settled
 
+    one_outcome = seats.all_changes(before.seats, (_, _, now) => {
+      seat = now else return true
+      seat.refund is none or not has_both_confirmations(seat)
+    })
+
+    kept_one_outcome = tx.keeps_rule("no seat is both paid and refunded", one_outcome)
+    proved require kept_one_outcome
+
     host_confirms = seats.all_changes(before.seats, (_, was, now) => {
       seat = now else return true
       has_attended(was) or not has_attended(seat) or tx.user_id == seat.terms.host
@@ -181,7 +189,7 @@ fn has_good_feedback(seat: Seat?) -> Bool { seat?.booking?.feedback is some(:con
 
 fn has_both_confirmations(seat: Seat) -> Bool { has_attended(seat) and has_good_feedback(seat) }
 
-fn is_settled(seat: Seat) -> Bool { has_both_confirmations(seat) }
+fn is_settled(seat: Seat) -> Bool { has_both_confirmations(seat) or seat.refund is not none }
 
 fn is_outside_moderator(tx: Tx, seat: Seat) -> Bool {
   tx.role >= access.moderator_role

@@ -20,18 +20,23 @@ pub data Booking {
   feedback: Feedback = :missing,
 }
 
+// Why a seat's credit went back to the designer.
+pub type Refund = | canceled
+
 // A seat is worth one credit, which is held from when it's offered until the seat is settled.
-pub data Seat { session: Text, terms: Terms, booking: Booking? = none }
+pub data Seat { session: Text, terms: Terms, booking: Booking? = none, refund: Refund? = none }
 
 pub table Status | is_settled: Bool {
   open           | false
   taken          | false
+  refunded       | true
   paid           | true
 }
 
 // The status isn't stored. A seat is paid by having both confirmations, so their order can't
 // matter.
 pub fn Seat.status(self) -> Status {
+  if @refund is not none { return :refunded }
   booking = @booking else return :open
   if booking.attendance == :confirmed and booking.feedback is :confirmed(_) {
     :paid
@@ -56,6 +61,7 @@ pub fn Seat.needs_moderator(self) -> Bool {
 pub type Action =
   | book
   | leave
+  | cancel
   | confirm_attendance
   | report_absence
   | submit_feedback(Report)
@@ -66,6 +72,7 @@ pub table Refusal   | status: u16 | message: Literal {
   own_session       | 403         | "You can't test your own game, or at a session that you host."
   not_tester        | 403         | "Only the seat's tester can do that."
   not_host          | 403         | "Only the session's host can do that."
+  not_organizer     | 403         | "Only the session's designer or host can do that."
   not_impartial     | 403         | "That takes a moderator who has no part in the seat."
   settled           | 409         | "The seat has been settled."
   started           | 409         | "The session has started."
@@ -88,6 +95,7 @@ pub fn Seat.after(self, actor: Actor, action: Action, now: Moment) -> Seat {
       next.booking = Booking { tester: actor.id }
     }
     :leave => next.booking = none
+    :cancel => next.refund = :canceled
     :confirm_attendance => next.booked().report(:confirmed)
     :report_absence => next.booked().report(:absent)
     :submit_feedback(report) => next.booked().submit(report)
@@ -102,6 +110,7 @@ fn Seat.wrong_person(self, actor: Actor, action: Action) -> Refusal? {
   (is_allowed, refusal) = match action {
     :book => (not @terms.is_organizer(actor.id), Refusal.own_session)
     :leave | :submit_feedback(_) => (@is_tester(actor.id), Refusal.not_tester)
+    :cancel => (@terms.is_organizer(actor.id), Refusal.not_organizer)
     :confirm_attendance | :report_absence => (actor.id == @terms.host, Refusal.not_host)
     :confirm_feedback | :reject_feedback(_) => (@may_be_judged_by(actor), Refusal.not_impartial)
   }
@@ -112,7 +121,7 @@ fn Seat.wrong_person(self, actor: Actor, action: Action) -> Refusal? {
 fn Seat.wrong_time(self, action: Action, now: Moment) -> Refusal? {
   if @status().is_settled { return :settled }
   match action {
-    :book | :leave => if @has_started(now) { :started } else { none }
+    :book | :leave | :cancel => if @has_started(now) { :started } else { none }
     :confirm_attendance
       | :report_absence
       | :submit_feedback(_)

@@ -1,7 +1,7 @@
 // A seat as it's sent to someone who may see it.
 import json { Json }
 import ./access
-import ./seat { Actor, Attendance, Booking, Feedback, Seat, Status }
+import ./seat { Actor, Attendance, Booking, Feedback, Refund, Seat, Status }
 import ./state { State }
 
 pub data SeatView {
@@ -11,6 +11,7 @@ pub data SeatView {
   revision: Int,
   starts: Moment,
   status: Status,
+  refund: Refund?,
   booking: BookingView?,
 }
 
@@ -28,6 +29,7 @@ pub fn view(state: State, viewer: Actor, id: Str, seat: Seat) -> SeatView {
     revision: seat.terms.revision,
     starts: seat.terms.starts,
     status: seat.status(),
+    refund: seat.refund,
     booking: seat.booking.map(booking => {
       booking_view(state, booking, shows_feedback: access.may_read_feedback(viewer, seat))
     }),

@@ -10,6 +10,7 @@ import ./texts { Note }
 
 pub fn add_routes(edit router: http.Router<Text>) {
   router.write("POST /sessions", offer)
+  router.write("POST /sessions/:id/cancel", cancel)
   router.read("GET /sessions", list_upcoming)
   router.read("GET /sessions/:id", show)
   router.read("GET /me/sessions", list_own)
@@ -28,6 +29,7 @@ data SessionView is Json {
   place: Text,
   seats: Int,
   open_seats: Int,
+  is_canceled: Bool,
 }
 
 fn view(state: State, id: Str, session: Session) -> SessionView {
@@ -46,6 +48,7 @@ fn view(state: State, id: Str, session: Session) -> SessionView {
     place: session.place,
     seats: seats.size,
     open_seats: seats.count(seat => seat.status() == :open),
+    is_canceled: session.is_canceled,
   }
 }
 
@@ -71,6 +74,13 @@ fn offer(caller: SignedIn<Text>, request: Request, new: Offer) -> Response {
 
     id = state.offer_session(edit tx, Session { terms, place: new.place }, new.seats)
     Created(view(state, id, state.session(id))).respond()
+  })
+}
+
+fn cancel(caller: SignedIn<Text>, request: Request, id: Str) -> Response {
+  database.write(request, caller, (state, tx) => {
+    state.cancel_session(tx, id)
+    http.json_of(200, view(state, id, state.session(id)))
   })
 }
 

@@ -29,7 +29,7 @@ pub PrototypeIndexes is store.Indexes<Text, Prototype> {
 pub data Revision { rulebook: Rulebook }
 
 pub type SeatCount = Int where 1 <= it <= 20
-pub data Session { terms: Terms, place: Note }
+pub data Session { terms: Terms, place: Note, is_canceled: Bool = false }
 
 // An organizer is a session's designer or its host.
 pub data SessionIndexes {
@@ -41,7 +41,7 @@ pub data SessionIndexes {
 pub SessionIndexes is store.Indexes<Text, Session> {
   fn add_keys(edit self, _id: Text, session: Session) {
     Terms { designer, host, starts, .. } = session.terms
-    @starts.add(starts)
+    if not session.is_canceled { @starts.add(starts) }
     @designer.add(designer)
     @organizer.add(designer)
     if host != designer { @organizer.add(host) }
@@ -185,14 +185,25 @@ fn State.offer_seat(edit self, id: Str, seat: Seat) {
   @seats.insert(id, seat)
 }
 
+// Each seat decides whether the caller may cancel it, and if one refuses, nothing is saved.
+pub fn State.cancel_session(edit self, tx: Tx, id: Str) {
+  session = error.found(@sessions.get(id))
+  for seat in @seat_ids(id) { @act_on_seat(tx, seat, :cancel) }
+  @sessions.put(id, Session { ..session, is_canceled: true })
+}
+
 // ## Seats
 
 pub fn State.seat(self, id: Str) -> Seat { @seats.get(id) else panic("a seat is never removed") }
 
+fn State.seat_ids(self, session: Str) -> List<Text> {
+  @seats.all_with_key(it => it.session, session).keys()
+}
+
 // Seats go to whoever asks first. Returns the id of the one that they got.
 pub fn State.take_seat(edit self, tx: Tx, session: Str) -> Text {
   if not @sessions.has(session) { fail error.not_found() }
-  ids = @seats.all_with_key(it => it.session, session).keys()
+  ids = @seat_ids(session)
   id = ids.first_where(each_id => @seat(each_id).status() == :open)
     else fail error.conflict("The session has no open seat.", code: "no_open_seat")
   @act_on_seat(tx, id, :book)
@@ -209,7 +220,11 @@ pub fn State.act_on_seat(edit self, tx: Tx, id: Str, action: Action) {
   @seats.put(id, seat)
 
   // A settled seat refuses every action, so if this one is settled, it has only just been.
-  if seat.status() == :paid { @pay(seat) }
+  match seat.status() {
+    :paid => @pay(seat)
+    :refunded => @edit_account(seat.terms.designer, account => account.held -= 1)
+    :open | :taken => {}
+  }
 }
 
 fn State.pay(edit self, seat: Seat) {
@@ -225,7 +240,8 @@ fn State.pay(edit self, seat: Seat) {
 // A playtest is only blind once, so a tester has one seat for a game, and at one revision.
 fn State.assign(edit self, tester: Str, seat: Str, terms: Terms) {
   if @assignments.get((tester, terms.prototype)) is some(earlier) {
-    if @seat(earlier.seat).is_tester(tester) {
+    last_seat = @seat(earlier.seat)
+    if last_seat.is_tester(tester) and last_seat.refund != :canceled {
       fail error.conflict("You've already had a seat for this game.", code: "already_seated")
     }
 

@@ -1,6 +1,6 @@
 // These tests break each rule in rules.stet on purpose. The routes never do, so nothing else would
 // notice if a rule were weakened.
-import ./seat { Attendance, Booking, Feedback }
+import ./seat { Attendance, Booking, Feedback, Refund }
 
 // Dee has been welcomed, and Tom hasn't. Dee's game has two revisions, and Hal hosts a
 // session for the first, which has one seat.
@@ -188,4 +188,17 @@ test "each confirmation comes from the right person" {
     each("tom", "dee", "hal"),
     state => state.force_marks(:unreported, :confirmed("Fun.")),
   ) == "only an outside moderator confirms feedback"
+}
+
+fn State.force_refund(edit self, refund: Refund) {
+  @edit_seat(it => it.refund = refund)
+  @edit_account("dee", it => it.held -= 1)
+}
+
+test "no seat is both paid and refunded" {
+  expect booked().broken_by("dee", state => state.force_refund(:canceled)) == ""
+  expect marked(:confirmed, :submitted("Fun.")).broken_by("mod", state => {
+    state.force_marks(:confirmed, :confirmed("Fun."), pays: true)
+    state.edit_seat(it => it.refund = :canceled)
+  }) == "no seat is both paid and refunded"
 }

@@ -120,3 +120,7 @@ pub fn Club.played_seat(self) -> Text {
   move_clock(1h)
   seat
 }
+
+pub fn cancel(organizer: TestClient, session: Str) -> Reply {
+  organizer.post("/sessions/{session}/cancel", "")
+}
