@@ -1,6 +1,9 @@
 // The life of one seat: who may do what to it, and when. Nothing here reads the store or the clock.
 import ./texts { Note, Report }
 
+// How long a tester has for each move that's theirs.
+const grace = 168h
+
 // What a session was offered on. They never change, and each of its seats has a copy.
 pub data Terms { designer: Text, host: Text, prototype: Text, revision: Int, starts: Moment }
 
@@ -14,14 +17,16 @@ pub type Feedback =
   | confirmed(Report)
   | rejected(report: Report, reason: Note)
 
+// The deadline only counts while the next move is the tester's. See `Seat.expiry`.
 pub data Booking {
   tester: Text,
+  deadline: Moment,
   attendance: Attendance = :unreported,
   feedback: Feedback = :missing,
 }
 
 // Why a seat's credit went back to the designer.
-pub type Refund = | canceled
+pub type Refund = canceled | unfilled | no_show | no_feedback
 
 // A seat is worth one credit, which is held from when it's offered until the seat is settled.
 pub data Seat { session: Text, terms: Terms, booking: Booking? = none, refund: Refund? = none }
@@ -45,6 +50,22 @@ pub fn Seat.status(self) -> Status {
   }
 }
 
+pub data Expiry { at: Moment, refund: Refund }
+
+// When the credit goes back to the designer if nothing more happens. A seat that's waiting only for
+// its host or a moderator never expires.
+pub fn Seat.expiry(self) -> Expiry? {
+  if @status().is_settled { return none }
+  booking = @booking else return Expiry { at: @terms.starts, refund: :unfilled }
+  if booking.attendance == :absent { return Expiry { at: booking.deadline, refund: :no_show } }
+  match booking.feedback {
+    :missing | :rejected(_, _) => Expiry { at: booking.deadline, refund: :no_feedback }
+    :submitted(_) | :confirmed(_) => none
+  }
+}
+
+fn Seat.has_expired(self, now: Moment) -> Bool { @expiry() is some(expiry) and now >= expiry.at }
+
 pub fn Seat.is_tester(self, member: Str) -> Bool { @booking?.tester == member }
 
 pub data Actor { id: Text, is_moderator: Bool = false }
@@ -67,6 +88,7 @@ pub type Action =
   | submit_feedback(Report)
   | confirm_feedback
   | reject_feedback(Note)
+  | expire
 
 pub table Refusal   | status: u16 | message: Literal {
   own_session       | 403         | "You can't test your own game, or at a session that you host."
@@ -77,6 +99,8 @@ pub table Refusal   | status: u16 | message: Literal {
   settled           | 409         | "The seat has been settled."
   started           | 409         | "The session has started."
   not_started       | 409         | "The session hasn't started."
+  too_late          | 409         | "The seat's deadline has passed."
+  not_due           | 409         | "The seat hasn't expired."
   not_open          | 409         | "That seat is taken."
   not_taken         | 409         | "Nobody has taken that seat."
   already_reported  | 409         | "The tester's attendance has been reported."
@@ -92,15 +116,22 @@ pub fn Seat.after(self, actor: Actor, action: Action, now: Moment) -> Seat {
   match action {
     :book => {
       if @booking is not none { fail Refusal.not_open }
-      next.booking = Booking { tester: actor.id }
+      next.booking = Booking { tester: actor.id, deadline: @terms.starts + grace }
     }
     :leave => next.booking = none
     :cancel => next.refund = :canceled
     :confirm_attendance => next.booked().report(:confirmed)
-    :report_absence => next.booked().report(:absent)
+    :report_absence => {
+      next.booked().report(:absent)
+      next.booked().allow_time(now)
+    }
     :submit_feedback(report) => next.booked().submit(report)
     :confirm_feedback => next.booked().review(none)
-    :reject_feedback(reason) => next.booked().review(reason)
+    :reject_feedback(reason) => {
+      next.booked().review(reason)
+      next.booked().allow_time(now)
+    }
+    :expire => next.refund = @expiry()?.refund
   }
 
   next
@@ -113,6 +144,7 @@ fn Seat.wrong_person(self, actor: Actor, action: Action) -> Refusal? {
     :cancel => (@terms.is_organizer(actor.id), Refusal.not_organizer)
     :confirm_attendance | :report_absence => (actor.id == @terms.host, Refusal.not_host)
     :confirm_feedback | :reject_feedback(_) => (@may_be_judged_by(actor), Refusal.not_impartial)
+    :expire => return none
   }
 
   if is_allowed { none } else { refusal }
@@ -123,10 +155,15 @@ fn Seat.wrong_time(self, action: Action, now: Moment) -> Refusal? {
   match action {
     :book | :leave | :cancel => if @has_started(now) { :started } else { none }
     :confirm_attendance
-      | :report_absence
-      | :submit_feedback(_)
-      | :confirm_feedback
-      | :reject_feedback(_) => if @has_started(now) { none } else { :not_started }
+        | :report_absence
+        | :submit_feedback(_)
+        | :confirm_feedback
+        | :reject_feedback(_) => {
+      // The job that expires seats may be running late.
+      if @has_expired(now) { return :too_late }
+      if @has_started(now) { none } else { :not_started }
+    }
+    :expire => if @has_expired(now) { none } else { :not_due }
   }
 }
 
@@ -155,3 +192,6 @@ fn Booking.review(edit self, objection: Note?) {
   :submitted(report) = @feedback else fail Refusal.nothing_to_review
   @feedback = if objection is some(reason) { :rejected(report, reason) } else { :confirmed(report) }
 }
+
+// Gives the tester the whole grace period to answer something that went against them.
+fn Booking.allow_time(edit self, now: Moment) { @deadline = max(@deadline, now + grace) }

@@ -12,6 +12,7 @@ pub data SeatView {
   starts: Moment,
   status: Status,
   refund: Refund?,
+  expires: Moment?,
   booking: BookingView?,
 }
 
@@ -30,6 +31,7 @@ pub fn view(state: State, viewer: Actor, id: Str, seat: Seat) -> SeatView {
     starts: seat.terms.starts,
     status: seat.status(),
     refund: seat.refund,
+    expires: seat.expiry()?.at,
     booking: seat.booking.map(booking => {
       booking_view(state, booking, shows_feedback: access.may_read_feedback(viewer, seat))
     }),

@@ -2,12 +2,14 @@
 import error
 import json { Json }
 import server/http { Created, Reply, Request, Response, SignedIn }
+import server/jobs
+import server/saved_state { Tx }
 import server/verbs { Verbs }
 import ./access { Moderator }
 import ./paging { Listing, Wanted }
 import ./seat { Action }
 import ./seat_views { SeatView, view }
-import ./state { database }
+import ./state { database, State }
 import ./texts { Note, Report }
 
 pub fn add_routes(edit router: http.Router<Text>) {
@@ -21,7 +23,10 @@ pub fn add_routes(edit router: http.Router<Text>) {
   router.read("GET /moderation/seats", list_for_moderator)
   router.write("POST /moderation/seats/:id/confirm-feedback", confirm_feedback)
   router.write("POST /moderation/seats/:id/reject-feedback", reject_feedback)
+  router.background(() => jobs.when_due(database, s => s.seats.times(it => it.expires), expire))
 }
+
+fn expire(edit state: State, edit tx: Tx, id: Str) { state.act_on_seat(tx, id, :expire) }
 
 // ## Reading
 

@@ -52,6 +52,7 @@ pub data SeatIndexes {
   session: store.Index<Text>,
   tester: store.Index<Text>,
   needing_moderator: store.Index<Moment>,  // by when the session started
+  expires: store.Due,
 }
 
 pub SeatIndexes is store.Indexes<Text, Seat> {
@@ -59,6 +60,7 @@ pub SeatIndexes is store.Indexes<Text, Seat> {
     @session.add(seat.session)
     if seat.booking is some(booking) { @tester.add(booking.tester) }
     if seat.needs_moderator() { @needing_moderator.add(seat.terms.starts) }
+    @expires.add(seat.expiry()?.at)
   }
 }
 

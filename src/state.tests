@@ -121,7 +121,7 @@ test "a session and its seats keep their terms" {
 }
 
 fn State.force_booking(edit self, tester: Str, revision: Int = 1) {
-  @edit_seat(it => it.booking = Booking { tester })
+  @edit_seat(it => it.booking = Booking { tester, deadline: Moment.epoch() + 169h })
   @assignments.put((tester, "game"), Assignment { revision, seat: "seat" })
 }
 

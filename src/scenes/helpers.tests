@@ -1,6 +1,6 @@
 // Helpers for the tests that run the real server on a simulated network, disk and clock.
 import json
-import server/scenarios { Reply, TestClient, anonymous, as_user, checkpoint, move_clock }
+import server/scenarios { Reply, TestClient, anonymous, as_user, checkpoint, move_clock, wait }
 import ../main
 
 pub fn with_server(scene: fn()) {
@@ -123,4 +123,10 @@ pub fn Club.played_seat(self) -> Text {
 
 pub fn cancel(organizer: TestClient, session: Str) -> Reply {
   organizer.post("/sessions/{session}/cancel", "")
+}
+
+// Moves the clock on, and gives the server a moment to notice.
+pub fn pass(time: Duration) {
+  move_clock(time)
+  wait(5s)
 }

@@ -1,5 +1,7 @@
-import server/scenarios { move_clock }
-import ./helpers { Club, attend, balance, cancel, refusal, take_seat, with_club }
+import server/scenarios { day, kill, move_clock, start, wait }
+import ./helpers {
+  Club, attend, balance, cancel, confirm, pass, refusal, reject, submit, take_seat, with_club,
+}
 
 with scenarios
 
@@ -32,5 +34,78 @@ test "a session that has started can't be canceled, even if the clock is then se
     move_clock(-1h)
     expect refusal(cancel(dee, session)) == "409 started"
     expect balance(dee) == (4, 1)
+  })
+}
+
+test "seats that nobody took are refunded when the session starts" {
+  with_club(club => {
+    session = club.session(3)
+    expect take_seat(club.tom, session).status() == 201
+    pass(59m)
+    expect balance(club.dee) == (2, 3)
+    pass(1m)
+    expect balance(club.dee) == (4, 1)
+    expect club.dee.get("/sessions/{session}/seats").text_at("items.1.refund") == "unfilled"
+  })
+}
+
+test "a no-show is refunded a week after the host's report, even if the server was down" {
+  with_club(club => {
+    Club { admin, dee, hal, tom, .. } = club
+    seat = club.played_seat()
+    expect submit(tom, seat).status() == 200 and confirm(admin, seat).status() == 200
+    pass(day * 3)
+    expect attend(hal, seat, false).status() == 200
+    pass(day * 7 - 1m)
+    expect balance(dee) == (4, 1)
+
+    kill()
+    move_clock(1m)
+    start([])
+    wait(5s)
+    expect balance(dee) == (5, 0) and balance(tom) == (0, 0)
+    expect tom.get("/seats/{seat}").text_at("refund") == "no_show"
+    expect refusal(attend(hal, seat)) == "409 settled"
+  })
+}
+
+test "a host can correct an absence, but can't take back a confirmation" {
+  with_club(club => {
+    seat = club.played_seat()
+    expect attend(club.hal, seat, false).status() == 200
+    expect refusal(attend(club.hal, seat, false)) == "409 already_reported"
+    expect attend(club.hal, seat).text_at("booking.attendance") == "confirmed"
+    expect refusal(attend(club.hal, seat, false)) == "409 already_reported"
+  })
+}
+
+test "a tester has a week to send feedback, and a week to rewrite it" {
+  is_rejected = each(true, false)
+  with_club(club => {
+    Club { admin, dee, hal, tom, .. } = club
+    seat = club.played_seat()
+    expect attend(hal, seat).status() == 200
+    if is_rejected {
+      expect submit(tom, seat).status() == 200
+      pass(day * 10)
+      expect reject(admin, seat).status() == 200
+    }
+
+    pass(day * 7 - 1m)
+    expect balance(dee) == (4, 1)
+    pass(1m)
+    expect tom.get("/seats/{seat}").text_at("refund") == "no_feedback"
+    expect balance(dee) == (5, 0)
+  })
+}
+
+test "a slow host or moderator doesn't cost the tester their credit" {
+  with_club(club => {
+    seat = club.played_seat()
+    expect submit(club.tom, seat).status() == 200
+    pass(day * 10)
+    expect confirm(club.admin, seat).status() == 200
+    pass(day * 10)
+    expect attend(club.hal, seat).text_at("status") == "paid"
   })
 }
