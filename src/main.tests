@@ -3,7 +3,7 @@ import server/access_test { Customer }
 import server/request_search
 import server/scenarios { move_clock }
 import ./scenes/helpers {
-  add_prototype, attend, cancel, confirm, leave, log_in, offer, rulebook, sign_up, submit,
+  add_prototype, attend, cancel, confirm, dispute, leave, log_in, offer, rulebook, sign_up, submit,
   take_seat, welcome, with_server,
 }
 
@@ -22,6 +22,7 @@ fn set_up_customer(name: Str) -> Customer {
   for at, seat in seats { expect submit(testers[at], seat).status() == 200 }
   expect attend(owner, seats[0]).status() == 200
   expect confirm(admin, seats[0]).text_at("status") == "paid"
+  expect dispute(testers[1], seats[1]).status() == 200
 
   expect cancel(owner, offer(owner, game, 1).text_at("id")).status() == 200
 

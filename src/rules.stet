@@ -164,10 +164,14 @@ pub State is saved_state.Stored {
 
     host_confirms = seats.all_changes(before.seats, (_, was, now) => {
       seat = now else return true
-      has_attended(was) or not has_attended(seat) or tx.user_id == seat.terms.host
+      has_attended(was)
+        or not has_attended(seat)
+        or tx.user_id == seat.terms.host
+        or (is_disputed(was) and is_outside_moderator(tx, seat))
     })
 
-    kept_host_confirms = tx.keeps_rule("only the host confirms attendance", host_confirms)
+    kept_host_confirms =
+      tx.keeps_rule("only the host or a ruling confirms attendance", host_confirms)
     proved require kept_host_confirms
 
     outsider_confirms = seats.all_changes(before.seats, (_, was, now) => {
@@ -178,6 +182,17 @@ pub State is saved_state.Stored {
     kept_outsider_confirms =
       tx.keeps_rule("only an outside moderator confirms feedback", outsider_confirms)
     proved require kept_outsider_confirms
+
+    outsider_decides = seats.all_changes(before.seats, (_, was, now) => {
+      seat = now else return true
+      not is_disputed(was)
+        or (is_disputed(seat) and not is_settled(seat))
+        or is_outside_moderator(tx, seat)
+    })
+
+    kept_outsider_decides =
+      tx.keeps_rule("only an outside moderator ends a dispute", outsider_decides)
+    proved require kept_outsider_decides
   }
 }
 
@@ -190,6 +205,10 @@ fn has_good_feedback(seat: Seat?) -> Bool { seat?.booking?.feedback is some(:con
 fn has_both_confirmations(seat: Seat) -> Bool { has_attended(seat) and has_good_feedback(seat) }
 
 fn is_settled(seat: Seat) -> Bool { has_both_confirmations(seat) or seat.refund is not none }
+
+fn is_disputed(seat: Seat?) -> Bool {
+  seat?.booking?.dispute is some(dispute) and dispute.ruling is none
+}
 
 fn is_outside_moderator(tx: Tx, seat: Seat) -> Bool {
   tx.role >= access.moderator_role

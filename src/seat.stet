@@ -17,16 +17,21 @@ pub type Feedback =
   | confirmed(Report)
   | rejected(report: Report, reason: Note)
 
+pub type Party = tester | designer
+pub data Ruling { winner: Party, reason: Note }
+pub data Dispute { raised_by: Party, reason: Note, ruling: Ruling? = none }
+
 // The deadline only counts while the next move is the tester's. See `Seat.expiry`.
 pub data Booking {
   tester: Text,
   deadline: Moment,
   attendance: Attendance = :unreported,
   feedback: Feedback = :missing,
+  dispute: Dispute? = none,
 }
 
 // Why a seat's credit went back to the designer.
-pub type Refund = canceled | unfilled | no_show | no_feedback
+pub type Refund = canceled | unfilled | no_show | no_feedback | ruling
 
 // A seat is worth one credit, which is held from when it's offered until the seat is settled.
 pub data Seat { session: Text, terms: Terms, booking: Booking? = none, refund: Refund? = none }
@@ -34,6 +39,7 @@ pub data Seat { session: Text, terms: Terms, booking: Booking? = none, refund: R
 pub table Status | is_settled: Bool {
   open           | false
   taken          | false
+  disputed       | false
   refunded       | true
   paid           | true
 }
@@ -43,11 +49,8 @@ pub table Status | is_settled: Bool {
 pub fn Seat.status(self) -> Status {
   if @refund is not none { return :refunded }
   booking = @booking else return :open
-  if booking.attendance == :confirmed and booking.feedback is :confirmed(_) {
-    :paid
-  } else {
-    :taken
-  }
+  if booking.attendance == :confirmed and booking.feedback is :confirmed(_) { return :paid }
+  if booking.dispute is some(dispute) and dispute.ruling is none { :disputed } else { :taken }
 }
 
 pub data Expiry { at: Moment, refund: Refund }
@@ -55,7 +58,7 @@ pub data Expiry { at: Moment, refund: Refund }
 // When the credit goes back to the designer if nothing more happens. A seat that's waiting only for
 // its host or a moderator never expires.
 pub fn Seat.expiry(self) -> Expiry? {
-  if @status().is_settled { return none }
+  if @status() is :paid | :refunded | :disputed { return none }
   booking = @booking else return Expiry { at: @terms.starts, refund: :unfilled }
   if booking.attendance == :absent { return Expiry { at: booking.deadline, refund: :no_show } }
   match booking.feedback {
@@ -76,7 +79,7 @@ pub fn Seat.may_be_judged_by(self, actor: Actor) -> Bool {
 }
 
 pub fn Seat.needs_moderator(self) -> Bool {
-  @status() == :taken and @booking?.feedback is some(:submitted(_))
+  @status() == :disputed or (@status() == :taken and @booking?.feedback is some(:submitted(_)))
 }
 
 pub type Action =
@@ -88,6 +91,8 @@ pub type Action =
   | submit_feedback(Report)
   | confirm_feedback
   | reject_feedback(Note)
+  | dispute(Note)
+  | decide(Ruling)
   | expire
 
 pub table Refusal   | status: u16 | message: Literal {
@@ -95,6 +100,7 @@ pub table Refusal   | status: u16 | message: Literal {
   not_tester        | 403         | "Only the seat's tester can do that."
   not_host          | 403         | "Only the session's host can do that."
   not_organizer     | 403         | "Only the session's designer or host can do that."
+  not_party         | 403         | "Only the seat's tester or designer can dispute it."
   not_impartial     | 403         | "That takes a moderator who has no part in the seat."
   settled           | 409         | "The seat has been settled."
   started           | 409         | "The session has started."
@@ -106,6 +112,9 @@ pub table Refusal   | status: u16 | message: Literal {
   already_reported  | 409         | "The tester's attendance has been reported."
   already_submitted | 409         | "The feedback has been submitted."
   nothing_to_review | 409         | "No feedback is waiting for review."
+  in_dispute        | 409         | "The seat is waiting for a moderator's ruling."
+  already_disputed  | 409         | "A seat can only be disputed once."
+  not_disputed      | 409         | "The seat has no open dispute."
 }
 
 // Returns the seat as it is after the action, or fails with a Refusal.
@@ -131,6 +140,17 @@ pub fn Seat.after(self, actor: Actor, action: Action, now: Moment) -> Seat {
       next.booked().review(reason)
       next.booked().allow_time(now)
     }
+    :dispute(reason) => {
+      raised_by: Party = if @is_tester(actor.id) { :tester } else { :designer }
+      next.booked().open_dispute(Dispute { raised_by, reason })
+    }
+    :decide(ruling) => {
+      next.booked().close_dispute(ruling)
+      match ruling.winner {
+        :tester => next.booked().uphold(now)
+        :designer => next.refund = :ruling
+      }
+    }
     :expire => next.refund = @expiry()?.refund
   }
 
@@ -143,7 +163,9 @@ fn Seat.wrong_person(self, actor: Actor, action: Action) -> Refusal? {
     :leave | :submit_feedback(_) => (@is_tester(actor.id), Refusal.not_tester)
     :cancel => (@terms.is_organizer(actor.id), Refusal.not_organizer)
     :confirm_attendance | :report_absence => (actor.id == @terms.host, Refusal.not_host)
-    :confirm_feedback | :reject_feedback(_) => (@may_be_judged_by(actor), Refusal.not_impartial)
+    :dispute(_) => (@is_tester(actor.id) or actor.id == @terms.designer, Refusal.not_party)
+    :confirm_feedback | :reject_feedback(_) | :decide(_) =>
+      (@may_be_judged_by(actor), Refusal.not_impartial)
     :expire => return none
   }
 
@@ -154,24 +176,28 @@ fn Seat.wrong_time(self, action: Action, now: Moment) -> Refusal? {
   if @status().is_settled { return :settled }
   match action {
     :book | :leave | :cancel => if @has_started(now) { :started } else { none }
-    :confirm_attendance
-        | :report_absence
-        | :submit_feedback(_)
-        | :confirm_feedback
-        | :reject_feedback(_) => {
-      // The job that expires seats may be running late.
-      if @has_expired(now) { return :too_late }
-      if @has_started(now) { none } else { :not_started }
+    :submit_feedback(_) | :dispute(_) => @out_of_play(now)
+    :confirm_attendance | :report_absence | :confirm_feedback | :reject_feedback(_) => {
+      if @status() == :disputed { :in_dispute } else { @out_of_play(now) }
     }
+    :decide(_) => if @status() == :disputed { none } else { :not_disputed }
     :expire => if @has_expired(now) { none } else { :not_due }
   }
+}
+
+fn Seat.out_of_play(self, now: Moment) -> Refusal? {
+  // The job that expires seats may be running late.
+  if @has_expired(now) { return :too_late }
+  if @has_started(now) { none } else { :not_started }
 }
 
 // Once anything is on record it stays started, even if the clock is set back.
 fn Seat.has_started(self, now: Moment) -> Bool {
   now >= @terms.starts
     or (@booking is some(booking)
-      and (booking.attendance != :unreported or booking.feedback is not :missing))
+      and (booking.attendance != :unreported
+        or booking.feedback is not :missing
+        or booking.dispute is not none))
 }
 
 fn Seat.booked(self) -> edit Booking fails Refusal { @booking else fail Refusal.not_taken }
@@ -191,6 +217,24 @@ fn Booking.submit(edit self, report: Report) {
 fn Booking.review(edit self, objection: Note?) {
   :submitted(report) = @feedback else fail Refusal.nothing_to_review
   @feedback = if objection is some(reason) { :rejected(report, reason) } else { :confirmed(report) }
+}
+
+fn Booking.open_dispute(edit self, dispute: Dispute) {
+  if @dispute is not none { fail Refusal.already_disputed }
+  @dispute = dispute
+}
+
+fn Booking.close_dispute(edit self, ruling: Ruling) {
+  edit dispute = @dispute else panic("only a disputed seat can be decided")
+  dispute.ruling = ruling
+}
+
+// A ruling doesn't confirm feedback, which may have arrived since the moderator looked. It sends
+// rejected feedback back for review.
+fn Booking.uphold(edit self, now: Moment) {
+  @attendance = :confirmed
+  if @feedback is :rejected(report, _) { @feedback = :submitted(report) }
+  @allow_time(now)
 }
 
 // Gives the tester the whole grace period to answer something that went against them.

@@ -1,7 +1,7 @@
 // A seat as it's sent to someone who may see it.
 import json { Json }
 import ./access
-import ./seat { Actor, Attendance, Booking, Feedback, Refund, Seat, Status }
+import ./seat { Actor, Attendance, Booking, Dispute, Feedback, Refund, Seat, Status }
 import ./state { State }
 
 pub data SeatView {
@@ -18,7 +18,13 @@ pub data SeatView {
 
 pub SeatView is Json
 
-pub data BookingView { tester: Text, attendance: Attendance, feedback: FeedbackView }
+pub data BookingView {
+  tester: Text,
+  attendance: Attendance,
+  feedback: FeedbackView,
+  dispute: Dispute?,
+}
+
 pub type FeedbackStatus = missing | submitted | confirmed | rejected
 pub data FeedbackView { status: FeedbackStatus, text: Text? = none, reason: Text? = none }
 
@@ -44,6 +50,7 @@ fn booking_view(state: State, booking: Booking, shows_feedback: Bool) -> Booking
     tester: state.account(booking.tester).name,
     attendance: booking.attendance,
     feedback: if shows_feedback { feedback } else { FeedbackView { status: feedback.status } },
+    dispute: booking.dispute,
   }
 }
 

@@ -7,7 +7,7 @@ import server/saved_state { Tx }
 import server/verbs { Verbs }
 import ./access { Moderator }
 import ./paging { Listing, Wanted }
-import ./seat { Action }
+import ./seat { Action, Party, Ruling }
 import ./seat_views { SeatView, view }
 import ./state { database, State }
 import ./texts { Note, Report }
@@ -20,9 +20,11 @@ pub fn add_routes(edit router: http.Router<Text>) {
   router.write("POST /seats/:id/leave", leave)
   router.write("POST /seats/:id/attendance", report_attendance)
   router.write("POST /seats/:id/feedback", submit_feedback)
+  router.write("POST /seats/:id/dispute", dispute)
   router.read("GET /moderation/seats", list_for_moderator)
   router.write("POST /moderation/seats/:id/confirm-feedback", confirm_feedback)
   router.write("POST /moderation/seats/:id/reject-feedback", reject_feedback)
+  router.write("POST /moderation/seats/:id/ruling", decide)
   router.background(() => jobs.when_due(database, s => s.seats.times(it => it.expires), expire))
 }
 
@@ -115,6 +117,16 @@ data Objection is Json { reason: Note }
 
 fn reject_feedback(moderator: Moderator, request: Request, id: Str, body: Objection) -> Response {
   act(moderator.caller, request, id, :reject_feedback(body.reason))
+}
+
+fn dispute(caller: SignedIn<Text>, request: Request, id: Str, body: Objection) -> Response {
+  act(caller, request, id, :dispute(body.reason))
+}
+
+data NewRuling is Json { winner: Party, reason: Note }
+
+fn decide(moderator: Moderator, request: Request, id: Str, body: NewRuling) -> Response {
+  act(moderator.caller, request, id, :decide(Ruling { winner: body.winner, reason: body.reason }))
 }
 
 fn act(caller: SignedIn<Text>, request: Request, id: Str, action: Action) -> Response {

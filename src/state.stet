@@ -225,7 +225,7 @@ pub fn State.act_on_seat(edit self, tx: Tx, id: Str, action: Action) {
   match seat.status() {
     :paid => @pay(seat)
     :refunded => @edit_account(seat.terms.designer, account => account.held -= 1)
-    :open | :taken => {}
+    :open | :taken | :disputed => {}
   }
 }
 

@@ -1,6 +1,6 @@
 // These tests break each rule in rules.stet on purpose. The routes never do, so nothing else would
 // notice if a rule were weakened.
-import ./seat { Attendance, Booking, Feedback, Refund }
+import ./seat { Actor, Attendance, Booking, Feedback, Refund }
 
 // Dee has been welcomed, and Tom hasn't. Dee's game has two revisions, and Hal hosts a
 // session for the first, which has one seat.
@@ -182,8 +182,9 @@ test "a settled seat never changes" {
 
 test "each confirmation comes from the right person" {
   expect booked().broken_by("hal", state => state.force_marks(:confirmed, :missing)) == ""
-  expect booked().broken_by(each("tom", "dee"), state => state.force_marks(:confirmed, :missing))
-    == "only the host confirms attendance"
+  expect booked()
+      .broken_by(each("tom", "dee", "mod"), state => state.force_marks(:confirmed, :missing))
+    == "only the host or a ruling confirms attendance"
   expect booked().broken_by(
     each("tom", "dee", "hal"),
     state => state.force_marks(:unreported, :confirmed("Fun.")),
@@ -201,4 +202,12 @@ test "no seat is both paid and refunded" {
     state.force_marks(:confirmed, :confirmed("Fun."), pays: true)
     state.edit_seat(it => it.refund = :canceled)
   }) == "no seat is both paid and refunded"
+}
+
+test "only an outside moderator ends a dispute" {
+  var disputed = booked()
+  disputed.edit_seat(it => it = it.after(Actor { id: "tom" }, :dispute("I came."), it.terms.starts))
+  expect disputed.broken_by("mod", state => state.force_refund(:ruling)) == ""
+  expect disputed.broken_by(each("dee", "hal", ""), state => state.force_refund(:ruling))
+    == "only an outside moderator ends a dispute"
 }

@@ -130,3 +130,12 @@ pub fn pass(time: Duration) {
   move_clock(time)
   wait(5s)
 }
+
+pub fn dispute(party: TestClient, seat: Str) -> Reply {
+  party.post("/seats/{seat}/dispute", `{"reason":"That's not what happened."}`)
+}
+
+pub fn rule_for(winner: Str, moderator: TestClient, seat: Str) -> Reply {
+  body = json.object().put("winner", winner).put("reason", "I asked around.").finish()
+  moderator.post("/moderation/seats/{seat}/ruling", body)
+}

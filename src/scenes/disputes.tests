@@ -1,0 +1,92 @@
+import tasks
+import server/scenarios { day }
+import ./helpers {
+  Club, attend, balance, confirm, dispute, id_of, pass, refusal, reject, rule_for, submit,
+  with_club,
+}
+
+with scenarios
+
+test "a dispute stops a no-show's refund, and a ruling for the tester pays them" {
+  with_club(club => {
+    Club { admin, dee, hal, tom, .. } = club
+    seat = club.played_seat()
+    expect submit(tom, seat).status() == 200 and confirm(admin, seat).status() == 200
+    expect attend(hal, seat, false).status() == 200
+    expect dispute(tom, seat).text_at("status") == "disputed"
+    pass(day * 20)
+    expect balance(dee) == (4, 1)
+
+    expect admin.get("/moderation/seats").text_at("items.0.booking.dispute.raised_by") == "tester"
+    expect rule_for("tester", admin, seat).text_at("status") == "paid"
+    expect refusal(rule_for("designer", admin, seat)) == "409 settled"
+    expect balance(dee) == (4, 0) and balance(tom) == (1, 0)
+  })
+}
+
+test "a designer's dispute holds up payment, and a ruling for them refunds the seat" {
+  with_club(club => {
+    Club { admin, dee, hal, tom, .. } = club
+    seat = club.played_seat()
+    expect attend(hal, seat).status() == 200
+    expect dispute(dee, seat).status() == 200
+    expect submit(tom, seat).status() == 200
+    expect refusal(confirm(admin, seat)) == "409 in_dispute"
+    expect rule_for("designer", admin, seat).text_at("refund") == "ruling"
+    expect balance(dee) == (5, 0) and balance(tom) == (0, 0)
+  })
+}
+
+test "a tester who wins still needs confirmed feedback, and gets a new week to send it" {
+  with_club(club => {
+    Club { admin, dee, tom, .. } = club
+    seat = club.played_seat()
+    expect dispute(dee, seat).status() == 200
+    pass(day * 10)
+    expect rule_for("tester", admin, seat).text_at("status") == "taken"
+    expect refusal(dispute(dee, seat)) == "409 already_disputed"
+    pass(day * 6)
+    expect submit(tom, seat).status() == 200
+    expect confirm(admin, seat).text_at("status") == "paid"
+  })
+}
+
+test "winning a dispute sends rejected feedback back for review" {
+  with_club(club => {
+    Club { admin, tom, .. } = club
+    seat = club.played_seat()
+    expect submit(tom, seat).status() == 200 and reject(admin, seat).status() == 200
+    expect dispute(tom, seat).status() == 200
+    expect rule_for("tester", admin, seat).text_at("booking.feedback.status") == "submitted"
+  })
+}
+
+test "only the two parties can dispute, and nobody judges their own case" {
+  with_club(club => {
+    Club { admin, dee, hal, tom, .. } = club
+    seat = club.played_seat()
+    expect refusal(rule_for("designer", admin, seat)) == "409 not_disputed"
+    for other in [hal, admin] { expect refusal(dispute(other, seat)) == "403 not_party" }
+    expect dispute(tom, seat).status() == 200
+    for party in [dee, hal, tom] {
+      expect admin.put("/moderators/{id_of(party)}", "").status() == 204
+      expect refusal(rule_for("designer", party, seat)) == "403 not_impartial"
+    }
+  })
+}
+
+test "opposite rulings at the same time move the credit once" {
+  with_club(club => {
+    Club { admin, dee, tom, .. } = club
+    seat = club.played_seat()
+    expect submit(tom, seat).status() == 200 and confirm(admin, seat).status() == 200
+    expect dispute(tom, seat).status() == 200
+    statuses = simulate(only: [], () => {
+      tasks.map_index(2, i => rule_for(["tester", "designer"][i], admin, seat).status())
+    })
+
+    expect statuses.sorted() == [200, 409]
+    expected = if statuses[0] == 200 { ((4, 0), (1, 0)) } else { ((5, 0), (0, 0)) }
+    expect (balance(dee), balance(tom)) == expected
+  })
+}
