@@ -25,8 +25,7 @@ pub State is saved_state.Stored {
     proved require kept_welcomed_once
 
     no_overdraft = accounts.all_changes(before.accounts, (_, was, now) => {
-      left = now?.available() else 0
-      left >= 0 or left >= (was?.available() else 0)
+      unspent(now) >= 0 or unspent(now) >= unspent(was)
     })
 
     kept_no_overdraft = tx.keeps_rule("nobody spends what's held or isn't theirs", no_overdraft)
@@ -193,10 +192,45 @@ pub State is saved_state.Stored {
     kept_outsider_decides =
       tx.keeps_rule("only an outside moderator ends a dispute", outsider_decides)
     proved require kept_outsider_decides
+
+    // ## A tester's protection
+
+    fair_refunds = seats.all_changes(before.seats, (_, was, now) => {
+      earlier = was else return true
+      booking = earlier.booking else return true
+      now?.refund is none
+        or (tx.now < earlier.terms.starts
+          and booking.attendance == :unreported
+          and booking.feedback is :missing)
+        or (tx.now >= booking.deadline and is_testers_move(booking))
+        or is_disputed(earlier)
+    })
+
+    kept_fair_refunds =
+      tx.keeps_rule("a played seat is refunded only by a missed deadline or a ruling", fair_refunds)
+    proved require kept_fair_refunds
+
+    time_to_answer = seats.all_changes(before.seats, (_, was, now) => {
+      seat = now else return true
+      booking = seat.booking else return true
+      earlier = was?.booking else return booking.deadline >= seat.terms.starts + 168h
+      is_setback = (booking.attendance == :absent and earlier.attendance != :absent)
+        or (booking.feedback is :rejected(_, _) and earlier.feedback is not :rejected(_, _))
+        or (is_disputed(was) and not is_disputed(seat) and not is_settled(seat))
+      booking.deadline >= earlier.deadline and (not is_setback or booking.deadline >= tx.now + 168h)
+    })
+
+    kept_time_to_answer = tx.keeps_rule("a tester has a week for each move", time_to_answer)
+    proved require kept_time_to_answer
   }
 }
 
-// The rules have their own words for these, so that a slip in seat.stet can't change them too.
+// The rules have their own words for these, so that a slip elsewhere can't change them too.
+
+fn unspent(account: Account?) -> Int {
+  Account { granted, earned, spent, held, .. } = account else return 0
+  (granted + earned) - (spent + held)
+}
 
 fn has_attended(seat: Seat?) -> Bool { seat?.booking?.attendance is some(:confirmed) }
 
@@ -208,6 +242,10 @@ fn is_settled(seat: Seat) -> Bool { has_both_confirmations(seat) or seat.refund 
 
 fn is_disputed(seat: Seat?) -> Bool {
   seat?.booking?.dispute is some(dispute) and dispute.ruling is none
+}
+
+fn is_testers_move(booking: Booking) -> Bool {
+  booking.attendance == :absent or booking.feedback is :missing | :rejected(_, _)
 }
 
 fn is_outside_moderator(tx: Tx, seat: Seat) -> Bool {

@@ -117,8 +117,35 @@ pub table Refusal   | status: u16 | message: Literal {
   not_disputed      | 409         | "The seat has no open dispute."
 }
 
+spec fn Seat.is_under_way(self, now: Moment) -> Bool {
+  @status() == :taken
+    and now >= @terms.starts
+    and (now < (@booking?.deadline else now) or @expiry() is none)
+}
+
 // Returns the seat as it is after the action, or fails with a Refusal.
 pub fn Seat.after(self, actor: Actor, action: Action, now: Moment) -> Seat {
+  // The rules in rules.stet would all hold if everything were refused. So these say that a tester
+  // can always get to be paid, and can always object to a refund that's coming.
+  claim if @booking is some(booking) and @is_under_way(now) {
+    match action {
+      :confirm_attendance => if actor.id == @terms.host and booking.attendance != :confirmed {
+        succeeds and result.booking == Booking { ..booking, attendance: :confirmed }
+      }
+      :submit_feedback(report) => if actor.id == booking.tester
+          and booking.feedback is :missing | :rejected(_, _) {
+        succeeds and result.booking == Booking { ..booking, feedback: :submitted(report) }
+      }
+      :confirm_feedback => if @may_be_judged_by(actor) and booking.feedback is :submitted(report) {
+        succeeds and result.booking == Booking { ..booking, feedback: :confirmed(report) }
+      }
+      :dispute(_) => if actor.id == booking.tester and booking.dispute is none {
+        succeeds and result.status() == :disputed and result.expiry() is none
+      }
+      else => true
+    }
+  }
+
   if @wrong_person(actor, action) is some(refusal) { fail refusal }
   if @wrong_time(action, now) is some(refusal) { fail refusal }
   var next = self
@@ -239,3 +266,29 @@ fn Booking.uphold(edit self, now: Moment) {
 
 // Gives the tester the whole grace period to answer something that went against them.
 fn Booking.allow_time(edit self, now: Moment) { @deadline = max(@deadline, now + grace) }
+
+// This is only here to be proved. Take any undisputed seat whose feedback is in, and whose host
+// hasn't reported. The two confirmations are accepted in either order, however late they come. The
+// first doesn't pay, the second does, and both orders end with the same seat.
+pub fn either_order_pays(seat: Seat, moderator: Actor, first: Moment, second: Moment) -> Bool {
+  require seat.refund is none
+    and seat.booking is some(booking)
+    and booking.dispute is none
+    and booking.attendance == :unreported
+    and booking.feedback is :submitted(_)
+  require moderator.is_moderator
+    and moderator.id != seat.terms.designer
+    and moderator.id != seat.terms.host
+    and seat.booking?.tester != moderator.id
+  claim succeeds and result
+
+  host = Actor { id: seat.terms.host }
+  attended = seat.after(host, :confirm_attendance, first)
+  reviewed = seat.after(moderator, :confirm_feedback, first)
+  one_way = attended.after(moderator, :confirm_feedback, second)
+  other_way = reviewed.after(host, :confirm_attendance, second)
+  attended.status() == :taken
+    and reviewed.status() == :taken
+    and one_way.status() == :paid
+    and one_way == other_way
+}

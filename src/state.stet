@@ -7,7 +7,7 @@ import server/saved_state { Tx }
 import server/store
 import ./access
 import ./credits { Account, welcome_credits }
-import ./seat { Action, Seat, Terms }
+import ./seat { Action, Booking, Seat, Terms }
 import ./texts { Note, Rulebook, Title }
 
 // Anyone can sign up, so a member can't store much until a moderator has welcomed them.

@@ -1,6 +1,6 @@
 // These tests break each rule in rules.stet on purpose. The routes never do, so nothing else would
 // notice if a rule were weakened.
-import ./seat { Actor, Attendance, Booking, Feedback, Refund }
+import ./seat { Actor, Attendance, Feedback, Refund }
 
 // Dee has been welcomed, and Tom hasn't. Dee's game has two revisions, and Hal hosts a
 // session for the first, which has one seat.
@@ -210,4 +210,27 @@ test "only an outside moderator ends a dispute" {
   expect disputed.broken_by("mod", state => state.force_refund(:ruling)) == ""
   expect disputed.broken_by(each("dee", "hal", ""), state => state.force_refund(:ruling))
     == "only an outside moderator ends a dispute"
+}
+
+test "a played seat is refunded only by a missed deadline or a ruling" {
+  rule = "a played seat is refunded only by a missed deadline or a ruling"
+  expect marked(:absent, :missing).broken_by("", state => state.force_refund(:no_show)) == rule
+
+  var overdue = marked(:absent, :submitted("Fun."))
+  overdue.set_deadline(Moment.epoch())
+  expect overdue.broken_by("", state => state.force_refund(:no_show)) == ""
+  overdue.force_marks(each(:unreported, :confirmed), :submitted("Fun."))
+  expect overdue.broken_by("", state => state.force_refund(:no_show)) == rule
+}
+
+fn State.set_deadline(edit self, deadline: Moment) {
+  @edit_seat(it => if edit it.booking is some(booking) { booking.deadline = deadline })
+}
+
+test "a tester has a week for each move" {
+  rule = "a tester has a week for each move"
+  var state = booked()
+  expect state.broken_by("dee", after => after.set_deadline(Moment.epoch() + 168h)) == rule
+  state.set_deadline(Moment.epoch() + 167h)
+  expect state.broken_by("hal", after => after.force_marks(:absent, :missing)) == rule
 }
