@@ -1,0 +1,47 @@
+// Each of these runs many times, with a crash, a power loss, a full disk or a failed sync at each
+// write in turn.
+import json
+import tasks
+import server/scenarios
+import ./helpers { Club, attend, balance, confirm, submit, with_club }
+
+with scenarios
+
+test "whatever fails, retried confirmations pay exactly once" {
+  set_time_limit(5m)
+  with_club(club => {
+    Club { admin, dee, hal, tom, .. } = club
+    seat = club.played_seat()
+    expect submit(tom, seat).status() == 200
+    replies = simulate(() => {
+      tasks.map_index(2, i => if i == 0 { attend(hal, seat) } else { confirm(admin, seat) })
+    })
+
+    // What was acknowledged is kept, and a client that got no answer tries again.
+    saved = tom.get("/seats/{seat}")
+    has_attendance = saved.text_at("booking.attendance") == "confirmed"
+    has_feedback = saved.text_at("booking.feedback.status") == "confirmed"
+    if replies[0].end is :status(200) { expect has_attendance }
+    if replies[1].end is :status(200) { expect has_feedback }
+    expect attend(hal, seat).status() == if has_attendance { 409 } else { 200 }
+    expect confirm(admin, seat).status() == if has_feedback { 409 } else { 200 }
+    expect balance(dee) == (4, 0) and balance(tom) == (1, 0)
+  })
+}
+
+test "whatever fails, an offer that's retried with its key holds its credits once" {
+  set_time_limit(5m)
+  with_club(club => {
+    dee = club.dee.with_header("idempotency-key", "friday")
+    body = json.object()
+      .put("prototype", club.game)
+      .put("revision", 1)
+      .put("seats", 2)
+      .put("starts", "2030-01-01T19:00:00Z")
+      .put("place", "The cafe")
+      .finish()
+    _ = simulate(() => dee.post("/sessions", body))
+    expect dee.post("/sessions", body).status() == 201
+    expect balance(club.dee) == (3, 2)
+  })
+}
