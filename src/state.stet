@@ -17,6 +17,9 @@ const max_revisions_before_welcome = 5
 // Canceled sessions are kept, so credits alone don't limit how many a member can store.
 const max_sessions = 2_000
 
+// Taking a seat is free, so without this one member could take a seat at every game.
+const max_seats_owing_feedback = 10
+
 // Its revisions are numbered from 1.
 pub data Prototype { designer: Text, title: Title, summary: Note?, latest_revision: Size }
 
@@ -51,6 +54,7 @@ pub SessionIndexes is store.Indexes<Text, Session> {
 pub data SeatIndexes {
   session: store.Index<Text>,
   tester: store.Index<Text>,
+  owing_feedback: store.Index<Text>,       // by tester
   needing_moderator: store.Index<Moment>,  // by when the session started
   expires: store.Due,
 }
@@ -58,7 +62,13 @@ pub data SeatIndexes {
 pub SeatIndexes is store.Indexes<Text, Seat> {
   fn add_keys(edit self, _id: Text, seat: Seat) {
     @session.add(seat.session)
-    if seat.booking is some(booking) { @tester.add(booking.tester) }
+    if seat.booking is some(booking) {
+      @tester.add(booking.tester)
+      if booking.feedback is :missing and not seat.status().is_settled {
+        @owing_feedback.add(booking.tester)
+      }
+    }
+
     if seat.needs_moderator() { @needing_moderator.add(seat.terms.starts) }
     @expires.add(seat.expiry()?.at)
   }
@@ -205,6 +215,10 @@ fn State.seat_ids(self, session: Str) -> List<Text> {
 // Seats go to whoever asks first. Returns the id of the one that they got.
 pub fn State.take_seat(edit self, tx: Tx, session: Str) -> Text {
   if not @sessions.has(session) { fail error.not_found() }
+  if @seats.count_by(it => it.owing_feedback, tx.user_id) >= max_seats_owing_feedback {
+    fail error.conflict("Send feedback for a seat that you have, or leave one.", code: "over_quota")
+  }
+
   ids = @seat_ids(session)
   id = ids.first_where(each_id => @seat(each_id).status() == :open)
     else fail error.conflict("The session has no open seat.", code: "no_open_seat")

@@ -1,6 +1,8 @@
 import tasks
 import server/scenarios { wait }
-import ./helpers { Club, leave, refusal, revise, rulebook, take_seat, with_club }
+import ./helpers {
+  Club, add_prototype, leave, offer, refusal, revise, rulebook, take_seat, welcome, with_club,
+}
 
 with scenarios
 
@@ -79,5 +81,22 @@ test "a seat is hidden from other testers, and can't be left once the session st
     wait(1h)
     expect refusal(leave(tom, seat)) == "409 started"
     expect take_seat(tia, session).status() == 409
+  })
+}
+
+test "a tester can owe feedback on ten seats at most" {
+  with_club(club => {
+    var sessions = List<Text>()
+    for designer in [club.dee, club.hal, club.tia] {
+      _ = welcome(club.admin, designer)
+      for _ in 0..4 {
+        sessions.push(offer(designer, add_prototype(designer), 1).text_at("id"))
+      }
+    }
+
+    seats = sessions[..10].map(session => take_seat(club.tom, session).text_at("id"))
+    expect refusal(take_seat(club.tom, sessions[10])) == "409 over_quota"
+    expect leave(club.tom, seats[0]).status() == 200
+    expect take_seat(club.tom, sessions[10]).status() == 201
   })
 }

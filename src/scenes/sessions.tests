@@ -1,6 +1,6 @@
 import tasks
 import server/scenarios { wait }
-import ./helpers { Club, balance, offer, refusal, with_club }
+import ./helpers { Club, balance, offer, refusal, take_seat, with_club }
 
 with scenarios
 
@@ -47,5 +47,22 @@ test "everyone sees the sessions to come, soonest first, and organizers keep see
     expect tom.get("/sessions").int_at("items.size") == 1
     expect [dee, hal, tom].map(member => member.get("/me/sessions").int_at("items.size"))
       == [2, 1, 0]
+  })
+}
+
+test "paging through the sessions to come isn't upset by time passing" {
+  with_club((Club { dee, game, .. }) => {
+    ids = [1h, 2h, 3h].map(starts_in => offer(dee, game, 1, starts_in: starts_in).text_at("id"))
+    first = dee.get("/sessions?limit=2")
+    wait(1m)
+    expect dee.get("/sessions?from={first.text_at("next")}").text_at("items.0.id") == ids[2]
+  })
+}
+
+test "a session at the end of the calendar can be offered and booked" {
+  with_club((Club { dee, tom, game, .. }) => {
+    body = `{"prototype":"GAME","revision":1,"seats":1,"starts":"9999-12-31T23:59:59.999999Z","place":"Mars"}`
+    session = dee.post("/sessions", body.replace("GAME", game)).text_at("id")
+    expect take_seat(tom, session).text_at("expires") == "+010000-01-07T23:59:59.999999Z"
   })
 }
