@@ -6,6 +6,10 @@
   payment. Should sign-up need an invitation too?
 - **May a designer host their own session?** The spec doesn't say. They may, and a tester whom they
   wrongly report absent can take it to a moderator.
+- **Must a host agree to host?** They aren't asked. A host who doesn't want to can cancel the
+  session.
+- **Should rulebooks be kept from strangers?** Anyone who signs up can take an open seat, and so read
+  that one revision. They aren't vetted first, and a no-show has no penalty.
 
 ## What must always hold
 1. I'm paid for a seat exactly once, when both my attendance and my feedback are confirmed, in
@@ -16,3 +20,14 @@
 4. Nobody earns credits by testing their own game, or confirms their own attendance or feedback.
 5. As a tester I see only the revision that I was assigned, and its text never changes.
 6. If I've done my part, I don't lose my credit because a host or a moderator is slow.
+
+## Other rules
+- A tester can still read their revision after they leave their seat, or it's settled or canceled.
+- Any member can see a session's title, summary, place, designer and host. Only its designer, its
+  host and the moderators see who is seated.
+- Everyone who can see a seat can read its dispute and the ruling.
+- A host can change "absent" to "attended", but not the other way.
+- Submitted feedback can't be edited unless it's rejected.
+- While a seat is disputed, its tester can still send feedback, but nothing can be confirmed.
+- A seat that the admin has a part in waits until there's another moderator.
+- A token lasts 30 days. Accounts, prototypes and revisions can't be deleted.

@@ -2,3 +2,108 @@
 
 An HTTP service where board game designers earn credits by testing other people's prototypes, and
 spend them on blind playtests of their own.
+
+## Run it
+
+    stet build
+    ADMIN_NAME=admin ADMIN_PASSWORD='a long admin password' tmp/main
+
+It listens on `HOST` (127.0.0.1) and `PORT` (8080), and keeps its data in the folder `DATA` (data).
+The admin is added on the first start. They're a moderator, and can appoint others.
+
+In another shell, Dee joins, gets her first credits and offers three seats, and Tom takes one:
+
+    post() { curl -s "127.0.0.1:8080$2" -H "Authorization: Bearer $1" --json "${3:-{\}}"; }
+    enter() { curl -s "127.0.0.1:8080/$1" --json "{\"name\":\"$2\",\"password\":\"$3\"}"; }
+    get() { curl -s "127.0.0.1:8080$2" -H "Authorization: Bearer $1"; }
+    field() { python3 -c "import json, sys; print(json.load(sys.stdin)['$1'])"; }
+
+    admin=$(enter login admin 'a long admin password' | field token)
+    dee=$(enter join dee 'meeples all day' | field token)
+    tom=$(enter join tom 'dice all night' | field token)
+
+    post $admin /members/$(get $dee /me | field id)/welcome
+    game=$(post $dee /prototypes '{"title":"Tides","rulebook":"Draw two cards."}' | field id)
+    session=$(post $dee /sessions '{"prototype":"'$game'","revision":1,"seats":3,
+      "starts":"2040-06-01T19:00:00Z","place":"The back room"}' | field id)
+    post $tom /sessions/$session/seats
+    get $tom /prototypes/$game/revisions/1
+    get $dee /me    # 2 credits available, 3 held
+
+## How it works
+- **Credits.** A seat costs its designer one credit, which is held when it's offered, and pays its
+  tester that credit. A moderator gives each newcomer five, once. Signing up gives none, so spare
+  accounts can't mint them. A newcomer can test, and earn, straight away.
+- **Matching.** Seats go to whoever asks first, apart from the session's designer and host. A tester
+  gets one seat per game. If they leave it or it's canceled, they can take another, but only for the
+  same revision. Only the designer and the assigned testers can read a rulebook.
+- **Pay.** Once the session starts, the host reports attendance and the tester sends feedback, which
+  a moderator confirms or rejects. The second confirmation pays the tester, and only then can the
+  designer read the feedback. A moderator can't judge a seat that they designed, host or tested.
+- **Refunds.** The credit goes back to the designer if the session is canceled, or starts with the
+  seat empty. It also goes back a week after the host reports a no-show, unless that's corrected or
+  disputed, and if the tester sends no feedback within a week of the start or of a rejection. Each
+  setback gives the tester a new week. A seat's `expires` says when it's due to go back.
+- **Disputes.** The tester or the designer can dispute an unsettled seat, once between them. That
+  stops its pay and its refund until a moderator rules. A ruling for the designer refunds it. One
+  for the tester confirms their attendance, and sends any rejected feedback back for review.
+
+## API
+Send `Authorization: Bearer TOKEN` and JSON. An error is `{"error": CODE, "message": …}`. A list is
+`{"items": […], "next": CURSOR}`, and takes `?from=CURSOR&limit=50`. To retry a write safely, send
+the same `Idempotency-Key` header.
+
+| Request | Who | Body, or what it does |
+|-|-|-|
+| `POST /join`, `POST /login` | anyone | `name`, `password`. Returns `id` and `token` |
+| `POST /logout` | member | Ends the token |
+| `GET /me` | member | Credits `available`, `held`, `earned` and `spent` |
+| `GET /members` | moderator | Everyone's account, with `is_welcomed` |
+| `POST /members/:id/welcome` | moderator | Gives the first five credits |
+| `PUT`, `DELETE /moderators/:id` | admin | Appoints or dismisses a moderator |
+| `POST /prototypes` | member | `title`, `rulebook`, optional `summary` |
+| `GET /prototypes` | member | Their own |
+| `POST /prototypes/:id/revisions` | designer | `rulebook` |
+| `GET /prototypes/:id/revisions/:revision` | designer, assigned tester | The rulebook |
+| `POST /sessions` | designer | `prototype`, `revision`, `seats`, `starts`, `place`, optional `host` (a member's id, or else the designer hosts) |
+| `GET /sessions`, `GET /sessions/:id` | member | Those to come, soonest first, or any one |
+| `GET /me/sessions`, `GET /me/seats` | member | Those they offered or host, and their seats |
+| `POST /sessions/:id/cancel` | designer, host | Before it starts |
+| `POST /sessions/:id/seats` | member | Takes a seat, before it starts |
+| `GET /sessions/:id/seats` | designer, host, moderator | Its seats |
+| `GET /seats/:id` | those, and its tester | `status` is `open`, `taken`, `disputed`, `paid` or `refunded` |
+| `POST /seats/:id/leave` | tester | Before the session starts |
+| `POST /seats/:id/attendance` | host | `attended`: true or false |
+| `POST /seats/:id/feedback` | tester | `text` |
+| `POST /seats/:id/dispute` | tester, designer | `reason` |
+| `GET /moderation/seats` | moderator | The feedback and disputes that they can decide |
+| `POST /moderation/seats/:id/confirm-feedback` | moderator | |
+| `POST /moderation/seats/:id/reject-feedback` | moderator | `reason` |
+| `POST /moderation/seats/:id/ruling` | moderator | `winner`: `tester` or `designer`, and `reason` |
+| `GET /healthz` | anyone | |
+
+A rulebook can have 200,000 bytes, feedback 10,000, a title 200 and any other text 2,000. A session
+has up to 20 seats. A member can store 500 revisions (5 until they're welcomed) and 2,000 sessions,
+and can hold 10 seats that they haven't sent feedback for.
+
+## What's proved, and what's tested
+These are proved for every route and job (src/rules.stet), and checked again as each change is saved:
+- A tester earns, and a designer spends, exactly one credit for each seat whose attendance and
+  feedback are both confirmed. One credit is held for each unsettled seat. A settled seat never
+  changes, and none is both paid and refunded.
+- Nobody spends credits that are held or that they don't have. The only new credits are a
+  moderator's five, once per account.
+- No account takes a seat for its own game, or at a session that it hosts. Only the host or a ruling
+  confirms attendance, and only a moderator with no part in the seat confirms feedback or rules.
+- A revision never changes, a seat stays tied to its revision, and a tester is only ever assigned
+  one revision of a game.
+- Once a session starts, a taken seat is refunded only by a ruling, or because its tester let a week
+  pass while they were marked absent or owed feedback.
+
+It's also proved that a stored rulebook is read only for its designer or a tester who was assigned
+that revision, and that a seat's logic accepts the two confirmations in either order, with the same
+result. The proofs trust the library's sign-in and store.
+
+The rest is only tested: that each route asks for the right action and sends the right reply, who
+sees seats and feedback, who may cancel or dispute, one seat per game, the quotas, and that refunds
+happen when they're due. Tests also cover races, crashes and disk faults.

@@ -125,8 +125,8 @@ spec fn Seat.is_under_way(self, now: Moment) -> Bool {
 
 // Returns the seat as it is after the action, or fails with a Refusal.
 pub fn Seat.after(self, actor: Actor, action: Action, now: Moment) -> Seat {
-  // The rules in rules.stet would all hold if everything were refused. So these say that a tester
-  // can always get to be paid, and can always object to a refund that's coming.
+  // The rules in rules.stet would all hold if everything were refused. So this says that each step
+  // toward a tester's pay is accepted, and so is their dispute if the seat hasn't had one.
   claim if @booking is some(booking) and @is_under_way(now) {
     match action {
       :confirm_attendance => if actor.id == @terms.host and booking.attendance != :confirmed {
