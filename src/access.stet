@@ -41,6 +41,11 @@ pub fn read_rulebook(state: State, caller: SignedIn<Text>, prototype: Str, numbe
       and (row.owner == caller.id
         or state.assignments.get((caller.id, prototype))?.revision == number))
 
+  // What they get is that revision's text, and not another's.
+  claim if result is not none and state.revisions.get((prototype, number)) is some(row) {
+    result == row.read(private_rows.read_as(row.owner))?.rulebook
+  }
+
   stored = try state.revisions.get((prototype, number))
   assigned = state.assignments.get((caller.id, prototype))?.revision
   if stored.owner != caller.id and assigned != number { return none }

@@ -216,6 +216,7 @@ pub State is saved_state.Stored {
       earlier = was?.booking else return booking.deadline >= seat.terms.starts + 168h
       is_setback = (booking.attendance == :absent and earlier.attendance != :absent)
         or (booking.feedback is :rejected(_, _) and earlier.feedback is not :rejected(_, _))
+        or (is_testers_move(booking) and not is_testers_move(earlier))
         or (is_disputed(was) and not is_disputed(seat) and not is_settled(seat))
       booking.deadline >= earlier.deadline and (not is_setback or booking.deadline >= tx.now + 168h)
     })

@@ -233,4 +233,8 @@ test "a tester has a week for each move" {
   expect state.broken_by("dee", after => after.set_deadline(Moment.epoch() + 168h)) == rule
   state.set_deadline(Moment.epoch() + 167h)
   expect state.broken_by("hal", after => after.force_marks(:absent, :missing)) == rule
+
+  // Losing their feedback mustn't leave them with an old deadline either.
+  state.force_marks(:unreported, :submitted("Fun."))
+  expect state.broken_by("mod", after => after.force_marks(:unreported, :missing)) == rule
 }
