@@ -223,6 +223,60 @@ pub State is saved_state.Stored {
 
     kept_time_to_answer = tx.keeps_rule("a tester has a week for each move", time_to_answer)
     proved require kept_time_to_answer
+
+    // ## Attendance and feedback
+
+    stays_confirmed = seats.all_changes(before.seats, (_, was, now) => {
+      (not has_attended(was) or has_attended(now))
+        and (not has_good_feedback(was) or feedback_of(now) == feedback_of(was))
+    })
+
+    kept_stays_confirmed = tx.keeps_rule("a confirmation is never taken back", stays_confirmed)
+    proved require kept_stays_confirmed
+
+    host_marks_absent = seats.all_changes(before.seats, (_, was, now) => {
+      attendance_of(now) == attendance_of(was)
+        or has_attended(now)
+        or (attendance_of(now) == :absent and now?.terms.host == tx.user_id)
+    })
+
+    kept_host_marks_absent =
+      tx.keeps_rule("only the host reports an absence, and nobody erases it", host_marks_absent)
+    proved require kept_host_marks_absent
+
+    // A moderator's verdict is on the words that the tester sent, so it can't change them.
+    tester_writes = seats.all_changes(before.seats, (_, was, now) => {
+      report_of(now) == report_of(was)
+        or (was?.booking?.tester == tx.user_id
+          and feedback_of(was) is :missing | :rejected(_, _)
+          and feedback_of(now) is :submitted(_))
+    })
+
+    kept_tester_writes =
+      tx.keeps_rule("only its tester writes feedback, and only while it's owed", tester_writes)
+    proved require kept_tester_writes
+
+    outsider_reviews = seats.all_changes(before.seats, (_, was, now) => {
+      seat = now else return true
+      feedback_of(now) == feedback_of(was)
+        or feedback_of(now) is :missing | :submitted(_)
+        or (feedback_of(was) is :submitted(_) and is_outside_moderator(tx, seat))
+    })
+
+    kept_outsider_reviews =
+      tx.keeps_rule("only an outside moderator reviews feedback, once it's sent", outsider_reviews)
+    proved require kept_outsider_reviews
+
+    stays_rejected = seats.all_changes(before.seats, (_, was, now) => {
+      feedback_of(was) is not :rejected(_, _)
+        or feedback_of(now) is :rejected(_, _)
+        or was?.booking?.tester == tx.user_id
+        or (is_disputed(was) and winner_of(now) == :tester)
+    })
+
+    kept_stays_rejected =
+      tx.keeps_rule("only its tester or a ruling for them reopens feedback", stays_rejected)
+    proved require kept_stays_rejected
   }
 }
 
@@ -231,6 +285,17 @@ pub State is saved_state.Stored {
 fn unspent(account: Account?) -> Int {
   Account { granted, earned, spent, held, .. } = account else return 0
   (granted + earned) - (spent + held)
+}
+
+fn attendance_of(seat: Seat?) -> Attendance { seat?.booking?.attendance else :unreported }
+
+fn feedback_of(seat: Seat?) -> Feedback { seat?.booking?.feedback else :missing }
+
+fn report_of(seat: Seat?) -> Report? {
+  match feedback_of(seat) {
+    :missing => none
+    :submitted(report) | :confirmed(report) | :rejected(report, _) => report
+  }
 }
 
 fn has_attended(seat: Seat?) -> Bool { seat?.booking?.attendance is some(:confirmed) }
@@ -244,6 +309,8 @@ fn is_settled(seat: Seat) -> Bool { has_both_confirmations(seat) or seat.refund 
 fn is_disputed(seat: Seat?) -> Bool {
   seat?.booking?.dispute is some(dispute) and dispute.ruling is none
 }
+
+fn winner_of(seat: Seat?) -> Party? { seat?.booking?.dispute?.ruling?.winner }
 
 fn is_testers_move(booking: Booking) -> Bool {
   booking.attendance == :absent or booking.feedback is :missing | :rejected(_, _)

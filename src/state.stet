@@ -7,8 +7,8 @@ import server/saved_state { Tx }
 import server/store
 import ./access
 import ./credits { Account, welcome_credits }
-import ./seat { Action, Booking, Seat, Terms }
-import ./texts { Note, Rulebook, Title }
+import ./seat { Action, Attendance, Booking, Feedback, Party, Seat, Terms }
+import ./texts { Note, Report, Rulebook, Title }
 
 // Anyone can sign up, so a member can't store much until a moderator has welcomed them.
 const max_revisions = 500

@@ -1,6 +1,8 @@
 // These tests break each rule in rules.stet on purpose. The routes never do, so nothing else would
 // notice if a rule were weakened.
-import ./seat { Actor, Attendance, Feedback, Refund }
+import ./seat { Actor, Refund }
+
+const starts: Moment = Moment.epoch() + 1h
 
 // Dee has been welcomed, and Tom hasn't. Dee's game has two revisions, and Hal hosts a
 // session for the first, which has one seat.
@@ -22,13 +24,7 @@ fn sample() -> State {
 }
 
 fn sample_terms() -> Terms {
-  Terms {
-    designer: "dee",
-    host: "hal",
-    prototype: "game",
-    revision: 1,
-    starts: Moment.epoch() + 1h,
-  }
+  Terms { designer: "dee", host: "hal", prototype: "game", revision: 1, starts }
 }
 
 fn sample_seat() -> Seat { Seat { session: "friday", terms: sample_terms() } }
@@ -41,9 +37,9 @@ fn booked() -> State {
 }
 
 // Only "mod" is a moderator.
-fn change_by(member: Str) -> Tx {
+fn change_by(member: Str, now: Moment = Moment.epoch()) -> Tx {
   role = if member == "mod" { access.moderator_role } else { 0 }
-  saved_state.fake_tx(member, Moment.epoch(), role)
+  saved_state.fake_tx(member, now, role)
 }
 
 // Returns the name of the first rule that this edit breaks, or "".
@@ -51,8 +47,13 @@ fn broken_by(member: Str, make_edit: fn(edit State)) -> Text {
   sample().broken_by(member, make_edit)
 }
 
+// The edit is made an hour before the session starts.
 fn State.broken_by(self, member: Str, make_edit: fn(edit State)) -> Text {
-  var after = copy self, tx = change_by(member)
+  @broken_at(Moment.epoch(), member, make_edit)
+}
+
+fn State.broken_at(self, now: Moment, member: Str, make_edit: fn(edit State)) -> Text {
+  var after = copy self, tx = change_by(member, now)
   make_edit(edit after)
   saved_state.run_rules(self, after, edit tx)
   if tx.broken_rule is some(rule) { "{rule.text()}" } else { "" }
@@ -237,4 +238,79 @@ test "a tester has a week for each move" {
   // Losing their feedback mustn't leave them with an old deadline either.
   state.force_marks(:unreported, :submitted("Fun."))
   expect state.broken_by("mod", after => after.force_marks(:unreported, :missing)) == rule
+}
+
+// The first rule that's broken if the member gives Tom's seat these marks as the session starts.
+fn State.broken_by_marks(self, member: Str, attendance: Attendance, feedback: Feedback) -> Text {
+  @broken_at(starts, member, state => state.force_marks(attendance, feedback))
+}
+
+fn anyone() -> Text { each("tom", "dee", "hal", "mod", "") }
+
+test "confirmed attendance is never taken back" {
+  expect marked(:confirmed, :missing)
+      .broken_by_marks(anyone(), each(:absent, :unreported), :missing)
+    == "a confirmation is never taken back"
+}
+
+test "confirmed feedback is never taken back, or reworded" {
+  feedback: Feedback =
+    each(:missing, :submitted("Fun."), :rejected("Fun.", "Say more."), :confirmed("Dull."))
+  expect marked(:unreported, :confirmed("Fun.")).broken_by_marks(anyone(), :unreported, feedback)
+    == "a confirmation is never taken back"
+}
+
+test "only the host reports an absence, and nobody erases it" {
+  rule = "only the host reports an absence, and nobody erases it"
+  expect booked().broken_by_marks("hal", :absent, :missing) == ""
+  expect marked(:absent, :missing).broken_by_marks("hal", :confirmed, :missing) == ""
+  expect booked().broken_by_marks(each("tom", "dee", "mod", ""), :absent, :missing) == rule
+  expect marked(:absent, :missing).broken_by_marks(anyone(), :unreported, :missing) == rule
+}
+
+const writing_rule: Str = "only its tester writes feedback, and only while it's owed"
+
+test "only its tester writes feedback" {
+  owing = marked(:unreported, each(:missing, :rejected("Meh.", "Say more.")))
+  expect owing.broken_by_marks("tom", :unreported, :submitted("Fun.")) == ""
+  expect owing.broken_by_marks(each("dee", "hal", "mod", ""), :unreported, :submitted("Fun."))
+    == writing_rule
+}
+
+test "feedback that's waiting for review can't be replaced or erased" {
+  sent = marked(:unreported, :submitted("Fun."))
+  expect sent.broken_by_marks(anyone(), :unreported, each(:missing, :submitted("Dull.")))
+    == writing_rule
+}
+
+test "a verdict is on the words that the tester sent" {
+  verdict: Feedback = each(:confirmed("Fun."), :rejected("Fun.", "Say more."))
+  expect marked(:unreported, :submitted("Fun.")).broken_by_marks("mod", :unreported, verdict) == ""
+  other = marked(:unreported, each(:missing, :submitted("Dull.")))
+  expect other.broken_by_marks("mod", :unreported, verdict) == writing_rule
+}
+
+test "only an outside moderator reviews feedback, once it's sent" {
+  rule = "only an outside moderator reviews feedback, once it's sent"
+  rejection = Feedback.rejected("Fun.", "Say more.")
+  sent = marked(:unreported, :submitted("Fun."))
+  expect sent.broken_by_marks(each("tom", "dee", "hal", ""), :unreported, rejection) == rule
+  expect marked(:unreported, rejection).broken_by_marks("mod", :unreported, :confirmed("Fun."))
+    == rule
+}
+
+test "a moderator can't review a seat that they have a part in" {
+  sent = marked(:unreported, :submitted("Fun."))
+  var after = copy sent
+  var tx = saved_state.fake_tx(each("tom", "dee", "hal"), starts, access.admin_role)
+  after.force_marks(:unreported, each(:confirmed("Fun."), :rejected("Fun.", "Say more.")))
+  saved_state.run_rules(sent, after, edit tx)
+  expect tx.broken_rule is some(rule) and "{rule.text()}".starts_with("only an outside moderator")
+}
+
+test "only its tester or a ruling for them reopens feedback" {
+  rejected = marked(:unreported, :rejected("Fun.", "Say more."))
+  expect rejected.broken_by_marks("tom", :unreported, :submitted("Fun.")) == ""
+  expect rejected.broken_by_marks(each("dee", "hal", "mod", ""), :unreported, :submitted("Fun."))
+    == "only its tester or a ruling for them reopens feedback"
 }
