@@ -277,6 +277,49 @@ pub State is saved_state.Stored {
     kept_stays_rejected =
       tx.keeps_rule("only its tester or a ruling for them reopens feedback", stays_rejected)
     proved require kept_stays_rejected
+
+    // ## Disputes
+
+    party_disputes = seats.all_changes(before.seats, (_, was, now) => {
+      dispute = dispute_of(now) else return true
+      raiser = match dispute.raised_by {
+        :tester => was?.booking?.tester
+        :designer => was?.terms.designer
+      }
+
+      dispute_of(was) is not none or (raiser == tx.user_id and dispute.ruling is none)
+    })
+
+    kept_party_disputes =
+      tx.keeps_rule("only its tester or its designer disputes a seat", party_disputes)
+    proved require kept_party_disputes
+
+    dispute_stays = seats.all_changes(before.seats, (_, was, now) => {
+      earlier = dispute_of(was) else return true
+      dispute_of(now) is some(dispute)
+        and dispute.raised_by == earlier.raised_by
+        and dispute.reason == earlier.reason
+        and (earlier.ruling is none or dispute.ruling == earlier.ruling)
+    })
+
+    kept_dispute_stays = tx.keeps_rule("a dispute and its ruling stay on record", dispute_stays)
+    proved require kept_dispute_stays
+
+    follows_ruling = seats.all_changes(before.seats, (_, was, now) => {
+      if not is_disputed(was) { return true }
+      is_unreviewed = feedback_of(now) == feedback_of(was) or feedback_of(now) is :submitted(_)
+      is_unreviewed and match winner_of(now) {
+        none => now?.refund is none and attendance_of(now) == attendance_of(was)
+        some(:tester) => {
+          now?.refund is none and has_attended(now) and feedback_of(now) is not :rejected(_, _)
+        }
+        some(:designer) => now?.refund == :ruling and attendance_of(now) == attendance_of(was)
+      }
+    })
+
+    kept_follows_ruling =
+      tx.keeps_rule("a disputed seat waits for its ruling, and then follows it", follows_ruling)
+    proved require kept_follows_ruling
   }
 }
 
@@ -310,7 +353,9 @@ fn is_disputed(seat: Seat?) -> Bool {
   seat?.booking?.dispute is some(dispute) and dispute.ruling is none
 }
 
-fn winner_of(seat: Seat?) -> Party? { seat?.booking?.dispute?.ruling?.winner }
+fn dispute_of(seat: Seat?) -> Dispute? { seat?.booking?.dispute }
+
+fn winner_of(seat: Seat?) -> Party? { dispute_of(seat)?.ruling?.winner }
 
 fn is_testers_move(booking: Booking) -> Bool {
   booking.attendance == :absent or booking.feedback is :missing | :rejected(_, _)

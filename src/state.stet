@@ -7,7 +7,7 @@ import server/saved_state { Tx }
 import server/store
 import ./access
 import ./credits { Account, welcome_credits }
-import ./seat { Action, Attendance, Booking, Feedback, Party, Seat, Terms }
+import ./seat { Action, Attendance, Booking, Dispute, Feedback, Party, Seat, Terms }
 import ./texts { Note, Report, Rulebook, Title }
 
 // Anyone can sign up, so a member can't store much until a moderator has welcomed them.

@@ -1,6 +1,6 @@
 // These tests break each rule in rules.stet on purpose. The routes never do, so nothing else would
 // notice if a rule were weakened.
-import ./seat { Actor, Refund }
+import ./seat { Actor, Refund, Ruling }
 
 const starts: Moment = Moment.epoch() + 1h
 
@@ -208,7 +208,11 @@ test "no seat is both paid and refunded" {
 test "only an outside moderator ends a dispute" {
   var disputed = booked()
   disputed.edit_seat(it => it = it.after(Actor { id: "tom" }, :dispute("I came."), it.terms.starts))
-  expect disputed.broken_by("mod", state => state.force_refund(:ruling)) == ""
+  expect disputed.broken_by("mod", state => {
+    state.force_ruling(:designer)
+    state.force_refund(:ruling)
+  }) == ""
+
   expect disputed.broken_by(each("dee", "hal", ""), state => state.force_refund(:ruling))
     == "only an outside moderator ends a dispute"
 }
@@ -313,4 +317,93 @@ test "only its tester or a ruling for them reopens feedback" {
   expect rejected.broken_by_marks("tom", :unreported, :submitted("Fun.")) == ""
   expect rejected.broken_by_marks(each("dee", "hal", "mod", ""), :unreported, :submitted("Fun."))
     == "only its tester or a ruling for them reopens feedback"
+}
+
+// It leaves the tester more than a week, as the end of a dispute has to.
+fn State.force_dispute(edit self, dispute: Dispute?) {
+  @edit_seat(it => if edit it.booking is some(booking) { booking.dispute = dispute })
+  @set_deadline(starts + 200h)
+}
+
+fn toms_dispute(winner: Party? = none) -> Dispute {
+  ruling = winner.map(party => Ruling { winner: party, reason: "I asked around." })
+  Dispute { raised_by: :tester, reason: "I came.", ruling }
+}
+
+fn State.force_ruling(edit self, winner: Party) { @force_dispute(toms_dispute(winner)) }
+
+fn in_dispute(attendance: Attendance, feedback: Feedback) -> State {
+  var state = marked(attendance, feedback)
+  state.force_dispute(toms_dispute())
+  state
+}
+
+test "only its tester or its designer disputes a seat, in their own name" {
+  (member, raised_by) = (anyone(), each(Party.all))
+  dispute = Dispute { raised_by, reason: "That's wrong." }
+  is_own = (member, raised_by) is ("tom", :tester) | ("dee", :designer)
+  expect booked().broken_at(starts, member, state => state.force_dispute(dispute))
+    == if is_own { "" } else { "only its tester or its designer disputes a seat" }
+}
+
+test "a dispute can't arrive with its ruling" {
+  expect booked().broken_at(starts, "tom", state => state.force_ruling(:tester))
+    == "only its tester or its designer disputes a seat"
+}
+
+test "a dispute can't be dropped or rewritten" {
+  other: Dispute? = each(
+    none,
+    Dispute { ..toms_dispute(), reason: "I didn't come." },
+    Dispute { ..toms_dispute(), raised_by: :designer },
+  )
+  expect in_dispute(:absent, :missing).broken_at(starts, "mod", state => state.force_dispute(other))
+    == "a dispute and its ruling stay on record"
+}
+
+test "a ruling can't be reversed or reopened" {
+  var decided = in_dispute(:confirmed, :missing)
+  decided.force_ruling(:tester)
+  other = toms_dispute(each(none, :designer))
+  expect decided.broken_at(starts, "mod", state => state.force_dispute(other))
+    == "a dispute and its ruling stay on record"
+}
+
+const ruling_rule: Str = "a disputed seat waits for its ruling, and then follows it"
+
+test "a disputed seat is refunded if, and only if, the designer wins" {
+  winner: Party? = each(none, :tester, :designer)
+  is_refunded = each(true, false)
+  broken = in_dispute(:confirmed, :missing).broken_at(starts, "mod", state => {
+    state.force_dispute(toms_dispute(winner))
+    if is_refunded { state.force_refund(:ruling) }
+  })
+
+  expect broken == if is_refunded == (winner == :designer) { "" } else { ruling_rule }
+}
+
+// The first rule that's broken if a moderator rules for Tom, and leaves his seat with these marks.
+fn State.broken_by_upholding(self, attendance: Attendance, feedback: Feedback) -> Text {
+  @broken_at(starts, "mod", state => {
+    state.force_ruling(:tester)
+    state.force_marks(attendance, feedback)
+  })
+}
+
+test "a ruling for the tester confirms their attendance, and reopens their feedback" {
+  rejection = Feedback.rejected("Fun.", "Say more.")
+  disputed = in_dispute(:absent, rejection)
+  expect disputed.broken_by_upholding(:confirmed, :submitted("Fun.")) == ""
+  expect disputed.broken_by_upholding(:absent, :submitted("Fun.")) == ruling_rule
+  expect disputed.broken_by_upholding(:confirmed, rejection) == ruling_rule
+}
+
+test "while a seat is disputed, its tester can send feedback, but nothing is judged" {
+  expect in_dispute(:absent, :missing).broken_by_marks("tom", :absent, :submitted("Fun.")) == ""
+  sent = Feedback.submitted("Fun.")
+  disputed = in_dispute(:unreported, sent)
+  expect disputed.broken_by_marks(each("hal", "mod"), :confirmed, sent) == ruling_rule
+  expect disputed.broken_by_marks("hal", :absent, sent) == ruling_rule
+  verdict: Feedback = each(:confirmed("Fun."), :rejected("Fun.", "Say more."))
+  expect disputed.broken_by_marks("mod", :unreported, verdict) == ruling_rule
 }
