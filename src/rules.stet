@@ -320,6 +320,44 @@ pub State is saved_state.Stored {
     kept_follows_ruling =
       tx.keeps_rule("a disputed seat waits for its ruling, and then follows it", follows_ruling)
     proved require kept_follows_ruling
+
+    // ## The start of a session
+
+    seated_in_time = seats.all_changes(before.seats, (_, was, now) => {
+      was?.booking?.tester == now?.booking?.tester or is_before_play(tx, was)
+    })
+
+    kept_seated_in_time =
+      tx.keeps_rule("a seat is taken or left only before its session starts", seated_in_time)
+    proved require kept_seated_in_time
+
+    played_first = seats.all_changes(before.seats, (_, was, now) => {
+      not has_record(now) or has_record(was) or (was is some(seat) and tx.now >= seat.terms.starts)
+    })
+
+    kept_played_first = tx.keeps_rule("nothing is recorded before a session starts", played_first)
+    proved require kept_played_first
+
+    // ## Refunds
+
+    true_reason = seats.all_changes(before.seats, (_, was, now) => {
+      refund = now?.refund else return true
+      seat = was else return false
+      is_overdue = seat.booking is some(booking) and tx.now >= booking.deadline
+      match refund {
+        :canceled => {
+          is_before_play(tx, seat)
+            and (tx.user_id == seat.terms.designer or tx.user_id == seat.terms.host)
+        }
+        :unfilled => seat.booking is none and tx.now >= seat.terms.starts
+        :no_show => is_overdue and attendance_of(seat) == :absent
+        :no_feedback => is_overdue and feedback_of(seat) is :missing | :rejected(_, _)
+        :ruling => is_disputed(seat) and winner_of(now) == :designer
+      }
+    })
+
+    kept_true_reason = tx.keeps_rule("the reason for a refund is true", true_reason)
+    proved require kept_true_reason
   }
 }
 
@@ -356,6 +394,17 @@ fn is_disputed(seat: Seat?) -> Bool {
 fn dispute_of(seat: Seat?) -> Dispute? { seat?.booking?.dispute }
 
 fn winner_of(seat: Seat?) -> Party? { dispute_of(seat)?.ruling?.winner }
+
+fn has_record(seat: Seat?) -> Bool {
+  attendance_of(seat) != :unreported
+    or feedback_of(seat) is not :missing
+    or dispute_of(seat) is not none
+}
+
+// The clock may have been set back, so a seat with anything on record counts as played.
+fn is_before_play(tx: Tx, seat: Seat?) -> Bool {
+  seat is some(offered) and tx.now < offered.terms.starts and not has_record(seat)
+}
 
 fn is_testers_move(booking: Booking) -> Bool {
   booking.attendance == :absent or booking.feedback is :missing | :rejected(_, _)

@@ -182,7 +182,7 @@ test "a settled seat never changes" {
 }
 
 test "each confirmation comes from the right person" {
-  expect booked().broken_by("hal", state => state.force_marks(:confirmed, :missing)) == ""
+  expect booked().broken_by_marks("hal", :confirmed, :missing) == ""
   expect booked()
       .broken_by(each("tom", "dee", "mod"), state => state.force_marks(:confirmed, :missing))
     == "only the host or a ruling confirms attendance"
@@ -406,4 +406,54 @@ test "while a seat is disputed, its tester can send feedback, but nothing is jud
   expect disputed.broken_by_marks("hal", :absent, sent) == ruling_rule
   verdict: Feedback = each(:confirmed("Fun."), :rejected("Fun.", "Say more."))
   expect disputed.broken_by_marks("mod", :unreported, verdict) == ruling_rule
+}
+
+test "a seat is taken or left only before its session starts" {
+  rule = "a seat is taken or left only before its session starts"
+  (now, expected) = each((starts - 1ms, ""), (starts, rule))
+  expect sample().broken_at(now, "tom", state => state.force_booking("tom")) == expected
+  expect booked().broken_at(now, "tom", state => state.edit_seat(it => it.booking = none))
+    == expected
+}
+
+test "nothing is recorded before a session starts" {
+  rule = "nothing is recorded before a session starts"
+  now = starts - 1ms
+  expect booked()
+      .broken_at(now, "hal", state => { state.force_marks(each(:confirmed, :absent), :missing) })
+    == rule
+
+  expect booked().broken_at(now, "tom", state => state.force_marks(:unreported, :submitted("Fun.")))
+    == rule
+  expect booked().broken_at(now, "tom", state => state.force_dispute(toms_dispute())) == rule
+}
+
+const reason_rule: Str = "the reason for a refund is true"
+
+fn State.broken_by_refund(self, now: Moment, member: Str, refund: Refund) -> Text {
+  @broken_at(now, member, state => state.force_refund(refund))
+}
+
+test "only a designer or a host cancels a seat, before it starts" {
+  expect booked().broken_by_refund(starts - 1ms, each("dee", "hal"), :canceled) == ""
+  expect booked().broken_by_refund(starts - 1ms, each("tom", "mod", ""), :canceled) == reason_rule
+  expect sample().broken_by_refund(starts, "dee", :canceled) == reason_rule
+}
+
+test "an empty seat is refunded as unfilled once its session starts" {
+  expect sample().broken_by_refund(starts - 1ms, "", :unfilled) == reason_rule
+  refund = each(Refund.all)
+  expect sample().broken_by_refund(starts, "", refund)
+    == if refund == :unfilled { "" } else { reason_rule }
+}
+
+test "an overdue seat's refund names what its tester missed" {
+  (overdue, missed) = each(
+    (marked(:absent, :submitted("Fun.")), Refund.no_show),
+    (marked(:confirmed, :missing), Refund.no_feedback),
+    (marked(:unreported, :rejected("Fun.", "Say more.")), Refund.no_feedback),
+  )
+  refund = each(Refund.all)
+  expect overdue.broken_by_refund(starts + 168h, "dee", refund)
+    == if refund == missed { "" } else { reason_rule }
 }
