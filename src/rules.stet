@@ -18,7 +18,7 @@ pub State is saved_state.Stored {
     welcomed_once = accounts.all_changes(before.accounts, (_, was, now) => {
       (old_grant, new_grant) = (was?.granted else 0, now?.granted else 0)
       new_grant == old_grant
-        or (old_grant == 0 and new_grant == welcome_credits and tx.role >= access.moderator_role)
+        or (old_grant == 0 and new_grant == 5 and tx.role >= access.moderator_role)
     })
 
     kept_welcomed_once = tx.keeps_rule("only a moderator grants credits, and once", welcomed_once)
@@ -95,6 +95,17 @@ pub State is saved_state.Stored {
     kept_one_revision =
       tx.keeps_rule("a tester is assigned their seat's revision, and never another", one_revision)
     proved require kept_one_revision
+
+    // A tester can only take the seat that their assignment names, so it's enough to limit when
+    // that may move to another.
+    one_seat = assignments.all_changes(before.assignments, ((tester, _), was, _) => {
+      earlier = was else return true
+      last_seat = before.seats.get(earlier.seat) else return true
+      last_seat.booking?.tester != tester or last_seat.refund == :canceled
+    })
+
+    kept_one_seat = tx.keeps_rule("a tester has one seat for a game", one_seat)
+    proved require kept_one_seat
 
     // ## Sessions
 

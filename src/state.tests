@@ -457,3 +457,23 @@ test "an overdue seat's refund names what its tester missed" {
   expect overdue.broken_by_refund(starts + 168h, "dee", refund)
     == if refund == missed { "" } else { reason_rule }
 }
+
+test "a tester gets another seat for a game only if they left the last, or it was canceled" {
+  last: Text = each("kept", "left", "canceled", "no show")
+  var state = booked()
+  state.offer_seat("second", sample_seat())
+  match last {
+    "left" => state.edit_seat(it => it.booking = none)
+    "canceled" => state.force_refund(:canceled)
+    "no show" => state.force_refund(:no_show)
+    else => {}
+  }
+
+  broken = state.broken_by("tom", after => {
+    booking = Booking { tester: "tom", deadline: starts + 168h }
+    after.seats.put("second", Seat { ..sample_seat(), booking })
+    after.assignments.put(("tom", "game"), Assignment { revision: 1, seat: "second" })
+  })
+
+  expect broken == if last is "left" | "canceled" { "" } else { "a tester has one seat for a game" }
+}
