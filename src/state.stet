@@ -1,5 +1,5 @@
 // The stored data.
-part rules
+part acceptance, rules
 
 import error
 import server/private_rows { Private }
@@ -168,10 +168,22 @@ pub fn State.session(self, id: Str) -> Session {
 
 // Holds one of the designer's credits for each seat, and returns the session's id.
 pub fn State.offer_session(edit self, edit tx: Tx, session: Session, seats: SeatCount) -> Text {
+  spec designer = session.terms.designer
+  spec free = (old self).credits_free(designer)
+  claim succeeds == (old self).is_valid_offer(old tx, session.terms, seats)
+  claim if succeeds {
+    @sessions.row(result) == session
+      and @credits_free(designer) == free - seats
+      and @open_seats_added(old self, result, session.terms) == seats
+  }
+
   @check_terms(tx, session.terms)
   id = tx.new_id()
   @sessions.insert(id, session)
-  for _ in 0..seats {
+  for offered in 0..seats {
+    invariant @credits_free(designer) == free - offered and (offered == 0 or offered <= free)
+    invariant @open_seats_added(old self, id, session.terms) == offered
+
     @offer_seat(tx.new_id(), Seat { session: id, terms: session.terms })
   }
 
@@ -214,6 +226,15 @@ fn State.seat_ids(self, session: Str) -> List<Text> {
 
 // Seats go to whoever asks first. Returns the id of the one that they got.
 pub fn State.take_seat(edit self, tx: Tx, session: Str) -> Text {
+  claim if (old self).seats_match(session) { succeeds == (old self).is_valid_booking(tx, session) }
+
+  claim if succeeds {
+    @seats.row(result) is some(seat)
+      and seat.session == session
+      and seat.booking?.tester == tx.user_id
+      and @assignments.row((tx.user_id, seat.terms.prototype))?.revision == seat.terms.revision
+  }
+
   if not @sessions.has(session) { fail error.not_found() }
   if @seats.count_by(it => it.owing_feedback, tx.user_id) >= max_seats_owing_feedback {
     fail error.conflict("Send feedback for a seat that you have, or leave one.", code: "over_quota")
