@@ -47,3 +47,60 @@ spec fn State.seats_match(self, session: Str) -> Bool {
     }
   }
 }
+
+spec fn State.is_valid_cancellation(self, tx: Tx, session: Str) -> Bool {
+  @sessions.row(session) is not none and every id: Text {
+    if @seats.row(id) is some(seat) and seat.session == session {
+      is_valid_action(tx, seat, :cancel)
+    }
+  }
+}
+
+// Whether the seat is ready for this action, from this caller, at this time.
+spec fn is_valid_action(tx: Tx, seat: Seat, action: Action) -> Bool {
+  is_tester = seat.booking?.tester == tx.user_id
+  is_host = seat.terms.host == tx.user_id
+  is_designer = seat.terms.designer == tx.user_id
+  is_in_play =
+    seat.booking is not none and not is_before_play(tx, seat) and not has_lapsed(tx, seat)
+  may_be_marked = is_in_play and not is_disputed(seat)
+  not is_settled(seat) and match action {
+    :book => false  // `is_valid_booking` covers this.
+    :leave => is_tester and is_before_play(tx, seat)
+    :cancel => (is_host or is_designer) and is_before_play(tx, seat)
+    :confirm_attendance => is_host and may_be_marked and attendance_of(seat) != :confirmed
+    :report_absence => is_host and may_be_marked and attendance_of(seat) == :unreported
+    :submit_feedback(_) =>
+      is_tester and is_in_play and feedback_of(seat) is :missing | :rejected(_, _)
+    :confirm_feedback | :reject_feedback(_) => {
+      is_outside_moderator(tx, seat) and may_be_marked and feedback_of(seat) is :submitted(_)
+    }
+    :dispute(_) => (is_tester or is_designer) and is_in_play and dispute_of(seat) is none
+    :decide(_) => is_outside_moderator(tx, seat) and is_disputed(seat)
+    :expire => has_lapsed(tx, seat)
+  }
+}
+
+// Nobody took the seat, or its tester missed their deadline.
+spec fn has_lapsed(tx: Tx, seat: Seat) -> Bool {
+  booking = seat.booking else return tx.now >= seat.terms.starts
+  tx.now >= booking.deadline and is_testers_move(booking) and not is_disputed(seat)
+}
+
+// Whether the saved seat shows what was asked for. The rules say what else follows from that, such
+// as where its credit goes.
+spec fn shows_action(tx: Tx, seat: Seat, action: Action) -> Bool {
+  match action {
+    :book => seat.booking?.tester == tx.user_id
+    :leave => seat.booking is none and seat.refund is none
+    :cancel => seat.refund == :canceled
+    :confirm_attendance => attendance_of(seat) == :confirmed
+    :report_absence => attendance_of(seat) == :absent
+    :submit_feedback(report) => feedback_of(seat) == :submitted(report)
+    :confirm_feedback => has_good_feedback(seat)
+    :reject_feedback(reason) => feedback_of(seat) is :rejected(_, given) and given == reason
+    :dispute(reason) => is_disputed(seat) and dispute_of(seat)?.reason == reason
+    :decide(ruling) => dispute_of(seat)?.ruling == ruling
+    :expire => seat.refund is not none
+  }
+}

@@ -211,8 +211,23 @@ fn State.offer_seat(edit self, id: Str, seat: Seat) {
 
 // Each seat decides whether the caller may cancel it, and if one refuses, nothing is saved.
 pub fn State.cancel_session(edit self, tx: Tx, id: Str) {
+  claim if (old self).is_valid_cancellation(tx, id) { succeeds }
+  claim if succeeds {
+    every key: Text {
+      if (old @seats).row(key)?.session == id { @seats.row(key)?.refund == :canceled }
+    }
+  }
+
   session = error.found(@sessions.get(id))
-  for seat in @seat_ids(id) { @act_on_seat(tx, seat, :cancel) }
+  ids = @seat_ids(id)
+  for done, seat in ids {
+    // No seat comes twice, so the rules see just one step for each.
+    invariant every at in done..ids.size { @seats.row(ids[at]) == (old @seats).row(ids[at]) }
+    invariant every at in 0..done { @seats.row(ids[at])?.refund == :canceled }
+
+    @act_on_seat(tx, seat, :cancel)
+  }
+
   @sessions.put(id, Session { ..session, is_canceled: true })
 }
 
@@ -249,6 +264,14 @@ pub fn State.take_seat(edit self, tx: Tx, session: Str) -> Text {
 
 // Every change to a seat goes through here.
 pub fn State.act_on_seat(edit self, tx: Tx, id: Str, action: Action) {
+  claim if action is not :book and (old @seats).row(id) is some(earlier) {
+    succeeds == is_valid_action(tx, earlier, action)
+  }
+
+  claim if succeeds {
+    @seats.row(id) is some(saved) and shows_action(tx, saved, action)
+  }
+
   seat = @seat(id).after(access.actor(tx), action, tx.now) catch refusal {
     fail error.new(refusal.status, "{refusal.message}", code: "{refusal}")
   }
