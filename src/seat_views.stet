@@ -1,7 +1,9 @@
-// A seat as it's sent to someone who may see it.
+// A seat as it's sent to someone who may see it. privacy.stet proves that these replies keep its
+// feedback hidden, so put new logic here and not in a handler.
 import json { Json }
+import server/saved_state { Tx }
 import ./access
-import ./seat { Actor, Attendance, Booking, Dispute, Feedback, Refund, Seat, Status }
+import ./seat { Action, Actor, Attendance, Booking, Dispute, Feedback, Refund, Seat, Status }
 import ./state { State }
 
 pub data SeatView {
@@ -27,6 +29,16 @@ pub data BookingView {
 
 pub type FeedbackStatus = missing | submitted | confirmed | rejected
 pub data FeedbackView { status: FeedbackStatus, text: Text? = none, reason: Text? = none }
+
+pub fn one(state: State, viewer: Actor, id: Str) -> SeatView {
+  view(state, viewer, id, access.visible_seat(state, viewer, id))
+}
+
+pub fn after_action(edit state: State, tx: Tx, id: Str, action: Action) -> SeatView {
+  _ = access.visible_seat(state, access.actor(tx), id)
+  state.act_on_seat(tx, id, action)
+  view(state, access.actor(tx), id, state.seat(id))
+}
 
 pub fn view(state: State, viewer: Actor, id: Str, seat: Seat) -> SeatView {
   SeatView {

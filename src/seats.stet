@@ -33,10 +33,7 @@ fn expire(edit state: State, edit tx: Tx, id: Str) { state.act_on_seat(tx, id, :
 // ## Reading
 
 fn show(caller: SignedIn<Text>, request: Request, id: Str) -> SeatView {
-  database.read(request, state => {
-    viewer = access.viewer(caller)
-    view(state, viewer, id, access.visible_seat(state, viewer, id))
-  })
+  database.read(request, state => seat_views.one(state, access.viewer(caller), id))
 }
 
 fn list_at_session(
@@ -131,8 +128,6 @@ fn decide(moderator: Moderator, request: Request, id: Str, body: NewRuling) -> R
 
 fn act(caller: SignedIn<Text>, request: Request, id: Str, action: Action) -> Response {
   database.write(request, caller, (state, tx) => {
-    _ = access.visible_seat(state, access.actor(tx), id)
-    state.act_on_seat(tx, id, action)
-    http.json_of(200, view(state, access.actor(tx), id, state.seat(id)))
+    http.json_of(200, seat_views.after_action(edit state, tx, id, action))
   })
 }

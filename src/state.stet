@@ -1,5 +1,5 @@
 // The stored data.
-part acceptance, rules
+part acceptance, privacy, rules
 
 import error
 import server/private_rows { Private }
@@ -7,7 +7,8 @@ import server/saved_state { Tx }
 import server/store
 import ./access
 import ./credits { Account, welcome_credits }
-import ./seat { Action, Attendance, Booking, Dispute, Feedback, Party, Seat, Terms }
+import ./seat { Action, Actor, Attendance, Booking, Dispute, Feedback, Party, Seat, Terms }
+import ./seat_views
 import ./texts { Note, Report, Rulebook, Title }
 
 // Anyone can sign up, so a member can't store much until a moderator has welcomed them.

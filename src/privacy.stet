@@ -1,0 +1,109 @@
+// Proves that a seat's feedback makes no difference to what's sent to someone who may not read it.
+// Nothing calls this code. Each proof runs the real code twice, with different words.
+part of state
+
+// The people who may read a seat's feedback, as README.md has them. This doesn't call
+// `access.may_read_feedback`, or a slip there would change the proofs too.
+fn is_reader(member: Actor, seat: Seat) -> Bool {
+  if seat.booking?.tester == member.id { return true }
+  if member.id == seat.terms.designer {
+    return has_both_confirmations(seat) and seat.refund is none
+  }
+
+  member.is_moderator and member.id != seat.terms.host
+}
+
+// What's kept from everyone else: the tester's words, and why they were rejected.
+pub data Words { report: Report, reason: Note }
+
+fn reworded(seat: Seat, words: Words) -> Seat {
+  booking = seat.booking else return seat
+  feedback: Feedback = match booking.feedback {
+    :missing => :missing
+    :submitted(_) => :submitted(words.report)
+    :confirmed(_) => :confirmed(words.report)
+    :rejected(_, _) => :rejected(words.report, words.reason)
+  }
+
+  Seat { ..seat, booking: Booking { ..booking, feedback } }
+}
+
+// A refusal could give the words away too, so it's compared like a reply.
+type Outcome<T, E> = replied(T) | refused(E)
+
+fn outcome<T, E>(reply: fn() -> T fails E) -> Outcome<T, E> {
+  :replied(reply() catch failure { return :refused(failure) })
+}
+
+// Every reply that has a seat in it is made from this view.
+pub fn only_readers_see_words(
+  state: State,
+  viewer: Actor,
+  id: Str,
+  seat: Seat,
+  words: Words,
+) -> Bool fails nothing {
+  claim result
+
+  shown = seat_views.view(state, viewer, id, seat)
+  if is_reader(viewer, seat) { return shown.booking?.feedback.text == report_of(seat) }
+  shown == seat_views.view(state, viewer, id, reworded(seat, words))
+}
+
+// Asking for any seat, whether it's the reworded one or another.
+pub fn words_change_no_read(
+  edit state: State,
+  viewer: Actor,
+  asked: Str,
+  id: Str,
+  words: Words,
+) -> ProofOnly<Bool> fails nothing {
+  claim result
+
+  seat = state.seats.get(id) else return proof_only(true)
+  if is_reader(viewer, seat) { return proof_only(true) }
+  before = outcome(() => seat_views.one(state, viewer, asked))
+  state.seats.put(id, reworded(seat, words))
+  after = outcome(() => seat_views.one(state, viewer, asked))
+  proof_only(identical(before, after))
+}
+
+// Trying any action on any seat.
+pub fn words_change_no_action(
+  edit state: State,
+  tx: Tx,
+  asked: Str,
+  action: Action,
+  id: Str,
+  words: Words,
+) -> ProofOnly<Bool> fails nothing {
+  claim result
+
+  seat = state.seats.get(id) else return proof_only(true)
+  caller = Actor { id: tx.user_id, is_moderator: tx.role >= access.moderator_role }
+  if is_reader(caller, seat) { return proof_only(true) }
+  var other = copy state
+
+  // allow(lost-edit): the copy is the second run's own data
+  other.seats.put(id, reworded(seat, words))
+  reply = outcome(() => seat_views.after_action(edit state, tx, asked, action))
+  other_reply = outcome(() => seat_views.after_action(edit other, tx, asked, action))
+
+  // A designer who hosts can pay for the feedback with this very action.
+  proof_only(identical(reply, other_reply) or is_reader(caller, state.seat(id)))
+}
+
+// Whoever acts, the words decide nothing, and aren't copied to another part of the seat. So it's
+// refused alike, or the two seats still differ only in their words.
+pub fn words_stay_in_feedback(
+  seat: Seat,
+  actor: Actor,
+  action: Action,
+  now: Moment,
+  words: Words,
+) -> Bool fails nothing {
+  claim result
+
+  outcome(() => reworded(seat.after(actor, action, now), words))
+    == outcome(() => reworded(reworded(seat, words).after(actor, action, now), words))
+}
