@@ -40,7 +40,7 @@ spec fn State.is_blind_to(self, tester: Str, terms: Terms) -> Bool {
 }
 
 // The rule "a seat keeps its session's terms" keeps this true.
-spec fn State.seats_match(self, session: Str) -> Bool {
+pub spec fn State.seats_match(self, session: Str) -> Bool {
   every id: Text {
     if @seats.row(id) is some(seat) and seat.session == session {
       @sessions.row(session)?.terms == seat.terms

@@ -13,6 +13,24 @@ fn is_reader(member: Actor, seat: Seat) -> Bool {
   member.is_moderator and member.id != seat.terms.host
 }
 
+// The viewer has a part in that seat or is a moderator, and gets its words only if they're a
+// reader.
+pub spec fn State.may_be_sent(self, viewer: Actor, shown: seat_views.SeatView) -> Bool {
+  seat = @seats.row(shown.id) else return false
+  has_part = viewer.id == seat.terms.designer
+    or viewer.id == seat.terms.host
+    or seat.booking?.tester == viewer.id
+  has_words = shown.booking?.feedback.text is not none or shown.booking?.feedback.reason is not none
+  (has_part or viewer.is_moderator) and (is_reader(viewer, seat) or not has_words)
+}
+
+// Signing up opens an account, and showing a seat panics if its tester has none.
+pub spec fn State.testers_have_accounts(self) -> Bool {
+  every id: Text {
+    if @seats.row(id)?.booking is some(booking) { @accounts.row(booking.tester) is not none }
+  }
+}
+
 // What's kept from everyone else: the tester's words, and why they were rejected.
 pub data Words { report: Report, reason: Note }
 

@@ -1,8 +1,10 @@
 // A seat as it's sent to someone who may see it. privacy.stet proves that these replies keep its
 // feedback hidden, so put new logic here and not in a handler.
+import error
 import json { Json }
 import server/saved_state { Tx }
 import ./access
+import ./paging { Listing, Wanted }
 import ./seat { Action, Actor, Attendance, Booking, Dispute, Feedback, Refund, Seat, Status }
 import ./state { State }
 
@@ -31,7 +33,40 @@ pub type FeedbackStatus = missing | submitted | confirmed | rejected
 pub data FeedbackView { status: FeedbackStatus, text: Text? = none, reason: Text? = none }
 
 pub fn one(state: State, viewer: Actor, id: Str) -> SeatView {
+  claim if succeeds { state.may_be_sent(viewer, result) }
+
   view(state, viewer, id, access.visible_seat(state, viewer, id))
+}
+
+pub fn at_session(state: State, viewer: Actor, session: Str, wanted: Wanted) -> Listing<SeatView> {
+  claim if succeeds and state.testers_have_accounts() and state.seats_match(session) {
+    every item in result.items { state.may_be_sent(viewer, item) }
+  }
+
+  access.check_oversees(viewer, error.found(state.sessions.get(session)).terms)
+  seats = state.seats.all_with_key(it => it.session, session)
+  Listing(seats.page(wanted.from, wanted.limit, (id, seat) => view(state, viewer, id, seat)))
+}
+
+pub fn own(state: State, viewer: Actor, wanted: Wanted) -> Listing<SeatView> {
+  claim if state.testers_have_accounts() {
+    every item in result.items { state.may_be_sent(viewer, item) }
+  }
+
+  seats = state.seats.all_with_key(it => it.tester, viewer.id).reversed()
+  Listing(seats.page(wanted.from, wanted.limit, (id, seat) => view(state, viewer, id, seat)))
+}
+
+// The seats that this moderator can decide, oldest session first.
+pub fn to_judge(state: State, viewer: Actor, wanted: Wanted) -> Listing<SeatView> {
+  claim if state.testers_have_accounts() {
+    every item in result.items { state.may_be_sent(viewer, item) }
+  }
+
+  waiting = state.seats.all_by(it => it.needing_moderator)
+  Listing(waiting.page(wanted.from, wanted.limit, (id, seat) => {
+    if seat.may_be_judged_by(viewer) { view(state, viewer, id, seat) } else { none }
+  }))
 }
 
 pub fn after_action(edit state: State, tx: Tx, id: Str, action: Action) -> SeatView {

@@ -1,5 +1,4 @@
 // The routes for seats. seat.stet decides what each one may do.
-import error
 import json { Json }
 import server/http { Created, Reply, Request, Response, SignedIn }
 import server/jobs
@@ -42,33 +41,16 @@ fn list_at_session(
   id: Str,
   wanted: Wanted,
 ) -> Listing<SeatView> {
-  database.read(request, state => {
-    viewer = access.viewer(caller)
-    access.check_oversees(viewer, error.found(state.sessions.get(id)).terms)
-    seats = state.seats.all_with_key(it => it.session, id)
-    Listing(
-      seats.page(wanted.from, wanted.limit, (seat_id, seat) => view(state, viewer, seat_id, seat))
-    )
-  })
+  database.read(request, state => seat_views.at_session(state, access.viewer(caller), id, wanted))
 }
 
 fn list_own(caller: SignedIn<Text>, request: Request, wanted: Wanted) -> Listing<SeatView> {
-  database.read(request, state => {
-    viewer = access.viewer(caller)
-    own = state.seats.all_with_key(it => it.tester, caller.id).reversed()
-    Listing(own.page(wanted.from, wanted.limit, (id, seat) => view(state, viewer, id, seat)))
-  })
+  database.read(request, state => seat_views.own(state, access.viewer(caller), wanted))
 }
 
-// The seats that this moderator can decide, oldest session first.
 fn list_for_moderator(moderator: Moderator, request: Request, wanted: Wanted) -> Listing<SeatView> {
   viewer = access.viewer(moderator.caller)
-  database.read(request, state => {
-    waiting = state.seats.all_by(it => it.needing_moderator)
-    Listing(waiting.page(wanted.from, wanted.limit, (id, seat) => {
-      if seat.may_be_judged_by(viewer) { view(state, viewer, id, seat) } else { none }
-    }))
-  })
+  database.read(request, state => seat_views.to_judge(state, viewer, wanted))
 }
 
 // ## Acting
