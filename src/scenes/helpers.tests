@@ -74,14 +74,14 @@ pub data Club {
   game: Text,
 }
 
-pub fn with_club(scene: fn(Club)) {
-  with_server(() => {
-    (admin, dee) = (log_in("admin"), sign_up("dee"))
-    expect welcome(admin, dee).status() == 200
-    (hal, tom, tia) = (sign_up("hal"), sign_up("tom"), sign_up("tia"))
-    scene(Club { admin, dee, hal, tom, tia, game: add_prototype(dee) })
-  })
+pub fn new_club() -> Club {
+  (admin, dee) = (log_in("admin"), sign_up("dee"))
+  expect welcome(admin, dee).status() == 200
+  (hal, tom, tia) = (sign_up("hal"), sign_up("tom"), sign_up("tia"))
+  Club { admin, dee, hal, tom, tia, game: add_prototype(dee) }
 }
+
+pub fn with_club(scene: fn(Club)) { with_server(() => scene(new_club())) }
 
 // Dee offers a session that Hal hosts. Returns its id.
 pub fn Club.session(self, seats: Int, revision: Int = 1) -> Text {

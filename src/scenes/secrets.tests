@@ -1,0 +1,148 @@
+// Each test plays one scene twice, with a different secret. Then the outsiders call every route,
+// including any that's added later, and have to get the same bytes both times.
+import json
+import server/scenarios { Reply, TestClient, move_clock }
+import server/two_worlds
+import ./helpers {
+  Club, attend, cancel, confirm, dispute, id_of, leave, new_club, reject, revise, rule_for, submit,
+  take_seat, with_server,
+}
+
+with scenarios
+
+fn write(tester: TestClient, seat: Str, text: Str) -> Reply {
+  tester.post("/seats/{seat}/feedback", json.object().put("text", text).finish())
+}
+
+// Tom and Tia play at the same session. Returns Tom's seat.
+fn Club.shared_table(self) -> Text {
+  session = @session(2)
+  seat = take_seat(@tom, session).text_at("id")
+  expect take_seat(@tia, session).status() == 201
+  move_clock(1h)
+  seat
+}
+
+// `two_worlds` can't make up these requests by itself once the session has started.
+fn try_late_requests(club: Club, outsiders: [TestClient], seat: Str) {
+  session = club.hal.get("/seats/{seat}").text_at("session")
+  for outsider in outsiders {
+    _ = (cancel(outsider, session), leave(outsider, seat), attend(outsider, seat, false))
+  }
+}
+
+// Takes Tom's seat through every step, so that those replies are compared too.
+fn Club.play_out(self, seat: Str) {
+  expect take_seat(@tom, leave(@tom, seat).text_at("session")).text_at("id") == seat
+  move_clock(1h)
+  replies = [
+    attend(@hal, seat, false),
+    submit(@tom, seat),
+    reject(@admin, seat),
+    dispute(@tom, seat),
+    rule_for("tester", @admin, seat),
+    confirm(@admin, seat),
+  ]
+  expect replies.all(reply => reply.status() == 200)
+}
+
+type Stage = submitted | confirmed | rejected | disputed | refunded
+
+test "until it's paid for, feedback is hidden from the designer, the host and other testers" {
+  set_time_limit(5m)
+  stage = each(Stage.all)
+  two_worlds.run(with_server, worlds => {
+    club = new_club()
+    Club { admin, dee, hal, tom, tia, .. } = club
+    seat = club.shared_table()
+
+    // Being a moderator is no help to someone who has a part in the seat.
+    for organizer in [dee, hal] {
+      expect admin.put("/moderators/{id_of(organizer)}", "").status() == 204
+    }
+
+    _ = worlds.secretly_either(
+      owner: tom,
+      outsiders: [dee, hal, tia],
+      () => write(tom, seat, "Dull."),
+      () => write(tom, seat, "We all loved it, once we found the scoring rules."),
+    )
+    if stage is :confirmed | :refunded { expect confirm(admin, seat).status() == 200 }
+    if stage == :rejected { expect reject(admin, seat).status() == 200 }
+    if stage is :disputed | :refunded { expect dispute(dee, seat).status() == 200 }
+    if stage == :refunded { expect rule_for("designer", admin, seat).status() == 200 }
+    try_late_requests(club, [dee, hal, tia], seat)
+  })
+}
+
+test "paid feedback is still hidden from the host and other testers" {
+  set_time_limit(5m)
+  two_worlds.run(with_server, worlds => {
+    club = new_club()
+    Club { admin, dee, hal, tom, tia, .. } = club
+    seat = club.shared_table()
+    _ = worlds.secretly_either(
+      owner: dee,
+      outsiders: [hal, tia],
+      () => write(tom, seat, "Dull."),
+      () => write(tom, seat, "We all loved it, once we found the scoring rules."),
+    )
+    expect confirm(admin, seat).status() == 200
+    expect attend(hal, seat).text_at("status") == "paid"
+    try_late_requests(club, [hal, tia], seat)
+    for outsider in [hal, tia] { _ = dispute(outsider, seat) }
+  })
+}
+
+test "why feedback was rejected is hidden like the feedback" {
+  set_time_limit(5m)
+  two_worlds.run(with_server, worlds => {
+    club = new_club()
+    Club { admin, dee, hal, tom, tia, .. } = club
+    seat = club.shared_table()
+    expect submit(tom, seat).status() == 200
+    path = "/moderation/seats/{seat}/reject-feedback"
+    _ = worlds.secretly_either(
+      owner: tom,
+      outsiders: [dee, hal, tia],
+      () => admin.post(path, `{"reason":"Too short."}`),
+      () => admin.post(path, `{"reason":"You say the scoring is broken, but not how."}`),
+    )
+    try_late_requests(club, [dee, hal, tia], seat)
+  })
+}
+
+test "nobody but its designer can tell that a game has a newer revision" {
+  set_time_limit(5m)
+  two_worlds.run(with_server, worlds => {
+    club = new_club()
+    Club { admin, dee, hal, tom, tia, game } = club
+    seat = take_seat(tom, club.session(1)).text_at("id")
+    _ = worlds.secretly(
+      owner: dee,
+      outsiders: [tom, tia, hal, admin],
+      () => revise(dee, game, "Newer."),
+    )
+    club.play_out(seat)
+    expect take_seat(tia, club.session(2)).status() == 201
+    worlds.also_get(["/prototypes/{game}/revisions/1", "/prototypes/{game}/revisions/2"])
+  })
+}
+
+test "a revision in play is hidden from its host, moderators and another revision's testers" {
+  set_time_limit(5m)
+  two_worlds.run(with_server, worlds => {
+    club = new_club()
+    Club { admin, dee, hal, tom, tia, game } = club
+    seat = take_seat(tom, club.session(1)).text_at("id")
+    _ = worlds.secretly_either(
+      owner: tia,
+      outsiders: [tom, hal, admin],
+      () => revise(dee, game, "Draw two."),
+      () => revise(dee, game, "Roll, and move that many spaces."),
+    )
+    club.play_out(seat)
+    expect take_seat(tia, club.session(2, revision: 2)).status() == 201
+    worlds.also_get(["/prototypes/{game}/revisions/1", "/prototypes/{game}/revisions/2"])
+  })
+}
