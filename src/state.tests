@@ -477,3 +477,16 @@ test "a tester gets another seat for a game only if they left the last, or it wa
 
   expect broken == if last is "left" | "canceled" { "" } else { "a tester has one seat for a game" }
 }
+
+// ## Limits that are too large for a scene
+
+test "a designer can offer 2,000 sessions, counting those that were canceled" {
+  var state = sample(), tx = change_by("dee")
+  session = Session { terms: sample_terms(), place: "The cafe" }
+  for _ in 1..2_000 {
+    id = state.offer_session(edit tx, session, 1)
+    state.cancel_session(tx, id)
+  }
+
+  expect state.offer_session(edit tx, session, 1) fails error.Error { status: 409, .. }
+}

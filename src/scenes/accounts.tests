@@ -1,4 +1,4 @@
-import server/scenarios { anonymous, kill, start }
+import server/scenarios { anonymous, day, kill, move_clock, start }
 import ./helpers { id_of, log_in, refusal, sign_up, welcome, with_server }
 
 with scenarios
@@ -13,6 +13,16 @@ test "a token works after a crash, and until its member logs out" {
     expect ann.get("/me").status() == 401
     expect anonymous().get("/me").status() == 401
     expect log_in("ann").get("/me").text_at("name") == "ann"
+  })
+}
+
+test "a token lasts 30 days" {
+  with_server(() => {
+    ann = sign_up("ann")
+    move_clock(day * 30 - 1m)
+    expect ann.get("/me").status() == 200
+    move_clock(1m)
+    expect ann.get("/me").status() == 401
   })
 }
 

@@ -1,7 +1,8 @@
 import tasks
-import server/scenarios { wait }
+import server/scenarios { move_clock, wait }
 import ./helpers {
-  Club, add_prototype, leave, offer, refusal, revise, rulebook, take_seat, welcome, with_club,
+  Club, add_prototype, balance, cancel, leave, offer, refusal, revise, rulebook, submit, take_seat,
+  welcome, with_club,
 }
 
 with scenarios
@@ -84,19 +85,67 @@ test "a seat is hidden from other testers, and can't be left once the session st
   })
 }
 
+// Tom takes a seat for ten games. Returns those seats, and the session of an eleventh, which is
+// still to come when the others have started.
+fn Club.owe_ten(self) -> (List<Text>, Text) {
+  var seats = List<Text>()
+  for designer in [@dee, @hal] {
+    _ = welcome(@admin, designer)
+    for _ in 0..5 {
+      session = offer(designer, add_prototype(designer), 1).text_at("id")
+      seats.push(take_seat(@tom, session).text_at("id"))
+    }
+  }
+
+  expect welcome(@admin, @tia).status() == 200
+  (seats, offer(@tia, add_prototype(@tia), 1, starts_in: 24h).text_at("id"))
+}
+
 test "a tester can owe feedback on ten seats at most" {
+  way_out: Text = each("leave", "cancel", "submit")
   with_club(club => {
-    var sessions = List<Text>()
-    for designer in [club.dee, club.hal, club.tia] {
-      _ = welcome(club.admin, designer)
-      for _ in 0..4 {
-        sessions.push(offer(designer, add_prototype(designer), 1).text_at("id"))
+    Club { dee, tom, .. } = club
+    (seats, eleventh) = club.owe_ten()
+    expect refusal(take_seat(tom, eleventh)) == "409 over_quota"
+    freed = match way_out {
+      "leave" => leave(tom, seats[0])
+      "cancel" => cancel(dee, tom.get("/seats/{seats[0]}").text_at("session"))
+      else => {
+        move_clock(1h)
+        submit(tom, seats[0])
       }
     }
 
-    seats = sessions[..10].map(session => take_seat(club.tom, session).text_at("id"))
-    expect refusal(take_seat(club.tom, sessions[10])) == "409 over_quota"
-    expect leave(club.tom, seats[0]).status() == 200
-    expect take_seat(club.tom, sessions[10]).status() == 201
+    expect freed.status() == 200
+    expect take_seat(tom, eleventh).status() == 201
+  })
+}
+
+test "a tester who asks for two sessions of a game at once gets one seat" {
+  with_club(club => {
+    sessions = [club.session(1), club.session(1)]
+    statuses = simulate(only: [], () => {
+      tasks.map_index(2, i => take_seat(club.tom, sessions[i]).status())
+    })
+
+    expect statuses.sorted() == [201, 409]
+  })
+}
+
+test "a booking that races a cancellation leaves no seat standing" {
+  with_club(club => {
+    Club { dee, tom, .. } = club
+    session = club.session(2)
+    statuses = simulate(only: [], () => {
+      tasks.map_index(
+        2,
+        i => (if i == 0 { cancel(dee, session) } else { take_seat(tom, session) }).status(),
+      )
+    })
+
+    seats = tom.get("/me/seats")
+    expect statuses == [200, if seats.int_at("items.size") == 1 { 201 } else { 409 }]
+    if statuses[1] == 201 { expect seats.text_at("items.0.refund") == "canceled" }
+    expect balance(dee) == (5, 0)
   })
 }

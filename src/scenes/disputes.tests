@@ -90,3 +90,15 @@ test "opposite rulings at the same time move the credit once" {
     expect (balance(dee), balance(tom)) == expected
   })
 }
+
+test "a dispute and its ruling keep the reasons that were given" {
+  with_club(club => {
+    Club { admin, dee, hal, .. } = club
+    seat = club.played_seat()
+    expect dispute(dee, seat).status() == 200 and rule_for("tester", admin, seat).status() == 200
+    shown = hal.get("/seats/{seat}")
+    expect shown.text_at("booking.dispute.raised_by") == "designer"
+    expect shown.text_at("booking.dispute.reason") == "That's not what happened."
+    expect shown.text_at("booking.dispute.ruling.reason") == "I asked around."
+  })
+}

@@ -89,3 +89,31 @@ test "rejected feedback can be rewritten, and the designer reads it only once it
     expect dee.get("/seats/{seat}").text_at("booking.feedback.text") == "tom got lost"
   })
 }
+
+test "an account shows what was earned and what was spent" {
+  with_club(club => {
+    Club { admin, dee, hal, tom, .. } = club
+    seat = club.played_seat()
+    expect [submit(tom, seat), confirm(admin, seat), attend(hal, seat)].all(
+      it => it.status() == 200
+    )
+    totals = [dee, tom].map(member => member.get("/me"))
+    expect totals.map(it => (it.int_at("earned"), it.int_at("spent"))) == [(0, 1), (1, 0)]
+  })
+}
+
+test "a moderator reads feedback until they're dismissed, even by repeating a request" {
+  with_club(club => {
+    Club { admin, tom, tia, .. } = club
+    seat = club.played_seat()
+    expect submit(tom, seat).status() == 200
+    expect admin.put("/moderators/{id_of(tia)}", "").status() == 204
+    expect tia.get("/moderation/seats").text_at("items.0.booking.feedback.text") == "tom got lost"
+    repeating = tia.with_header("idempotency-key", "review")
+    for _ in 0..2 { expect confirm(repeating, seat).contains("got lost") }
+
+    expect admin.delete("/moderators/{id_of(tia)}").status() == 204
+    expect tia.get("/seats/{seat}").status() == 404
+    expect confirm(repeating, seat).status() == 403
+  })
+}

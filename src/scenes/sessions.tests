@@ -1,6 +1,6 @@
 import tasks
 import server/scenarios { wait }
-import ./helpers { Club, balance, offer, refusal, take_seat, with_club }
+import ./helpers { Club, balance, offer, refusal, revise, take_seat, with_club }
 
 with scenarios
 
@@ -64,5 +64,16 @@ test "a session at the end of the calendar can be offered and booked" {
     body = `{"prototype":"GAME","revision":1,"seats":1,"starts":"9999-12-31T23:59:59.999999Z","place":"Mars"}`
     session = dee.post("/sessions", body.replace("GAME", game)).text_at("id")
     expect take_seat(tom, session).text_at("expires") == "+010000-01-07T23:59:59.999999Z"
+  })
+}
+
+test "a session shows what it was offered with" {
+  with_club(club => {
+    Club { dee, tom, game, .. } = club
+    expect revise(dee, game, "Newer.").status() == 201
+    shown = tom.get("/sessions/{club.session(3, revision: 2)}")
+    expect ["prototype", "title", "designer", "host", "place"].map(field => shown.text_at(field))
+      == [game, "A game", "dee", "hal", "The cafe"]
+    expect ["revision", "seats", "open_seats"].map(field => shown.int_at(field)) == [2, 3, 3]
   })
 }
