@@ -117,3 +117,18 @@ test "a moderator reads feedback until they're dismissed, even by repeating a re
     expect confirm(repeating, seat).status() == 403
   })
 }
+
+test "a moderator's list has just what's waiting for them, oldest session first" {
+  with_club(club => {
+    Club { admin, dee, tom, tia, game, .. } = club
+    later = take_seat(tom, offer(dee, game, 1, starts_in: 2h).text_at("id")).text_at("id")
+    sooner = take_seat(tia, club.session(1)).text_at("id")
+    move_clock(2h)
+    expect submit(tom, later).status() == 200 and submit(tia, sooner).status() == 200
+    waiting = admin.get("/moderation/seats")
+    expect waiting.text_at("items.0.id") == sooner and waiting.text_at("items.1.id") == later
+
+    expect confirm(admin, sooner).text_at("status") == "taken"
+    expect admin.get("/moderation/seats").text_at("items.0.id") == later
+  })
+}
