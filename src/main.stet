@@ -19,6 +19,7 @@ import ./state { database }
 
 // A stored rulebook can only be read through this one function, which checks who's asking.
 claim never uses private_rows.read_as except [access.read_rulebook]
+claim never uses private_rows.Private.read_for_index
 
 fn add_routes(edit router: http.Router<Text>) {
   accounts.add_routes(edit router)
