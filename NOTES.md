@@ -1,6 +1,9 @@
 # Notes
 
 ## Open questions
+- **May a moderator judge a game that they also test?** Today they may, for every seat but their
+  own. So a tester who is also a moderator can read the other testers' feedback, even at the same
+  session and before writing theirs. Barring that could leave a small club with nobody to judge.
 - **One person with two accounts** looks like two people, so they could test their own game. The
   service can't tell. Moderators are the defense: they hand out first credits and confirm every
   payment. Should sign-up need an invitation too?
@@ -20,6 +23,10 @@
 4. Nobody earns credits by testing their own game, or confirms their own attendance or feedback.
 5. As a tester I see only the revision that I was assigned, and its text never changes.
 6. If I've done my part, I don't lose my credit because a host or a moderator is slow.
+7. A confirmation is never taken back, and the feedback that's confirmed is what I sent.
+8. Once my session starts, my seat can't be left or canceled. If it's disputed, it follows the ruling.
+9. Only I, a moderator with no part in my seat, and a designer who has paid for it can learn what my
+   feedback says, or why it was rejected.
 
 ## Other rules
 - A tester can still read their revision after they leave their seat, or it's settled or canceled.

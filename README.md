@@ -87,23 +87,64 @@ has up to 20 seats. A member can store 500 revisions (5 until they're welcomed) 
 and can hold 10 seats that they haven't sent feedback for.
 
 ## What's proved, and what's tested
+The proofs trust the library's sign-in and store. They're about calls that return, so they don't
+rule out a panic, which fails that one request.
+
+### What can never be saved
 These are proved for every route and job (src/rules.stet), and checked again as each change is saved:
 - A tester earns, and a designer spends, exactly one credit for each seat whose attendance and
   feedback are both confirmed. One credit is held for each unsettled seat. A settled seat never
   changes, and none is both paid and refunded.
 - Nobody spends credits that are held or that they don't have. The only new credits are a
   moderator's five, once per account.
-- No account takes a seat for its own game, or at a session that it hosts. Only the host or a ruling
-  confirms attendance, and only a moderator with no part in the seat confirms feedback or rules.
+- No account takes a seat for its own game, or at a session that it hosts. A tester has one seat for
+  a game, not counting any that they left or that were canceled.
+- A seat is taken or left only by its tester, before the session starts. No attendance, feedback or
+  dispute is recorded before then.
+- Only the host reports an absence, and only the host or a ruling for the tester confirms attendance.
+- Only the tester writes their feedback, and they can replace it only after a rejection. Only a
+  moderator with no part in the seat confirms or rejects it, and that's always the text that was sent.
+- Neither confirmation is ever taken back.
+- Only the tester or the designer disputes a seat, once between them. It's then neither paid nor
+  refunded until a moderator with no part in it rules, and the ruling is final. One for the designer
+  refunds the seat. One for the tester confirms their attendance, and doesn't refund it.
+- A seat is refunded only for the reason that it shows: its designer or host canceled it before the
+  start, it was empty at the start, the designer won a ruling, or its tester missed their deadline
+  while they were marked absent or owed feedback. That deadline is at least a week after the start,
+  and after each setback.
 - A revision never changes, a seat stays tied to its revision, and a tester is only ever assigned
   one revision of a game.
-- Once a session starts, a taken seat is refunded only by a ruling, or because its tester let a week
-  pass while they were marked absent or owed feedback.
 
-It's also proved that a stored rulebook is read only for its designer or a tester who was assigned
-that revision, and that a seat's logic accepts the two confirmations in either order, with the same
-result. The proofs trust the library's sign-in and store.
+### What's always accepted
+A server that refused everything would keep those rules. So these are proved of the functions that
+the routes call (src/state.stet), and src/acceptance.stet says what's valid:
+- An offer is accepted exactly when it's valid, and then adds that many open seats and holds that
+  many credits.
+- A booking is accepted exactly when it's valid, and assigns the tester that seat's revision.
+- A ruling is accepted exactly when it's valid, and is saved as it was given. So is leaving a seat,
+  reporting attendance, sending, confirming or rejecting feedback, a dispute, and a refund that's due.
+- A valid cancellation is accepted, and refunds all of the session's seats.
+- The two confirmations are accepted in either order, however late, with the same result
+  (src/seat.stet).
 
-The rest is only tested: that each route asks for the right action and sends the right reply, who
-sees seats and feedback, who may cancel or dispute, one seat per game, the quotas, and that refunds
-happen when they're due. Tests also cover races, crashes and disk faults.
+Which seats and sessions count toward a member's quotas is only tested.
+
+### What's kept hidden
+- A stored rulebook is opened by just one function, which gives it only to its designer or a tester
+  who was assigned that revision (src/access.stet).
+- A seat's feedback, and why it was rejected, are for its tester, moderators with no part in that
+  seat, and its designer once it's paid. For anyone else, changing those words changes nothing in
+  the answer to `GET /seats/:id` or to an action on a seat, even a refusal (src/privacy.stet).
+- `GET /seats/:id` and the three lists of seats give a seat only to its tester, designer or host, or
+  a moderator, and give those words only to their readers (src/seat_views.stet).
+
+These trust each route to pass the real caller and role. That nothing else gives a secret away, such
+as a list's order, a count or another route's refusal, is only tested: src/scenes/secrets.tests
+compares every route's replies on two servers that differ in one feedback, rejection or rulebook.
+Nothing checks how long a reply takes.
+
+### Only tested
+That each route asks for the right action and sends the right reply, that a valid sign-up, welcome
+or upload is accepted, who appoints moderators, the quota on revisions, what's in each list, that a
+tester gets no more than their week, and that the job makes each refund when it's due. Tests also
+cover races, crashes and disk faults.
