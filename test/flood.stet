@@ -1,26 +1,62 @@
 // Anyone can sign up, and nothing is ever deleted. If strangers could fill the server's memory,
-// every member's writes would be refused from then on. So these ones send more than it has room
-// for.
+// every member's writes would be refused. So these send more than it has room for, by each kind of
+// request that adds a row and needs no credit.
 import exec
 import json
+import tasks
+import web
 import ./support/harness { Member, enter, start }
 
-fn upload_all(stranger: Member, rulebook_size: Int) {
+// The server keeps the reply to a write that has a key. Returns the id in that reply.
+fn post_with_key(member: Member, key: Str, path: Url, body: Str = "\{}") -> Text {
+  request = web.Request { method: "POST", headers: [("idempotency-key", key)], body: :json(body) }
+  json.parse(member.api.request(path, request).body).at("id").text()
+}
+
+fn upload_all(stranger: Member) {
   body = json.object()
     .put("title", "a".repeat(200))
     .put("summary", "a".repeat(2_000))
-    .put("rulebook", "a".repeat(rulebook_size))
+    .put("rulebook", "a".repeat(200_000))
     .finish()
-  for _ in 0..5 { _ = stranger.post("/prototypes", body) }
+  for number in 0..5 {
+    _ = post_with_key(stranger, "upload-{number}", "/prototypes", body)
+  }
+}
+
+fn come_and_go(stranger: Member, session: Str) {
+  for number in 0..1_000 {
+    seat = post_with_key(stranger, "take-{number}", "/sessions/{session}/seats")
+    _ = post_with_key(stranger, "leave-{number}", "/seats/{seat}/leave")
+  }
+}
+
+// Fails unless someone can still join, be welcomed and offer a session. Returns its id.
+fn new_session(admin: Member, name: Str) -> Text {
+  designer = enter("/join", name)
+  _ = admin.post("/members/{designer.id}/welcome")
+  game = designer.post("/prototypes", `{"title":"Tides","rulebook":"Draw two cards."}`)
+  designer.offer(game, 1, Clock.now() + 1h)
+}
+
+fn outlast<E>(memory_limit: Str, flood: fn(Member) fails E) {
+  server = start(memory_limit)
+  admin = enter("/login", "admin")
+  flood(admin)
+  _ = new_session(admin, "after-{memory_limit}")
+  _ = exec.stop(server, :term, 10s)
 }
 
 fn main() {
-  server = start(memory_limit: "256M")
-  (admin, dee) = (enter("/login", "admin"), enter("/join", "dee"))
-  _ = admin.post("/members/{dee.id}/welcome")
+  // Many small rows.
+  outlast("48M", admin => {
+    sessions = List.filled_by(40, number => new_session(admin, "designer-{number}"))
+    strangers = List.filled_by(40, number => enter("/join", "visitor-{number}"))
+    _ = tasks.map_index(40, at => come_and_go(strangers[at], sessions[at]))
+  })
 
-  for number in 0..300 { upload_all(enter("/join", "stranger-{number}"), 200_000) }
-
-  _ = dee.offer(dee.add_prototype(), 5, Clock.now() + 1h)
-  _ = exec.stop(server, :term, 10s)
+  // Fewer large ones.
+  outlast("256M", _ => {
+    for number in 0..300 { upload_all(enter("/join", "stranger-{number}")) }
+  })
 }
