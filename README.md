@@ -9,7 +9,8 @@ spend them on blind playtests of their own.
     ADMIN_NAME=admin ADMIN_PASSWORD='a long admin password' tmp/main
 
 It listens on `HOST` (127.0.0.1) and `PORT` (8080), and keeps its data in the folder `DATA` (data).
-The admin is added on the first start. They're a moderator, and can appoint others.
+The admin is added on the first start. They're a moderator, and can appoint others. Give it
+256 MB of memory or more (`STET_MEMORY`). Rulebooks are read from the disk, so watch its free space.
 
 In another shell, Dee joins, gets her first credits and offers three seats, and Tom takes one:
 
@@ -147,4 +148,4 @@ Nothing checks how long a reply takes.
 That each route asks for the right action and sends the right reply, that a valid sign-up, welcome
 or upload is accepted, who appoints moderators, the quota on revisions, what's in each list, that a
 tester gets no more than their week, and that the job makes each refund when it's due. Tests also
-cover races, crashes and disk faults.
+cover races, crashes, disk faults, and strangers who send more than fits in memory (test/flood.stet).

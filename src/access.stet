@@ -37,12 +37,12 @@ pub fn own_prototype(state: State, tx: Tx, id: Str) -> Prototype {
 // no special right to one, since they may be testers too.
 pub fn read_rulebook(state: State, caller: SignedIn<Text>, prototype: Str, number: Int) -> Text? {
   claim (result is not none)
-    == (state.revisions.get((prototype, number)) is some(row)
+    == (state.revisions.row((prototype, number)) is some(row)
       and (row.owner == caller.id
-        or state.assignments.get((caller.id, prototype))?.revision == number))
+        or state.assignments.row((caller.id, prototype))?.revision == number))
 
   // What they get is that revision's text, and not another's.
-  claim if result is not none and state.revisions.get((prototype, number)) is some(row) {
+  claim if result is not none and state.revisions.row((prototype, number)) is some(row) {
     result == row.read(private_rows.read_as(row.owner))?.rulebook
   }
 

@@ -79,16 +79,17 @@ pub SeatIndexes is store.Indexes<Text, Seat> {
 // it. It outlasts the seat, or a tester could read every revision by taking seats and leaving them.
 pub data Assignment { revision: Int, seat: Text }
 
+// A table that can grow without any credits being spent is on disk, or strangers could fill memory.
 pub type State {
   pub readonly accounts: store.Table<Text, Account> = store.Table(),  // by member id
-  pub readonly prototypes: store.Table<Text, Prototype, store.InMemory, PrototypeIndexes> =
+  pub readonly prototypes: store.Table<Text, Prototype, store.OnDisk, PrototypeIndexes> =
     store.Table(),
   // By prototype and number. Only access.read_rulebook can look inside one.
-  pub readonly revisions: store.Table<(Text, Int), Private<Revision>> = store.Table(),
+  pub readonly revisions: store.Table<(Text, Int), Private<Revision>, store.OnDisk> = store.Table(),
   pub readonly sessions: store.Table<Text, Session, store.InMemory, SessionIndexes> = store.Table(),
   pub readonly seats: store.Table<Text, Seat, store.InMemory, SeatIndexes> = store.Table(),
   // By tester and prototype.
-  pub readonly assignments: store.Table<(Text, Text), Assignment> = store.Table(),
+  pub readonly assignments: store.Table<(Text, Text), Assignment, store.OnDisk> = store.Table(),
 }
 
 pub State is store.Tables
