@@ -1,5 +1,5 @@
 import tasks
-import server/scenarios { wait }
+import server/scenarios { Reply, wait }
 import ./helpers { Club, balance, offer, refusal, revise, take_seat, with_club }
 
 with scenarios
@@ -59,14 +59,6 @@ test "paging through the sessions to come isn't upset by time passing" {
   })
 }
 
-test "a session at the end of the calendar can be offered and booked" {
-  with_club((Club { dee, tom, game, .. }) => {
-    body = `{"prototype":"GAME","revision":1,"seats":1,"starts":"9999-12-31T23:59:59.999999Z","place":"Mars"}`
-    session = dee.post("/sessions", body.replace("GAME", game)).text_at("id")
-    expect take_seat(tom, session).text_at("expires") == "+010000-01-07T23:59:59.999999Z"
-  })
-}
-
 test "a session shows what it was offered with" {
   with_club(club => {
     Club { dee, tom, game, .. } = club
@@ -75,5 +67,25 @@ test "a session shows what it was offered with" {
     expect ["prototype", "title", "designer", "host", "place"].map(field => shown.text_at(field))
       == [game, "A game", "dee", "hal", "The cafe"]
     expect ["revision", "seats", "open_seats"].map(field => shown.int_at(field)) == [2, 3, 3]
+  })
+}
+
+fn Club.offer_at(self, starts: Str) -> Reply {
+  body = `{"prototype":"GAME","revision":1,"seats":1,"starts":"STARTS","place":"Mars"}`
+  @dee.post("/sessions", body.replace("GAME", @game).replace("STARTS", starts))
+}
+
+test "a session at the end of the calendar can be offered and booked" {
+  with_club(club => {
+    session = club.offer_at("9999-12-31T23:59:59.999999Z").text_at("id")
+    expect take_seat(club.tom, session).text_at("expires") == "+010000-01-07T23:59:59.999999Z"
+  })
+}
+
+test "a session can't start after the year 9999" {
+  starts: Text = each("9999-12-31T23:59:59-23:59", "+020237-04-25T10:45:03.423488Z")
+  with_club(club => {
+    expect club.offer_at(starts).status() == 400
+    expect club.tom.get("/sessions").int_at("items.size") == 0
   })
 }
