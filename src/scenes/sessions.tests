@@ -1,4 +1,6 @@
+import json
 import tasks
+import time
 import server/scenarios { Reply, wait }
 import ./helpers { Club, balance, offer, refusal, revise, take_seat, with_club }
 
@@ -87,5 +89,23 @@ test "a session can't start after the year 9999" {
   with_club(club => {
     expect club.offer_at(starts).status() == 400
     expect club.tom.get("/sessions").int_at("items.size") == 0
+  })
+}
+
+type Hours = Int where -400 <= it <= 400
+
+test "whenever a session starts, its times can be read, and its tester has a whole week" (
+  anytime: Moment,
+  hours: Hours,
+) {
+  set_time_limit(5m)
+  last_day = time.parse("9999-12-31T00:00:00Z") else panic("that's a date")
+  starts = each(anytime, last_day + hours * 1h)
+  with_club(club => {
+    offered = club.offer_at(json.encode(starts).trim_chars("\""))
+    if offered.status() == 400 { return }
+    seat = take_seat(club.tom, offered.text_at("id"))
+    expect time.parse(club.tia.get("/sessions").text_at("items.0.starts")) == starts
+    expect time.parse(seat.text_at("expires")) is some(expires) and expires - starts == 168h
   })
 }
