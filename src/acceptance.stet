@@ -8,6 +8,7 @@ spec fn State.is_valid_offer(self, tx: Tx, terms: Terms, seats: Int) -> Bool {
     and @revisions.row((terms.prototype, terms.revision)) is not none
     and @accounts.row(terms.host) is not none
     and tx.now < terms.starts
+    and terms.starts < Moment.from_seconds(253_401_696_000)  // 25 December 9999
     and @sessions.rows_with(it => it.designer, terms.designer).size() < 2_000
     and seats <= @credits_free(terms.designer)
 }

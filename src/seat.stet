@@ -2,7 +2,7 @@
 import ./texts { Note, Report }
 
 // How long a tester has for each move that's theirs.
-const grace = 168h
+pub const grace = 168h
 
 // What a session was offered on. They never change, and each of its seats has a copy.
 pub data Terms { designer: Text, host: Text, prototype: Text, revision: Int, starts: Moment }

@@ -7,7 +7,7 @@ import server/saved_state { Tx }
 import server/store
 import ./access
 import ./credits { Account, welcome_credits }
-import ./seat { Action, Actor, Attendance, Booking, Dispute, Feedback, Party, Seat, Terms }
+import ./seat { Action, Actor, Attendance, Booking, Dispute, Feedback, Party, Seat, Terms, grace }
 import ./seat_views
 import ./texts { Note, Report, Rulebook, Title }
 
@@ -20,6 +20,9 @@ const max_sessions = 2_000
 
 // Taking a seat is free, so without this one member could take a seat at every game.
 const max_seats_owing_feedback = 10
+
+// The start of the year 10000. RFC 3339 stops there, so a client couldn't read a later time.
+const end_of_calendar = Moment.from_seconds(253_402_300_800)
 
 // Its revisions are numbered from 1.
 pub data Prototype { designer: Text, title: Title, summary: Note?, latest_revision: Size }
@@ -197,6 +200,7 @@ fn State.check_terms(self, tx: Tx, terms: Terms) {
   error.check(@revisions.has((terms.prototype, terms.revision)), "There's no such revision.")
   error.check(@accounts.has(terms.host), "The host has to be a member's id.")
   error.check(terms.starts > tx.now, "The session has to start in the future.")
+  error.check(terms.starts + grace < end_of_calendar, "The session is too far in the future.")
   if @sessions.count_by(it => it.designer, terms.designer) >= max_sessions {
     fail error.conflict("You may offer {max_sessions} sessions in all.", code: "over_quota")
   }

@@ -79,13 +79,18 @@ fn Club.offer_at(self, starts: Str) -> Reply {
 
 test "a session at the end of the calendar can be offered and booked" {
   with_club(club => {
-    session = club.offer_at("9999-12-31T23:59:59.999999Z").text_at("id")
-    expect take_seat(club.tom, session).text_at("expires") == "+010000-01-07T23:59:59.999999Z"
+    session = club.offer_at("9999-12-24T23:59:59.999999Z").text_at("id")
+    expect take_seat(club.tom, session).text_at("expires") == "9999-12-31T23:59:59.999999Z"
   })
 }
 
-test "a session can't start after the year 9999" {
-  starts: Text = each("9999-12-31T23:59:59-23:59", "+020237-04-25T10:45:03.423488Z")
+test "a session and its testers' week have to end by the year 9999" {
+  starts: Text = each(
+    "9999-12-25T00:00:00Z",
+    "9999-12-31T23:59:59.999999Z",
+    "9999-12-31T23:59:59-23:59",
+    "+020237-04-25T10:45:03.423488Z",
+  )
   with_club(club => {
     expect club.offer_at(starts).status() == 400
     expect club.tom.get("/sessions").int_at("items.size") == 0
