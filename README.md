@@ -125,6 +125,8 @@ the routes call (src/state.stet), and src/acceptance.stet says what's valid:
 - A booking is accepted exactly when it's valid, and assigns the tester that seat's revision.
 - A ruling is accepted exactly when it's valid, and is saved as it was given. So is leaving a seat,
   reporting attendance, sending, confirming or rejecting feedback, a dispute, and a refund that's due.
+- A booking or an action on a seat changes no other seat, and no unrelated part of that one. A
+  deadline moves only for an absence, a rejection or a ruling for the tester, to a week from then.
 - A valid cancellation is accepted, and refunds all of the session's seats.
 - The two confirmations are accepted in either order, however late, with the same result
   (src/seat.stet).
@@ -147,6 +149,6 @@ Nothing checks how long a reply takes.
 
 ### Only tested
 That each route asks for the right action and sends the right reply, that a valid sign-up, welcome
-or upload is accepted, who appoints moderators, the quota on revisions, what's in each list, that a
-tester gets no more than their week, and that the job makes each refund when it's due. Tests also
-cover races, crashes, disk faults, and strangers who send more than fits in memory (test/flood.stet).
+or upload is accepted, who appoints moderators, the quota on revisions, what's in each list, and that
+the job makes each refund when it's due. Tests also cover races, crashes, disk faults, and strangers
+who send more than fits in memory (test/flood.stet).

@@ -105,3 +105,24 @@ spec fn shows_action(tx: Tx, seat: Seat, action: Action) -> Bool {
     :expire => seat.refund is not none
   }
 }
+
+// Whether the action did no more than was asked. The rules only say who may change each part of a
+// seat, and that its deadline isn't too soon.
+spec fn keeps_the_rest(tx: Tx, was: Seat?, now: Seat?, action: Action) -> Bool {
+  earlier = was?.booking?.deadline
+  deadline: Moment? = match action {
+    :book => was.map(seat => seat.terms.starts + 168h)
+    :leave => none
+    :report_absence | :reject_feedback(_) | :decide(Ruling { winner: :tester, .. }) =>
+      earlier.map(at => max(at, tx.now + 168h))
+    else => earlier
+  }
+
+  now?.booking?.deadline == deadline
+    and (attendance_of(now) == attendance_of(was)
+      or action is :confirm_attendance | :report_absence | :decide(_))
+    and (feedback_of(now) == feedback_of(was)
+      or action is :submit_feedback(_) | :confirm_feedback | :reject_feedback(_) | :decide(_))
+    and (dispute_of(now) == dispute_of(was) or action is :dispute(_) | :decide(_))
+    and (now?.refund is none or action is :cancel | :decide(_) | :expire)
+}

@@ -7,7 +7,9 @@ import server/saved_state { Tx }
 import server/store
 import ./access
 import ./credits { Account, welcome_credits }
-import ./seat { Action, Actor, Attendance, Booking, Dispute, Feedback, Party, Seat, Terms, grace }
+import ./seat {
+  Action, Actor, Attendance, Booking, Dispute, Feedback, Party, Ruling, Seat, Terms, grace,
+}
 import ./seat_views
 import ./texts { Note, Report, Rulebook, Title }
 
@@ -250,7 +252,8 @@ pub fn State.take_seat(edit self, tx: Tx, session: Str) -> Text {
   claim if (old self).seats_match(session) { succeeds == (old self).is_valid_booking(tx, session) }
 
   claim if succeeds {
-    @seats.row(result) is some(seat)
+    @seats.differs_only_at(old @seats, result)
+      and @seats.row(result) is some(seat)
       and seat.session == session
       and seat.booking?.tester == tx.user_id
       and @assignments.row((tx.user_id, seat.terms.prototype))?.revision == seat.terms.revision
@@ -276,6 +279,11 @@ pub fn State.act_on_seat(edit self, tx: Tx, id: Str, action: Action) {
 
   claim if succeeds {
     @seats.row(id) is some(saved) and shows_action(tx, saved, action)
+  }
+
+  claim @seats.differs_only_at(old @seats, id)
+  claim if succeeds {
+    keeps_the_rest(tx, (old @seats).row(id), @seats.row(id), action)
   }
 
   seat = @seat(id).after(access.actor(tx), action, tx.now) catch refusal {

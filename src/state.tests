@@ -1,6 +1,6 @@
 // These tests break each rule in rules.stet on purpose. The routes never do, so nothing else would
 // notice if a rule were weakened.
-import ./seat { Refund, Ruling }
+import ./seat { Refund }
 
 const starts: Moment = Moment.epoch() + 1h
 
