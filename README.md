@@ -114,6 +114,7 @@ These are proved for every route and job (src/rules.stet), and checked again as 
   start, it was empty at the start, the designer won a ruling, or its tester missed their deadline
   while they were marked absent or owed feedback. That deadline is at least a week after the start,
   and after each setback.
+- A session is marked canceled only along with all of its seats, and it stays canceled.
 - A revision never changes, a seat stays tied to its revision, and a tester is only ever assigned
   one revision of a game.
 
@@ -127,7 +128,8 @@ the routes call (src/state.stet), and src/acceptance.stet says what's valid:
   reporting attendance, sending, confirming or rejecting feedback, a dispute, and a refund that's due.
 - A booking or an action on a seat changes no other seat, and no unrelated part of that one. A
   deadline moves only for an absence, a rejection or a ruling for the tester, to a week from then.
-- A valid cancellation is accepted, and refunds all of the session's seats.
+- A valid cancellation is accepted. It marks the session canceled, and refunds all of its seats and
+  no others.
 - The two confirmations are accepted in either order, however late, with the same result
   (src/seat.stet).
 

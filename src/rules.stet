@@ -123,6 +123,16 @@ pub State is saved_state.Stored {
       tx.keeps_rule("only its designer offers a game, on terms that never change", own_sessions)
     proved require kept_own_sessions
 
+    canceled_whole = sessions.all_changes(before.sessions, (id, was, now) => {
+      if was?.is_canceled == true { return now?.is_canceled == true }
+      now?.is_canceled != true
+        or seats.all_with_key(it => it.session, id).values().all(seat => seat.refund == :canceled)
+    })
+
+    kept_canceled_whole =
+      tx.keeps_rule("a session is canceled with all its seats, and for good", canceled_whole)
+    proved require kept_canceled_whole
+
     seats_keep_terms = seats.all_changes(before.seats, (_, was, now) => {
       now is some(seat)
         and if was is some(earlier) {

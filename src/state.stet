@@ -221,8 +221,12 @@ fn State.offer_seat(edit self, id: Str, seat: Seat) {
 pub fn State.cancel_session(edit self, tx: Tx, id: Str) {
   claim if (old self).is_valid_cancellation(tx, id) { succeeds }
   claim if succeeds {
-    every key: Text {
-      if (old @seats).row(key)?.session == id { @seats.row(key)?.refund == :canceled }
+    @sessions.row(id)?.is_canceled == true and every key: Text {
+      if (old @seats).row(key)?.session == id {
+        @seats.row(key)?.refund == :canceled
+      } else {
+        @seats.row(key) == (old @seats).row(key)
+      }
     }
   }
 

@@ -440,6 +440,20 @@ test "only a designer or a host cancels a seat, before it starts" {
   expect sample().broken_by_refund(starts, "dee", :canceled) == reason_rule
 }
 
+fn State.mark_canceled(edit self, is_canceled: Bool) {
+  expect @sessions.update("friday", it => it.is_canceled = is_canceled)
+}
+
+test "a session is canceled with all its seats, and for good" {
+  rule = "a session is canceled with all its seats, and for good"
+  var state = booked()
+  expect state.broken_by("dee", after => after.mark_canceled(true)) == rule
+  expect state.broken_by("dee", after => after.cancel_session(change_by("dee"), "friday")) == ""
+
+  state.cancel_session(change_by("dee"), "friday")
+  expect state.broken_by("dee", after => after.mark_canceled(false)) == rule
+}
+
 test "an empty seat is refunded as unfilled once its session starts" {
   expect sample().broken_by_refund(starts - 1ms, "", :unfilled) == reason_rule
   refund = each(Refund.all)
