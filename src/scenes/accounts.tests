@@ -60,3 +60,15 @@ test "a list comes in pages" {
     expect last.json_at("next") == "null"
   })
 }
+
+test "a member who has just been appointed can still retry a write, and gets its first reply" {
+  with_server(() => {
+    (admin, ann) = (log_in("admin"), sign_up("ann"))
+    retrying = ann.with_header("idempotency-key", "tides")
+    body = `{"title":"Tides","rulebook":"Draw two."}`
+    first = retrying.post("/prototypes", body)
+    expect admin.put("/moderators/{id_of(ann)}", "").status() == 204
+    again = retrying.post("/prototypes", body)
+    expect again.status() == 201 and again.body == first.body
+  })
+}
