@@ -107,7 +107,6 @@ fn set_role(caller: Staff<Text>, request: Request, id: Str, role: Int) -> Respon
   if caller.role < admin_role { fail error.forbidden("Only the admin chooses moderators.") }
   database.write(request, caller, (_, tx) => {
     members.set_role(edit tx, id, role, members.as_staff(caller), database)
-    tx.withhold_stored_responses(id)  // A repeated request mustn't show what an old role could see.
     http.empty(204)
   })
 }

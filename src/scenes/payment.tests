@@ -115,6 +115,10 @@ test "a moderator reads feedback until they're dismissed, even by repeating a re
     expect admin.delete("/moderators/{id_of(tia)}").status() == 204
     expect tia.get("/seats/{seat}").status() == 404
     expect confirm(repeating, seat).status() == 403
+
+    // Nor does the key bring back the old reply on a route that they may still use.
+    reused = submit(repeating, seat)
+    expect reused.status() == 409 and not reused.contains("got lost")
   })
 }
 
