@@ -11,6 +11,9 @@ import ./state { Prototype, State }
 pub const moderator_role = 1
 pub const admin_role = 2
 
+// The rules and the code both use these, so no other proof would notice if everyone had the role.
+claim 0 < moderator_role < admin_role
+
 // A route's caller who is a moderator or the admin.
 pub type Moderator = verbs.HasRole<Text, moderator_role>
 
