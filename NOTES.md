@@ -3,16 +3,28 @@
 ## Open questions
 - **May a moderator judge a game that they also test?** Today they may, for every seat but their
   own. So a tester who is also a moderator can read the other testers' feedback, even at the same
-  session and before writing theirs. Barring that could leave a small club with nobody to judge.
+  session and before writing theirs, and can reject it. They could be barred from any session where
+  they sit, but two moderators at one table would then need a third.
+- **Should a tester need a welcome before taking a seat?** Anyone who signs up can take an open seat,
+  and a no-show has no penalty. So one stranger can read every rulebook on offer, by taking each seat
+  and leaving it, and its designer can't see that they did. A few accounts can fill every seat, and
+  nobody can remove them. Needing a welcome would stop both, but newcomers would have to wait.
+- **Should a verdict name the text that the moderator read?** It falls on whichever is waiting. If
+  one moderator rejects feedback and the tester rewrites it, another who is still reading the old
+  text can confirm the new one unseen, and that's final. Preventing it means a new field in the API.
+- **How is a stolen or abusive account stopped?** No route changes a password or disables an account.
+  A new `ADMIN_PASSWORD` is ignored, and a new `ADMIN_NAME` adds an admin who can't dismiss the
+  first. The library supports changing passwords and disabling members, if routes are wanted.
+- **Is a game's earlier host still a stranger to it?** They can take a seat at another of its
+  sessions, and so can a moderator who has read its feedback. Barring them would mean fewer testers.
 - **One person with two accounts** looks like two people, so they could test their own game. The
   service can't tell. Moderators are the defense: they hand out first credits and confirm every
-  payment. Should sign-up need an invitation too?
+  payment. Each account can also store 1 MB of rulebooks, and one address can open 600 an hour, so a
+  stranger could fill the disk in days. Should sign-up need an invitation too?
 - **May a designer host their own session?** The spec doesn't say. They may, and a tester whom they
   wrongly report absent can take it to a moderator.
 - **Must a host agree to host?** They aren't asked. A host who doesn't want to can cancel the
   session.
-- **Should rulebooks be kept from strangers?** Anyone who signs up can take an open seat, and so read
-  that one revision. They aren't vetted first, and a no-show has no penalty.
 
 ## What must always hold
 1. I'm paid for a seat exactly once, when both my attendance and my feedback are confirmed, in
@@ -34,6 +46,10 @@
   host and the moderators see who is seated.
 - Everyone who can see a seat can read its dispute and the ruling.
 - A host can change "absent" to "attended", but not the other way.
+- A seat has one deadline, so rejecting an absent tester's feedback also puts off their no-show's
+  refund.
+- If a host never reports on a tester who sent feedback, the credit stays held until the tester or
+  the designer disputes the seat.
 - Submitted feedback can't be edited unless it's rejected.
 - While a seat is disputed, its tester can still send feedback, but nothing can be confirmed.
 - A seat that the admin has a part in waits until there's another moderator.

@@ -235,7 +235,8 @@ fn Booking.report(edit self, attendance: Attendance) {
   @attendance = attendance
 }
 
-// Only rejected feedback can be replaced, so a tester can't swap it while a moderator reads it.
+// Only rejected feedback can be replaced. Another moderator may still be reading the old text, and
+// their verdict then falls on the new one. NOTES.md has that as an open question.
 fn Booking.submit(edit self, report: Report) {
   if @feedback is :submitted(_) | :confirmed(_) { fail Refusal.already_submitted }
   @feedback = :submitted(report)

@@ -84,7 +84,7 @@ pub SeatIndexes is store.Indexes<Text, Seat> {
 // it. It outlasts the seat, or a tester could read every revision by taking seats and leaving them.
 pub data Assignment { revision: Int, seat: Text }
 
-// A table that can grow without any credits being spent is on disk, or strangers could fill memory.
+// A table that a member can add to without credits is on disk, or strangers could fill memory.
 pub type State {
   pub readonly accounts: store.Table<Text, Account> = store.Table(),  // by member id
   pub readonly prototypes: store.Table<Text, Prototype, store.OnDisk, PrototypeIndexes> =
