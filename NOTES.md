@@ -9,6 +9,12 @@
   and a no-show has no penalty. So one stranger can read every rulebook on offer, by taking each seat
   and leaving it, and its designer can't see that they did. A few accounts can fill every seat, and
   nobody can remove them. Needing a welcome would stop both, but newcomers would have to wait.
+- **Is 2,000 sessions for each member too many?** Canceling returns the credits, but the session and
+  its seats stay in memory. So one welcomed member can use up 10 MB for nothing, and about 25 of them
+  fill a 256 MB server in a minute. Offers and feedback are then refused, while deadlines still run.
+  A lower quota would also stop a busy designer. Deleting canceled sessions would hide from testers
+  what became of their seats. Moving them to disk avoids both, but the proofs about booking,
+  canceling and the lists of seats rest on indexes, which Stet's prover only follows in memory.
 - **Should a verdict name the text that the moderator read?** It falls on whichever is waiting. If
   one moderator rejects feedback and the tester rewrites it, another who is still reading the old
   text can confirm the new one unseen, and that's final. Preventing it means a new field in the API.

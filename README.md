@@ -10,7 +10,9 @@ spend them on blind playtests of their own.
 
 It listens on `HOST` (127.0.0.1) and `PORT` (8080), and keeps its data in the folder `DATA` (data).
 The admin is added on the first start. They're a moderator, and can appoint others. Give it
-256 MB of memory or more (`STET_MEMORY`). Rulebooks are read from the disk, so watch its free space.
+256 MB of memory or more (`STET_MEMORY`). Accounts, sessions and seats stay in memory for good, and
+writes get 507 once it's full, so raise it as they grow. 256 MB holds about 45,000 sessions of five
+seats, and far fewer with their feedback. Rulebooks are read from the disk, so watch its free space.
 
 In another shell, Dee joins, gets her first credits and offers three seats, and Tom takes one:
 

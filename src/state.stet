@@ -84,7 +84,8 @@ pub SeatIndexes is store.Indexes<Text, Seat> {
 // it. It outlasts the seat, or a tester could read every revision by taking seats and leaving them.
 pub data Assignment { revision: Int, seat: Text }
 
-// A table that a member can add to without credits is on disk, or strangers could fill memory.
+// What a member with no credits can add is on disk, or strangers could fill memory. Accounts grow
+// only as fast as the library allows sign-ups. NOTES.md has an open question on sessions and seats.
 pub type State {
   pub readonly accounts: store.Table<Text, Account> = store.Table(),  // by member id
   pub readonly prototypes: store.Table<Text, Prototype, store.OnDisk, PrototypeIndexes> =

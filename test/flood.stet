@@ -1,6 +1,6 @@
 // Anyone can sign up, and nothing is ever deleted. If strangers could fill the server's memory,
 // every member's writes would be refused. So these send more than it has room for, by each kind of
-// request that adds a row and needs no credit.
+// request that adds a row and needs no credit, apart from signing up and logging in.
 import exec
 import json
 import tasks
