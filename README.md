@@ -132,8 +132,8 @@ the routes call (src/state.stet), and src/acceptance.stet says what's valid:
   deadline moves only for an absence, a rejection or a ruling for the tester, to a week from then.
 - A valid cancellation is accepted. It marks the session canceled, and refunds all of its seats and
   no others.
-- The two confirmations are accepted in either order, however late, with the same result
-  (src/seat.stet).
+- Once feedback is in, the two confirmations are accepted in either order, however late, with the
+  same result, unless the seat has been disputed or its tester marked absent (src/seat.stet).
 
 Which seats and sessions count toward a member's quotas is only tested.
 
