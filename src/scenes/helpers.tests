@@ -1,5 +1,5 @@
 // Helpers for the tests that run the real server on a simulated network, disk and clock.
-import json
+import json { Json }
 import server/scenarios { Reply, TestClient, anonymous, as_user, checkpoint, move_clock, wait }
 import ../main
 
@@ -98,20 +98,30 @@ pub fn attend(host: TestClient, seat: Str, attended: Bool = true) -> Reply {
   host.post("/seats/{seat}/attendance", json.object().put("attended", attended).finish())
 }
 
+pub fn write(tester: TestClient, seat: Str, text: Str) -> Reply {
+  tester.post("/seats/{seat}/feedback", json.object().put("text", text).finish())
+}
+
 // The feedback reads "NAME got lost".
 pub fn submit(tester: TestClient, seat: Str) -> Reply {
-  tester.post(
-    "/seats/{seat}/feedback",
-    json.object().put("text", "{tester.name} got lost").finish(),
-  )
+  write(tester, seat, "{tester.name} got lost")
 }
 
-pub fn confirm(moderator: TestClient, seat: Str) -> Reply {
-  moderator.post("/moderation/seats/{seat}/confirm-feedback", "")
+// Without a version, the request has no body at all.
+pub fn confirm(moderator: TestClient, seat: Str, version: Int? = none) -> Reply {
+  body = version.map(number => json.object().put("version", number).finish()) else ""
+  moderator.post("/moderation/seats/{seat}/confirm-feedback", body)
 }
 
-pub fn reject(moderator: TestClient, seat: Str) -> Reply {
-  moderator.post("/moderation/seats/{seat}/reject-feedback", `{"reason":"Say where."}`)
+data Rejection is Json { reason: Text, version: Int? }
+
+pub fn reject(moderator: TestClient, seat: Str, version: Int? = none) -> Reply {
+  body = json.encode(Rejection { reason: "Say where.", version })
+  moderator.post("/moderation/seats/{seat}/reject-feedback", body)
+}
+
+pub fn Club.appoint(self, member: TestClient) {
+  expect @admin.put("/moderators/{id_of(member)}", "").status() == 204
 }
 
 // Tom takes the only seat at a session, which then starts. Returns the seat's id.

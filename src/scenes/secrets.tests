@@ -1,18 +1,13 @@
 // Each test plays one scene twice, with a different secret. Then the outsiders call every route,
 // including any that's added later, and have to get the same bytes both times.
-import json
-import server/scenarios { Reply, TestClient, move_clock }
+import server/scenarios { TestClient, move_clock }
 import server/two_worlds
 import ./helpers {
   Club, attend, cancel, confirm, dispute, id_of, leave, new_club, reject, revise, rule_for, submit,
-  take_seat, with_server,
+  take_seat, with_server, write,
 }
 
 with scenarios
-
-fn write(tester: TestClient, seat: Str, text: Str) -> Reply {
-  tester.post("/seats/{seat}/feedback", json.object().put("text", text).finish())
-}
 
 // Tom and Tia play at the same session. Returns Tom's seat.
 fn Club.shared_table(self) -> Text {
