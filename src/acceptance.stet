@@ -73,8 +73,11 @@ spec fn is_valid_action(tx: Tx, seat: Seat, action: Action) -> Bool {
     :report_absence => is_host and may_be_marked and attendance_of(seat) == :unreported
     :submit_feedback(_) =>
       is_tester and is_in_play and feedback_of(seat) is :missing | :rejected(_, _)
-    :confirm_feedback | :reject_feedback(_) => {
-      is_outside_moderator(tx, seat) and may_be_marked and feedback_of(seat) is :submitted(_)
+    :confirm_feedback(version) | :reject_feedback(version, _) => {
+      is_outside_moderator(tx, seat)
+        and may_be_marked
+        and feedback_of(seat) is :submitted(_)
+        and seat.booking?.feedback_version == version
     }
     :dispute(_) => (is_tester or is_designer) and is_in_play and dispute_of(seat) is none
     :decide(_) => is_outside_moderator(tx, seat) and is_disputed(seat)
@@ -98,8 +101,8 @@ spec fn shows_action(tx: Tx, seat: Seat, action: Action) -> Bool {
     :confirm_attendance => attendance_of(seat) == :confirmed
     :report_absence => attendance_of(seat) == :absent
     :submit_feedback(report) => feedback_of(seat) == :submitted(report)
-    :confirm_feedback => has_good_feedback(seat)
-    :reject_feedback(reason) => feedback_of(seat) is :rejected(_, given) and given == reason
+    :confirm_feedback(_) => has_good_feedback(seat)
+    :reject_feedback(_, reason) => feedback_of(seat) is :rejected(_, given) and given == reason
     :dispute(reason) => is_disputed(seat) and dispute_of(seat)?.reason == reason
     :decide(ruling) => dispute_of(seat)?.ruling == ruling
     :expire => seat.refund is not none
@@ -113,7 +116,7 @@ spec fn keeps_the_rest(tx: Tx, was: Seat?, now: Seat?, action: Action) -> Bool {
   deadline: Moment? = match action {
     :book => was.map(seat => seat.terms.starts + 168h)
     :leave => none
-    :report_absence | :reject_feedback(_) | :decide(Ruling { winner: :tester, .. }) =>
+    :report_absence | :reject_feedback(_, _) | :decide(Ruling { winner: :tester, .. }) =>
       earlier.map(at => max(at, tx.now + 168h))
     else => earlier
   }
@@ -122,7 +125,7 @@ spec fn keeps_the_rest(tx: Tx, was: Seat?, now: Seat?, action: Action) -> Bool {
     and (attendance_of(now) == attendance_of(was)
       or action is :confirm_attendance | :report_absence | :decide(_))
     and (feedback_of(now) == feedback_of(was)
-      or action is :submit_feedback(_) | :confirm_feedback | :reject_feedback(_) | :decide(_))
+      or action is :submit_feedback(_) | :confirm_feedback(_) | :reject_feedback(_, _) | :decide(_))
     and (dispute_of(now) == dispute_of(was) or action is :dispute(_) | :decide(_))
     and (now?.refund is none or action is :cancel | :decide(_) | :expire)
 }

@@ -53,7 +53,8 @@ fn outcome<T, E>(reply: fn() -> T fails E) -> Outcome<T, E> {
   :replied(reply() catch failure { return :refused(failure) })
 }
 
-// Every reply that has a seat in it is made from this view.
+// Every reply that has a seat in it is made from this view. It has the feedback's version wherever
+// it has the text, and nowhere else.
 pub fn only_readers_see_words(
   state: State,
   viewer: Actor,
@@ -64,7 +65,10 @@ pub fn only_readers_see_words(
   claim result
 
   shown = seat_views.view(state, viewer, id, seat)
-  if is_reader(viewer, seat) { return shown.booking?.feedback.text == report_of(seat) }
+  text = shown.booking?.feedback.text
+  version = if text is none { none } else { seat.booking?.feedback_version }
+  if shown.booking?.feedback.version != version { return false }
+  if is_reader(viewer, seat) { return text == report_of(seat) }
   shown == seat_views.view(state, viewer, id, reworded(seat, words))
 }
 

@@ -277,6 +277,19 @@ pub State is saved_state.Stored {
       tx.keeps_rule("only its tester writes feedback, and only while it's owed", tester_writes)
     proved require kept_tester_writes
 
+    // With the rule above, this means that a version of a seat's feedback has only ever one text.
+    counts_rewrites = seats.all_changes(before.seats, (_, was, now) => {
+      booking = now?.booking else return true
+      earlier = was?.booking else return booking.feedback_version == 1
+      is_rewrite = earlier.tester == tx.user_id
+        and earlier.feedback is :rejected(_, _)
+        and booking.feedback is :submitted(_)
+      booking.feedback_version == earlier.feedback_version + (if is_rewrite { 1 } else { 0 })
+    })
+
+    kept_counts_rewrites = tx.keeps_rule("feedback's version counts its rewrites", counts_rewrites)
+    proved require kept_counts_rewrites
+
     outsider_reviews = seats.all_changes(before.seats, (_, was, now) => {
       seat = now else return true
       feedback_of(now) == feedback_of(was)

@@ -27,6 +27,7 @@ pub data Booking {
   deadline: Moment,
   attendance: Attendance = :unreported,
   feedback: Feedback = :missing,
+  feedback_version: Int = 1,  // one more for each rewrite
   dispute: Dispute? = none,
 }
 
@@ -89,8 +90,8 @@ pub type Action =
   | confirm_attendance
   | report_absence
   | submit_feedback(Report)
-  | confirm_feedback
-  | reject_feedback(Note)
+  | confirm_feedback(version: Int)
+  | reject_feedback(version: Int, reason: Note)
   | dispute(Note)
   | decide(Ruling)
   | expire
@@ -136,7 +137,9 @@ pub fn Seat.after(self, actor: Actor, action: Action, now: Moment) -> Seat {
           and booking.feedback is :missing | :rejected(_, _) {
         succeeds and result.booking == Booking { ..booking, feedback: :submitted(report) }
       }
-      :confirm_feedback => if @may_be_judged_by(actor) and booking.feedback is :submitted(report) {
+      :confirm_feedback(version) => if @may_be_judged_by(actor)
+          and version == booking.feedback_version
+          and booking.feedback is :submitted(report) {
         succeeds and result.booking == Booking { ..booking, feedback: :confirmed(report) }
       }
       :dispute(_) => if actor.id == booking.tester and booking.dispute is none {
@@ -162,8 +165,8 @@ pub fn Seat.after(self, actor: Actor, action: Action, now: Moment) -> Seat {
       next.booked().allow_time(now)
     }
     :submit_feedback(report) => next.booked().submit(report)
-    :confirm_feedback => next.booked().review(none)
-    :reject_feedback(reason) => {
+    :confirm_feedback(_) => next.booked().review(none)
+    :reject_feedback(_, reason) => {
       next.booked().review(reason)
       next.booked().allow_time(now)
     }
@@ -191,7 +194,7 @@ fn Seat.wrong_person(self, actor: Actor, action: Action) -> Refusal? {
     :cancel => (@terms.is_organizer(actor.id), Refusal.not_organizer)
     :confirm_attendance | :report_absence => (actor.id == @terms.host, Refusal.not_host)
     :dispute(_) => (@is_tester(actor.id) or actor.id == @terms.designer, Refusal.not_party)
-    :confirm_feedback | :reject_feedback(_) | :decide(_) =>
+    :confirm_feedback(_) | :reject_feedback(_, _) | :decide(_) =>
       (@may_be_judged_by(actor), Refusal.not_impartial)
     :expire => return none
   }
@@ -204,7 +207,7 @@ fn Seat.wrong_time(self, action: Action, now: Moment) -> Refusal? {
   match action {
     :book | :leave | :cancel => if @has_started(now) { :started } else { none }
     :submit_feedback(_) | :dispute(_) => @out_of_play(now)
-    :confirm_attendance | :report_absence | :confirm_feedback | :reject_feedback(_) => {
+    :confirm_attendance | :report_absence | :confirm_feedback(_) | :reject_feedback(_, _) => {
       if @status() == :disputed { :in_dispute } else { @out_of_play(now) }
     }
     :decide(_) => if @status() == :disputed { none } else { :not_disputed }
@@ -239,6 +242,7 @@ fn Booking.report(edit self, attendance: Attendance) {
 // their verdict then falls on the new one. NOTES.md has that as an open question.
 fn Booking.submit(edit self, report: Report) {
   if @feedback is :submitted(_) | :confirmed(_) { fail Refusal.already_submitted }
+  if @feedback is :rejected(_, _) { @feedback_version += 1 }
   @feedback = :submitted(report)
 }
 
@@ -284,12 +288,31 @@ pub fn either_order_pays(seat: Seat, moderator: Actor, first: Moment, second: Mo
   claim succeeds and result
 
   host = Actor { id: seat.terms.host }
+  verdict = Action.confirm_feedback(seat.booked().feedback_version)
   attended = seat.after(host, :confirm_attendance, first)
-  reviewed = seat.after(moderator, :confirm_feedback, first)
-  one_way = attended.after(moderator, :confirm_feedback, second)
+  reviewed = seat.after(moderator, verdict, first)
+  one_way = attended.after(moderator, verdict, second)
   other_way = reviewed.after(host, :confirm_attendance, second)
   attended.status() == :taken
     and reviewed.status() == :taken
     and one_way.status() == :paid
     and one_way == other_way
+}
+
+// This is only here to be proved too. A moderator reads some feedback, and two things happen to the
+// seat before they confirm it. If that's accepted, what they've confirmed is what they read.
+pub fn confirms_what_was_read(
+  seat: Seat,
+  meanwhile: [(Actor, Action); 2],
+  moderator: Actor,
+  now: Moment,
+) -> Bool {
+  claim if succeeds { result }
+
+  Booking { feedback, feedback_version, .. } = seat.booked()
+  :submitted(report) = feedback else return true
+  [(first_actor, first), (second_actor, second)] = meanwhile
+  later = seat.after(first_actor, first, now).after(second_actor, second, now)
+  confirmed = later.after(moderator, :confirm_feedback(feedback_version), now)
+  confirmed.booking?.feedback == :confirmed(report)
 }

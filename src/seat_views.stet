@@ -30,7 +30,7 @@ pub data BookingView {
 }
 
 pub type FeedbackStatus = missing | submitted | confirmed | rejected
-pub data FeedbackView { status: FeedbackStatus, text: Text? = none, reason: Text? = none }
+pub data FeedbackView { status: FeedbackStatus, text: Text? = none, version: Int? = none, reason: Text? = none }
 
 pub fn one(state: State, viewer: Actor, id: Str) -> SeatView {
   claim if succeeds { state.may_be_sent(viewer, result) }
@@ -92,7 +92,7 @@ pub fn view(state: State, viewer: Actor, id: Str, seat: Seat) -> SeatView {
 }
 
 fn booking_view(state: State, booking: Booking, shows_feedback: Bool) -> BookingView {
-  feedback = feedback_view(booking.feedback)
+  feedback = feedback_view(booking.feedback, booking.feedback_version)
   BookingView {
     tester: state.account(booking.tester).name,
     attendance: booking.attendance,
@@ -101,11 +101,11 @@ fn booking_view(state: State, booking: Booking, shows_feedback: Bool) -> Booking
   }
 }
 
-fn feedback_view(feedback: Feedback) -> FeedbackView {
+fn feedback_view(feedback: Feedback, version: Int) -> FeedbackView {
   match feedback {
     :missing => FeedbackView { status: :missing }
-    :submitted(text) => FeedbackView { status: :submitted, text }
-    :confirmed(text) => FeedbackView { status: :confirmed, text }
-    :rejected(text, reason) => FeedbackView { status: :rejected, text, reason }
+    :submitted(text) => FeedbackView { status: :submitted, text, version }
+    :confirmed(text) => FeedbackView { status: :confirmed, text, version }
+    :rejected(text, reason) => FeedbackView { status: :rejected, text, version, reason }
   }
 }

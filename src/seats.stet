@@ -88,15 +88,25 @@ fn submit_feedback(
   act(caller, request, id, :submit_feedback(body.text))
 }
 
-fn confirm_feedback(moderator: Moderator, request: Request, id: Str) -> Response {
-  act(moderator.caller, request, id, :confirm_feedback)
+data Confirmation is Json { version: Int = 1 }
+
+fn confirm_feedback(
+  moderator: Moderator,
+  request: Request,
+  id: Str,
+  body: http.Later<Confirmation>,
+) -> Response {
+  confirmation = if request.has_body() { body.read() } else { Confirmation {} }
+  act(moderator.caller, request, id, :confirm_feedback(confirmation.version))
+}
+
+data Rejection is Json { version: Int = 1, reason: Note }
+
+fn reject_feedback(moderator: Moderator, request: Request, id: Str, body: Rejection) -> Response {
+  act(moderator.caller, request, id, :reject_feedback(body.version, body.reason))
 }
 
 data Objection is Json { reason: Note }
-
-fn reject_feedback(moderator: Moderator, request: Request, id: Str, body: Objection) -> Response {
-  act(moderator.caller, request, id, :reject_feedback(body.reason))
-}
 
 fn dispute(caller: SignedIn<Text>, request: Request, id: Str, body: Objection) -> Response {
   act(caller, request, id, :dispute(body.reason))

@@ -272,11 +272,35 @@ test "only the host reports an absence, and nobody erases it" {
   expect marked(:absent, :missing).broken_by_marks(anyone(), :unreported, :missing) == rule
 }
 
+// The first rule that's broken if the member gives Tom's seat this version of his feedback.
+fn State.broken_by_version(self, member: Str, feedback: Feedback, version: Int) -> Text {
+  @broken_at(starts, member, state => {
+    state.force_marks(:unreported, feedback)
+    state.edit_seat(it => if edit it.booking is some(booking) {
+      booking.feedback_version = version
+    })
+  })
+}
+
+test "feedback's version counts its rewrites" {
+  (sent, rejection) = (Feedback.submitted("Fun."), Feedback.rejected("Fun.", "Say more."))
+  (member, was, now, right_version) = each(
+    ("tom", Feedback.missing, sent, 1),
+    ("mod", sent, rejection, 1),
+    ("tom", rejection, sent, 2),
+    ("tom", rejection, Feedback.submitted("Dull."), 2),
+  )
+  version = each(0..=3)
+  expect marked(:unreported, was).broken_by_version(member, now, version)
+    == if version == right_version { "" } else { "feedback's version counts its rewrites" }
+}
+
 const writing_rule: Str = "only its tester writes feedback, and only while it's owed"
 
 test "only its tester writes feedback" {
-  owing = marked(:unreported, each(:missing, :rejected("Meh.", "Say more.")))
-  expect owing.broken_by_marks("tom", :unreported, :submitted("Fun.")) == ""
+  (feedback, version) = each((Feedback.missing, 1), (Feedback.rejected("Meh.", "Say more."), 2))
+  owing = marked(:unreported, feedback)
+  expect owing.broken_by_version("tom", :submitted("Fun."), version) == ""
   expect owing.broken_by_marks(each("dee", "hal", "mod", ""), :unreported, :submitted("Fun."))
     == writing_rule
 }
@@ -314,7 +338,7 @@ test "a moderator can't review a seat that they have a part in" {
 
 test "only its tester or a ruling for them reopens feedback" {
   rejected = marked(:unreported, :rejected("Fun.", "Say more."))
-  expect rejected.broken_by_marks("tom", :unreported, :submitted("Fun.")) == ""
+  expect rejected.broken_by_version("tom", :submitted("Fun."), 2) == ""
   expect rejected.broken_by_marks(each("dee", "hal", "mod", ""), :unreported, :submitted("Fun."))
     == "only its tester or a ruling for them reopens feedback"
 }

@@ -12,6 +12,8 @@ type Step =
   | write
   | accept
   | send_back
+  | accept_older
+  | send_back_older
   | tester_disputes
   | designer_disputes
   | tester_wins
@@ -29,6 +31,7 @@ data Model {
   was_disputed: Bool = false,
   is_refunded: Bool = false,
   days_left: Int = 7,
+  times_written: Int = 0,
 }
 
 fn Model.is_paid(self) -> Bool { @is_present and @is_accepted }
@@ -40,6 +43,7 @@ fn Model.allows(self, step: Step) -> Bool {
     :absent => not @in_dispute and not @is_present and not @is_absent
     :write => not @is_written
     :accept | :send_back => not @in_dispute and @is_written and not @is_accepted
+    :accept_older | :send_back_older => false
     :tester_disputes | :designer_disputes => not @was_disputed
     :tester_wins | :designer_wins => @in_dispute
     :four_days | :power_cut => true
@@ -50,7 +54,7 @@ fn Model.after(self, step: Step) -> Model {
   next = match step {
     :present => Model { ..self, is_present: true, is_absent: false }
     :absent => Model { ..self, is_absent: true, days_left: 7 }
-    :write => Model { ..self, is_written: true, is_sent_back: false }
+    :write => Model { ..self, is_written: true, is_sent_back: false, times_written: @times_written + 1 }
     :accept => Model { ..self, is_accepted: true }
     :send_back => Model { ..self, is_written: false, is_sent_back: true, days_left: 7 }
     :tester_disputes | :designer_disputes => Model { ..self, in_dispute: true, was_disputed: true }
@@ -59,10 +63,11 @@ fn Model.after(self, step: Step) -> Model {
       is_written: @is_written or @is_sent_back,
       is_accepted: @is_accepted,
       was_disputed: true,
+      times_written: @times_written,
     }
     :designer_wins => Model { ..self, is_refunded: true }
     :four_days => Model { ..self, days_left: @days_left - 4 }
-    :power_cut => self
+    :accept_older | :send_back_older | :power_cut => self
   }
 
   lapses = next.days_left <= 0 and not next.in_dispute and (next.is_absent or not next.is_written)
@@ -70,13 +75,15 @@ fn Model.after(self, step: Step) -> Model {
 }
 
 // Returns the reply's status, if the step is a request.
-fn Club.play(self, seat: Str, step: Step) -> Int? {
+fn Club.play(self, seat: Str, step: Step, version: Int) -> Int? {
   reply = match step {
     :present => attend(@hal, seat)
     :absent => attend(@hal, seat, false)
     :write => submit(@tom, seat)
-    :accept => confirm(@admin, seat)
-    :send_back => reject(@admin, seat)
+    :accept => confirm(@admin, seat, version)
+    :send_back => reject(@admin, seat, version)
+    :accept_older => confirm(@admin, seat, version - 1)
+    :send_back_older => reject(@admin, seat, version - 1)
     :tester_disputes => dispute(@tom, seat)
     :designer_disputes => dispute(@dee, seat)
     :tester_wins => rule_for("tester", @admin, seat)
@@ -103,7 +110,7 @@ test "the server agrees with a plain model of a seat" (steps: Steps) {
     var club = usual, model = Model {}
     seat = club.played_seat()
     for step in steps {
-      if club.play(seat, step) is some(status) {
+      if club.play(seat, step, model.times_written) is some(status) {
         expect status == if model.allows(step) { 200 } else { 409 }
       }
 

@@ -82,7 +82,7 @@ test "rejected feedback can be rewritten, and the designer reads it only once it
     expect admin.get("/moderation/seats").int_at("items.size") == 0
     expect tom.get("/seats/{seat}").text_at("booking.feedback.reason") == "Say where."
     expect submit(tom, seat).status() == 200
-    expect confirm(admin, seat).text_at("status") == "taken"
+    expect confirm(admin, seat, 2).text_at("status") == "taken"
 
     expect not dee.get("/seats/{seat}").contains("got lost")
     expect not attend(hal, seat).contains("got lost")
