@@ -15,9 +15,6 @@
   A lower quota would also stop a busy designer. Deleting canceled sessions would hide from testers
   what became of their seats. Moving them to disk avoids both, but the proofs about booking,
   canceling and the lists of seats rest on indexes, which Stet's prover only follows in memory.
-- **Should a verdict name the text that the moderator read?** It falls on whichever is waiting. If
-  one moderator rejects feedback and the tester rewrites it, another who is still reading the old
-  text can confirm the new one unseen, and that's final. Preventing it means a new field in the API.
 - **How is a stolen or abusive account stopped?** No route changes a password or disables an account.
   A new `ADMIN_PASSWORD` is ignored, and a new `ADMIN_NAME` adds an admin who can't dismiss the
   first. The library supports changing passwords and disabling members, if routes are wanted.
@@ -45,6 +42,7 @@
 8. Once my session starts, my seat can't be left or canceled. If it's disputed, it follows the ruling.
 9. Only I, a moderator with no part in my seat, and a designer who has paid for it can learn what my
    feedback says, or why it was rejected.
+10. A verdict falls only on the version of the feedback that it names.
 
 ## Other rules
 - A tester can still read their revision after they leave their seat, or it's settled or canceled.
@@ -56,7 +54,8 @@
   refund.
 - If a host never reports on a tester who sent feedback, the credit stays held until the tester or
   the designer disputes the seat.
-- Submitted feedback can't be edited unless it's rejected.
+- Submitted feedback can't be edited unless it's rejected. Sending the same text again is a new
+  version, but a ruling that sends it back for review isn't.
 - While a seat is disputed, its tester can still send feedback, but nothing can be confirmed.
 - A seat that the admin has a part in waits until there's another moderator.
 - A token lasts 30 days. Accounts, prototypes and revisions can't be deleted.

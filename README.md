@@ -43,6 +43,8 @@ In another shell, Dee joins, gets her first credits and offers three seats, and 
 - **Pay.** Once the session starts, the host reports attendance and the tester sends feedback, which
   a moderator confirms or rejects. The second confirmation pays the tester, and only then can the
   designer read the feedback. A moderator can't judge a seat that they designed, host or tested.
+- **Versions.** Feedback's text is shown with its `version`: 1, and one more for each rewrite. A
+  moderator names the version that they read, and gets 409 `stale_feedback` if another is waiting.
 - **Refunds.** The credit goes back to the designer if the session is canceled, or starts with the
   seat empty. It also goes back a week after the host reports a no-show, unless that's corrected or
   disputed, and if the tester sends no feedback within a week of the start or of a rejection. Each
@@ -80,8 +82,8 @@ the same `Idempotency-Key` header.
 | `POST /seats/:id/feedback` | tester | `text` |
 | `POST /seats/:id/dispute` | tester, designer | `reason` |
 | `GET /moderation/seats` | moderator | The feedback and disputes that they can decide |
-| `POST /moderation/seats/:id/confirm-feedback` | moderator | |
-| `POST /moderation/seats/:id/reject-feedback` | moderator | `reason` |
+| `POST /moderation/seats/:id/confirm-feedback` | moderator | `version`, which is 1 if left out |
+| `POST /moderation/seats/:id/reject-feedback` | moderator | `reason`, and `version` as above |
 | `POST /moderation/seats/:id/ruling` | moderator | `winner`: `tester` or `designer`, and `reason` |
 | `GET /healthz` | anyone | |
 

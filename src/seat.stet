@@ -113,6 +113,7 @@ pub table Refusal   | status: u16 | message: Literal {
   already_reported  | 409         | "The tester's attendance has been reported."
   already_submitted | 409         | "The feedback has been submitted."
   nothing_to_review | 409         | "No feedback is waiting for review."
+  stale_feedback    | 409         | "Another version of the feedback is waiting for review."
   in_dispute        | 409         | "The seat is waiting for a moderator's ruling."
   already_disputed  | 409         | "A seat can only be disputed once."
   not_disputed      | 409         | "The seat has no open dispute."
@@ -165,9 +166,9 @@ pub fn Seat.after(self, actor: Actor, action: Action, now: Moment) -> Seat {
       next.booked().allow_time(now)
     }
     :submit_feedback(report) => next.booked().submit(report)
-    :confirm_feedback(_) => next.booked().review(none)
-    :reject_feedback(_, reason) => {
-      next.booked().review(reason)
+    :confirm_feedback(version) => next.booked().review(version, none)
+    :reject_feedback(version, reason) => {
+      next.booked().review(version, reason)
       next.booked().allow_time(now)
     }
     :dispute(reason) => {
@@ -238,16 +239,17 @@ fn Booking.report(edit self, attendance: Attendance) {
   @attendance = attendance
 }
 
-// Only rejected feedback can be replaced. Another moderator may still be reading the old text, and
-// their verdict then falls on the new one. NOTES.md has that as an open question.
+// Only rejected feedback can be replaced. Another moderator may still be reading the old text, so
+// the new one gets a version of its own.
 fn Booking.submit(edit self, report: Report) {
   if @feedback is :submitted(_) | :confirmed(_) { fail Refusal.already_submitted }
   if @feedback is :rejected(_, _) { @feedback_version += 1 }
   @feedback = :submitted(report)
 }
 
-fn Booking.review(edit self, objection: Note?) {
+fn Booking.review(edit self, version: Int, objection: Note?) {
   :submitted(report) = @feedback else fail Refusal.nothing_to_review
+  if version != @feedback_version { fail Refusal.stale_feedback }
   @feedback = if objection is some(reason) { :rejected(report, reason) } else { :confirmed(report) }
 }
 

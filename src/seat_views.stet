@@ -30,7 +30,13 @@ pub data BookingView {
 }
 
 pub type FeedbackStatus = missing | submitted | confirmed | rejected
-pub data FeedbackView { status: FeedbackStatus, text: Text? = none, version: Int? = none, reason: Text? = none }
+
+pub data FeedbackView {
+  status: FeedbackStatus,
+  text: Text? = none,
+  version: Int? = none,
+  reason: Text? = none,
+}
 
 pub fn one(state: State, viewer: Actor, id: Str) -> SeatView {
   claim if succeeds { state.may_be_sent(viewer, result) }

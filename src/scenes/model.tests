@@ -54,7 +54,12 @@ fn Model.after(self, step: Step) -> Model {
   next = match step {
     :present => Model { ..self, is_present: true, is_absent: false }
     :absent => Model { ..self, is_absent: true, days_left: 7 }
-    :write => Model { ..self, is_written: true, is_sent_back: false, times_written: @times_written + 1 }
+    :write => Model {
+      ..self,
+      is_written: true,
+      is_sent_back: false,
+      times_written: @times_written + 1,
+    }
     :accept => Model { ..self, is_accepted: true }
     :send_back => Model { ..self, is_written: false, is_sent_back: true, days_left: 7 }
     :tester_disputes | :designer_disputes => Model { ..self, in_dispute: true, was_disputed: true }
