@@ -52,16 +52,27 @@ pub spec fn State.seats_match(self, session: Str) -> Bool {
 spec fn State.is_valid_cancellation(self, tx: Tx, session: Str) -> Bool {
   @sessions.row(session) is not none and every id: Text {
     if @seats.row(id) is some(seat) and seat.session == session {
-      is_valid_action(tx, seat, :cancel)
+      @is_valid_action(tx, seat, :cancel)
     }
   }
 }
 
+// They hold a seat for the game, and have sent no feedback for it.
+spec fn State.is_still_testing(self, member: Str, prototype: Str) -> Bool {
+  any id: Text {
+    @seats.row(id) is some(seat)
+      and seat.booking?.tester == member
+      and awaits_first_feedback(seat, prototype)
+  }
+}
+
 // Whether the seat is ready for this action, from this caller, at this time.
-spec fn is_valid_action(tx: Tx, seat: Seat, action: Action) -> Bool {
+spec fn State.is_valid_action(self, tx: Tx, seat: Seat, action: Action) -> Bool {
   is_tester = seat.booking?.tester == tx.user_id
   is_host = seat.terms.host == tx.user_id
   is_designer = seat.terms.designer == tx.user_id
+  is_impartial =
+    is_outside_moderator(tx, seat) and not @is_still_testing(tx.user_id, seat.terms.prototype)
   is_in_play =
     seat.booking is not none and not is_before_play(tx, seat) and not has_lapsed(tx, seat)
   may_be_marked = is_in_play and not is_disputed(seat)
@@ -74,13 +85,13 @@ spec fn is_valid_action(tx: Tx, seat: Seat, action: Action) -> Bool {
     :submit_feedback(_) =>
       is_tester and is_in_play and feedback_of(seat) is :missing | :rejected(_, _)
     :confirm_feedback(version) | :reject_feedback(version, _) => {
-      is_outside_moderator(tx, seat)
+      is_impartial
         and may_be_marked
         and feedback_of(seat) is :submitted(_)
         and seat.booking?.feedback_version == version
     }
     :dispute(_) => (is_tester or is_designer) and is_in_play and dispute_of(seat) is none
-    :decide(_) => is_outside_moderator(tx, seat) and is_disputed(seat)
+    :decide(_) => is_impartial and is_disputed(seat)
     :expire => has_lapsed(tx, seat)
   }
 }

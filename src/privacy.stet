@@ -4,13 +4,15 @@ part of state
 
 // The people who may read a seat's feedback, as README.md has them. This doesn't call
 // `access.may_read_feedback`, or a slip there would change the proofs too.
-fn is_reader(member: Actor, seat: Seat) -> Bool {
+spec fn State.is_reader(self, member: Actor, seat: Seat) -> Bool {
   if seat.booking?.tester == member.id { return true }
   if member.id == seat.terms.designer {
     return has_both_confirmations(seat) and seat.refund is none
   }
 
-  member.is_moderator and member.id != seat.terms.host
+  member.is_moderator
+    and member.id != seat.terms.host
+    and not @is_still_testing(member.id, seat.terms.prototype)
 }
 
 // The viewer has a part in that seat or is a moderator, and gets its words only if they're a
@@ -21,7 +23,7 @@ pub spec fn State.may_be_sent(self, viewer: Actor, shown: seat_views.SeatView) -
     or viewer.id == seat.terms.host
     or seat.booking?.tester == viewer.id
   has_words = shown.booking?.feedback.text is not none or shown.booking?.feedback.reason is not none
-  (has_part or viewer.is_moderator) and (is_reader(viewer, seat) or not has_words)
+  (has_part or viewer.is_moderator) and (@is_reader(viewer, seat) or not has_words)
 }
 
 // Signing up opens an account, and showing a seat panics if its tester has none.
@@ -61,15 +63,19 @@ pub fn only_readers_see_words(
   id: Str,
   seat: Seat,
   words: Words,
-) -> Bool fails nothing {
+) -> ProofOnly<Bool> fails nothing {
   claim result
 
   shown = seat_views.view(state, viewer, id, seat)
-  text = shown.booking?.feedback.text
-  version = if text is none { none } else { seat.booking?.feedback_version }
-  if shown.booking?.feedback.version != version { return false }
-  if is_reader(viewer, seat) { return text == report_of(seat) }
-  shown == seat_views.view(state, viewer, id, reworded(seat, words))
+  hides_words = shown == seat_views.view(state, viewer, id, reworded(seat, words))
+  (text, version) = (shown.booking?.feedback.text, shown.booking?.feedback.version)
+  proof_only(
+    if state.is_reader(viewer, seat) and report_of(seat) is not none {
+      text == report_of(seat) and version == seat.booking?.feedback_version
+    } else {
+      hides_words and text is none and version is none
+    }
+  )
 }
 
 // Asking for any seat, whether it's the reworded one or another.
@@ -83,11 +89,11 @@ pub fn words_change_no_read(
   claim result
 
   seat = state.seats.get(id) else return proof_only(true)
-  if is_reader(viewer, seat) { return proof_only(true) }
+  spec is_reader = state.is_reader(viewer, seat)
   before = outcome(() => seat_views.one(state, viewer, asked))
   state.seats.put(id, reworded(seat, words))
   after = outcome(() => seat_views.one(state, viewer, asked))
-  proof_only(identical(before, after))
+  proof_only(is_reader or identical(before, after))
 }
 
 // Trying any action on any seat.
@@ -103,7 +109,7 @@ pub fn words_change_no_action(
 
   seat = state.seats.get(id) else return proof_only(true)
   caller = Actor { id: tx.user_id, is_moderator: tx.role >= access.moderator_role }
-  if is_reader(caller, seat) { return proof_only(true) }
+  spec was_reader = state.is_reader(caller, seat)
   var other = copy state
 
   // allow(lost-edit): the copy is the second run's own data
@@ -112,7 +118,7 @@ pub fn words_change_no_action(
   other_reply = outcome(() => seat_views.after_action(edit other, tx, asked, action))
 
   // A designer who hosts can pay for the feedback with this very action.
-  proof_only(identical(reply, other_reply) or is_reader(caller, state.seat(id)))
+  proof_only(was_reader or identical(reply, other_reply) or state.is_reader(caller, state.seat(id)))
 }
 
 // Whoever acts, the words decide nothing, and aren't copied to another part of the seat. So it's

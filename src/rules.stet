@@ -392,6 +392,19 @@ pub State is saved_state.Stored {
 
     kept_true_reason = tx.keeps_rule("the reason for a refund is true", true_reason)
     proved require kept_true_reason
+
+    // ## Blindness
+
+    writes_first = seats.all_changes(before.seats, (_, was, now) => {
+      seat = now else return true
+      if not is_judged(was, now) { return true }
+      own_seats = before.seats.all_with_key(it => it.tester, tx.user_id).values()
+      own_seats.all(own => not awaits_first_feedback(own, seat.terms.prototype))
+    })
+
+    kept_writes_first =
+      tx.keeps_rule("nobody judges a game while they owe their first feedback on it", writes_first)
+    proved require kept_writes_first
   }
 }
 
@@ -449,4 +462,15 @@ fn is_outside_moderator(tx: Tx, seat: Seat) -> Bool {
     and tx.user_id != seat.terms.designer
     and tx.user_id != seat.terms.host
     and seat.booking?.tester != tx.user_id
+}
+
+// Whether this change confirms or rejects the seat's feedback, or rules on its dispute.
+fn is_judged(was: Seat?, now: Seat?) -> Bool {
+  winner_of(now) != winner_of(was)
+    or (feedback_of(now) != feedback_of(was)
+      and feedback_of(now) is :confirmed(_) | :rejected(_, _))
+}
+
+fn awaits_first_feedback(seat: Seat, prototype: Str) -> Bool {
+  seat.terms.prototype == prototype and feedback_of(seat) is :missing and not is_settled(seat)
 }

@@ -279,7 +279,7 @@ pub fn State.take_seat(edit self, tx: Tx, session: Str) -> Text {
 // Every change to a seat goes through here.
 pub fn State.act_on_seat(edit self, tx: Tx, id: Str, action: Action) {
   claim if action is not :book and (old @seats).row(id) is some(earlier) {
-    succeeds == is_valid_action(tx, earlier, action)
+    succeeds == (old self).is_valid_action(tx, earlier, action)
   }
 
   claim if succeeds {

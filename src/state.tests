@@ -516,6 +516,34 @@ test "a tester gets another seat for a game only if they left the last, or it wa
   expect broken == if last is "left" | "canceled" { "" } else { "a tester has one seat for a game" }
 }
 
+test "nobody judges a game while they owe their first feedback on it" {
+  own: Text = each("owed", "sent", "refunded", "another game")
+  judgment: Text = each("confirm", "reject", "rule")
+  var state = marked(:confirmed, :submitted("Fun."))
+  if judgment == "rule" { state.force_dispute(toms_dispute()) }
+  feedback: Feedback = if own == "sent" { :submitted("Long.") } else { :missing }
+  var own_seat = Seat {
+    ..sample_seat(),
+    booking: Booking { tester: "mod", deadline: starts, feedback },
+  }
+
+  if own == "refunded" { own_seat.refund = :no_feedback }
+  if own == "another game" { own_seat.terms.prototype = "other" }
+  state.seats.insert("own", own_seat)
+
+  rule = "nobody judges a game while they owe their first feedback on it"
+  expect state.broken_at(starts, "mod", after => after.force_judgment(judgment))
+    == if own == "owed" { rule } else { "" }
+}
+
+fn State.force_judgment(edit self, judgment: Str) {
+  match judgment {
+    "confirm" => @force_marks(:confirmed, :confirmed("Fun."), pays: true)
+    "reject" => @force_marks(:confirmed, :rejected("Fun.", "Say more."))
+    else => @force_ruling(:tester)
+  }
+}
+
 // ## Limits that are too large for a scene
 
 test "a designer can offer 2,000 sessions, counting those that were canceled" {

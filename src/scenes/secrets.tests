@@ -51,10 +51,8 @@ test "until it's paid for, feedback is hidden from the designer, the host and ot
     Club { admin, dee, hal, tom, tia, .. } = club
     seat = club.shared_table()
 
-    // Being a moderator is no help to someone who has a part in the seat.
-    for organizer in [dee, hal] {
-      expect admin.put("/moderators/{id_of(organizer)}", "").status() == 204
-    }
+    // Being a moderator is no help to someone who has a part in the seat, or is still testing.
+    for outsider in [dee, hal, tia] { club.appoint(outsider) }
 
     _ = worlds.secretly_either(
       owner: tom,
@@ -76,6 +74,7 @@ test "paid feedback is still hidden from the host and other testers" {
     club = new_club()
     Club { admin, dee, hal, tom, tia, .. } = club
     seat = club.shared_table()
+    club.appoint(tia)
     _ = worlds.secretly_either(
       owner: dee,
       outsiders: [hal, tia],
@@ -95,6 +94,7 @@ test "why feedback was rejected is hidden like the feedback" {
     club = new_club()
     Club { admin, dee, hal, tom, tia, .. } = club
     seat = club.shared_table()
+    club.appoint(tia)
     expect submit(tom, seat).status() == 200
     path = "/moderation/seats/{seat}/reject-feedback"
     _ = worlds.secretly_either(
