@@ -1,10 +1,6 @@
 # Notes
 
 ## Open questions
-- **May a moderator judge a game that they also test?** Today they may, for every seat but their
-  own. So a tester who is also a moderator can read the other testers' feedback, even at the same
-  session and before writing theirs, and can reject it. They could be barred from any session where
-  they sit, but two moderators at one table would then need a third.
 - **Should a tester need a welcome before taking a seat?** Anyone who signs up can take an open seat,
   and a no-show has no penalty. So one stranger can read every rulebook on offer, by taking each seat
   and leaving it, and its designer can't see that they did. A few accounts can fill every seat, and
@@ -43,6 +39,7 @@
 9. Only I, a moderator with no part in my seat, and a designer who has paid for it can learn what my
    feedback says, or why it was rejected.
 10. A verdict falls only on the version of the feedback that it names.
+11. While I hold a seat and owe my first feedback, I can't read or judge anyone else's on that game.
 
 ## Other rules
 - A tester can still read their revision after they leave their seat, or it's settled or canceled.

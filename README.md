@@ -45,6 +45,9 @@ In another shell, Dee joins, gets her first credits and offers three seats, and 
   designer read the feedback. A moderator can't judge a seat that they designed, host or tested.
 - **Versions.** Feedback's text is shown with its `version`: 1, and one more for each rewrite. A
   moderator names the version that they read, and gets 409 `stale_feedback` if another is waiting.
+- **Moderators who test.** While a moderator has an unsettled seat for a game and has sent no
+  feedback for it, they see only the status of others' feedback on any of its revisions. They can't
+  judge its seats (403 `not_impartial`), and their queue leaves those out.
 - **Refunds.** The credit goes back to the designer if the session is canceled, or starts with the
   seat empty. It also goes back a week after the host reports a no-show, unless that's corrected or
   disputed, and if the tester sends no feedback within a week of the start or of a rejection. Each

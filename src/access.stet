@@ -64,10 +64,15 @@ pub fn check_oversees(member: Actor, terms: Terms) {
   if not oversees(member, terms) { fail error.forbidden("You don't run that session.") }
 }
 
+// A moderator who is testing the game writes their own feedback before they see anyone else's.
+pub fn may_judge(state: State, member: Actor, seat: Seat) -> Bool {
+  seat.may_be_judged_by(member) and not state.owes_first_feedback(member.id, seat.terms.prototype)
+}
+
 // A designer reads feedback once they've paid for it, so they gain nothing by refusing to pay.
-pub fn may_read_feedback(member: Actor, seat: Seat) -> Bool {
+pub fn may_read_feedback(state: State, member: Actor, seat: Seat) -> Bool {
   seat.is_tester(member.id)
-    or seat.may_be_judged_by(member)
+    or may_judge(state, member, seat)
     or (member.id == seat.terms.designer and seat.status() == :paid)
 }
 

@@ -96,6 +96,11 @@ pub type Action =
   | decide(Ruling)
   | expire
 
+// Whether it takes a moderator.
+pub fn Action.is_judgment(self) -> Bool {
+  self is :confirm_feedback(_) | :reject_feedback(_, _) | :decide(_)
+}
+
 pub table Refusal   | status: u16 | message: Literal {
   own_session       | 403         | "You can't test your own game, or at a session that you host."
   not_tester        | 403         | "Only the seat's tester can do that."

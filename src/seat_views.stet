@@ -71,7 +71,7 @@ pub fn to_judge(state: State, viewer: Actor, wanted: Wanted) -> Listing<SeatView
 
   waiting = state.seats.all_by(it => it.needing_moderator)
   Listing(waiting.page(wanted.from, wanted.limit, (id, seat) => {
-    if seat.may_be_judged_by(viewer) { view(state, viewer, id, seat) } else { none }
+    if access.may_judge(state, viewer, seat) { view(state, viewer, id, seat) } else { none }
   }))
 }
 
@@ -92,7 +92,7 @@ pub fn view(state: State, viewer: Actor, id: Str, seat: Seat) -> SeatView {
     refund: seat.refund,
     expires: seat.expiry()?.at,
     booking: seat.booking.map(booking => {
-      booking_view(state, booking, shows_feedback: access.may_read_feedback(viewer, seat))
+      booking_view(state, booking, shows_feedback: access.may_read_feedback(state, viewer, seat))
     }),
   }
 }

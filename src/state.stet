@@ -252,6 +252,14 @@ fn State.seat_ids(self, session: Str) -> List<Text> {
   @seats.all_with_key(it => it.session, session).keys()
 }
 
+// Whether they have an unsettled seat for the game, and have sent no feedback for it.
+pub fn State.owes_first_feedback(self, member: Str, prototype: Str) -> Bool {
+  claim result == @is_still_testing(member, prototype)
+
+  owing = @seats.all_with_key(it => it.owing_feedback, member).values()
+  owing.any(seat => seat.terms.prototype == prototype)
+}
+
 // Seats go to whoever asks first. Returns the id of the one that they got.
 pub fn State.take_seat(edit self, tx: Tx, session: Str) -> Text {
   claim if (old self).seats_match(session) { succeeds == (old self).is_valid_booking(tx, session) }
@@ -296,6 +304,7 @@ pub fn State.act_on_seat(edit self, tx: Tx, id: Str, action: Action) {
   }
 
   if action is :book { @assign(tx.user_id, id, seat.terms) }
+  if action.is_judgment() { @check_impartial(tx.user_id, seat.terms.prototype) }
   @seats.put(id, seat)
 
   // A settled seat refuses every action, so if this one is settled, it has only just been.
@@ -303,6 +312,12 @@ pub fn State.act_on_seat(edit self, tx: Tx, id: Str, action: Action) {
     :paid => @pay(seat)
     :refunded => @edit_account(seat.terms.designer, account => account.held -= 1)
     :open | :taken | :disputed => {}
+  }
+}
+
+fn State.check_impartial(self, moderator: Str, prototype: Str) {
+  if @owes_first_feedback(moderator, prototype) {
+    fail error.new(403, "Send your own feedback on this game first.", code: "not_impartial")
   }
 }
 

@@ -51,8 +51,8 @@ test "until it's paid for, feedback is hidden from the designer, the host and ot
     Club { admin, dee, hal, tom, tia, .. } = club
     seat = club.shared_table()
 
-    // Being a moderator is no help to someone who has a part in the seat, or is still testing.
-    for outsider in [dee, hal, tia] { club.appoint(outsider) }
+    // Being a moderator is no help to someone who has a part in the seat.
+    for organizer in [dee, hal] { club.appoint(organizer) }
 
     _ = worlds.secretly_either(
       owner: tom,
@@ -74,7 +74,6 @@ test "paid feedback is still hidden from the host and other testers" {
     club = new_club()
     Club { admin, dee, hal, tom, tia, .. } = club
     seat = club.shared_table()
-    club.appoint(tia)
     _ = worlds.secretly_either(
       owner: dee,
       outsiders: [hal, tia],
@@ -94,7 +93,6 @@ test "why feedback was rejected is hidden like the feedback" {
     club = new_club()
     Club { admin, dee, hal, tom, tia, .. } = club
     seat = club.shared_table()
-    club.appoint(tia)
     expect submit(tom, seat).status() == 200
     path = "/moderation/seats/{seat}/reject-feedback"
     _ = worlds.secretly_either(
@@ -105,6 +103,30 @@ test "why feedback was rejected is hidden like the feedback" {
     )
     try_late_requests(club, [dee, hal, tia], seat)
   })
+}
+
+test "feedback is hidden from a moderator at the same table, until they send their own" {
+  set_time_limit(5m)
+  is_rejected = each(true, false)
+  two_worlds.run(
+    with_server,
+    worlds => {
+      club = new_club()
+      Club { admin, tom, tia, .. } = club
+      seat = club.shared_table()
+      club.appoint(tia)
+      _ = worlds.secretly_either(
+        owner: tom,
+        outsiders: [tia],
+        () => write(tom, seat, "Dull."),
+        () => write(tom, seat, "We all loved it, once we found the scoring rules."),
+      )
+      _ = (confirm(tia, seat), reject(tia, seat), rule_for("tester", tia, seat))
+      if is_rejected { expect reject(admin, seat).status() == 200 }
+      try_late_requests(club, [tia], seat)
+    },
+    except: ["POST /seats/:id/feedback"],
+  )
 }
 
 test "nobody but its designer can tell that a game has a newer revision" {
