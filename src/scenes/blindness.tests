@@ -1,7 +1,8 @@
-import server/scenarios { day }
+import json
+import server/scenarios { TestClient, day, kill, start }
 import ./helpers {
-  Club, add_prototype, confirm, dispute, offer, pass, refusal, reject, revise, rule_for, submit,
-  take_seat, with_club,
+  Club, add_prototype, cancel, confirm, dispute, id_of, offer, pass, refusal, reject, revise,
+  rule_for, rulebook, submit, take_seat, with_club,
 }
 
 with scenarios
@@ -53,5 +54,79 @@ test "a seated moderator can't rule either, until they've sent feedback or their
 
     expect tia.get("/moderation/seats").text_at("items.0.booking.feedback.reason") == "Say where."
     expect rule_for("designer", tia, seat).status() == 200
+  })
+}
+
+// Dee offers a seat on that day in March. Returns the session's id.
+fn Club.session_on(self, date: Int, host: TestClient, revision: Int = 1) -> Text {
+  body = json.object()
+    .put("prototype", @game)
+    .put("revision", revision)
+    .put("seats", 1)
+    .put("starts", "2027-03-{date.zero_pad(2)}T19:00:00Z")
+    .put("place", "The cafe")
+    .put("host", id_of(host))
+  @dee.post("/sessions", body.finish()).text_at("id")
+}
+
+test "a host gets no seat at a later session of that game, unless their own is canceled" {
+  revision = each(1, 2)
+  with_club(club => {
+    Club { dee, hal, tia, game, .. } = club
+    expect revise(dee, game, "Newer.").status() == 201
+    hosted = club.session_on(10, hal)
+    (later, same_time) = (club.session_on(20, dee, revision), club.session_on(10, dee, revision))
+    for session in [later, same_time] { expect refusal(take_seat(hal, session)) == "409 not_blind" }
+    expect refusal(take_seat(hal, hosted)) == "403 own_session"
+    expect rulebook(hal, game, revision).status() == 404
+
+    expect cancel(dee, hosted).status() == 200
+    expect take_seat(hal, later).status() == 201
+
+    _ = club.session_on(15, tia)
+    expect take_seat(tia, club.session_on(5, dee, revision)).status() == 201
+  })
+}
+
+test "whoever has judged a game gets no seat for it, even after a dismissal and a restart" {
+  judgment: Text = each("reject", "confirm", "rule")
+  with_club(club => {
+    Club { admin, dee, hal, tom, tia, game } = club
+    club.appoint(tia)
+    seat = club.played_seat()
+    expect submit(tom, seat).status() == 200
+    if judgment == "rule" { expect dispute(tom, seat).status() == 200 }
+    judged = match judgment {
+      "reject" => reject(tia, seat)
+      "confirm" => confirm(tia, seat)
+      else => rule_for("designer", tia, seat)
+    }
+
+    expect judged.status() == 200
+    expect admin.delete("/moderators/{id_of(tia)}").status() == 204
+    kill()
+    start([])
+
+    expect revise(dee, game, "Newer.").status() == 201
+    session = club.session(1, revision: 2)
+    another_game = offer(dee, add_prototype(dee), 2).text_at("id")
+    for insider in [tia, hal] {
+      expect refusal(take_seat(insider, session)) == "409 not_blind"
+      expect rulebook(insider, game, 2).status() == 404
+      expect take_seat(insider, another_game).status() == 201
+    }
+  })
+}
+
+test "a moderator who has only read feedback, or whose verdict was refused, still gets a seat" {
+  with_club(club => {
+    Club { tom, tia, .. } = club
+    club.appoint(tia)
+    seat = club.played_seat()
+    expect submit(tom, seat).status() == 200
+    expect tia.get("/seats/{seat}").contains("got lost")
+    expect refusal(confirm(tia, seat, 2)) == "409 stale_feedback"
+    expect take_seat(tia, club.session(1)).status() == 201
+    expect not tia.get("/seats/{seat}").contains("got lost")
   })
 }
