@@ -29,6 +29,8 @@ spec fn State.is_valid_booking(self, tx: Tx, session: Str) -> Bool {
     and tx.now < terms.starts
     and @seats.rows_with(it => it.owing_feedback, tx.user_id).size() < 10
     and @is_blind_to(tx.user_id, terms)
+    and not @is_earlier_host(tx.user_id, terms)
+    and @judgments.row((tx.user_id, terms.prototype)) is none
     and any id: Text { @seats.row(id) == Seat { session, terms } }
 }
 
@@ -38,6 +40,16 @@ spec fn State.is_blind_to(self, tester: Str, terms: Terms) -> Bool {
   earlier.revision == terms.revision
     and @seats.row(earlier.seat) is some(seat)
     and (seat.booking?.tester != tester or seat.refund == :canceled)
+}
+
+spec fn State.is_earlier_host(self, member: Str, terms: Terms) -> Bool {
+  any id: Text {
+    @sessions.row(id) is some(session)
+      and not session.is_canceled
+      and session.terms.host == member
+      and session.terms.prototype == terms.prototype
+      and session.terms.starts <= terms.starts
+  }
 }
 
 // The rule "a seat keeps its session's terms" keeps this true.

@@ -7,7 +7,7 @@ pub State is saved_state.Stored {
 
   fn rules(before: State, after: State, edit tx: Tx) {
     // A new table won't compile until it's listed here.
-    State { accounts, prototypes, revisions, sessions, seats, assignments } = after
+    State { accounts, prototypes, revisions, sessions, seats, assignments, judgments } = after
 
     // ## Credits
 
@@ -405,6 +405,36 @@ pub State is saved_state.Stored {
     kept_writes_first =
       tx.keeps_rule("nobody judges a game while they owe their first feedback on it", writes_first)
     proved require kept_writes_first
+
+    judges_recorded = seats.all_changes(before.seats, (_, was, now) => {
+      seat = now else return true
+      not is_judged(was, now) or judgments.has((tx.user_id, seat.terms.prototype))
+    })
+
+    kept_judges_recorded = tx.keeps_rule("whoever judges a game goes on record", judges_recorded)
+    proved require kept_judges_recorded
+
+    only_judges = judgments.all_changes(before.judgments, ((member, prototype), _, now) => {
+      id = now?.seat else return false
+      member == tx.user_id
+        and seats.get(id)?.terms.prototype == prototype
+        and is_judged(before.seats.get(id), seats.get(id))
+    })
+
+    kept_only_judges =
+      tx.keeps_rule("only a game's judges are on record, and for good", only_judges)
+    proved require kept_only_judges
+
+    no_insiders = seats.all_changes(before.seats, (_, was, now) => {
+      Terms { prototype, starts, .. } = now?.terms else return true
+      tester = newly_seated(was, now) else return true
+      hosted = before.sessions.all_with_key(it => it.hosting, (tester, prototype)).values()
+      hosted.all(session => session.terms.starts > starts)
+        and not before.judgments.has((tester, prototype))
+    })
+
+    kept_no_insiders = tx.keeps_rule("no earlier host or judge of a game takes a seat", no_insiders)
+    proved require kept_no_insiders
   }
 }
 
@@ -473,4 +503,9 @@ fn is_judged(was: Seat?, now: Seat?) -> Bool {
 
 fn awaits_first_feedback(seat: Seat, prototype: Str) -> Bool {
   seat.terms.prototype == prototype and feedback_of(seat) is :missing and not is_settled(seat)
+}
+
+// Who takes the seat in this change, if anyone does.
+fn newly_seated(was: Seat?, now: Seat?) -> Text? {
+  if now?.booking?.tester == was?.booking?.tester { none } else { now?.booking?.tester }
 }

@@ -45,12 +45,17 @@ pub data SessionIndexes {
   starts: store.Index<Moment>,
   designer: store.Index<Text>,
   organizer: store.Index<Text>,
+  hosting: store.Index<(Text, Text)>,  // by host and prototype, unless it's canceled
 }
 
 pub SessionIndexes is store.Indexes<Text, Session> {
   fn add_keys(edit self, _id: Text, session: Session) {
-    Terms { designer, host, starts, .. } = session.terms
-    if not session.is_canceled { @starts.add(starts) }
+    Terms { designer, host, prototype, starts, .. } = session.terms
+    if not session.is_canceled {
+      @starts.add(starts)
+      @hosting.add((host, prototype))
+    }
+
     @designer.add(designer)
     @organizer.add(designer)
     if host != designer { @organizer.add(host) }
@@ -84,6 +89,9 @@ pub SeatIndexes is store.Indexes<Text, Seat> {
 // it. It outlasts the seat, or a tester could read every revision by taking seats and leaving them.
 pub data Assignment { revision: Int, seat: Text }
 
+// The seat of a game that a moderator last judged. It outlasts their role, as what they know does.
+pub data Judgment { seat: Text }
+
 // What a member with no credits can add is on disk, or strangers could fill memory. Accounts grow
 // only as fast as the library allows sign-ups. NOTES.md has an open question on sessions and seats.
 pub type State {
@@ -96,6 +104,8 @@ pub type State {
   pub readonly seats: store.Table<Text, Seat, store.InMemory, SeatIndexes> = store.Table(),
   // By tester and prototype.
   pub readonly assignments: store.Table<(Text, Text), Assignment, store.OnDisk> = store.Table(),
+  // By moderator and prototype.
+  pub readonly judgments: store.Table<(Text, Text), Judgment, store.OnDisk> = store.Table(),
 }
 
 pub State is store.Tables
@@ -304,7 +314,11 @@ pub fn State.act_on_seat(edit self, tx: Tx, id: Str, action: Action) {
   }
 
   if action is :book { @assign(tx.user_id, id, seat.terms) }
-  if action.is_judgment() { @check_impartial(tx.user_id, seat.terms.prototype) }
+  if action.is_judgment() {
+    @check_impartial(tx.user_id, seat.terms.prototype)
+    @judgments.put((tx.user_id, seat.terms.prototype), Judgment { seat: id })
+  }
+
   @seats.put(id, seat)
 
   // A settled seat refuses every action, so if this one is settled, it has only just been.

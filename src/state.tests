@@ -5,7 +5,7 @@ import ./seat { Refund }
 const starts: Moment = Moment.epoch() + 1h
 
 // Dee has been welcomed, and Tom hasn't. Dee's game has two revisions, and Hal hosts a
-// session for the first, which has one seat.
+// session for the first, which has one seat. The moderator is on record as having judged the game.
 fn sample() -> State {
   var state = State {}
   for name in ["dee", "hal", "tom"] { state.open_account(name, name) }
@@ -20,7 +20,12 @@ fn sample() -> State {
   for _ in 0..2 { state.add_revision(change_by("dee"), "game", "Roll.") }
   state.sessions.insert("friday", Session { terms: sample_terms(), place: "The cafe" })
   state.offer_seat("seat", sample_seat())
+  state.record_judge("mod")
   state
+}
+
+fn State.record_judge(edit self, member: Str, prototype: Str = "game") {
+  @judgments.put((member, prototype), Judgment { seat: "seat" })
 }
 
 fn sample_terms() -> Terms {
@@ -542,6 +547,42 @@ fn State.force_judgment(edit self, judgment: Str) {
     "reject" => @force_marks(:confirmed, :rejected("Fun.", "Say more."))
     else => @force_ruling(:tester)
   }
+}
+
+test "a game's judges are on record, for good, and nobody else is" {
+  rule = "only a game's judges are on record, and for good"
+  judgment: Text = each("confirm", "reject", "rule")
+  var state = marked(:confirmed, :submitted("Fun."))
+  if judgment == "rule" { state.force_dispute(toms_dispute()) }
+  expect state.broken_by("mod", after => after.judgments.remove(("mod", "game"))) == rule
+
+  state.judgments.remove(("mod", "game"))
+  expect state.broken_by("mod", after => after.record_judge("mod")) == rule
+  expect state.broken_at(starts, "mod", after => after.force_judgment(judgment))
+    == "whoever judges a game goes on record"
+
+  (member, prototype) = (each("mod", "hal"), each("game", "other"))
+  broken = state.broken_at(starts, "mod", after => {
+    after.force_judgment(judgment)
+    after.record_judge("mod")
+    after.record_judge(member, prototype)
+  })
+
+  expect broken == if member == "mod" and prototype == "game" { "" } else { rule }
+}
+
+test "no earlier host or judge of a game takes a seat" {
+  rule = "no earlier host or judge of a game takes a seat"
+  var judged = sample()
+  judged.record_judge("tom")
+  expect judged.broken_by("tom", after => after.force_booking("tom")) == rule
+
+  (hosts_at, is_canceled) = (each(starts - 1ms, starts, starts + 1ms), each(true, false))
+  terms = Terms { ..sample_terms(), host: "tom", revision: 2, starts: hosts_at }
+  var hosted = sample()
+  hosted.sessions.insert("other", Session { terms, place: "The cafe", is_canceled })
+  expect hosted.broken_by("tom", after => after.force_booking("tom"))
+    == if is_canceled or hosts_at > starts { "" } else { rule }
 }
 
 // ## Limits that are too large for a scene
