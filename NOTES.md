@@ -14,8 +14,6 @@
 - **How is a stolen or abusive account stopped?** No route changes a password or disables an account.
   A new `ADMIN_PASSWORD` is ignored, and a new `ADMIN_NAME` adds an admin who can't dismiss the
   first. The library supports changing passwords and disabling members, if routes are wanted.
-- **Is a game's earlier host still a stranger to it?** They can take a seat at another of its
-  sessions, and so can a moderator who has read its feedback. Barring them would mean fewer testers.
 - **One person with two accounts** looks like two people, so they could test their own game. The
   service can't tell. Moderators are the defense: they hand out first credits and confirm every
   payment. Each account can also store 1 MB of rulebooks, and one address can open 600 an hour, so a
@@ -54,5 +52,6 @@
 - Submitted feedback can't be edited unless it's rejected. Sending the same text again is a new
   version, but a ruling that sends it back for review isn't.
 - While a seat is disputed, its tester can still send feedback, but nothing can be confirmed.
-- A seat that the admin has a part in waits until there's another moderator.
+- A tester keeps their seat if they're later named as the host of an earlier session of that game.
+- A seat that the admin may not judge waits until they may, or there's another moderator.
 - A token lasts 30 days. Accounts, prototypes and revisions can't be deleted.

@@ -40,6 +40,11 @@ In another shell, Dee joins, gets her first credits and offers three seats, and 
 - **Matching.** Seats go to whoever asks first, apart from the session's designer and host. A tester
   gets one seat per game. If they leave it or it's canceled, they can take another, but only for the
   same revision. Only the designer and the assigned testers can read a rulebook.
+- **Blindness.** A seat is refused with 409 `not_blind` to the host of an uncanceled session of that
+  game that starts no later, and to anyone who has confirmed or rejected its feedback or ruled on
+  one of its seats, whatever the revision. A moderator who has only read its feedback isn't barred,
+  so they can read it and then take a seat, or leave theirs, read it and come back. Nor is one who
+  judged the game before this version began to keep a record.
 - **Pay.** Once the session starts, the host reports attendance and the tester sends feedback, which
   a moderator confirms or rejects. The second confirmation pays the tester, and only then can the
   designer read the feedback. A moderator can't judge a seat that they designed, host or tested.

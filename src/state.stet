@@ -347,6 +347,10 @@ fn State.pay(edit self, seat: Seat) {
 
 // A playtest is only blind once, so a tester has one seat for a game, and at one revision.
 fn State.assign(edit self, tester: Str, seat: Str, terms: Terms) {
+  if @hosts_by_then(tester, terms) or @judgments.has((tester, terms.prototype)) {
+    fail error.conflict("You'd know this game from hosting or judging it.", code: "not_blind")
+  }
+
   if @assignments.get((tester, terms.prototype)) is some(earlier) {
     last_seat = @seat(earlier.seat)
     if last_seat.is_tester(tester) and last_seat.refund != :canceled {
@@ -359,4 +363,12 @@ fn State.assign(edit self, tester: Str, seat: Str, terms: Terms) {
   }
 
   @assignments.put((tester, terms.prototype), Assignment { revision: terms.revision, seat })
+}
+
+// Whether they host a session of the game that starts no later than this one.
+fn State.hosts_by_then(self, member: Str, terms: Terms) -> Bool {
+  claim result == @is_earlier_host(member, terms)
+
+  hosted = @sessions.all_with_key(it => it.hosting, (member, terms.prototype)).values()
+  hosted.any(session => session.terms.starts <= terms.starts)
 }

@@ -108,7 +108,7 @@ test "whoever has judged a game gets no seat for it, even after a dismissal and 
     start([])
 
     expect revise(dee, game, "Newer.").status() == 201
-    session = club.session(1, revision: 2)
+    session = club.session_on(20, dee, revision: 2)
     another_game = offer(dee, add_prototype(dee), 2).text_at("id")
     for insider in [tia, hal] {
       expect refusal(take_seat(insider, session)) == "409 not_blind"
