@@ -26,6 +26,7 @@ spec fn State.is_valid_booking(self, tx: Tx, session: Str) -> Bool {
   terms = @sessions.row(session)?.terms else return false
   tx.user_id != terms.designer
     and tx.user_id != terms.host
+    and has_first_credits(@accounts.row(tx.user_id))
     and tx.now < terms.starts
     and @seats.rows_with(it => it.owing_feedback, tx.user_id).size() < 10
     and @is_blind_to(tx.user_id, terms)

@@ -3,7 +3,7 @@ import server/access_test { Customer }
 import server/request_search
 import server/scenarios { move_clock }
 import ./scenes/helpers {
-  add_prototype, attend, cancel, confirm, dispute, leave, log_in, offer, rulebook, sign_up, submit,
+  add_prototype, admit, attend, cancel, confirm, dispute, leave, log_in, offer, rulebook, sign_up, submit,
   take_seat, welcome, with_server,
 }
 
@@ -15,7 +15,7 @@ fn set_up_customer(name: Str) -> Customer {
   expect welcome(admin, owner).status() == 200
   game = add_prototype(owner)
   expect rulebook(owner, game, 1).status() == 200
-  testers = ["early", "late"].map(when => sign_up("{name}-{when}"))
+  testers = ["early", "late"].map(when => admit(admin, "{name}-{when}"))
   session = offer(owner, game, 3).text_at("id")
   seats = testers.map(tester => take_seat(tester, session).text_at("id"))
   move_clock(1h)
@@ -26,12 +26,12 @@ fn set_up_customer(name: Str) -> Customer {
 
   expect cancel(owner, offer(owner, game, 1).text_at("id")).status() == 200
 
-  // The tester spends that credit on a session that's still to come.
+  // The tester offers a session that's still to come.
   upcoming = offer(testers[0], add_prototype(testers[0]), 1, starts_in: 24h).text_at("id")
   expect leave(owner, take_seat(owner, upcoming).text_at("id")).status() == 200
   expect take_seat(owner, upcoming).status() == 201
   Customer {
-    people: [owner, testers[0], testers[1]],
+    people: [owner, testers[0], testers[1], sign_up("{name}-stranger")],
     staff: [admin],
     staff_only: ["/members/*", "/moderators/*", "/moderation/*"],
     leavers: [(spare, spare.new_request("POST", "/logout", ""))],

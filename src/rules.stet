@@ -435,6 +435,23 @@ pub State is saved_state.Stored {
 
     kept_no_insiders = tx.keeps_rule("no earlier host or judge of a game takes a seat", no_insiders)
     proved require kept_no_insiders
+
+    // ## Strangers
+
+    testers_welcomed = seats.all_changes(before.seats, (_, was, now) => {
+      tester = newly_seated(was, now) else return true
+      has_first_credits(before.accounts.get(tester))
+    })
+
+    designers_welcomed = revisions.all_changes(before.revisions, (_, _, _) => {
+      has_first_credits(before.accounts.get(tx.user_id))
+    })
+
+    kept_welcomed_first = tx.keeps_rule(
+      "only a welcomed member takes a seat or stores a rulebook",
+      testers_welcomed and designers_welcomed,
+    )
+    proved require kept_welcomed_first
   }
 }
 
@@ -444,6 +461,8 @@ fn unspent(account: Account?) -> Int {
   Account { granted, earned, spent, held, .. } = account else return 0
   (granted + earned) - (spent + held)
 }
+
+fn has_first_credits(account: Account?) -> Bool { (account?.granted else 0) > 0 }
 
 fn attendance_of(seat: Seat?) -> Attendance { seat?.booking?.attendance else :unreported }
 

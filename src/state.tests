@@ -4,12 +4,12 @@ import ./seat { Refund }
 
 const starts: Moment = Moment.epoch() + 1h
 
-// Dee has been welcomed, and Tom hasn't. Dee's game has two revisions, and Hal hosts a
-// session for the first, which has one seat. The moderator is on record as having judged the game.
+// Everyone but Sam has been welcomed. Dee's game has two revisions, and Hal hosts a session
+// for the first, which has one seat. The moderator is on record as having judged the game.
 fn sample() -> State {
   var state = State {}
-  for name in ["dee", "hal", "tom"] { state.open_account(name, name) }
-  state.welcome(change_by("mod"), "dee")
+  for name in ["dee", "hal", "tom", "sam"] { state.open_account(name, name) }
+  for name in ["dee", "hal", "tom"] { state.welcome(change_by("mod"), name) }
   state.prototypes.insert("game", Prototype {
     designer: "dee",
     title: "Game",
@@ -70,9 +70,9 @@ test "an account is never closed" {
 
 test "only a moderator grants credits, and once" {
   rule = "only a moderator grants credits, and once"
-  expect broken_by("mod", state => state.edit_account("tom", it => it.granted = 5)) == ""
-  expect broken_by("tom", state => state.edit_account("tom", it => it.granted = 5)) == rule
-  expect broken_by("mod", state => state.edit_account("tom", it => it.granted = 6)) == rule
+  expect broken_by("mod", state => state.edit_account("sam", it => it.granted = 5)) == ""
+  expect broken_by("sam", state => state.edit_account("sam", it => it.granted = 5)) == rule
+  expect broken_by("mod", state => state.edit_account("sam", it => it.granted = 6)) == rule
   expect broken_by("mod", state => state.edit_account("dee", it => it.granted = 10)) == rule
 }
 
@@ -583,6 +583,14 @@ test "no earlier host or judge of a game takes a seat" {
   hosted.sessions.insert("other", Session { terms, place: "The cafe", is_canceled })
   expect hosted.broken_by("tom", after => after.force_booking("tom"))
     == if is_canceled or hosts_at > starts { "" } else { rule }
+}
+
+test "only a welcomed member takes a seat or stores a rulebook" {
+  rule = "only a welcomed member takes a seat or stores a rulebook"
+  var state = sample()
+  expect state.broken_by("sam", after => after.force_booking("sam")) == rule
+  expect state.prototypes.update("game", it => it.designer = "sam")
+  expect state.broken_by("sam", after => after.force_revision(3, "sam")) == rule
 }
 
 // ## Limits that are too large for a scene

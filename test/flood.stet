@@ -1,6 +1,6 @@
-// Anyone can sign up, and nothing is ever deleted. If strangers could fill the server's memory,
-// every member's writes would be refused. So these send more than it has room for, by each kind of
-// request that adds a row and needs no credit, apart from signing up and logging in.
+// Nothing is ever deleted. If a few members could fill the server's memory for free, everyone's
+// writes would be refused. So these send more than it has room for, by each kind of request that
+// adds a row and costs no credit, apart from signing up and logging in.
 import exec
 import json
 import tasks
@@ -13,28 +13,27 @@ fn post_with_key(member: Member, key: Str, path: Url, body: Str = "\{}") -> Text
   json.parse(member.api.request(path, request).body).at("id").text()
 }
 
-fn upload_all(stranger: Member) {
+fn upload_all(member: Member) {
   body = json.object()
     .put("title", "a".repeat(200))
     .put("summary", "a".repeat(2_000))
     .put("rulebook", "a".repeat(200_000))
     .finish()
   for number in 0..5 {
-    _ = post_with_key(stranger, "upload-{number}", "/prototypes", body)
+    _ = post_with_key(member, "upload-{number}", "/prototypes", body)
   }
 }
 
-fn come_and_go(stranger: Member, session: Str) {
+fn come_and_go(member: Member, session: Str) {
   for number in 0..1_000 {
-    seat = post_with_key(stranger, "take-{number}", "/sessions/{session}/seats")
-    _ = post_with_key(stranger, "leave-{number}", "/seats/{seat}/leave")
+    seat = post_with_key(member, "take-{number}", "/sessions/{session}/seats")
+    _ = post_with_key(member, "leave-{number}", "/seats/{seat}/leave")
   }
 }
 
 // Fails unless someone can still join, be welcomed and offer a session. Returns its id.
 fn new_session(admin: Member, name: Str) -> Text {
-  designer = enter("/join", name)
-  _ = admin.post("/members/{designer.id}/welcome")
+  designer = admin.admit(name)
   game = designer.post("/prototypes", `{"title":"Tides","rulebook":"Draw two cards."}`)
   designer.offer(game, 1, Clock.now() + 1h)
 }
@@ -51,12 +50,12 @@ fn main() {
   // Many small rows.
   outlast("48M", admin => {
     sessions = List.filled_by(40, number => new_session(admin, "designer-{number}"))
-    strangers = List.filled_by(40, number => enter("/join", "visitor-{number}"))
-    _ = tasks.map_index(40, at => come_and_go(strangers[at], sessions[at]))
+    members = List.filled_by(40, number => admin.admit("visitor-{number}"))
+    _ = tasks.map_index(40, at => come_and_go(members[at], sessions[at]))
   })
 
   // Fewer large ones.
   outlast("256M", _ => {
-    for number in 0..300 { upload_all(enter("/join", "stranger-{number}")) }
+    for number in 0..300 { upload_all(admin.admit("uploader-{number}")) }
   })
 }

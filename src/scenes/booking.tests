@@ -2,7 +2,7 @@ import tasks
 import server/scenarios { move_clock, wait }
 import ./helpers {
   Club, add_prototype, balance, cancel, leave, offer, refusal, revise, rulebook, submit, take_seat,
-  welcome, with_club,
+  with_club,
 }
 
 with scenarios
@@ -90,14 +90,12 @@ test "a seat is hidden from other testers, and can't be left once the session st
 fn Club.owe_ten(self) -> (List<Text>, Text) {
   var seats = List<Text>()
   for designer in [@dee, @hal] {
-    _ = welcome(@admin, designer)
     for _ in 0..5 {
       session = offer(designer, add_prototype(designer), 1).text_at("id")
       seats.push(take_seat(@tom, session).text_at("id"))
     }
   }
 
-  expect welcome(@admin, @tia).status() == 200
   (seats, offer(@tia, add_prototype(@tia), 1, starts_in: 24h).text_at("id"))
 }
 

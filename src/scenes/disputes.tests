@@ -20,7 +20,7 @@ test "a dispute stops a no-show's refund, and a ruling for the tester pays them"
     expect admin.get("/moderation/seats").text_at("items.0.booking.dispute.raised_by") == "tester"
     expect rule_for("tester", admin, seat).text_at("status") == "paid"
     expect refusal(rule_for("designer", admin, seat)) == "409 settled"
-    expect balance(dee) == (4, 0) and balance(tom) == (1, 0)
+    expect balance(dee) == (4, 0) and balance(tom) == (6, 0)
   })
 }
 
@@ -33,7 +33,7 @@ test "a designer's dispute holds up payment, and a ruling for them refunds the s
     expect submit(tom, seat).status() == 200
     expect refusal(confirm(admin, seat)) == "409 in_dispute"
     expect rule_for("designer", admin, seat).text_at("refund") == "ruling"
-    expect balance(dee) == (5, 0) and balance(tom) == (0, 0)
+    expect balance(dee) == (5, 0) and balance(tom) == (5, 0)
   })
 }
 
@@ -86,7 +86,7 @@ test "opposite rulings at the same time move the credit once" {
     })
 
     expect statuses.sorted() == [200, 409]
-    expected = if statuses[0] == 200 { ((4, 0), (1, 0)) } else { ((5, 0), (0, 0)) }
+    expected = if statuses[0] == 200 { ((4, 0), (6, 0)) } else { ((5, 0), (5, 0)) }
     expect (balance(dee), balance(tom)) == expected
   })
 }

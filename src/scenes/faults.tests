@@ -25,7 +25,7 @@ test "whatever fails, retried confirmations pay exactly once" {
     if replies[1].end is :status(200) { expect has_feedback }
     expect attend(hal, seat).status() == if has_attendance { 409 } else { 200 }
     expect confirm(admin, seat).status() == if has_feedback { 409 } else { 200 }
-    expect balance(dee) == (4, 0) and balance(tom) == (1, 0)
+    expect balance(dee) == (4, 0) and balance(tom) == (6, 0)
   })
 }
 

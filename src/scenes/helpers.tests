@@ -21,6 +21,13 @@ pub fn welcome(moderator: TestClient, newcomer: TestClient) -> Reply {
   moderator.post("/members/{id_of(newcomer)}/welcome", "")
 }
 
+// Signs up a member, and has the moderator welcome them.
+pub fn admit(moderator: TestClient, name: Str) -> TestClient {
+  member = sign_up(name)
+  expect welcome(moderator, member).status() == 200
+  member
+}
+
 // The status and code of an error, as in "409 already_welcomed".
 pub fn refusal(reply: Reply) -> Text { "{reply.status()} {reply.text_at("error")}" }
 
@@ -64,7 +71,8 @@ pub fn balance(member: TestClient) -> (Int, Int) {
   (account.int_at("available"), account.int_at("held"))
 }
 
-// The usual people. Dee has five credits and a game, Hal hosts, and Tom and Tia test.
+// The usual people. Dee has a game, Hal hosts, and Tom and Tia test. All but the admin have been
+// welcomed, and so have five credits.
 pub data Club {
   admin: TestClient,
   dee: TestClient,
@@ -75,9 +83,9 @@ pub data Club {
 }
 
 pub fn new_club() -> Club {
-  (admin, dee) = (log_in("admin"), sign_up("dee"))
-  expect welcome(admin, dee).status() == 200
-  (hal, tom, tia) = (sign_up("hal"), sign_up("tom"), sign_up("tia"))
+  admin = log_in("admin")
+  (dee, hal) = (admit(admin, "dee"), admit(admin, "hal"))
+  (tom, tia) = (admit(admin, "tom"), admit(admin, "tia"))
   Club { admin, dee, hal, tom, tia, game: add_prototype(dee) }
 }
 

@@ -124,7 +124,7 @@ test "the server agrees with a plain model of a seat" (steps: Steps) {
 
       dee_has = if model.is_paid() { (4, 0) } else if model.is_refunded { (5, 0) } else { (4, 1) }
       expect balance(club.dee) == dee_has
-      expect balance(club.tom) == (if model.is_paid() { 1 } else { 0 }, 0)
+      expect balance(club.tom) == (if model.is_paid() { 6 } else { 5 }, 0)
     }
   })
 }

@@ -15,7 +15,7 @@ test "a tester is paid once both are confirmed, in any order, and not again" {
     var steps: List<Text> = ["submit", "confirm"]
     steps.insert(host_goes, "attend")
     for step in steps {
-      expect balance(dee) == (4, 1) and balance(tom) == (0, 0)
+      expect balance(dee) == (4, 1) and balance(tom) == (5, 0)
       reply = match step {
         "submit" => submit(tom, seat)
         "confirm" => confirm(admin, seat)
@@ -29,8 +29,8 @@ test "a tester is paid once both are confirmed, in any order, and not again" {
       expect refusal(again) == "409 settled"
     }
 
-    expect balance(dee) == (4, 0) and balance(tom) == (1, 0)
-    expect offer(tom, add_prototype(tom), 1).status() == 201
+    expect balance(dee) == (4, 0) and balance(tom) == (6, 0)
+    expect offer(tom, add_prototype(tom), 6).status() == 201
   })
 }
 
@@ -44,7 +44,7 @@ test "confirmations that race pay once" {
     })
 
     expect replies.map(reply => reply.status()).sorted() == [200, 200, 409, 409]
-    expect balance(dee) == (4, 0) and balance(tom) == (1, 0)
+    expect balance(dee) == (4, 0) and balance(tom) == (6, 0)
   })
 }
 

@@ -63,7 +63,7 @@ test "a no-show is refunded a week after the host's report, even if the server w
     move_clock(1m)
     start([])
     wait(5s)
-    expect balance(dee) == (5, 0) and balance(tom) == (0, 0)
+    expect balance(dee) == (5, 0) and balance(tom) == (5, 0)
     expect tom.get("/seats/{seat}").text_at("refund") == "no_show"
     expect refusal(attend(hal, seat)) == "409 settled"
   })

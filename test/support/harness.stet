@@ -46,6 +46,13 @@ pub fn Member.post(self, path: Url, body: Str = "\{}") -> Text {
   @api.post_json<Identified>(path, body).id
 }
 
+// Signs up a member, whom this moderator welcomes.
+pub fn Member.admit(self, name: Str) -> Member {
+  member = enter("/join", name)
+  _ = @post("/members/{member.id}/welcome")
+  member
+}
+
 pub fn Member.check_balance(self, available: Int, held: Int) {
   if @api.get_json<Balance>("/me") != Balance { available, held } { panic("a balance is wrong") }
 }
