@@ -1,10 +1,6 @@
 # Notes
 
 ## Open questions
-- **Should a tester need a welcome before taking a seat?** Anyone who signs up can take an open seat,
-  and a no-show has no penalty. So one stranger can read every rulebook on offer, by taking each seat
-  and leaving it, and its designer can't see that they did. A few accounts can fill every seat, and
-  nobody can remove them. Needing a welcome would stop both, but newcomers would have to wait.
 - **Is 2,000 sessions for each member too many?** Canceling returns the credits, but the session and
   its seats stay in memory. So one welcomed member can use up 10 MB for nothing, and about 25 of them
   fill a 256 MB server in a minute. Offers and feedback are then refused, while deadlines still run.
@@ -14,14 +10,6 @@
 - **How is a stolen or abusive account stopped?** No route changes a password or disables an account.
   A new `ADMIN_PASSWORD` is ignored, and a new `ADMIN_NAME` adds an admin who can't dismiss the
   first. The library supports changing passwords and disabling members, if routes are wanted.
-- **One person with two accounts** looks like two people, so they could test their own game. The
-  service can't tell. Moderators are the defense: they hand out first credits and confirm every
-  payment. Each account can also store 1 MB of rulebooks, and one address can open 600 an hour, so a
-  stranger could fill the disk in days. Should sign-up need an invitation too?
-- **May a designer host their own session?** The spec doesn't say. They may, and a tester whom they
-  wrongly report absent can take it to a moderator.
-- **Must a host agree to host?** They aren't asked. A host who doesn't want to can cancel the
-  session.
 
 ## What must always hold
 1. I'm paid for a seat exactly once, when both my attendance and my feedback are confirmed, in
@@ -38,6 +26,7 @@
    feedback says, or why it was rejected.
 10. A verdict falls only on the version of the feedback that it names.
 11. While I hold a seat and owe my first feedback, I can't read or judge anyone else's on that game.
+12. Nobody takes a seat or stores a rulebook before they're welcomed.
 
 ## Other rules
 - A tester can still read their revision after they leave their seat, or it's settled or canceled.
@@ -54,4 +43,6 @@
 - While a seat is disputed, its tester can still send feedback, but nothing can be confirmed.
 - A tester keeps their seat if they're later named as the host of an earlier session of that game.
 - A seat that the admin may not judge waits until they may, or there's another moderator.
+- A member who got a seat, a game or credits before a welcome was needed keeps them. They can finish
+  that seat and offer sessions, but can't add a revision or take another seat until they're welcomed.
 - A token lasts 30 days. Accounts, prototypes and revisions can't be deleted.

@@ -14,7 +14,7 @@ The admin is added on the first start. They're a moderator, and can appoint othe
 writes get 507 once it's full, so raise it as they grow. 256 MB holds about 45,000 sessions of five
 seats, and far fewer with their feedback. Rulebooks are read from the disk, so watch its free space.
 
-In another shell, Dee joins, gets her first credits and offers three seats, and Tom takes one:
+In another shell, Dee and Tom join and are welcomed. She offers three seats, and he takes one:
 
     post() { curl -s "127.0.0.1:8080$2" -H "Authorization: Bearer $1" --json "${3:-{\}}"; }
     enter() { curl -s "127.0.0.1:8080/$1" --json "{\"name\":\"$2\",\"password\":\"$3\"}"; }
@@ -26,6 +26,7 @@ In another shell, Dee joins, gets her first credits and offers three seats, and 
     tom=$(enter join tom 'dice all night' | field token)
 
     post $admin /members/$(get $dee /me | field id)/welcome
+    post $admin /members/$(get $tom /me | field id)/welcome
     game=$(post $dee /prototypes '{"title":"Tides","rulebook":"Draw two cards."}' | field id)
     session=$(post $dee /sessions '{"prototype":"'$game'","revision":1,"seats":3,
       "starts":"2040-06-01T19:00:00Z","place":"The back room"}' | field id)
@@ -34,9 +35,14 @@ In another shell, Dee joins, gets her first credits and offers three seats, and 
     get $dee /me    # 2 credits available, 3 held
 
 ## How it works
+- **The welcome.** Anyone can sign up, but until a moderator welcomes them, taking a seat or
+  uploading a prototype or a revision gets 403 `not_welcomed`. That goes for moderators and the
+  admin too, who can welcome themselves. The service can't spot a second account or a look-alike
+  name, so it's for moderators to catch those at the welcome.
 - **Credits.** A seat costs its designer one credit, which is held when it's offered, and pays its
-  tester that credit. A moderator gives each newcomer five, once. Signing up gives none, so spare
-  accounts can't mint them. A newcomer can test, and earn, straight away.
+  tester that credit. The welcome gives each newcomer five, once. Signing up gives none, so spare
+  accounts can't mint them.
+- **Hosts.** A designer may host, or name another member, who isn't asked but can cancel the session.
 - **Matching.** Seats go to whoever asks first, apart from the session's designer and host. A tester
   gets one seat per game. If they leave it or it's canceled, they can take another, but only for the
   same revision. Only the designer and the assigned testers can read a rulebook.
@@ -72,17 +78,17 @@ the same `Idempotency-Key` header.
 | `POST /logout` | member | Ends the token |
 | `GET /me` | member | Credits `available`, `held`, `earned` and `spent` |
 | `GET /members` | moderator | Everyone's account, with `is_welcomed` |
-| `POST /members/:id/welcome` | moderator | Gives the first five credits |
+| `POST /members/:id/welcome` | moderator | Gives the first five credits, and lets them test and upload |
 | `PUT`, `DELETE /moderators/:id` | admin | Appoints or dismisses a moderator |
-| `POST /prototypes` | member | `title`, `rulebook`, optional `summary` |
+| `POST /prototypes` | welcomed member | `title`, `rulebook`, optional `summary` |
 | `GET /prototypes` | member | Their own |
-| `POST /prototypes/:id/revisions` | designer | `rulebook` |
+| `POST /prototypes/:id/revisions` | welcomed designer | `rulebook` |
 | `GET /prototypes/:id/revisions/:revision` | designer, assigned tester | The rulebook |
 | `POST /sessions` | designer | `prototype`, `revision`, `seats`, `starts`, `place`, optional `host` (a member's id, or else the designer hosts) |
 | `GET /sessions`, `GET /sessions/:id` | member | Those to come, soonest first, or any one |
 | `GET /me/sessions`, `GET /me/seats` | member | Those they offered or host, and their seats |
 | `POST /sessions/:id/cancel` | designer, host | Before it starts |
-| `POST /sessions/:id/seats` | member | Takes a seat, before it starts |
+| `POST /sessions/:id/seats` | welcomed member | Takes a seat, before it starts |
 | `GET /sessions/:id/seats` | designer, host, moderator | Its seats |
 | `GET /seats/:id` | those, and its tester | `status` is `open`, `taken`, `disputed`, `paid` or `refunded` |
 | `POST /seats/:id/leave` | tester | Before the session starts |
@@ -97,7 +103,7 @@ the same `Idempotency-Key` header.
 
 A rulebook can have 200,000 bytes, feedback 10,000, a title 200 and any other text 2,000. A session
 has up to 20 seats, and starts before 25 December 9999 (UTC), so that its times fit RFC 3339. A
-member can store 500 revisions (5 until they're welcomed) and 2,000 sessions, and can hold 10 seats
+member can store 500 revisions and 2,000 sessions, and can hold 10 seats
 that they haven't sent feedback for.
 
 ## What's proved, and what's tested

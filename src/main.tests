@@ -3,8 +3,8 @@ import server/access_test { Customer }
 import server/request_search
 import server/scenarios { move_clock }
 import ./scenes/helpers {
-  add_prototype, admit, attend, cancel, confirm, dispute, leave, log_in, offer, rulebook, sign_up, submit,
-  take_seat, welcome, with_server,
+  add_prototype, admit, attend, cancel, confirm, dispute, leave, log_in, offer, rulebook, sign_up,
+  submit, take_seat, welcome, with_server,
 }
 
 with scenarios

@@ -13,9 +13,7 @@ import ./seat {
 import ./seat_views
 import ./texts { Note, Report, Rulebook, Title }
 
-// Anyone can sign up, so a member can't store much until a moderator has welcomed them.
 const max_revisions = 500
-const max_revisions_before_welcome = 5
 
 // Canceled sessions are kept, so credits alone don't limit how many a member can store.
 const max_sessions = 2_000
@@ -137,6 +135,13 @@ pub fn State.welcome(edit self, tx: Tx, member: Str) {
   @edit_account(member, newcomer => newcomer.granted = welcome_credits)
 }
 
+// Anyone can sign up, so a moderator has to look a member over before they can do much.
+fn State.check_welcomed(self, member: Str) {
+  if not @account(member).is_welcomed() {
+    fail error.new(403, "A moderator has to welcome you first.", code: "not_welcomed")
+  }
+}
+
 // ## Prototypes
 
 pub fn State.prototype(self, id: Str) -> Prototype {
@@ -159,6 +164,7 @@ pub fn State.add_prototype(
 
 pub fn State.add_revision(edit self, tx: Tx, id: Str, rulebook: Rulebook) {
   prototype = access.own_prototype(self, tx, id)
+  @check_welcomed(tx.user_id)
   @check_room_for_revision(tx.user_id)
   number = prototype.latest_revision + 1
   @revisions.insert((id, number), Private(prototype.designer, Revision { rulebook }))
@@ -167,14 +173,8 @@ pub fn State.add_revision(edit self, tx: Tx, id: Str, rulebook: Rulebook) {
 
 fn State.check_room_for_revision(self, designer: Str) {
   own = @prototypes.all_with_key(it => it.designer, designer).values()
-  limit = if @account(designer).is_welcomed() {
-    max_revisions
-  } else {
-    max_revisions_before_welcome
-  }
-
-  if own.sum(prototype => prototype.latest_revision) >= limit {
-    fail error.conflict("You may store {limit} revisions in all.", code: "over_quota")
+  if own.sum(prototype => prototype.latest_revision) >= max_revisions {
+    fail error.conflict("You may store {max_revisions} revisions in all.", code: "over_quota")
   }
 }
 
@@ -283,6 +283,7 @@ pub fn State.take_seat(edit self, tx: Tx, session: Str) -> Text {
   }
 
   if not @sessions.has(session) { fail error.not_found() }
+  @check_welcomed(tx.user_id)
   if @seats.count_by(it => it.owing_feedback, tx.user_id) >= max_seats_owing_feedback {
     fail error.conflict("Send feedback for a seat that you have, or leave one.", code: "over_quota")
   }

@@ -605,3 +605,11 @@ test "a designer can offer 2,000 sessions, counting those that were canceled" {
 
   expect state.offer_session(edit tx, session, 1) fails error.Error { status: 409, .. }
 }
+
+test "a designer can store 500 revisions, across all of their games" {
+  var state = sample(), tx = change_by("dee")
+  other = state.add_prototype(edit tx, "Other", none, "Draw.")
+  for _ in 3..500 { state.add_revision(tx, other, "Again.") }
+  expect state.add_revision(tx, "game", "Again.") fails error.Error { status: 409, .. }
+  expect state.add_prototype(edit tx, "Third", none, "Bid.") fails error.Error { status: 409, .. }
+}

@@ -55,7 +55,7 @@ fn main() {
   })
 
   // Fewer large ones.
-  outlast("256M", _ => {
+  outlast("256M", admin => {
     for number in 0..300 { upload_all(admin.admit("uploader-{number}")) }
   })
 }

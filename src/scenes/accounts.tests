@@ -64,6 +64,7 @@ test "a list comes in pages" {
 test "a member who has just been appointed can still retry a write, and gets its first reply" {
   with_server(() => {
     (admin, ann) = (log_in("admin"), sign_up("ann"))
+    expect welcome(admin, ann).status() == 200
     retrying = ann.with_header("idempotency-key", "tides")
     body = `{"title":"Tides","rulebook":"Draw two."}`
     first = retrying.post("/prototypes", body)
