@@ -3,8 +3,8 @@ import server/access_test { Customer }
 import server/request_search
 import server/scenarios { move_clock }
 import ./scenes/helpers {
-  add_prototype, admit, attend, cancel, confirm, dispute, leave, log_in, offer, rulebook, sign_up,
-  submit, take_seat, welcome, with_server,
+  add_prototype, attend, cancel, confirm, dispute, leave, log_in, offer, rulebook, sign_up, submit,
+  take_seat, welcome, with_server,
 }
 
 with scenarios
@@ -12,10 +12,11 @@ with scenarios
 fn set_up_customer(name: Str) -> Customer {
   (owner, spare) = (sign_up(name), log_in(name))
   admin = log_in("admin")
-  expect welcome(admin, owner).status() == 200
+  testers = ["early", "late"].map(when => sign_up("{name}-{when}"))
+  stranger = sign_up("{name}-stranger")
+  for member in [owner, testers[0], testers[1]] { expect welcome(admin, member).status() == 200 }
   game = add_prototype(owner)
   expect rulebook(owner, game, 1).status() == 200
-  testers = ["early", "late"].map(when => admit(admin, "{name}-{when}"))
   session = offer(owner, game, 3).text_at("id")
   seats = testers.map(tester => take_seat(tester, session).text_at("id"))
   move_clock(1h)
@@ -31,7 +32,7 @@ fn set_up_customer(name: Str) -> Customer {
   expect leave(owner, take_seat(owner, upcoming).text_at("id")).status() == 200
   expect take_seat(owner, upcoming).status() == 201
   Customer {
-    people: [owner, testers[0], testers[1], sign_up("{name}-stranger")],
+    people: [owner, testers[0], testers[1], stranger],
     staff: [admin],
     staff_only: ["/members/*", "/moderators/*", "/moderation/*"],
     leavers: [(spare, spare.new_request("POST", "/logout", ""))],

@@ -1,4 +1,5 @@
 // The routes for seats. seat.stet decides what each one may do.
+import error
 import json { Json }
 import server/http { Created, Reply, Request, Response, SignedIn }
 import server/jobs
@@ -97,13 +98,13 @@ fn confirm_feedback(
   body: http.Later<Confirmation>,
 ) -> Response {
   confirmation = if request.has_body() { body.read() } else { Confirmation {} }
-  act(moderator.caller, request, id, :confirm_feedback(confirmation.version))
+  judge(moderator, request, id, :confirm_feedback(confirmation.version))
 }
 
 data Rejection is Json { version: Int = 1, reason: Note }
 
 fn reject_feedback(moderator: Moderator, request: Request, id: Str, body: Rejection) -> Response {
-  act(moderator.caller, request, id, :reject_feedback(body.version, body.reason))
+  judge(moderator, request, id, :reject_feedback(body.version, body.reason))
 }
 
 data Objection is Json { reason: Note }
@@ -115,7 +116,16 @@ fn dispute(caller: SignedIn<Text>, request: Request, id: Str, body: Objection) -
 data NewRuling is Json { winner: Party, reason: Note }
 
 fn decide(moderator: Moderator, request: Request, id: Str, body: NewRuling) -> Response {
-  act(moderator.caller, request, id, :decide(Ruling { winner: body.winner, reason: body.reason }))
+  judge(moderator, request, id, :decide(Ruling { winner: body.winner, reason: body.reason }))
+}
+
+fn judge(moderator: Moderator, request: Request, id: Str, action: Action) -> Response {
+  // The write checks this too, but a repeated request skips that and gets its stored reply.
+  database.read(request, state => {
+    state.check_impartial(moderator.caller.id, error.found(state.seats.get(id)).terms.prototype)
+  })
+
+  act(moderator.caller, request, id, action)
 }
 
 fn act(caller: SignedIn<Text>, request: Request, id: Str, action: Action) -> Response {

@@ -330,7 +330,7 @@ pub fn State.act_on_seat(edit self, tx: Tx, id: Str, action: Action) {
   }
 }
 
-fn State.check_impartial(self, moderator: Str, prototype: Str) {
+pub fn State.check_impartial(self, moderator: Str, prototype: Str) {
   if @owes_first_feedback(moderator, prototype) {
     fail error.new(403, "Send your own feedback on this game first.", code: "not_impartial")
   }

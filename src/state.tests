@@ -593,6 +593,31 @@ test "only a welcomed member takes a seat or stores a rulebook" {
   expect state.broken_by("sam", after => after.force_revision(3, "sam")) == rule
 }
 
+// An earlier version let Sam take the seat without a welcome.
+test "a tester who was never welcomed can finish the seat that they have, and be paid" {
+  var state = sample()
+  state.force_booking("sam")
+  steps = [
+    ("sam", Action.submit_feedback("Fun.")),
+    ("hal", Action.confirm_attendance),
+    ("mod", Action.confirm_feedback(1)),
+  ]
+  for (member, action) in steps {
+    tx = change_by(member, starts)
+    expect state.broken_at(starts, member, after => after.act_on_seat(tx, "seat", action)) == ""
+    state.act_on_seat(tx, "seat", action)
+  }
+
+  expect state.account("sam") == Account { name: "sam", earned: 1 }
+  expect state.assignments.get(("sam", "game"))?.revision == 1
+}
+
+test "a designer who was never welcomed can't revise the game that they have" {
+  var state = sample()
+  expect state.prototypes.update("game", it => it.designer = "sam")
+  expect state.add_revision(change_by("sam"), "game", "Draw.") fails error.Error { status: 403, .. }
+}
+
 // ## Limits that are too large for a scene
 
 test "a designer can offer 2,000 sessions, counting those that were canceled" {

@@ -57,6 +57,23 @@ test "a seated moderator can't rule either, until they've sent feedback or their
   })
 }
 
+// An earlier version may have stored a reply for them that has a neighbor's feedback in it.
+test "a seated moderator's verdict is refused before its idempotency key is looked up" {
+  with_club(club => {
+    club.appoint(club.tia)
+    repeating = club.tia.with_header("idempotency-key", "used")
+    expect take_seat(repeating, club.session(1)).status() == 201
+    seat = club.played_seat()
+    for verdict in [
+      confirm(repeating, seat),
+      reject(repeating, seat),
+      rule_for("tester", repeating, seat),
+    ] {
+      expect refusal(verdict) == "403 not_impartial"
+    }
+  })
+}
+
 // Dee offers a seat on that day in March. Returns the session's id.
 fn Club.session_on(self, date: Int, host: TestClient, revision: Int = 1) -> Text {
   body = json.object()
