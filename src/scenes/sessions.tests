@@ -2,7 +2,9 @@ import json
 import tasks
 import time
 import server/scenarios { Reply, wait }
-import ./helpers { Club, balance, offer, refusal, revise, take_seat, with_club }
+import ./helpers {
+  Club, attend, balance, cancel, confirm, offer, refusal, revise, submit, take_seat, with_club,
+}
 
 with scenarios
 
@@ -112,5 +114,26 @@ test "whenever a session starts, its times can be read, and its tester has a who
     seat = take_seat(club.tom, offered.text_at("id"))
     expect time.parse(club.tia.get("/sessions").text_at("items.0.starts")) == starts
     expect time.parse(seat.text_at("expires")) is some(expires) and expires - starts == 168h
+  })
+}
+
+// Dee offers and cancels that many sessions, and is then refused.
+fn Club.use_up_quota(self, sessions: Int) {
+  for _ in 0..sessions {
+    expect cancel(@dee, offer(@dee, @game, 1).text_at("id")).status() == 200
+  }
+
+  expect refusal(offer(@dee, @game, 1)) == "409 over_quota"
+}
+
+test "a designer can offer 100 sessions, and 10 more for each credit that they've spent" {
+  set_time_limit(5m)
+  with_club(club => {
+    Club { admin, hal, tom, .. } = club
+    seat = club.played_seat()
+    club.use_up_quota(99)
+    expect submit(tom, seat).status() == 200 and attend(hal, seat).status() == 200
+    expect confirm(admin, seat).text_at("status") == "paid"
+    club.use_up_quota(10)
   })
 }
