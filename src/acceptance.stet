@@ -9,7 +9,8 @@ spec fn State.is_valid_offer(self, tx: Tx, terms: Terms, seats: Int) -> Bool {
     and @accounts.row(terms.host) is not none
     and tx.now < terms.starts
     and terms.starts < Moment.from_seconds(253_401_696_000)  // 25 December 9999
-    and @sessions.rows_with(it => it.designer, terms.designer).size() < 2_000
+    and @sessions.rows_with(it => it.designer, terms.designer).size()
+      < sessions_allowed(@accounts.row(terms.designer))
     and seats <= @credits_free(terms.designer)
 }
 

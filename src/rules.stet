@@ -123,6 +123,16 @@ pub State is saved_state.Stored {
       tx.keeps_rule("only its designer offers a game, on terms that never change", own_sessions)
     proved require kept_own_sessions
 
+    within_quota = sessions.all_changes(before.sessions, (_, was, _) => {
+      was is not none
+        or sessions.count_by(it => it.designer, tx.user_id)
+          <= sessions_allowed(before.accounts.get(tx.user_id))
+    })
+
+    kept_within_quota =
+      tx.keeps_rule("nobody offers more sessions than their spending allows", within_quota)
+    proved require kept_within_quota
+
     canceled_whole = sessions.all_changes(before.sessions, (id, was, now) => {
       if was?.is_canceled == true { return now?.is_canceled == true }
       now?.is_canceled != true
@@ -463,6 +473,8 @@ fn unspent(account: Account?) -> Int {
 }
 
 fn has_first_credits(account: Account?) -> Bool { (account?.granted else 0) > 0 }
+
+fn sessions_allowed(account: Account?) -> Int { 100 + 10 * min(account?.spent else 0, 190) }
 
 fn attendance_of(seat: Seat?) -> Attendance { seat?.booking?.attendance else :unreported }
 

@@ -1,6 +1,7 @@
 // Nothing is ever deleted. If a few members could fill the server's memory for free, everyone's
 // writes would be refused. So these send more than it has room for, by each kind of request that
 // adds a row and costs no credit, apart from signing up and logging in.
+import error
 import exec
 import json
 import tasks
@@ -31,6 +32,18 @@ fn come_and_go(member: Member, session: Str) {
   }
 }
 
+// Goes on until they're over their quota.
+fn offer_and_cancel(member: Member) {
+  game = member.post("/prototypes", `{"title":"Tides","rulebook":"Draw two cards."}`)
+  for _ in 0..2_000 {
+    session = member.offer(game, 5, Clock.now() + 1h) catch error.Error { status: 409, .. } {
+      return
+    }
+
+    _ = member.post("/sessions/{session}/cancel")
+  }
+}
+
 // Fails unless someone can still join, be welcomed and offer a session. Returns its id.
 fn new_session(admin: Member, name: Str) -> Text {
   designer = admin.admit(name)
@@ -38,24 +51,30 @@ fn new_session(admin: Member, name: Str) -> Text {
   designer.offer(game, 1, Clock.now() + 1h)
 }
 
-fn outlast<E>(memory_limit: Str, flood: fn(Member) fails E) {
+fn outlast<E>(name: Str, memory_limit: Str, flood: fn(Member) fails E) {
   server = start(memory_limit)
   admin = enter("/login", "admin")
   flood(admin)
-  _ = new_session(admin, "after-{memory_limit}")
+  _ = new_session(admin, "after-{name}")
   _ = exec.stop(server, :term, 10s)
 }
 
 fn main() {
   // Many small rows.
-  outlast("48M", admin => {
+  outlast("seats", "48M", admin => {
     sessions = List.filled_by(40, number => new_session(admin, "designer-{number}"))
     members = List.filled_by(40, number => admin.admit("visitor-{number}"))
     _ = tasks.map_index(40, at => come_and_go(members[at], sessions[at]))
   })
 
-  // Fewer large ones.
-  outlast("256M", admin => {
+  // Sessions and their seats, which stay in memory.
+  outlast("sessions", "256M", admin => {
+    designers = List.filled_by(28, number => admin.admit("canceler-{number}"))
+    _ = tasks.map_index(28, at => offer_and_cancel(designers[at]))
+  })
+
+  // Large rows.
+  outlast("uploads", "256M", admin => {
     for number in 0..300 { upload_all(admin.admit("uploader-{number}")) }
   })
 }
