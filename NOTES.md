@@ -1,12 +1,6 @@
 # Notes
 
 ## Open questions
-- **Is 2,000 sessions for each member too many?** Canceling returns the credits, but the session and
-  its seats stay in memory. So one welcomed member can use up 10 MB for nothing, and about 25 of them
-  fill a 256 MB server in a minute. Offers and feedback are then refused, while deadlines still run.
-  A lower quota would also stop a busy designer. Deleting canceled sessions would hide from testers
-  what became of their seats. Moving them to disk avoids both, but the proofs about booking,
-  canceling and the lists of seats rest on indexes, which Stet's prover only follows in memory.
 - **How is a stolen or abusive account stopped?** No route changes a password or disables an account.
   A new `ADMIN_PASSWORD` is ignored, and a new `ADMIN_NAME` adds an admin who can't dismiss the
   first. The library supports changing passwords and disabling members, if routes are wanted.

@@ -103,8 +103,9 @@ the same `Idempotency-Key` header.
 
 A rulebook can have 200,000 bytes, feedback 10,000, a title 200 and any other text 2,000. A session
 has up to 20 seats, and starts before 25 December 9999 (UTC), so that its times fit RFC 3339. A
-member can store 500 revisions and 2,000 sessions, and can hold 10 seats
-that they haven't sent feedback for.
+member can store 500 revisions, and hold 10 seats that they haven't sent feedback for. They can offer
+100 sessions in all, counting canceled ones, plus 10 for each credit that they've spent, up to 2,000.
+Beyond any of those they get 409 `over_quota`.
 
 ## What's proved, and what's tested
 The proofs trust the library's sign-in and store. They're about calls that return, so they don't

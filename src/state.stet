@@ -15,9 +15,6 @@ import ./texts { Note, Report, Rulebook, Title }
 
 const max_revisions = 500
 
-// Canceled sessions are kept, so credits alone don't limit how many a member can store.
-const max_sessions = 2_000
-
 // Taking a seat is free, so without this one member could take a seat at every game.
 const max_seats_owing_feedback = 10
 
@@ -90,8 +87,8 @@ pub data Assignment { revision: Int, seat: Text }
 // The seat of a game that a moderator last judged. It outlasts their role, as what they know does.
 pub data Judgment { seat: Text }
 
-// What a member with no credits can add is on disk, or strangers could fill memory. Accounts grow
-// only as fast as the library allows sign-ups. NOTES.md has an open question on sessions and seats.
+// What a member can add for free is on disk or has a small quota, or a few could fill memory.
+// Accounts grow only as fast as the library allows sign-ups.
 pub type State {
   pub readonly accounts: store.Table<Text, Account> = store.Table(),  // by member id
   pub readonly prototypes: store.Table<Text, Prototype, store.OnDisk, PrototypeIndexes> =
@@ -214,8 +211,9 @@ fn State.check_terms(self, tx: Tx, terms: Terms) {
   error.check(@accounts.has(terms.host), "The host has to be a member's id.")
   error.check(terms.starts > tx.now, "The session has to start in the future.")
   error.check(terms.starts + grace < end_of_calendar, "The session is too far in the future.")
-  if @sessions.count_by(it => it.designer, terms.designer) >= max_sessions {
-    fail error.conflict("You may offer {max_sessions} sessions in all.", code: "over_quota")
+  quota = @account(terms.designer).session_quota()
+  if @sessions.count_by(it => it.designer, terms.designer) >= quota {
+    fail error.conflict("You may offer {quota} sessions in all.", code: "over_quota")
   }
 }
 
