@@ -1,9 +1,9 @@
 # Notes
 
 ## Open questions
-- **How is a stolen or abusive account stopped?** No route changes a password or disables an account.
-  A new `ADMIN_PASSWORD` is ignored, and a new `ADMIN_NAME` adds an admin who can't dismiss the
-  first. The library supports changing passwords and disabling members, if routes are wanted.
+- **May one admin disable another?** A new `ADMIN_NAME` adds a second admin, and today neither can
+  disable or dismiss the other. So a thief who has the admin's password, and changes it, can't be
+  stopped. Allowing it would let an operator recover, and also let the thief disable each new admin.
 
 ## What must always hold
 1. I'm paid for a seat exactly once, when both my attendance and my feedback are confirmed, in
@@ -21,6 +21,8 @@
 10. A verdict falls only on the version of the feedback that it names.
 11. While I hold a seat and owe my first feedback, I can't read or judge anyone else's on that game.
 12. Nobody takes a seat or stores a rulebook before they're welcomed.
+13. Once I've changed my password or been disabled, none of my earlier tokens ever works again.
+14. Being disabled changes none of my seats, sessions or credits.
 
 ## Other rules
 - A tester can still read their revision after they leave their seat, or it's settled or canceled.
@@ -39,4 +41,7 @@
 - A seat that the admin may not judge waits until they may, or there's another moderator.
 - A member who got a seat, a game or credits before a welcome was needed keeps them. They can finish
   that seat and offer sessions, but can't add a revision or take another seat until they're welcomed.
+- Disabling or enabling a member twice does no harm. A disabled moderator keeps their role, and a
+  disabled designer's sessions can still be booked.
+- `ADMIN_PASSWORD` is only read when the admin is added, so a restart doesn't undo a change.
 - A token lasts 30 days. Accounts, prototypes and revisions can't be deleted.
