@@ -76,6 +76,7 @@ the same `Idempotency-Key` header.
 |-|-|-|
 | `POST /join`, `POST /login` | anyone | `name`, `password`. Returns `id` and `token` |
 | `POST /logout` | member | Ends the token |
+| `POST /me/password` | member | `current_password`, `new_password`. Ends all their tokens, and returns a new `token` |
 | `GET /me` | member | Credits `available`, `held`, `earned` and `spent` |
 | `GET /members` | moderator | Everyone's account, with `is_welcomed` |
 | `POST /members/:id/welcome` | moderator | Gives the first five credits, and lets them test and upload |

@@ -1,6 +1,7 @@
 // Signing up, logging in, appointing moderators and welcoming newcomers.
 import error
 import json { Json }
+import server/account { Password }
 import server/http { Anyone, NoLimit, Request, Response, SignedIn, Staff }
 import server/members
 import server/saved_state { Draft }
@@ -15,6 +16,7 @@ pub fn add_routes(edit router: http.Router<Text>) {
   router.with(members.slow, group => {
     group.write("POST /join", join)
     group.write("POST /login", log_in)
+    group.write("POST /me/password", change_password)
   })
 
   router.write("POST /logout", log_out)
@@ -74,6 +76,20 @@ fn log_in(_: Anyone<NoLimit>, request: Request) -> Response {
 
 fn log_out(caller: SignedIn<Text>, request: Request) -> Response {
   members.log_out(request, caller, database)
+}
+
+data PasswordChange is Json { current_password: Password, new_password: Password }
+
+// This ends all of their tokens, and the library adds a new one to the reply.
+fn change_password(caller: SignedIn<Text>, request: Request, body: PasswordChange) -> Response {
+  members.new_password(
+    request,
+    caller,
+    body.current_password,
+    body.new_password,
+    database,
+    (_, member) => member.to_response(),
+  )
 }
 
 fn show_me(caller: SignedIn<Text>, request: Request) -> AccountView {

@@ -3,14 +3,15 @@ import server/access_test { Customer }
 import server/request_search
 import server/scenarios { move_clock }
 import ./scenes/helpers {
-  add_prototype, attend, cancel, confirm, dispute, leave, log_in, offer, rulebook, sign_up, submit,
-  take_seat, welcome, with_server,
+  add_prototype, attend, cancel, change_password, confirm, dispute, leave, log_in, offer, rulebook,
+  sign_up, submit, take_seat, welcome, with_server,
 }
 
 with scenarios
 
 fn set_up_customer(name: Str) -> Customer {
-  (owner, spare) = (sign_up(name), log_in(name))
+  expect change_password(sign_up(name), "{name} password", "{name} password").status() == 200
+  (owner, spare) = (log_in(name), log_in(name))
   admin = log_in("admin")
   testers = ["early", "late"].map(when => sign_up("{name}-{when}"))
   stranger = sign_up("{name}-stranger")

@@ -1,5 +1,7 @@
-import server/scenarios { anonymous, day, kill, move_clock, start }
-import ./helpers { id_of, log_in, refusal, sign_up, welcome, with_server }
+import json
+import tasks
+import server/scenarios { Reply, as_user, anonymous, day, kill, move_clock, start }
+import ./helpers { change_password, id_of, log_in, refusal, sign_up, welcome, with_server }
 
 with scenarios
 
@@ -71,5 +73,52 @@ test "a member who has just been appointed can still retry a write, and gets its
     expect admin.put("/moderators/{id_of(ann)}", "").status() == 204
     again = retrying.post("/prototypes", body)
     expect again.status() == 201 and again.body == first.body
+  })
+}
+
+fn try_login(name: Str, password: Str) -> Reply {
+  anonymous().post("/login", json.object().put("name", name).put("password", password).finish())
+}
+
+test "changing a password takes the current one, and ends every earlier token" {
+  name: Text = each("ann", "admin")
+  with_server(() => {
+    (_, bo) = (sign_up("ann"), sign_up("bo"))
+    tokens = [log_in(name), log_in(name)]
+    current = "{name} password"
+    expect refusal(change_password(tokens[0], "a wrong guess", "a fresh secret"))
+      == "403 bad_password"
+    expect change_password(tokens[0], current, "short").status() == 400
+    expect tokens[0].post("/me/password", `{"new_password":"a fresh secret"}`).status() == 400
+    for token in tokens { expect token.get("/me").status() == 200 }
+    expect try_login(name, current).status() == 200
+
+    changed = change_password(tokens[0], current, "a fresh secret")
+    for _ in 0..2 {
+      for token in tokens { expect token.get("/me").status() == 401 }
+      expect as_user(name).with_login(changed).get("/me").text_at("name") == name
+      expect try_login(name, current).status() == 401
+      expect try_login(name, "a fresh secret").status() == 200
+      expect bo.get("/me").status() == 200
+      kill()
+      start([])
+    }
+  })
+}
+
+test "of two password changes at the same time, one wins" {
+  with_server(() => {
+    tokens = [sign_up("ann"), log_in("ann")]
+    changed = simulate(only: [], () => {
+      tasks.map_index(
+        2,
+        i => change_password(tokens[i], "ann password", "new secret {i}").status() == 200,
+      )
+    })
+
+    expect changed[0] != changed[1]
+    for i in 0..2 {
+      expect try_login("ann", "new secret {i}").status() == if changed[i] { 200 } else { 401 }
+    }
   })
 }

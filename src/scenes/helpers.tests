@@ -15,6 +15,11 @@ fn enter(path: Str, name: Str) -> TestClient {
   as_user(name).with_login(anonymous().post(path, "name={name}&password={name}+password", :form))
 }
 
+pub fn change_password(member: TestClient, current: Str, new: Str) -> Reply {
+  body = json.object().put("current_password", current).put("new_password", new)
+  member.post("/me/password", body.finish())
+}
+
 pub fn id_of(member: TestClient) -> Text { member.get("/me").text_at("id") }
 
 pub fn welcome(moderator: TestClient, newcomer: TestClient) -> Reply {
