@@ -78,8 +78,10 @@ the same `Idempotency-Key` header.
 | `POST /logout` | member | Ends the token |
 | `POST /me/password` | member | `current_password`, `new_password`. Ends all their tokens, and returns a new `token` |
 | `GET /me` | member | Credits `available`, `held`, `earned` and `spent` |
-| `GET /members` | moderator | Everyone's account, with `is_welcomed` |
+| `GET /members` | moderator | Everyone's account, with `is_welcomed` and `is_disabled` |
 | `POST /members/:id/welcome` | moderator | Gives the first five credits, and lets them test and upload |
+| `POST /members/:id/disable` | admin | Ends their tokens, and their logins get 403 `shut_out`. Their seats, sessions and credits settle as usual. An admin can't be disabled |
+| `POST /members/:id/enable` | admin | Lets them log in again |
 | `PUT`, `DELETE /moderators/:id` | admin | Appoints or dismisses a moderator |
 | `POST /prototypes` | welcomed member | `title`, `rulebook`, optional `summary` |
 | `GET /prototypes` | member | Their own |

@@ -1,9 +1,9 @@
-// Signing up, logging in, appointing moderators and welcoming newcomers.
+// Signing up and logging in, and welcoming, appointing and disabling members.
 import error
 import json { Json }
 import server/account { Password }
 import server/http { Anyone, NoLimit, Request, Response, SignedIn, Staff }
-import server/members
+import server/members { Members }
 import server/saved_state { Draft }
 import server/verbs { Verbs }
 import ./access { admin_role, moderator_role }
@@ -23,6 +23,8 @@ pub fn add_routes(edit router: http.Router<Text>) {
   router.read("GET /me", show_me)
   router.read("GET /members", list_members)
   router.write("POST /members/:id/welcome", welcome)
+  router.write("POST /members/:id/disable", disable)
+  router.write("POST /members/:id/enable", enable)
   router.write("PUT /moderators/:id", appoint)
   router.write("DELETE /moderators/:id", dismiss)
 }
@@ -43,17 +45,20 @@ data AccountView is Json {
   id: Text,
   name: Text,
   is_welcomed: Bool,
+  is_disabled: Bool,
   available: Int,
   held: Int,
   earned: Int,
   spent: Int,
 }
 
-fn view(id: Str, account: Account) -> AccountView {
+fn view(roster: Members, id: Str, account: Account) -> AccountView {
+  member = roster.get(id) else panic("a member is never removed")
   AccountView {
     id,
     name: account.name,
     is_welcomed: account.is_welcomed(),
+    is_disabled: member.disabled,
     available: account.available(),
     held: account.held,
     earned: account.earned,
@@ -93,21 +98,49 @@ fn change_password(caller: SignedIn<Text>, request: Request, body: PasswordChang
 }
 
 fn show_me(caller: SignedIn<Text>, request: Request) -> AccountView {
-  database.read(request, state => view(caller.id, state.account(caller.id)))
+  roster = database.members()
+  database.read(request, state => view(roster, caller.id, state.account(caller.id)))
 }
 
 fn list_members(_: Staff<Text>, request: Request, wanted: Wanted) -> Listing<AccountView> {
-  database.read(request, state => {
-    Listing(
-      state.accounts.all().page(wanted.from, wanted.limit, (id, account) => view(id, account))
-    )
+  page = database.read(request, state => {
+    state.accounts.all().page(wanted.from, wanted.limit, (id, account) => (id, account))
   })
+
+  // This is read second, so that it has anyone who has only just signed up.
+  roster = database.members()
+  Listing { items: page.items.map(((id, account)) => view(roster, id, account)), next: page.next }
 }
 
 fn welcome(caller: Staff<Text>, request: Request, id: Str) -> Response {
   database.write(request, caller, (state, tx) => {
     state.welcome(tx, id)
-    http.json_of(200, view(id, state.account(id)))
+    http.json_of(200, view(tx.members, id, state.account(id)))
+  })
+}
+
+fn disable(caller: Staff<Text>, request: Request, id: Str) -> Response {
+  set_disabled(caller, request, id, true)
+}
+
+fn enable(caller: Staff<Text>, request: Request, id: Str) -> Response {
+  set_disabled(caller, request, id, false)
+}
+
+// `as_staff` only covers those of a lower role, so the admin can't disable themselves.
+fn set_disabled(caller: Staff<Text>, request: Request, id: Str, is_disabled: Bool) -> Response {
+  if caller.role < admin_role {
+    fail error.forbidden("Only the admin disables or enables members.")
+  }
+
+  database.write(request, caller, (state, tx) => {
+    if is_disabled {
+      members.disable(edit tx, id, members.as_staff(caller), database)
+    } else {
+      members.enable(edit tx, id, members.as_staff(caller), database)
+    }
+
+    http.json_of(200, view(tx.members, id, state.account(id)))
   })
 }
 

@@ -1,7 +1,10 @@
 import json
 import tasks
-import server/scenarios { Reply, as_user, anonymous, day, kill, move_clock, start }
-import ./helpers { change_password, id_of, log_in, refusal, sign_up, welcome, with_server }
+import server/scenarios { Reply, TestClient, as_user, anonymous, day, kill, move_clock, start }
+import ./helpers {
+  Club, attend, change_password, confirm, submit, with_club, id_of, log_in, refusal, sign_up,
+  welcome, with_server,
+}
 
 with scenarios
 
@@ -119,6 +122,93 @@ test "of two password changes at the same time, one wins" {
     expect changed[0] != changed[1]
     for i in 0..2 {
       expect try_login("ann", "new secret {i}").status() == if changed[i] { 200 } else { 401 }
+    }
+  })
+}
+
+fn disabled_names(admin: TestClient) -> List<Text> {
+  listed = json.parse(admin.get("/members").body)
+  var names = List<Text>()
+  for member in listed.at("items").items() {
+    if member.at("is_disabled").bool() { names.push(member.at("name").text()) }
+  }
+
+  names
+}
+
+test "only the admin disables or enables a member, and never themselves" {
+  verb: Text = each("disable", "enable")
+  with_club(club => {
+    Club { admin, tom, tia, .. } = club
+    club.appoint(tia)
+    for (caller, target) in [(tia, tom), (tom, tom), (tia, admin), (admin, admin)] {
+      expect caller.post("/members/{id_of(target)}/{verb}", "").status() == 403
+    }
+
+    expect admin.post("/members/nobody/{verb}", "").status() == 404
+    expect disabled_names(admin).is_empty()
+
+    path = "/members/{id_of(tia)}/{verb}"
+    for _ in 0..2 {
+      expect admin.post(path, "").json_at("is_disabled") == "{verb == "disable"}"
+    }
+
+    expect tia.get("/members").status() == if verb == "disable" { 401 } else { 200 }
+  })
+}
+
+test "a disabled member is shut out until they're enabled, and their seats settle as usual" {
+  with_club(club => {
+    Club { admin, dee, hal, tom, .. } = club
+    seat = club.played_seat()
+    expect attend(hal, seat).status() == 200 and submit(tom, seat).status() == 200
+    renewed = as_user("tom").with_login(change_password(tom, "tom password", "a fresh secret"))
+    (ids, before) = ([id_of(renewed), id_of(dee)], admin.get("/seats/{seat}"))
+    for id in ids {
+      expect admin.post("/members/{id}/disable", "").status() == 200
+    }
+
+    for _ in 0..2 {
+      expect renewed.get("/me").status() == 401
+      expect refusal(try_login("tom", "a fresh secret")) == "403 shut_out"
+      expect disabled_names(admin) == ["dee", "tom"]
+      kill()
+      start([])
+    }
+
+    expect admin.get("/seats/{seat}").body == before.body
+    expect confirm(admin, seat).text_at("status") == "paid"
+    for id in ids {
+      expect admin.post("/members/{id}/enable", "").status() == 200
+    }
+
+    expect disabled_names(admin).is_empty()
+    expect renewed.get("/me").status() == 401
+    expect as_user("tom").with_login(try_login("tom", "a fresh secret")).get("/me").int_at("earned")
+      == 1
+    expect log_in("dee").get("/me").int_at("spent") == 1
+  })
+}
+
+test "a login that races a disabling or a new password leaves no token that works" {
+  is_disabling = each(true, false)
+  with_server(() => {
+    (admin, ann) = (log_in("admin"), sign_up("ann"))
+    path = "/members/{id_of(ann)}/disable"
+    replies = simulate(only: [], () => {
+      tasks.map_index(2, i => {
+        if i == 0 { return try_login("ann", "ann password") }
+        if is_disabling {
+          admin.post(path, "")
+        } else {
+          change_password(ann, "ann password", "a fresh secret")
+        }
+      })
+    })
+
+    expect replies[1].status() == 200
+    if replies[0].status() == 200 {
+      expect as_user("thief").with_login(replies[0]).get("/me").status() == 401
     }
   })
 }
