@@ -141,7 +141,12 @@ pub fn Seat.after(self, actor: Actor, action: Action, now: Moment) -> Seat {
       }
       :submit_feedback(report) => if actor.id == booking.tester
           and booking.feedback is :missing | :rejected(_, _) {
-        succeeds and result.booking == Booking { ..booking, feedback: :submitted(report) }
+        succeeds
+          and result.booking?.feedback_version is some(feedback_version)
+          and feedback_version
+            == booking.feedback_version + (if booking.feedback is :missing { 0 } else { 1 })
+          and result.booking
+            == Booking { ..booking, feedback: :submitted(report), feedback_version }
       }
       :confirm_feedback(version) => if @may_be_judged_by(actor)
           and version == booking.feedback_version

@@ -51,7 +51,18 @@ pub fn at_session(state: State, viewer: Actor, session: Str, wanted: Wanted) -> 
 
   access.check_oversees(viewer, error.found(state.sessions.get(session)).terms)
   seats = state.seats.all_with_key(it => it.session, session)
-  Listing(seats.page(wanted.from, wanted.limit, (id, seat) => view(state, viewer, id, seat)))
+  Listing(seats.page(wanted.from, wanted.limit, (id, seat) => page_item(state, viewer, id, seat)))
+}
+
+// As its result is optional, a proof about a page needn't first show that `view` returns.
+fn page_item(state: State, viewer: Actor, id: Str, seat: Seat) -> SeatView? {
+  claim if result is some(shown)
+      and state.seats.row(id) == seat
+      and (viewer.is_moderator or seat.terms.is_organizer(viewer.id)) {
+    state.may_be_sent(viewer, shown)
+  }
+
+  view(state, viewer, id, seat)
 }
 
 pub fn own(state: State, viewer: Actor, wanted: Wanted) -> Listing<SeatView> {

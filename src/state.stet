@@ -60,8 +60,9 @@ pub SessionIndexes is store.Indexes<Text, Session> {
 pub data SeatIndexes {
   session: store.Index<Text>,
   tester: store.Index<Text>,
-  owing_feedback: store.Index<Text>,       // by tester
-  needing_moderator: store.Index<Moment>,  // by when the session started
+  owing_feedback: store.Index<Text>,          // by tester
+  owing_for_game: store.Index<(Text, Text)>,  // by tester and prototype
+  needing_moderator: store.Index<Moment>,     // by when the session started
   expires: store.Due,
 }
 
@@ -72,6 +73,7 @@ pub SeatIndexes is store.Indexes<Text, Seat> {
       @tester.add(booking.tester)
       if booking.feedback is :missing and not seat.status().is_settled {
         @owing_feedback.add(booking.tester)
+        @owing_for_game.add((booking.tester, seat.terms.prototype))
       }
     }
 
@@ -264,8 +266,7 @@ fn State.seat_ids(self, session: Str) -> List<Text> {
 pub fn State.owes_first_feedback(self, member: Str, prototype: Str) -> Bool {
   claim result == @is_still_testing(member, prototype)
 
-  owing = @seats.all_with_key(it => it.owing_feedback, member).values()
-  owing.any(seat => seat.terms.prototype == prototype)
+  @seats.count_by(it => it.owing_for_game, (member, prototype)) > 0
 }
 
 // Seats go to whoever asks first. Returns the id of the one that they got.
@@ -281,7 +282,6 @@ pub fn State.take_seat(edit self, tx: Tx, session: Str) -> Text {
   }
 
   if not @sessions.has(session) { fail error.not_found() }
-  @check_welcomed(tx.user_id)
   if @seats.count_by(it => it.owing_feedback, tx.user_id) >= max_seats_owing_feedback {
     fail error.conflict("Send feedback for a seat that you have, or leave one.", code: "over_quota")
   }
@@ -312,7 +312,11 @@ pub fn State.act_on_seat(edit self, tx: Tx, id: Str, action: Action) {
     fail error.new(refusal.status, "{refusal.message}", code: "{refusal}")
   }
 
-  if action is :book { @assign(tx.user_id, id, seat.terms) }
+  if action is :book {
+    @check_welcomed(tx.user_id)
+    @assign(tx.user_id, id, seat.terms)
+  }
+
   if action.is_judgment() {
     @check_impartial(tx.user_id, seat.terms.prototype)
     @judgments.put((tx.user_id, seat.terms.prototype), Judgment { seat: id })
