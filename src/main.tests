@@ -3,8 +3,8 @@ import server/access_test { Customer }
 import server/request_search
 import server/scenarios { move_clock }
 import ./scenes/helpers {
-  add_prototype, attend, cancel, change_password, confirm, dispute, leave, log_in, offer, rulebook,
-  sign_up, submit, take_seat, welcome, with_server,
+  add_prototype, attend, cancel, change_password, confirm, dispute, leave, log_in, offer, reject,
+  rulebook, sign_up, submit, take_seat, welcome, with_server,
 }
 
 with scenarios
@@ -24,6 +24,7 @@ fn set_up_customer(name: Str) -> Customer {
   for at, seat in seats { expect submit(testers[at], seat).status() == 200 }
   expect attend(owner, seats[0]).status() == 200
   expect confirm(admin, seats[0]).text_at("status") == "paid"
+  expect reject(admin, seats[1]).status() == 200 and submit(testers[1], seats[1]).status() == 200
   expect dispute(testers[1], seats[1]).status() == 200
 
   expect cancel(owner, offer(owner, game, 1).text_at("id")).status() == 200
