@@ -50,7 +50,7 @@ In another shell, Dee and Tom join and are welcomed. She offers three seats, and
   game that starts no later, and to anyone who has confirmed or rejected its feedback or ruled on
   one of its seats, whatever the revision. A moderator who has only read its feedback isn't barred,
   so they can read it and then take a seat, or leave theirs, read it and come back. Nor is one who
-  judged the game before this version began to keep a record.
+  only judged it under an older build, which kept no record of that.
 - **Pay.** Once the session starts, the host reports attendance and the tester sends feedback, which
   a moderator confirms or rejects. The second confirmation pays the tester, and only then can the
   designer read the feedback. A moderator can't judge a seat that they designed, host or tested.
@@ -123,11 +123,17 @@ These are proved for every route and job (src/rules.stet), and checked again as 
   moderator's five, once per account.
 - No account takes a seat for its own game, or at a session that it hosts. A tester has one seat for
   a game, not counting any that they left or that were canceled.
+- Nobody takes a seat or stores a rulebook before they're welcomed.
+- Whoever confirms, rejects or rules on a game's seat goes on record for good, and takes no seat for
+  it afterwards. Nor does the host of an uncanceled session of it that starts no later.
+- Nobody judges a game's seats while they hold one and have sent no feedback for it.
+- No offer takes a designer past 100 sessions plus 10 for each credit spent, or past 2,000.
 - A seat is taken or left only by its tester, before the session starts. No attendance, feedback or
   dispute is recorded before then.
 - Only the host reports an absence, and only the host or a ruling for the tester confirms attendance.
 - Only the tester writes their feedback, and they can replace it only after a rejection. Only a
   moderator with no part in the seat confirms or rejects it, and that's always the text that was sent.
+- Feedback's version starts at 1, and goes up by one for each rewrite and for nothing else.
 - Neither confirmation is ever taken back.
 - Only the tester or the designer disputes a seat, once between them. It's then neither paid nor
   refunded until a moderator with no part in it rules, and the ruling is final. One for the designer
@@ -148,6 +154,7 @@ the routes call (src/state.stet), and src/acceptance.stet says what's valid:
 - A booking is accepted exactly when it's valid, and assigns the tester that seat's revision.
 - A ruling is accepted exactly when it's valid, and is saved as it was given. So is leaving a seat,
   reporting attendance, sending, confirming or rejecting feedback, a dispute, and a refund that's due.
+- Feedback is confirmed or rejected only by a verdict that names the version that's waiting.
 - A booking or an action on a seat changes no other seat, and no unrelated part of that one. A
   deadline moves only for an absence, a rejection or a ruling for the tester, to a week from then.
 - A valid cancellation is accepted. It marks the session canceled, and refunds all of its seats and
@@ -160,9 +167,10 @@ Which seats and sessions count toward a member's quotas is only tested.
 ### What's kept hidden
 - A stored rulebook is opened by just one function, which gives it only to its designer or a tester
   who was assigned that revision (src/access.stet).
-- A seat's feedback, and why it was rejected, are for its tester, moderators with no part in that
-  seat, and its designer once it's paid. For anyone else, changing those words changes nothing in
-  the answer to `GET /seats/:id` or to an action on a seat, even a refusal (src/privacy.stet).
+- A seat's feedback, and why it was rejected, are for its tester, its designer once it's paid, and
+  moderators who have no part in that seat and don't owe their first feedback on the game. For anyone
+  else, changing those words changes nothing in the answer to `GET /seats/:id` or to an action on a
+  seat, even a refusal. The version is shown just where the text is (src/privacy.stet).
 - `GET /seats/:id` and the three lists of seats give a seat only to its tester, designer or host, or
   a moderator, and give those words only to their readers (src/seat_views.stet).
 
@@ -172,7 +180,8 @@ compares every route's replies on two servers that differ in one feedback, rejec
 Nothing checks how long a reply takes.
 
 ### Only tested
-That each route asks for the right action and sends the right reply, that a valid sign-up, welcome
-or upload is accepted, who appoints moderators, the quota on revisions, what's in each list, and that
-the job makes each refund when it's due. Tests also cover races, crashes, disk faults, and strangers
-who send more than fits in memory (test/flood.stet).
+That each route asks for the right action and version and sends the right reply, that a valid
+sign-up, welcome or upload is accepted, who appoints moderators, changing a password, disabling a
+member, what a repeated request is sent, the quota on revisions, what's in each list, and that the
+job makes each refund when it's due. Tests also cover races, crashes, disk faults, and members who
+send more than fits in memory (test/flood.stet).
