@@ -1,12 +1,11 @@
 // Nothing is ever deleted. If a few members could fill the server's memory for free, everyone's
 // writes would be refused. So these send more than it has room for, by each kind of request that
 // adds a row and costs no credit, apart from signing up and logging in.
-import error
 import exec
 import json
 import tasks
 import web
-import ./support/harness { Member, enter, start }
+import ./support/harness { Member, enter, offer_body, start }
 
 // The server keeps the reply to a write that has a key. Returns the id in that reply.
 fn post_with_key(member: Member, key: Str, path: Url, body: Str = "\{}") -> Text {
@@ -36,10 +35,10 @@ fn come_and_go(member: Member, session: Str) {
 fn offer_and_cancel(member: Member) {
   game = member.post("/prototypes", `{"title":"Tides","rulebook":"Draw two cards."}`)
   for _ in 0..2_000 {
-    session = member.offer(game, 5, Clock.now() + 1h) catch error.Error { status: 409, .. } {
-      return
-    }
-
+    request = web.Request { method: "POST", body: :json(offer_body(game, 5, Clock.now() + 1h)) }
+    reply = member.api.send("/sessions", request)
+    if reply.status() == 409 { return }
+    session = json.parse(reply.require_success(request).body).at("id").text()
     _ = member.post("/sessions/{session}/cancel")
   }
 }

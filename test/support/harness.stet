@@ -69,11 +69,15 @@ pub fn Member.add_prototype(self) -> Text {
 }
 
 pub fn Member.offer(self, prototype: Str, seats: Int, starts: Moment) -> Text {
-  body = json.object()
+  @post("/sessions", offer_body(prototype, seats, starts))
+}
+
+pub fn offer_body(prototype: Str, seats: Int, starts: Moment) -> Text {
+  json.object()
     .put("prototype", prototype)
     .put("revision", 1)
     .put("seats", seats)
     .put("starts", "{starts}")
     .put("place", longest_text(2_000))
-  @post("/sessions", body.finish())
+    .finish()
 }
