@@ -184,4 +184,4 @@ That each route asks for the right action and version and sends the right reply,
 sign-up, welcome or upload is accepted, who appoints moderators, changing a password, disabling a
 member, what a repeated request is sent, the quota on revisions, what's in each list, and that the
 job makes each refund when it's due. Tests also cover races, crashes, disk faults, and members who
-send more than fits in memory (test/flood.stet).
+send more than fits in memory (test/flood.stet, test/flood_uploads.stet).

@@ -1,28 +1,11 @@
 // Nothing is ever deleted. If a few members could fill the server's memory for free, everyone's
 // writes would be refused. So these send more than it has room for, by each kind of request that
-// adds a row and costs no credit, apart from signing up and logging in.
-import exec
+// adds a row and costs no credit, apart from signing up and logging in. Uploads are in
+// flood_uploads.stet.
 import json
 import tasks
 import web
-import ./support/harness { Member, enter, offer_body, start }
-
-// The server keeps the reply to a write that has a key. Returns the id in that reply.
-fn post_with_key(member: Member, key: Str, path: Url, body: Str = "\{}") -> Text {
-  request = web.Request { method: "POST", headers: [("idempotency-key", key)], body: :json(body) }
-  json.parse(member.api.request(path, request).body).at("id").text()
-}
-
-fn upload_all(member: Member) {
-  body = json.object()
-    .put("title", "a".repeat(200))
-    .put("summary", "a".repeat(2_000))
-    .put("rulebook", "a".repeat(200_000))
-    .finish()
-  for number in 0..5 {
-    _ = post_with_key(member, "upload-{number}", "/prototypes", body)
-  }
-}
+import ./support/harness { Member, new_session, offer_body, outlast, post_with_key }
 
 fn come_and_go(member: Member, session: Str) {
   for number in 0..1_000 {
@@ -43,21 +26,6 @@ fn offer_and_cancel(member: Member) {
   }
 }
 
-// Fails unless someone can still join, be welcomed and offer a session. Returns its id.
-fn new_session(admin: Member, name: Str) -> Text {
-  designer = admin.admit(name)
-  game = designer.post("/prototypes", `{"title":"Tides","rulebook":"Draw two cards."}`)
-  designer.offer(game, 1, Clock.now() + 1h)
-}
-
-fn outlast<E>(name: Str, memory_limit: Str, flood: fn(Member) fails E) {
-  server = start(memory_limit)
-  admin = enter("/login", "admin")
-  flood(admin)
-  _ = new_session(admin, "after-{name}")
-  _ = exec.stop(server, :term, 10s)
-}
-
 fn main() {
   // Many small rows.
   outlast("seats", "48M", admin => {
@@ -70,10 +38,5 @@ fn main() {
   outlast("sessions", "256M", admin => {
     designers = List.filled_by(28, number => admin.admit("canceler-{number}"))
     _ = tasks.map_index(28, at => offer_and_cancel(designers[at]))
-  })
-
-  // Large rows.
-  outlast("uploads", "256M", admin => {
-    for number in 0..300 { upload_all(admin.admit("uploader-{number}")) }
   })
 }

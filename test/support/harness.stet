@@ -81,3 +81,24 @@ pub fn offer_body(prototype: Str, seats: Int, starts: Moment) -> Text {
     .put("place", longest_text(2_000))
     .finish()
 }
+
+// The server keeps the reply to a write that has a key. Returns the id in that reply.
+pub fn post_with_key(member: Member, key: Str, path: Url, body: Str = "\{}") -> Text {
+  request = web.Request { method: "POST", headers: [("idempotency-key", key)], body: :json(body) }
+  json.parse(member.api.request(path, request).body).at("id").text()
+}
+
+// Fails unless someone can still join, be welcomed and offer a session. Returns its id.
+pub fn new_session(admin: Member, name: Str) -> Text {
+  designer = admin.admit(name)
+  game = designer.post("/prototypes", `{"title":"Tides","rulebook":"Draw two cards."}`)
+  designer.offer(game, 1, Clock.now() + 1h)
+}
+
+pub fn outlast<E>(name: Str, memory_limit: Str, flood: fn(Member) fails E) {
+  server = start(memory_limit)
+  admin = enter("/login", "admin")
+  flood(admin)
+  _ = new_session(admin, "after-{name}")
+  _ = exec.stop(server, :term, 10s)
+}
