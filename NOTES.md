@@ -1,9 +1,7 @@
 # Notes
 
 ## Open questions
-- **May one admin disable another?** A new `ADMIN_NAME` adds a second admin, and today neither can
-  disable or dismiss the other. So a thief who has the admin's password, and changes it, can't be
-  stopped. Allowing it would let an operator recover, and also let the thief disable each new admin.
+None.
 
 ## What must always hold
 1. I'm paid for a seat exactly once, when both my attendance and my feedback are confirmed, in
@@ -16,6 +14,7 @@
 6. If I've done my part, I don't lose my credit because a host or a moderator is slow.
 7. A confirmation is never taken back, and the feedback that's confirmed is what I sent.
 8. Once my session starts, my seat can't be left or canceled. If it's disputed, it follows the ruling.
+   A session that was short at its `decide_at` is off from then, even if that's saved after its start.
 9. Only I, a moderator with no part in my seat, and a designer who has paid for it can learn what my
    feedback says, or why it was rejected.
 10. A verdict falls only on the version of the feedback that it names.
@@ -23,6 +22,11 @@
 12. Nobody takes a seat or stores a rulebook before they're welcomed.
 13. Once I've changed my password or been disabled, none of my earlier tokens ever works again.
 14. Being disabled changes none of my seats, sessions or credits.
+15. While I'm in a line and could take its seat, nobody behind me or outside the line gets it first.
+16. Waiting shows me no rulebook, and never gets me a seat that I didn't ask for or would have been
+    refused.
+17. A session that's short at its decision pays nobody, and each of its credits goes back exactly once.
+18. A session is decided once, by who was seated at its `decide_at`.
 
 ## Other rules
 - A tester can still read their revision after they leave their seat, or it's settled or canceled.
@@ -43,5 +47,13 @@
   that seat and offer sessions, but can't add a revision or take another seat until they're welcomed.
 - Disabling or enabling a member twice does no harm. A disabled moderator keeps their role, and a
   disabled designer's sessions can still be booked.
+- The reply to leaving a seat never has a `booking`, even for a moderator. Its `status` is `taken` if
+  someone in the line got the seat.
+- A member who could no longer take a seat keeps their place, and counts in `waiting`, until a seat
+  comes free and the line reaches them. Being passed over costs them only that place.
+- A disabled tester's seat counts toward `min_testers`.
+- A job saves each decision just after `decide_at`. Until it has, a short session's seats and line
+  already refuse everything, but it still shows `pending`, and its credits, testers and host aren't
+  yet free for another session.
 - `ADMIN_PASSWORD` is only read when the admin is added, so a restart doesn't undo a change.
 - A token lasts 30 days. Accounts, prototypes and revisions can't be deleted.
