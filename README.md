@@ -14,6 +14,12 @@ The admin is added on the first start. They're a moderator, and can appoint othe
 writes get 507 once it's full, so raise it as they grow. 256 MB holds about 45,000 sessions of five
 seats, and far fewer with their feedback. Rulebooks are read from the disk, so watch its free space.
 
+One admin can't disable or dismiss another, so guard the admin's password. A thief who has it can
+welcome accounts, appoint moderators, judge seats and disable any other member. Changing it first
+ends their tokens. But if they change it, nothing in the service can stop them: a restart doesn't
+reset it, and a new `ADMIN_NAME` only adds a second admin beside them. What's left is to restore a
+backup from before the theft, which loses all that came after, and change the password at once.
+
 In another shell, Dee and Tom join and are welcomed. She offers three seats, and he takes one:
 
     post() { curl -s "127.0.0.1:8080$2" -H "Authorization: Bearer $1" --json "${3:-{\}}"; }
