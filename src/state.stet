@@ -8,7 +8,7 @@ import server/store
 import ./access
 import ./credits { Account, welcome_credits }
 import ./seat {
-  Action, Actor, Attendance, Booking, Dispute, Feedback, Party, Ruling, Seat, Terms, grace,
+  Action, Actor, Attendance, Booking, Dispute, Feedback, Party, Refusal, Ruling, Seat, Terms, grace,
 }
 import ./seat_views
 import ./texts { Note, Report, Rulebook, Title }
@@ -282,10 +282,7 @@ pub fn State.take_seat(edit self, tx: Tx, session: Str) -> Text {
   }
 
   if not @sessions.has(session) { fail error.not_found() }
-  if @seats.count_by(it => it.owing_feedback, tx.user_id) >= max_seats_owing_feedback {
-    fail error.conflict("Send feedback for a seat that you have, or leave one.", code: "over_quota")
-  }
-
+  @check_room_for_seat(tx.user_id)
   ids = @seat_ids(session)
   id = ids.first_where(each_id => @seat(each_id).status() == :open)
     else fail error.conflict("The session has no open seat.", code: "no_open_seat")
@@ -308,12 +305,9 @@ pub fn State.act_on_seat(edit self, tx: Tx, id: Str, action: Action) {
     keeps_the_rest(tx, (old @seats).row(id), @seats.row(id), action)
   }
 
-  seat = @seat(id).after(access.actor(tx), action, tx.now) catch refusal {
-    fail error.new(refusal.status, "{refusal.message}", code: "{refusal}")
-  }
-
+  seat = @seat(id).after(access.actor(tx), action, tx.now) catch refusal { fail refused(refusal) }
   if action is :book {
-    @check_welcomed(tx.user_id)
+    @check_may_test(tx.user_id, seat.terms)
     @assign(tx.user_id, id, seat.terms)
   }
 
@@ -332,6 +326,10 @@ pub fn State.act_on_seat(edit self, tx: Tx, id: Str, action: Action) {
   }
 }
 
+fn refused(refusal: Refusal) -> error.Error {
+  error.new(refusal.status, "{refusal.message}", code: "{refusal}")
+}
+
 pub fn State.check_impartial(self, moderator: Str, prototype: Str) {
   if @owes_first_feedback(moderator, prototype) {
     fail error.new(403, "Send your own feedback on this game first.", code: "not_impartial")
@@ -348,8 +346,22 @@ fn State.pay(edit self, seat: Seat) {
   @edit_account(tester, account => account.earned += 1)
 }
 
+// Fails with the refusal that they'd get for an open seat on these terms.
+fn State.check_may_test(self, member: Str, terms: Terms) {
+  @check_room_for_seat(member)
+  if terms.is_organizer(member) { fail refused(:own_session) }
+  @check_welcomed(member)
+  @check_blind(member, terms)
+}
+
+fn State.check_room_for_seat(self, member: Str) {
+  if @seats.count_by(it => it.owing_feedback, member) >= max_seats_owing_feedback {
+    fail error.conflict("Send feedback for a seat that you have, or leave one.", code: "over_quota")
+  }
+}
+
 // A playtest is only blind once, so a tester has one seat for a game, and at one revision.
-fn State.assign(edit self, tester: Str, seat: Str, terms: Terms) {
+fn State.check_blind(self, tester: Str, terms: Terms) {
   if @hosts_by_then(tester, terms) or @judgments.has((tester, terms.prototype)) {
     fail error.conflict("You'd know this game from hosting or judging it.", code: "not_blind")
   }
@@ -364,7 +376,9 @@ fn State.assign(edit self, tester: Str, seat: Str, terms: Terms) {
       fail error.conflict("You were assigned another revision of this game.", code: "not_blind")
     }
   }
+}
 
+fn State.assign(edit self, tester: Str, seat: Str, terms: Terms) {
   @assignments.put((tester, terms.prototype), Assignment { revision: terms.revision, seat })
 }
 
