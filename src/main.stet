@@ -17,6 +17,7 @@ import ./prototypes
 import ./seats
 import ./sessions
 import ./state { database }
+import ./waiting
 
 // A stored rulebook can only be read through this one function, which checks who's asking.
 claim never uses private_rows.read_as except [access.read_rulebook]
@@ -27,6 +28,7 @@ fn add_routes(edit router: http.Router<Text>) {
   prototypes.add_routes(edit router)
   sessions.add_routes(edit router)
   seats.add_routes(edit router)
+  waiting.add_routes(edit router)
   router.health("/healthz", () => true)
 }
 

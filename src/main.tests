@@ -3,8 +3,8 @@ import server/access_test { Customer }
 import server/request_search
 import server/scenarios { move_clock }
 import ./scenes/helpers {
-  add_prototype, attend, cancel, change_password, confirm, dispute, leave, log_in, offer, reject,
-  rulebook, sign_up, submit, take_seat, welcome, with_server,
+  add_prototype, attend, cancel, change_password, confirm, dispute, join_line, leave, leave_line,
+  log_in, offer, reject, rulebook, sign_up, submit, take_seat, welcome, with_server,
 }
 
 with scenarios
@@ -33,6 +33,9 @@ fn set_up_customer(name: Str) -> Customer {
   upcoming = offer(testers[0], add_prototype(testers[0]), 1, starts_in: 24h).text_at("id")
   expect leave(owner, take_seat(owner, upcoming).text_at("id")).status() == 200
   expect take_seat(owner, upcoming).status() == 201
+  expect join_line(testers[1], upcoming).status() == 201
+  expect leave_line(testers[1], upcoming).status() == 204
+  expect join_line(testers[1], upcoming).status() == 201
   Customer {
     people: [owner, testers[0], testers[1], stranger],
     staff: [admin],
@@ -44,9 +47,10 @@ fn set_up_customer(name: Str) -> Customer {
 test "each route keeps members apart" {
   set_time_limit(5m)
   access_test.run(with_server, set_up_customer, [
-    // Every member may find every session, and take a seat at it.
+    // Every member may find every session, and take a seat at it or wait for one.
     :grants_access("POST /sessions/:id/seats"),
     :shared("POST /sessions/:id/seats"),
+    :shared("POST /sessions/:id/waiting"),
     :shared("GET /sessions"),
     :shared("GET /sessions/:id"),
     :shared_input("POST /sessions", "host"),

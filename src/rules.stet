@@ -7,7 +7,8 @@ pub State is saved_state.Stored {
 
   fn rules(before: State, after: State, edit tx: Tx) {
     // A new table won't compile until it's listed here.
-    State { accounts, prototypes, revisions, sessions, seats, assignments, judgments } = after
+    State { accounts, prototypes, revisions, sessions, seats, assignments, judgments, places } =
+      after
 
     // ## Credits
 
@@ -462,6 +463,21 @@ pub State is saved_state.Stored {
       testers_welcomed and designers_welcomed,
     )
     proved require kept_welcomed_first
+
+    // ## Lines
+
+    joins_at_back = places.all_changes(before.places, ((session, number), was, now) => {
+      place = now else return true
+      ahead = before.places.all().under(session).to_list()
+      was is none
+        and place.member == tx.user_id
+        and sessions.get(session)?.terms == place.terms
+        and ahead.all(((key, other)) => key.1 < number and other.member != place.member)
+    })
+
+    kept_joins_at_back =
+      tx.keeps_rule("a member joins a line themselves, once, and at the back", joins_at_back)
+    proved require kept_joins_at_back
   }
 }
 

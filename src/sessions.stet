@@ -29,10 +29,11 @@ data SessionView is Json {
   place: Text,
   seats: Int,
   open_seats: Int,
+  waiting: Int,
   is_canceled: Bool,
 }
 
-fn view(state: State, id: Str, session: Session) -> SessionView {
+fn view(state: State, id: Str, session: Session, now: Moment) -> SessionView {
   terms = session.terms
   prototype = state.prototype(terms.prototype)
   seats = state.seats.all_with_key(it => it.session, id).values()
@@ -48,6 +49,7 @@ fn view(state: State, id: Str, session: Session) -> SessionView {
     place: session.place,
     seats: seats.size,
     open_seats: seats.count(seat => seat.status() == :open),
+    waiting: state.line_length(id, now),
     is_canceled: session.is_canceled,
   }
 }
@@ -73,19 +75,20 @@ fn offer(caller: SignedIn<Text>, request: Request, new: Offer) -> Response {
     }
 
     id = state.offer_session(edit tx, Session { terms, place: new.place }, new.seats)
-    Created(view(state, id, state.session(id))).respond()
+    Created(view(state, id, state.session(id), tx.now)).respond()
   })
 }
 
 fn cancel(caller: SignedIn<Text>, request: Request, id: Str) -> Response {
   database.write(request, caller, (state, tx) => {
     state.cancel_session(tx, id)
-    http.json_of(200, view(state, id, state.session(id)))
+    http.json_of(200, view(state, id, state.session(id), tx.now))
   })
 }
 
 fn show(_: SignedIn<Text>, request: Request, id: Str) -> SessionView {
-  database.read(request, state => view(state, id, error.found(state.sessions.get(id))))
+  now = Clock.now()
+  database.read(request, state => view(state, id, error.found(state.sessions.get(id)), now))
 }
 
 // Soonest first.
@@ -93,14 +96,17 @@ fn list_upcoming(_: SignedIn<Text>, request: Request, wanted: Wanted) -> Listing
   now = Clock.now()
   database.read(request, state => {
     upcoming = state.sessions.all_by(it => it.starts).after(now)
-    Listing(upcoming.page(wanted.from, wanted.limit, (id, session) => view(state, id, session)))
+    Listing(
+      upcoming.page(wanted.from, wanted.limit, (id, session) => view(state, id, session, now))
+    )
   })
 }
 
 // Those that the caller offered or hosts, newest first.
 fn list_own(caller: SignedIn<Text>, request: Request, wanted: Wanted) -> Listing<SessionView> {
+  now = Clock.now()
   database.read(request, state => {
     own = state.sessions.all_with_key(it => it.organizer, caller.id).reversed()
-    Listing(own.page(wanted.from, wanted.limit, (id, session) => view(state, id, session)))
+    Listing(own.page(wanted.from, wanted.limit, (id, session) => view(state, id, session, now)))
   })
 }

@@ -1,5 +1,5 @@
 // The stored data.
-part acceptance, privacy, rules
+part acceptance, lines, privacy, rules
 
 import error
 import server/private_rows { Private }
@@ -103,6 +103,7 @@ pub type State {
   pub readonly assignments: store.Table<(Text, Text), Assignment, store.OnDisk> = store.Table(),
   // By moderator and prototype.
   pub readonly judgments: store.Table<(Text, Text), Judgment, store.OnDisk> = store.Table(),
+  pub readonly places: store.Table<PlaceKey, Place, store.InMemory, PlaceIndexes> = store.Table(),
 }
 
 pub State is store.Tables
@@ -252,6 +253,7 @@ pub fn State.cancel_session(edit self, tx: Tx, id: Str) {
   }
 
   @sessions.put(id, Session { ..session, is_canceled: true })
+  @empty_line(id)
 }
 
 // ## Seats
@@ -260,6 +262,11 @@ pub fn State.seat(self, id: Str) -> Seat { @seats.get(id) else panic("a seat is 
 
 fn State.seat_ids(self, session: Str) -> List<Text> {
   @seats.all_with_key(it => it.session, session).keys()
+}
+
+fn State.open_seat(self, session: Str) -> Text? {
+  ids = @seat_ids(session)
+  ids.first_where(id => @seat(id).status() == :open)
 }
 
 // Whether they have an unsettled seat for the game, and have sent no feedback for it.
@@ -283,8 +290,7 @@ pub fn State.take_seat(edit self, tx: Tx, session: Str) -> Text {
 
   if not @sessions.has(session) { fail error.not_found() }
   @check_room_for_seat(tx.user_id)
-  ids = @seat_ids(session)
-  id = ids.first_where(each_id => @seat(each_id).status() == :open)
+  id = @open_seat(session)
     else fail error.conflict("The session has no open seat.", code: "no_open_seat")
   @act_on_seat(tx, id, :book)
   id
@@ -380,6 +386,7 @@ fn State.check_blind(self, tester: Str, terms: Terms) {
 
 fn State.assign(edit self, tester: Str, seat: Str, terms: Terms) {
   @assignments.put((tester, terms.prototype), Assignment { revision: terms.revision, seat })
+  @end_places(tester, terms.prototype)
 }
 
 // Whether they host a session of the game that starts no later than this one.

@@ -618,6 +618,32 @@ test "a designer who was never welcomed can't revise the game that they have" {
   expect state.add_revision(change_by("sam"), "game", "Draw.") fails error.Error { status: 403, .. }
 }
 
+// ## Lines
+
+fn State.force_place(edit self, number: Int, member: Str) {
+  @places.put(("friday", number), Place { member, terms: sample_terms() })
+}
+
+// Tom has the seat. Sam, who can't take it, is first in line, and then come Cat and Dan.
+fn lined_up() -> State {
+  var state = booked()
+  for name in ["cat", "dan", "eve"] {
+    state.open_account(name, name)
+    state.welcome(change_by("mod"), name)
+  }
+
+  for ahead, name in ["sam", "cat", "dan"] { state.force_place(ahead + 1, name) }
+  state
+}
+
+test "a member joins a line themselves, once, and at the back" {
+  rule = "a member joins a line themselves, once, and at the back"
+  expect lined_up().broken_by("eve", state => state.force_place(4, "eve")) == ""
+  expect lined_up().broken_by("dee", state => state.force_place(4, "eve")) == rule
+  expect lined_up().broken_by("cat", state => state.force_place(4, "cat")) == rule
+  expect lined_up().broken_by("eve", state => state.force_place(each(0, 3), "eve")) == rule
+}
+
 // ## Limits that are too large for a scene
 
 test "a designer can offer up to 2,000 sessions as they spend, counting those that were canceled" {

@@ -162,3 +162,32 @@ pub fn rule_for(winner: Str, moderator: TestClient, seat: Str) -> Reply {
   body = json.object().put("winner", winner).put("reason", "I asked around.").finish()
   moderator.post("/moderation/seats/{seat}/ruling", body)
 }
+
+pub fn join_line(member: TestClient, session: Str) -> Reply {
+  member.post("/sessions/{session}/waiting", "")
+}
+
+pub fn leave_line(member: TestClient, session: Str) -> Reply {
+  member.delete("/sessions/{session}/waiting")
+}
+
+// They join an empty line, in this order.
+pub fn line_up(members: [TestClient], session: Str) {
+  for ahead, member in members {
+    joined = join_line(member, session)
+    expect joined.status() == 201 and joined.text_at("session") == session
+    expect joined.int_at("position") == ahead + 1
+  }
+}
+
+pub fn line_length(viewer: TestClient, session: Str) -> Int {
+  viewer.get("/sessions/{session}").int_at("waiting")
+}
+
+// Each is a session and a position.
+pub fn places(member: TestClient) -> List<(Text, Int)> {
+  listed = member.get("/me/waiting")
+  List.filled_by(listed.int_at("items.size"), at => {
+    (listed.text_at("items.{at}.session"), listed.int_at("items.{at}.position"))
+  })
+}
