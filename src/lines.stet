@@ -82,6 +82,28 @@ pub fn State.leave_line(edit self, tx: Tx, session: Str) {
   @places.remove(key)
 }
 
+// Gives a seat that has just been left to the first in line who can take it. Those ahead of them
+// lose their places.
+fn State.refill(edit self, tx: Tx, id: Str) {
+  seat = @seat(id)
+  for (key, place) in @line(seat.session) {
+    @places.remove(key)
+    if @can_be_seated(tx, place.member, seat.terms) {
+      taken = seat.after(Actor { id: place.member }, :book, tx.now) catch _ {
+        panic("a seat that could be left can be taken")
+      }
+
+      @seats.put(id, taken)
+      return @assign(place.member, id, seat.terms)
+    }
+  }
+}
+
+fn State.can_be_seated(self, tx: Tx, member: Str, terms: Terms) -> Bool {
+  @check_may_test(member, terms) catch _ { return false }
+  tx.members.get(member)?.disabled != true
+}
+
 pub fn State.expire_place(edit self, tx: Tx, key: PlaceKey) {
   place = @places.get(key) else panic("a place that's due is there")
   if not place.is_current(tx.now) { @places.remove(key) }

@@ -32,7 +32,9 @@ fn set_up_customer(name: Str) -> Customer {
   // The tester offers a session that's still to come.
   upcoming = offer(testers[0], add_prototype(testers[0]), 1, starts_in: 24h).text_at("id")
   expect leave(owner, take_seat(owner, upcoming).text_at("id")).status() == 200
-  expect take_seat(owner, upcoming).status() == 201
+  given_up = take_seat(testers[1], upcoming).text_at("id")
+  expect join_line(owner, upcoming).status() == 201
+  expect leave(testers[1], given_up).text_at("status") == "taken"
   expect join_line(testers[1], upcoming).status() == 201
   expect leave_line(testers[1], upcoming).status() == 204
   expect join_line(testers[1], upcoming).status() == 201

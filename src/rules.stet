@@ -160,12 +160,16 @@ pub State is saved_state.Stored {
 
     own_bookings = seats.all_changes(before.seats, (id, was, now) => {
       (old_tester, new_tester) = (was?.booking?.tester, now?.booking?.tester)
-      old_tester == new_tester
-        or (old_tester == tx.user_id and new_tester is none)
-        or (old_tester is none
-          and new_tester == tx.user_id
-          and now is some(seat)
-          and assignments.get((tx.user_id, seat.terms.prototype))?.seat == id)
+      if old_tester == new_tester { return true }
+      seat = now else return false
+      tester = new_tester else return old_tester == tx.user_id
+      has_asked = if old_tester is none {
+        tester == tx.user_id
+      } else {
+        old_tester == tx.user_id and before.waits_at(tester, seat.session)
+      }
+
+      has_asked and assignments.get((tester, seat.terms.prototype))?.seat == id
     })
 
     kept_own_bookings = tx.keeps_rule("only its tester takes or leaves a seat", own_bookings)
@@ -245,7 +249,7 @@ pub State is saved_state.Stored {
     time_to_answer = seats.all_changes(before.seats, (_, was, now) => {
       seat = now else return true
       booking = seat.booking else return true
-      earlier = was?.booking else return booking.deadline >= seat.terms.starts + 168h
+      earlier = kept_booking(was, now) else return booking.deadline >= seat.terms.starts + 168h
       is_setback = (booking.attendance == :absent and earlier.attendance != :absent)
         or (booking.feedback is :rejected(_, _) and earlier.feedback is not :rejected(_, _))
         or (is_testers_move(booking) and not is_testers_move(earlier))
@@ -291,7 +295,7 @@ pub State is saved_state.Stored {
     // With the rule above, this means that a version of a seat's feedback has only ever one text.
     counts_rewrites = seats.all_changes(before.seats, (_, was, now) => {
       booking = now?.booking else return true
-      earlier = was?.booking else return booking.feedback_version == 1
+      earlier = kept_booking(was, now) else return booking.feedback_version == 1
       is_rewrite = earlier.tester == tx.user_id
         and earlier.feedback is :rejected(_, _)
         and booking.feedback is :submitted(_)
@@ -478,6 +482,28 @@ pub State is saved_state.Stored {
     kept_joins_at_back =
       tx.keeps_rule("a member joins a line themselves, once, and at the back", joins_at_back)
     proved require kept_joins_at_back
+
+    in_turn = seats.all_changes(before.seats, (_, was, now) => {
+      seat = now else return true
+      if was is none or was?.booking?.tester == seat.booking?.tester { return true }
+      line = before.places.all().under(seat.session).values()
+      next = line.first_where(place => before.could_take(tx, place.member, seat.terms))
+      if was?.booking is none { next is none } else { seat.booking?.tester == next?.member }
+    })
+
+    tx.guard_rule("a seat goes to the first in line who could take it", in_turn)
+
+    keeps_place = places.all_changes(before.places, ((session, number), was, _) => {
+      Place { member, terms } = was else return true
+      member == tx.user_id
+        or tx.now >= terms.starts
+        or sessions.get(session)?.is_canceled == true
+        or gets_seat(before, after, member, terms.prototype)
+        or (not before.could_take(tx, member, terms)
+          and reaches_place(before, after, session, number))
+    })
+
+    tx.guard_rule("nobody loses their place without a reason", keeps_place)
   }
 }
 
@@ -555,4 +581,50 @@ fn awaits_first_feedback(seat: Seat, prototype: Str) -> Bool {
 // Who takes the seat in this change, if anyone does.
 fn newly_seated(was: Seat?, now: Seat?) -> Text? {
   if now?.booking?.tester == was?.booking?.tester { none } else { now?.booking?.tester }
+}
+
+// The booking as it was, unless the seat changes hands.
+fn kept_booking(was: Seat?, now: Seat?) -> Booking? {
+  if now?.booking?.tester == was?.booking?.tester { was?.booking } else { none }
+}
+
+fn State.waits_at(self, member: Str, session: Str) -> Bool {
+  @places.all().under(session).values().any(place => place.member == member)
+}
+
+// Whether they could sign in and take an open seat on these terms.
+fn State.could_take(self, tx: Tx, member: Str, terms: Terms) -> Bool {
+  hosted = @sessions.all_with_key(it => it.hosting, (member, terms.prototype)).values()
+  tx.members.get(member)?.disabled != true
+    and member != terms.designer
+    and member != terms.host
+    and has_first_credits(@accounts.get(member))
+    and @seats.count_by(it => it.owing_feedback, member) < 10
+    and hosted.all(session => session.terms.starts > terms.starts)
+    and not @judgments.has((member, terms.prototype))
+    and @is_new_to(member, terms)
+}
+
+fn State.is_new_to(self, member: Str, terms: Terms) -> Bool {
+  earlier = @assignments.get((member, terms.prototype)) else return true
+  earlier.revision == terms.revision
+    and @seats.get(earlier.seat) is some(seat)
+    and (seat.booking?.tester != member or seat.refund == :canceled)
+}
+
+fn gets_seat(before: State, after: State, member: Str, prototype: Str) -> Bool {
+  id = after.assignments.get((member, prototype))?.seat else return false
+  newly_seated(before.seats.get(id), after.seats.get(id)) == member
+}
+
+// Whether a seat at the session is left in this change, and goes to nobody ahead of that place.
+fn reaches_place(before: State, after: State, session: Str, number: Int) -> Bool {
+  line = before.places.all().under(session).to_list()
+  before.seats.all_with_key(it => it.session, session).keys().any(id => {
+    (old_tester, new_tester) =
+      (before.seats.get(id)?.booking?.tester, after.seats.get(id)?.booking?.tester)
+    old_tester is not none
+      and new_tester != old_tester
+      and line.all(((key, place)) => key.1 >= number or new_tester != place.member)
+  })
 }

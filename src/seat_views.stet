@@ -88,8 +88,11 @@ pub fn to_judge(state: State, viewer: Actor, wanted: Wanted) -> Listing<SeatView
 
 pub fn after_action(edit state: State, tx: Tx, id: Str, action: Action) -> SeatView {
   _ = access.visible_seat(state, access.actor(tx), id)
-  state.act_on_seat(tx, id, action)
-  view(state, access.actor(tx), id, state.seat(id))
+  if action is :leave { state.leave_seat(tx, id) } else { state.act_on_seat(tx, id, action) }
+  shown = view(state, access.actor(tx), id, state.seat(id))
+
+  // A leaver isn't told who got their seat.
+  if action is :leave { SeatView { ..shown, booking: none } } else { shown }
 }
 
 pub fn view(state: State, viewer: Actor, id: Str, seat: Seat) -> SeatView {

@@ -296,7 +296,12 @@ pub fn State.take_seat(edit self, tx: Tx, session: Str) -> Text {
   id
 }
 
-// Every change to a seat goes through here.
+pub fn State.leave_seat(edit self, tx: Tx, id: Str) {
+  @act_on_seat(tx, id, :leave)
+  @refill(tx, id)
+}
+
+// Every change to a seat goes through here, apart from `refill`.
 pub fn State.act_on_seat(edit self, tx: Tx, id: Str, action: Action) {
   claim if action is not :book and (old @seats).row(id) is some(earlier) {
     succeeds == (old self).is_valid_action(tx, earlier, action)

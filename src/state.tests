@@ -644,6 +644,42 @@ test "a member joins a line themselves, once, and at the back" {
   expect lined_up().broken_by("eve", state => state.force_place(each(0, 3), "eve")) == rule
 }
 
+test "a seat goes to the first in line who could take it" {
+  rule = "a seat goes to the first in line who could take it"
+  var state = lined_up()
+  expect state.broken_by("tom", after => after.force_booking("cat")) == ""
+  expect state.broken_by("tom", after => after.force_booking("dan")) == rule
+  expect state.broken_by("tom", after => after.edit_seat(it => it.booking = none)) == rule
+
+  state.edit_seat(it => it.booking = none)
+  expect state.broken_by("eve", after => after.force_booking("eve")) == rule
+}
+
+test "a seat changes hands only if its tester leaves it to someone in its line" {
+  (member, next) = each(("tom", "eve"), ("cat", "cat"), ("dee", "cat"))
+  expect lined_up().broken_by(member, state => state.force_booking(next))
+    == "only its tester takes or leaves a seat"
+}
+
+test "nobody loses their place without a reason" {
+  rule = "nobody loses their place without a reason"
+  (member, number) = each(("sam", 1), ("cat", 2), ("dan", 3))
+  key: PlaceKey = ("friday", number)
+  var state = lined_up()
+  expect state.broken_by(member, after => after.places.remove(key)) == ""
+  expect state.broken_at(starts, "", after => after.places.remove(key)) == ""
+  expect state.broken_at(starts - 1ms, "", after => after.places.remove(key)) == rule
+
+  // Dan couldn't take the seat either, but the line doesn't get as far as him.
+  state.record_judge("dan")
+  broken = state.broken_by("tom", after => {
+    after.force_booking("cat")
+    after.places.remove(key)
+  })
+
+  expect broken == if member == "dan" { rule } else { "" }
+}
+
 // ## Limits that are too large for a scene
 
 test "a designer can offer up to 2,000 sessions as they spend, counting those that were canceled" {

@@ -3,8 +3,8 @@
 import server/scenarios { TestClient, move_clock }
 import server/two_worlds
 import ./helpers {
-  Club, attend, cancel, confirm, dispute, id_of, leave, new_club, reject, revise, rule_for, submit,
-  take_seat, with_server, write,
+  Club, attend, cancel, confirm, dispute, id_of, join_line, leave, new_club, reject, revise,
+  rule_for, submit, take_seat, with_server, write,
 }
 
 with scenarios
@@ -23,12 +23,15 @@ fn try_late_requests(club: Club, outsiders: [TestClient], seat: Str) {
   session = club.hal.get("/seats/{seat}").text_at("session")
   for outsider in outsiders {
     _ = (cancel(outsider, session), leave(outsider, seat), attend(outsider, seat, false))
+    _ = join_line(outsider, session)
   }
 }
 
 // Takes Tom's seat through every step, so that those replies are compared too.
 fn Club.play_out(self, seat: Str) {
-  expect take_seat(@tom, leave(@tom, seat).text_at("session")).text_at("id") == seat
+  session = leave(@tom, seat).text_at("session")
+  expect take_seat(@tom, session).text_at("id") == seat
+  for member in [@tom, @tia, @hal, @admin] { _ = join_line(member, session) }
   move_clock(1h)
   replies = [
     attend(@hal, seat, false),
