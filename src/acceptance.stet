@@ -3,7 +3,8 @@
 // rules, they take their limits from README.md and not from the code.
 part of state
 
-spec fn State.is_valid_offer(self, tx: Tx, terms: Terms, seats: Int) -> Bool {
+spec fn State.is_valid_offer(self, tx: Tx, session: Session, seats: Int) -> Bool {
+  terms = session.terms
   @prototypes.row(terms.prototype)?.designer == tx.user_id
     and @revisions.row((terms.prototype, terms.revision)) is not none
     and @accounts.row(terms.host) is not none
@@ -12,6 +13,8 @@ spec fn State.is_valid_offer(self, tx: Tx, terms: Terms, seats: Int) -> Bool {
     and @sessions.rows_with(it => it.designer, terms.designer).size()
       < sessions_allowed(@accounts.row(terms.designer))
     and seats <= @credits_free(terms.designer)
+    and (session.minimum is not some(least)
+      or (least.testers <= seats and tx.now < least.decide_at and least.decide_at < terms.starts))
 }
 
 spec fn State.credits_free(self, member: Str) -> Int {
@@ -41,7 +44,7 @@ spec fn State.is_blind_to(self, tester: Str, terms: Terms) -> Bool {
   earlier = @assignments.row((tester, terms.prototype)) else return true
   earlier.revision == terms.revision
     and @seats.row(earlier.seat) is some(seat)
-    and (seat.booking?.tester != tester or seat.refund == :canceled)
+    and (seat.booking?.tester != tester or was_canceled(seat))
 }
 
 spec fn State.is_earlier_host(self, member: Str, terms: Terms) -> Bool {
@@ -94,6 +97,7 @@ spec fn State.is_valid_action(self, tx: Tx, seat: Seat, action: Action) -> Bool 
     :book => false  // `is_valid_booking` covers this.
     :leave => is_tester and is_before_play(tx, seat)
     :cancel => (is_host or is_designer) and is_before_play(tx, seat)
+    :call_off => not has_record(seat)
     :confirm_attendance => is_host and may_be_marked and attendance_of(seat) != :confirmed
     :report_absence => is_host and may_be_marked and attendance_of(seat) == :unreported
     :submit_feedback(_) =>
@@ -123,6 +127,7 @@ spec fn shows_action(tx: Tx, seat: Seat, action: Action) -> Bool {
     :book => seat.booking?.tester == tx.user_id
     :leave => seat.booking is none and seat.refund is none
     :cancel => seat.refund == :canceled
+    :call_off => seat.refund == :too_few
     :confirm_attendance => attendance_of(seat) == :confirmed
     :report_absence => attendance_of(seat) == :absent
     :submit_feedback(report) => feedback_of(seat) == :submitted(report)
@@ -152,5 +157,5 @@ spec fn keeps_the_rest(tx: Tx, was: Seat?, now: Seat?, action: Action) -> Bool {
     and (feedback_of(now) == feedback_of(was)
       or action is :submit_feedback(_) | :confirm_feedback(_) | :reject_feedback(_, _) | :decide(_))
     and (dispute_of(now) == dispute_of(was) or action is :dispute(_) | :decide(_))
-    and (now?.refund is none or action is :cancel | :decide(_) | :expire)
+    and (now?.refund is none or action is :cancel | :call_off | :decide(_) | :expire)
 }

@@ -102,7 +102,7 @@ pub State is saved_state.Stored {
     one_seat = assignments.all_changes(before.assignments, ((tester, _), was, _) => {
       earlier = was else return true
       last_seat = before.seats.get(earlier.seat) else return true
-      last_seat.booking?.tester != tester or last_seat.refund == :canceled
+      last_seat.booking?.tester != tester or was_canceled(last_seat)
     })
 
     kept_one_seat = tx.keeps_rule("a tester has one seat for a game", one_seat)
@@ -137,7 +137,7 @@ pub State is saved_state.Stored {
     canceled_whole = sessions.all_changes(before.sessions, (id, was, now) => {
       if was?.is_canceled == true { return now?.is_canceled == true }
       now?.is_canceled != true
-        or seats.all_with_key(it => it.session, id).values().all(seat => seat.refund == :canceled)
+        or seats.all_with_key(it => it.session, id).values().all(seat => was_canceled(seat))
     })
 
     kept_canceled_whole =
@@ -240,6 +240,7 @@ pub State is saved_state.Stored {
           and booking.feedback is :missing)
         or (tx.now >= booking.deadline and is_testers_move(booking))
         or is_disputed(earlier)
+        or (now?.refund == :too_few and not has_record(earlier))
     })
 
     kept_fair_refunds =
@@ -398,6 +399,7 @@ pub State is saved_state.Stored {
           is_before_play(tx, seat)
             and (tx.user_id == seat.terms.designer or tx.user_id == seat.terms.host)
         }
+        :too_few => before.is_short(tx, seat.session)
         :unfilled => seat.booking is none and tx.now >= seat.terms.starts
         :no_show => is_overdue and attendance_of(seat) == :absent
         :no_feedback => is_overdue and feedback_of(seat) is :missing | :rejected(_, _)
@@ -504,6 +506,21 @@ pub State is saved_state.Stored {
     })
 
     tx.guard_rule("nobody loses their place without a reason", keeps_place)
+
+    // ## The least number of testers
+
+    decided_once = sessions.all_changes(before.sessions, (id, was, now) => {
+      if was is none { return now?.minimum?.was_met != true }
+      now?.minimum == was?.minimum
+        or (was?.minimum is some(earlier)
+          and now?.minimum == Minimum { ..earlier, was_met: true }
+          and before.awaits_decision(tx, id)
+          and not before.is_short(tx, id))
+    })
+
+    kept_decided_once =
+      tx.keeps_rule("a session is on only by meeting its minimum, and for good", decided_once)
+    proved require kept_decided_once
   }
 }
 
@@ -536,6 +553,8 @@ fn has_good_feedback(seat: Seat?) -> Bool { seat?.booking?.feedback is some(:con
 fn has_both_confirmations(seat: Seat) -> Bool { has_attended(seat) and has_good_feedback(seat) }
 
 fn is_settled(seat: Seat) -> Bool { has_both_confirmations(seat) or seat.refund is not none }
+
+fn was_canceled(seat: Seat) -> Bool { seat.refund is some(:canceled | :too_few) }
 
 fn is_disputed(seat: Seat?) -> Bool {
   seat?.booking?.dispute is some(dispute) and dispute.ruling is none
@@ -609,7 +628,7 @@ fn State.is_new_to(self, member: Str, terms: Terms) -> Bool {
   earlier = @assignments.get((member, terms.prototype)) else return true
   earlier.revision == terms.revision
     and @seats.get(earlier.seat) is some(seat)
-    and (seat.booking?.tester != member or seat.refund == :canceled)
+    and (seat.booking?.tester != member or was_canceled(seat))
 }
 
 fn gets_seat(before: State, after: State, member: Str, prototype: Str) -> Bool {
@@ -627,4 +646,16 @@ fn reaches_place(before: State, after: State, session: Str, number: Int) -> Bool
       and new_tester != old_tester
       and line.all(((key, place)) => key.1 >= number or new_tester != place.member)
   })
+}
+
+// Its time has come, and no decision has been saved.
+fn State.awaits_decision(self, tx: Tx, id: Str) -> Bool {
+  session = @sessions.get(id) else return false
+  minimum = session.minimum else return false
+  tx.now >= minimum.decide_at and not minimum.was_met and not session.is_canceled
+}
+
+fn State.is_short(self, tx: Tx, id: Str) -> Bool {
+  needed = @sessions.get(id)?.minimum?.testers else return false
+  @awaits_decision(tx, id) and @seats.count_by(it => it.taken, id) < needed
 }

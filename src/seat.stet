@@ -32,7 +32,7 @@ pub data Booking {
 }
 
 // Why a seat's credit went back to the designer.
-pub type Refund = canceled | unfilled | no_show | no_feedback | ruling
+pub type Refund = canceled | unfilled | no_show | no_feedback | ruling | too_few
 
 // A seat is worth one credit, which is held from when it's offered until the seat is settled.
 pub data Seat { session: Text, terms: Terms, booking: Booking? = none, refund: Refund? = none }
@@ -72,6 +72,9 @@ fn Seat.has_expired(self, now: Moment) -> Bool { @expiry() is some(expiry) and n
 
 pub fn Seat.is_tester(self, member: Str) -> Bool { @booking?.tester == member }
 
+// A session that's called off counts as canceled.
+pub fn Seat.is_canceled(self) -> Bool { @refund == :canceled or @refund == :too_few }
+
 pub data Actor { id: Text, is_moderator: Bool = false }
 
 // A moderator can't judge a seat that they have a part in.
@@ -87,6 +90,7 @@ pub type Action =
   | book
   | leave
   | cancel
+  | call_off
   | confirm_attendance
   | report_absence
   | submit_feedback(Report)
@@ -170,6 +174,7 @@ pub fn Seat.after(self, actor: Actor, action: Action, now: Moment) -> Seat {
     }
     :leave => next.booking = none
     :cancel => next.refund = :canceled
+    :call_off => next.refund = :too_few
     :confirm_attendance => next.booked().report(:confirmed)
     :report_absence => {
       next.booked().report(:absent)
@@ -207,7 +212,7 @@ fn Seat.wrong_person(self, actor: Actor, action: Action) -> Refusal? {
     :dispute(_) => (@is_tester(actor.id) or actor.id == @terms.designer, Refusal.not_party)
     :confirm_feedback(_) | :reject_feedback(_, _) | :decide(_) =>
       (@may_be_judged_by(actor), Refusal.not_impartial)
-    :expire => return none
+    :call_off | :expire => return none
   }
 
   if is_allowed { none } else { refusal }
@@ -217,6 +222,8 @@ fn Seat.wrong_time(self, action: Action, now: Moment) -> Refusal? {
   if @status().is_settled { return :settled }
   match action {
     :book | :leave | :cancel => if @has_started(now) { :started } else { none }
+    // The service may have been down until after the start.
+    :call_off => if @has_record() { :started } else { none }
     :submit_feedback(_) | :dispute(_) => @out_of_play(now)
     :confirm_attendance | :report_absence | :confirm_feedback(_) | :reject_feedback(_, _) => {
       if @status() == :disputed { :in_dispute } else { @out_of_play(now) }
@@ -233,12 +240,13 @@ fn Seat.out_of_play(self, now: Moment) -> Refusal? {
 }
 
 // Once anything is on record it stays started, even if the clock is set back.
-fn Seat.has_started(self, now: Moment) -> Bool {
-  now >= @terms.starts
-    or (@booking is some(booking)
-      and (booking.attendance != :unreported
-        or booking.feedback is not :missing
-        or booking.dispute is not none))
+fn Seat.has_started(self, now: Moment) -> Bool { now >= @terms.starts or @has_record() }
+
+fn Seat.has_record(self) -> Bool {
+  booking = @booking else return false
+  booking.attendance != :unreported
+    or booking.feedback is not :missing
+    or booking.dispute is not none
 }
 
 fn Seat.booked(self) -> edit Booking fails Refusal { @booking else fail Refusal.not_taken }

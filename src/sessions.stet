@@ -2,10 +2,12 @@
 import error
 import json { Json }
 import server/http { Created, Reply, Request, Response, SignedIn }
+import server/jobs
+import server/saved_state { Tx }
 import server/verbs { Verbs }
 import ./paging { Listing, Wanted }
 import ./seat { Terms }
-import ./state { database, SeatCount, Session, State }
+import ./state { database, Decision, Minimum, SeatCount, Session, State }
 import ./texts { Note }
 
 pub fn add_routes(edit router: http.Router<Text>) {
@@ -14,7 +16,10 @@ pub fn add_routes(edit router: http.Router<Text>) {
   router.read("GET /sessions", list_upcoming)
   router.read("GET /sessions/:id", show)
   router.read("GET /me/sessions", list_own)
+  router.background(() => jobs.when_due(database, s => s.sessions.times(it => it.decides), decide))
 }
+
+fn decide(edit state: State, edit tx: Tx, id: Str) { state.decide_if_due(tx, id) }
 
 // Any member may see this much of any session.
 data SessionView is Json {
@@ -31,6 +36,9 @@ data SessionView is Json {
   open_seats: Int,
   waiting: Int,
   is_canceled: Bool,
+  min_testers: Int?,
+  decide_at: Moment?,
+  decision: Decision?,
 }
 
 fn view(state: State, id: Str, session: Session, now: Moment) -> SessionView {
@@ -51,6 +59,9 @@ fn view(state: State, id: Str, session: Session, now: Moment) -> SessionView {
     open_seats: seats.count(seat => seat.status() == :open),
     waiting: state.line_length(id, now),
     is_canceled: session.is_canceled,
+    min_testers: session.minimum?.testers,
+    decide_at: session.minimum?.decide_at,
+    decision: session.decision(),
   }
 }
 
@@ -62,6 +73,16 @@ data Offer is Json {
   starts: Moment,
   place: Note,
   host: Text? = none,
+  min_testers: SeatCount? = none,
+  decide_at: Moment? = none,
+}
+
+fn Offer.minimum(self) -> Minimum? {
+  match (@min_testers, @decide_at) {
+    (some(testers), some(decide_at)) => Minimum { testers, decide_at }
+    (none, none) => none
+    else => fail error.bad_request("Give both min_testers and decide_at, or neither.")
+  }
 }
 
 fn offer(caller: SignedIn<Text>, request: Request, new: Offer) -> Response {
@@ -74,7 +95,8 @@ fn offer(caller: SignedIn<Text>, request: Request, new: Offer) -> Response {
       starts: new.starts,
     }
 
-    id = state.offer_session(edit tx, Session { terms, place: new.place }, new.seats)
+    session = Session { terms, place: new.place, minimum: new.minimum() }
+    id = state.offer_session(edit tx, session, new.seats)
     Created(view(state, id, state.session(id), tx.now)).respond()
   })
 }

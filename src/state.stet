@@ -1,5 +1,5 @@
 // The stored data.
-part acceptance, lines, privacy, rules
+part acceptance, decisions, lines, privacy, rules
 
 import error
 import server/private_rows { Private }
@@ -8,7 +8,8 @@ import server/store
 import ./access
 import ./credits { Account, welcome_credits }
 import ./seat {
-  Action, Actor, Attendance, Booking, Dispute, Feedback, Party, Refusal, Ruling, Seat, Terms, grace,
+  Action, Actor, Attendance, Booking, Dispute, Feedback, Party, Refund, Refusal, Ruling, Seat,
+  Terms, grace,
 }
 import ./seat_views
 import ./texts { Note, Report, Rulebook, Title }
@@ -33,7 +34,7 @@ pub PrototypeIndexes is store.Indexes<Text, Prototype> {
 pub data Revision { rulebook: Rulebook }
 
 pub type SeatCount = Int where 1 <= it <= 20
-pub data Session { terms: Terms, place: Note, is_canceled: Bool = false }
+pub data Session { terms: Terms, place: Note, is_canceled: Bool = false, minimum: Minimum? = none }
 
 // An organizer is a session's designer or its host.
 pub data SessionIndexes {
@@ -41,6 +42,7 @@ pub data SessionIndexes {
   designer: store.Index<Text>,
   organizer: store.Index<Text>,
   hosting: store.Index<(Text, Text)>,  // by host and prototype, unless it's canceled
+  decides: store.Due,
 }
 
 pub SessionIndexes is store.Indexes<Text, Session> {
@@ -51,6 +53,7 @@ pub SessionIndexes is store.Indexes<Text, Session> {
       @hosting.add((host, prototype))
     }
 
+    if session.decision() == :pending { @decides.add(session.minimum?.decide_at) }
     @designer.add(designer)
     @organizer.add(designer)
     if host != designer { @organizer.add(host) }
@@ -60,6 +63,7 @@ pub SessionIndexes is store.Indexes<Text, Session> {
 pub data SeatIndexes {
   session: store.Index<Text>,
   tester: store.Index<Text>,
+  taken: store.Index<Text>,                   // by session
   owing_feedback: store.Index<Text>,          // by tester
   owing_for_game: store.Index<(Text, Text)>,  // by tester and prototype
   needing_moderator: store.Index<Moment>,     // by when the session started
@@ -71,6 +75,7 @@ pub SeatIndexes is store.Indexes<Text, Seat> {
     @session.add(seat.session)
     if seat.booking is some(booking) {
       @tester.add(booking.tester)
+      if seat.status() == :taken { @taken.add(seat.session) }
       if booking.feedback is :missing and not seat.status().is_settled {
         @owing_feedback.add(booking.tester)
         @owing_for_game.add((booking.tester, seat.terms.prototype))
@@ -188,13 +193,14 @@ pub fn State.session(self, id: Str) -> Session {
 pub fn State.offer_session(edit self, edit tx: Tx, session: Session, seats: SeatCount) -> Text {
   spec designer = session.terms.designer
   spec free = (old self).credits_free(designer)
-  claim succeeds == (old self).is_valid_offer(old tx, session.terms, seats)
+  claim succeeds == (old self).is_valid_offer(old tx, session, seats)
   claim if succeeds {
     @sessions.row(result) == session
       and @credits_free(designer) == free - seats
       and @open_seats_added(old self, result, session.terms) == seats
   }
 
+  check_minimum(tx, session, seats)
   @check_terms(tx, session.terms)
   id = tx.new_id()
   @sessions.insert(id, session)
@@ -242,14 +248,22 @@ pub fn State.cancel_session(edit self, tx: Tx, id: Str) {
     }
   }
 
+  @close_session(tx, id, :cancel)
+}
+
+// The action is what refunds each seat.
+fn State.close_session(edit self, tx: Tx, id: Str, action: Action) {
+  require action is :cancel | :call_off
+
+  spec refund: Refund = if action is :cancel { :canceled } else { :too_few }
   session = error.found(@sessions.get(id))
   ids = @seat_ids(id)
   for done, seat in ids {
     // No seat comes twice, so the rules see just one step for each.
     invariant every at in done..ids.size { @seats.row(ids[at]) == (old @seats).row(ids[at]) }
-    invariant every at in 0..done { @seats.row(ids[at])?.refund == :canceled }
+    invariant every at in 0..done { @seats.row(ids[at])?.refund == refund }
 
-    @act_on_seat(tx, seat, :cancel)
+    @act_on_seat(tx, seat, action)
   }
 
   @sessions.put(id, Session { ..session, is_canceled: true })
@@ -379,7 +393,7 @@ fn State.check_blind(self, tester: Str, terms: Terms) {
 
   if @assignments.get((tester, terms.prototype)) is some(earlier) {
     last_seat = @seat(earlier.seat)
-    if last_seat.is_tester(tester) and last_seat.refund != :canceled {
+    if last_seat.is_tester(tester) and not last_seat.is_canceled() {
       fail error.conflict("You've already had a seat for this game.", code: "already_seated")
     }
 

@@ -1,6 +1,5 @@
 // These tests break each rule in rules.stet on purpose. The routes never do, so nothing else would
 // notice if a rule were weakened.
-import ./seat { Refund }
 
 const starts: Moment = Moment.epoch() + 1h
 
@@ -678,6 +677,39 @@ test "nobody loses their place without a reason" {
   })
 
   expect broken == if member == "dan" { rule } else { "" }
+}
+
+// ## The least number of testers
+
+const decide_at: Moment = starts - 30m
+
+// Tom is the session's only tester.
+fn needing(testers: SeatCount) -> State {
+  var state = booked()
+  state.force_minimum(Minimum { testers, decide_at })
+  state
+}
+
+fn State.force_minimum(edit self, minimum: Minimum?) {
+  expect @sessions.update("friday", it => it.minimum = minimum)
+}
+
+test "a session is on only by meeting its minimum, and for good" {
+  rule = "a session is on only by meeting its minimum, and for good"
+  expect needing(1).broken_at(decide_at, "", state => state.go_ahead("friday")) == ""
+  expect needing(1).broken_at(decide_at - 1ms, "", state => state.go_ahead("friday")) == rule
+  expect needing(2).broken_at(decide_at, "", state => state.go_ahead("friday")) == rule
+
+  var decided = needing(1)
+  decided.go_ahead("friday")
+  other: Minimum? = each(none, Minimum { testers: 1, decide_at })
+  expect decided.broken_at(decide_at, "dee", state => state.force_minimum(other)) == rule
+}
+
+test "a seat is refunded as too_few only if its session is short at its decision" {
+  expect needing(2).broken_by_refund(each(decide_at, starts + 200h), "", :too_few) == ""
+  expect needing(2).broken_by_refund(decide_at - 1ms, "", :too_few) == reason_rule
+  expect each(needing(1), booked()).broken_by_refund(decide_at, "", :too_few) == reason_rule
 }
 
 // ## Limits that are too large for a scene

@@ -64,7 +64,7 @@ pub fn offer(
     .put("prototype", prototype)
     .put("revision", revision)
     .put("seats", seats)
-    .put("starts", "{Moment.from_ms(checkpoint().at) + starts_in}")
+    .put("starts", "{from_now(starts_in)}")
     .put("place", "The cafe")
     .put("host", host)
   designer.post("/sessions", body.finish())
@@ -190,4 +190,34 @@ pub fn places(member: TestClient) -> List<(Text, Int)> {
   List.filled_by(listed.int_at("items.size"), at => {
     (listed.text_at("items.{at}.session"), listed.int_at("items.{at}.position"))
   })
+}
+
+pub fn from_now(time: Duration) -> Moment { Moment.from_ms(checkpoint().at) + time }
+
+pub fn Club.offer_needing(
+  self,
+  seats: Int,
+  testers: Int?,
+  decide_at: Moment?,
+  starts: Moment,
+) -> Reply {
+  body = json.object()
+    .put("prototype", @game)
+    .put("revision", 1)
+    .put("seats", seats)
+    .put("starts", starts)
+    .put("place", "The cafe")
+    .put("host", id_of(@hal))
+    .put("min_testers", testers)
+    .put("decide_at", decide_at)
+  @dee.post("/sessions", body.finish())
+}
+
+// Like `session`, but it's decided in half an hour.
+pub fn Club.session_needing(self, testers: Int, seats: Int) -> Text {
+  @offer_needing(seats, testers, from_now(30m), from_now(1h)).text_at("id")
+}
+
+pub fn decision(viewer: TestClient, session: Str) -> Text {
+  viewer.get("/sessions/{session}").text_at("decision")
 }

@@ -1,0 +1,108 @@
+import json
+import server/scenarios { power_loss, start }
+import ./helpers {
+  Club, attend, balance, cancel, confirm, decision, from_now, join_line, leave, offer, pass,
+  refusal, revise, submit, take_seat, with_club,
+}
+
+with scenarios
+
+fn Club.refunds(self, session: Str) -> List<Text> {
+  seats = @dee.get("/sessions/{session}/seats")
+  List.filled_by(seats.int_at("items.size"), at => seats.text_at("items.{at}.refund"))
+}
+
+test "a minimum is from 1 to the seats, and is decided between now and the start" {
+  with_club(club => {
+    (soon, starts) = (from_now(30m), from_now(1h))
+    wrong: List<(Int?, Moment?)> = [
+      (0, soon),
+      (5, soon),
+      (3, none),
+      (none, soon),
+      (3, from_now(0s)),
+      (3, starts),
+      (3, starts + 1h),
+    ]
+    for (testers, decide_at) in wrong {
+      expect club.offer_needing(4, testers, decide_at, starts).status() == 400
+    }
+
+    expect balance(club.dee) == (5, 0)
+    shown = club.offer_needing(4, 4, soon, starts)
+    expect shown.int_at("min_testers") == 4 and shown.json_at("decide_at") == json.encode(soon)
+    expect shown.text_at("decision") == "pending"
+  })
+}
+
+test "a session with no minimum shows none, even once it's canceled" {
+  with_club(club => {
+    session = club.session(1)
+    for shown in [club.tom.get("/sessions/{session}"), cancel(club.dee, session)] {
+      for field in ["min_testers", "decide_at", "decision"] { expect not shown.contains(field) }
+    }
+  })
+}
+
+test "a short session is called off, and its testers and host can come to a rerun" {
+  with_club(club => {
+    Club { dee, hal, tom, tia, game, .. } = club
+    session = club.session_needing(3, seats: 4)
+    for tester in [tom, tia] { expect take_seat(tester, session).status() == 201 }
+    pass(29m)
+    expect decision(tom, session) == "pending" and balance(dee) == (1, 4)
+
+    pass(1m)
+    expect decision(tom, session) == "off" and balance(dee) == (5, 0)
+    expect tom.get("/sessions/{session}").json_at("is_canceled") == "true"
+    expect tom.get("/sessions").int_at("items.size") == 0
+    expect club.refunds(session) == ["too_few", "too_few", "too_few", "too_few"]
+
+    expect revise(dee, game, "Newer.").status() == 201
+    rerun = offer(dee, game, 2).text_at("id")
+    for member in [tom, hal] { expect take_seat(member, rerun).status() == 201 }
+    expect refusal(take_seat(tia, offer(dee, game, 1, revision: 2).text_at("id")))
+      == "409 not_blind"
+  })
+}
+
+test "a session that's canceled before its decision is off, and keeps that reason" {
+  with_club(club => {
+    session = club.session_needing(2, seats: 2)
+    expect cancel(club.dee, session).text_at("decision") == "off"
+    pass(30m)
+    expect decision(club.tom, session) == "off" and balance(club.dee) == (5, 0)
+    expect club.refunds(session) == ["canceled", "canceled"]
+  })
+}
+
+test "a session that's on stays on when a tester leaves" {
+  with_club(club => {
+    Club { admin, dee, hal, tom, tia, .. } = club
+    session = club.session_needing(2, seats: 2)
+    seats = [tom, tia].map(tester => take_seat(tester, session).text_at("id"))
+    pass(30m)
+    expect decision(tom, session) == "on" and leave(tia, seats[1]).status() == 200
+
+    power_loss()
+    start([])
+    pass(30m)
+    expect decision(tom, session) == "on"
+    expect dee.get("/seats/{seats[1]}").text_at("refund") == "unfilled"
+    expect submit(tom, seats[0]).status() == 200 and attend(hal, seats[0]).status() == 200
+    expect confirm(admin, seats[0]).text_at("status") == "paid"
+  })
+}
+
+test "a session that's on can still be booked, waited for and canceled" {
+  with_club(club => {
+    Club { hal, tom, tia, .. } = club
+    session = club.session_needing(1, seats: 1)
+    seat = take_seat(tom, session).text_at("id")
+    pass(30m)
+    expect leave(tom, seat).status() == 200 and take_seat(tia, session).status() == 201
+    expect join_line(tom, session).status() == 201 and leave(tia, seat).text_at("status") == "taken"
+    expect cancel(hal, session).text_at("decision") == "off"
+    expect club.refunds(session) == ["canceled"]
+  })
+}
