@@ -34,6 +34,14 @@ pub fn State.decide_if_due(edit self, tx: Tx, id: Str) {
   if decision == :off { @close_session(tx, id, :call_off) } else { @go_ahead(id) }
 }
 
+// The job that decides sessions may be running late. No seat changes without this, so until the
+// decision is saved, those who are seated are those who were seated at `decide_at`.
+fn State.follow_decision(edit self, tx: Tx, id: Str) {
+  decision = @due_decision(id, tx.now) else return
+  if decision == :off { fail refused(:settled) }
+  @go_ahead(id)
+}
+
 fn State.go_ahead(edit self, id: Str) {
   session = @session(id)
   minimum = session.minimum else panic("only a session with a minimum is decided")

@@ -47,7 +47,7 @@ pub fn State.position(self, key: PlaceKey) -> Int {
 
 pub fn State.join_line(edit self, tx: Tx, id: Str) -> PlaceKey {
   session = error.found(@sessions.get(id))
-  if session.is_canceled or tx.now >= session.terms.starts {
+  if session.is_canceled or @due_decision(id, tx.now) == :off or tx.now >= session.terms.starts {
     fail error.conflict("The session has started or is canceled.", code: "closed")
   }
 

@@ -51,6 +51,7 @@ pub fn main() {
   http_config.validate(host)
   with saved_state.Store = saved_state_disk.open(database) {
     accounts.add_admin()
+    sessions.decide_overdue()
     cores.each(config.core_count(port), _ => {
       http.serve(
         host,

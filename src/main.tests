@@ -18,7 +18,10 @@ fn set_up_customer(name: Str) -> Customer {
   for member in [owner, testers[0], testers[1]] { expect welcome(admin, member).status() == 200 }
   game = add_prototype(owner)
   expect rulebook(owner, game, 1).status() == 200
-  session = offer(owner, game, 3).text_at("id")
+
+  // One of these goes ahead, and the other is called off.
+  session = offer(owner, game, 3, min_testers: 2).text_at("id")
+  expect offer(owner, game, 1, min_testers: 1).status() == 201
   seats = testers.map(tester => take_seat(tester, session).text_at("id"))
   move_clock(1h)
   for at, seat in seats { expect submit(testers[at], seat).status() == 200 }

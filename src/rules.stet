@@ -521,6 +521,20 @@ pub State is saved_state.Stored {
     kept_decided_once =
       tx.keeps_rule("a session is on only by meeting its minimum, and for good", decided_once)
     proved require kept_decided_once
+
+    decided_first = seats.all_changes(before.seats, (_, was, now) => {
+      id = was?.session else return true
+      if not before.awaits_decision(tx, id) { return true }
+      if before.is_short(tx, id) {
+        now?.refund == :too_few and sessions.get(id)?.is_canceled == true
+      } else {
+        sessions.get(id)?.minimum?.was_met == true
+      }
+    })
+
+    kept_decided_first =
+      tx.keeps_rule("once a decision is due, no seat changes without it", decided_first)
+    proved require kept_decided_first
   }
 }
 

@@ -28,7 +28,7 @@ pub fn add_routes(edit router: http.Router<Text>) {
   router.background(() => jobs.when_due(database, s => s.seats.times(it => it.expires), expire))
 }
 
-fn expire(edit state: State, edit tx: Tx, id: Str) { state.act_on_seat(tx, id, :expire) }
+fn expire(edit state: State, edit tx: Tx, id: Str) { state.expire_seat(tx, id) }
 
 // ## Reading
 

@@ -3,6 +3,7 @@ import error
 import json { Json }
 import server/http { Created, Reply, Request, Response, SignedIn }
 import server/jobs
+import server/rules
 import server/saved_state { Tx }
 import server/verbs { Verbs }
 import ./paging { Listing, Wanted }
@@ -20,6 +21,18 @@ pub fn add_routes(edit router: http.Router<Text>) {
 }
 
 fn decide(edit state: State, edit tx: Tx, id: Str) { state.decide_if_due(tx, id) }
+
+// Decides the sessions that came due while the service was down, so that no reply shows them
+// pending. If that can't be saved, the server still has to start, and the job tries again.
+pub fn decide_overdue() {
+  now = Clock.now()
+  overdue = database.state().sessions.all_by(it => it.decides.index).through(now).keys()
+  for id in overdue {
+    database.change(rules.no_caller(), (state, tx) => state.decide_if_due(tx, id)) catch e {
+      return Log.line("couldn't decide the overdue sessions: {e}")
+    }
+  }
+}
 
 // Any member may see this much of any session.
 data SessionView is Json {

@@ -256,7 +256,7 @@ fn State.close_session(edit self, tx: Tx, id: Str, action: Action) {
   require action is :cancel | :call_off
 
   spec refund: Refund = if action is :cancel { :canceled } else { :too_few }
-  session = error.found(@sessions.get(id))
+  if not @sessions.has(id) { fail error.not_found() }
   ids = @seat_ids(id)
   for done, seat in ids {
     // No seat comes twice, so the rules see just one step for each.
@@ -266,7 +266,7 @@ fn State.close_session(edit self, tx: Tx, id: Str, action: Action) {
     @act_on_seat(tx, seat, action)
   }
 
-  @sessions.put(id, Session { ..session, is_canceled: true })
+  @sessions.put(id, Session { ..@session(id), is_canceled: true })
   @empty_line(id)
 }
 
@@ -304,8 +304,8 @@ pub fn State.take_seat(edit self, tx: Tx, session: Str) -> Text {
 
   if not @sessions.has(session) { fail error.not_found() }
   @check_room_for_seat(tx.user_id)
-  id = @open_seat(session)
-    else fail error.conflict("The session has no open seat.", code: "no_open_seat")
+  open_seat = if @due_decision(session, tx.now) == :off { none } else { @open_seat(session) }
+  id = open_seat else fail error.conflict("The session has no open seat.", code: "no_open_seat")
   @act_on_seat(tx, id, :book)
   id
 }
@@ -313,6 +313,13 @@ pub fn State.take_seat(edit self, tx: Tx, session: Str) -> Text {
 pub fn State.leave_seat(edit self, tx: Tx, id: Str) {
   @act_on_seat(tx, id, :leave)
   @refill(tx, id)
+}
+
+// After an outage, a seat can come due while its session is still to be called off.
+pub fn State.expire_seat(edit self, tx: Tx, id: Str) {
+  session = @seat(id).session
+  if @due_decision(session, tx.now) == :off { return @close_session(tx, session, :call_off) }
+  @act_on_seat(tx, id, :expire)
 }
 
 // Every change to a seat goes through here, apart from `refill`.
@@ -331,6 +338,7 @@ pub fn State.act_on_seat(edit self, tx: Tx, id: Str, action: Action) {
   }
 
   seat = @seat(id).after(access.actor(tx), action, tx.now) catch refusal { fail refused(refusal) }
+  if action is not :call_off { @follow_decision(tx, seat.session) }
   if action is :book {
     @check_may_test(tx.user_id, seat.terms)
     @assign(tx.user_id, id, seat.terms)

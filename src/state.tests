@@ -707,9 +707,54 @@ test "a session is on only by meeting its minimum, and for good" {
 }
 
 test "a seat is refunded as too_few only if its session is short at its decision" {
-  expect needing(2).broken_by_refund(each(decide_at, starts + 200h), "", :too_few) == ""
+  expect needing(2).broken_at(each(decide_at, starts + 200h), "", state => {
+    state.force_refund(:too_few)
+    state.mark_canceled(true)
+  }) == ""
+
   expect needing(2).broken_by_refund(decide_at - 1ms, "", :too_few) == reason_rule
   expect each(needing(1), booked()).broken_by_refund(decide_at, "", :too_few) == reason_rule
+}
+
+test "once a decision is due, no seat changes without it" {
+  rule = "once a decision is due, no seat changes without it"
+  state = needing(each(1, 2))
+  (now, expected) = each((decide_at - 1ms, ""), (decide_at, rule))
+  expect state.broken_at(now, "tom", after => after.edit_seat(it => it.booking = none)) == expected
+  expect state.broken_by_marks("hal", :confirmed, :missing) == rule
+  expect state.broken_by_refund(starts + 168h, "", :no_feedback) == rule
+}
+
+// A running server can't be made to keep its job waiting, so these call the State.
+test "a short session refuses everything, even before the job has called it off" {
+  var state = needing(2)
+  (member, now, action) = each(
+    ("tom", decide_at, Action.leave),
+    ("dee", decide_at, Action.cancel),
+    ("tom", starts, Action.submit_feedback("Fun.")),
+    ("tom", starts, Action.dispute("I came.")),
+    ("hal", starts, Action.confirm_attendance),
+  )
+  expect state.act_on_seat(change_by(member, now), "seat", action) fails error.Error {
+    status: 409,
+    ..,
+  }
+}
+
+test "a short session's seat that expires first is still refunded as too_few, and once" {
+  var state = needing(2)
+  tx = change_by("", starts + 168h)
+  state.expire_seat(tx, "seat")
+  state.decide_if_due(tx, "friday")
+  expect state.seat("seat").refund == :too_few and state.account("dee").available() == 5
+}
+
+test "a tester who leaves at the very time of the decision still counts" {
+  (now, decided) = each((decide_at - 1ms, Decision.off), (decide_at, Decision.on))
+  var state = needing(1)
+  state.leave_seat(change_by("tom", now), "seat")
+  state.decide_if_due(change_by("", decide_at), "friday")
+  expect state.session("friday").decision() == decided
 }
 
 // ## Limits that are too large for a scene

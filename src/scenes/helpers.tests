@@ -51,7 +51,8 @@ pub fn rulebook(reader: TestClient, prototype: Str, revision: Int) -> Reply {
   reader.get("/prototypes/{prototype}/revisions/{revision}")
 }
 
-// Offers a session that starts in an hour. The host is a member's id.
+// Offers a session that starts in an hour. The host is a member's id. Any minimum is decided
+// halfway to the start.
 pub fn offer(
   designer: TestClient,
   prototype: Str,
@@ -59,6 +60,7 @@ pub fn offer(
   host: Str? = none,
   revision: Int = 1,
   starts_in: Duration = 1h,
+  min_testers: Int? = none,
 ) -> Reply {
   body = json.object()
     .put("prototype", prototype)
@@ -67,6 +69,8 @@ pub fn offer(
     .put("starts", "{from_now(starts_in)}")
     .put("place", "The cafe")
     .put("host", host)
+    .put("min_testers", min_testers)
+    .put("decide_at", min_testers.map(_ => from_now(starts_in / 2)))
   designer.post("/sessions", body.finish())
 }
 
@@ -194,28 +198,9 @@ pub fn places(member: TestClient) -> List<(Text, Int)> {
 
 pub fn from_now(time: Duration) -> Moment { Moment.from_ms(checkpoint().at) + time }
 
-pub fn Club.offer_needing(
-  self,
-  seats: Int,
-  testers: Int?,
-  decide_at: Moment?,
-  starts: Moment,
-) -> Reply {
-  body = json.object()
-    .put("prototype", @game)
-    .put("revision", 1)
-    .put("seats", seats)
-    .put("starts", starts)
-    .put("place", "The cafe")
-    .put("host", id_of(@hal))
-    .put("min_testers", testers)
-    .put("decide_at", decide_at)
-  @dee.post("/sessions", body.finish())
-}
-
 // Like `session`, but it's decided in half an hour.
 pub fn Club.session_needing(self, testers: Int, seats: Int) -> Text {
-  @offer_needing(seats, testers, from_now(30m), from_now(1h)).text_at("id")
+  offer(@dee, @game, seats, id_of(@hal), min_testers: testers).text_at("id")
 }
 
 pub fn decision(viewer: TestClient, session: Str) -> Text {

@@ -1,7 +1,8 @@
 import json
-import server/scenarios { power_loss, start }
+import tasks
+import server/scenarios { Reply, day, kill, move_clock, power_loss, start, wait }
 import ./helpers {
-  Club, attend, balance, cancel, confirm, decision, from_now, join_line, leave, offer, pass,
+  Club, attend, balance, cancel, confirm, decision, from_now, id_of, join_line, leave, offer, pass,
   refusal, revise, submit, take_seat, with_club,
 }
 
@@ -10,6 +11,25 @@ with scenarios
 fn Club.refunds(self, session: Str) -> List<Text> {
   seats = @dee.get("/sessions/{session}/seats")
   List.filled_by(seats.int_at("items.size"), at => seats.text_at("items.{at}.refund"))
+}
+
+fn Club.offer_needing(
+  self,
+  seats: Int,
+  testers: Int?,
+  decide_at: Moment?,
+  starts: Moment,
+) -> Reply {
+  body = json.object()
+    .put("prototype", @game)
+    .put("revision", 1)
+    .put("seats", seats)
+    .put("starts", starts)
+    .put("place", "The cafe")
+    .put("host", id_of(@hal))
+    .put("min_testers", testers)
+    .put("decide_at", decide_at)
+  @dee.post("/sessions", body.finish())
 }
 
 test "a minimum is from 1 to the seats, and is decided between now and the start" {
@@ -104,5 +124,56 @@ test "a session that's on can still be booked, waited for and canceled" {
     expect join_line(tom, session).status() == 201 and leave(tia, seat).text_at("status") == "taken"
     expect cancel(hal, session).text_at("decision") == "off"
     expect club.refunds(session) == ["canceled"]
+  })
+}
+
+test "requests just after the decision can't save a short session, or change its reason" {
+  set_time_limit(5m)
+  with_club(club => {
+    Club { dee, tom, tia, .. } = club
+    session = club.session_needing(2, seats: 2)
+    expect take_seat(tom, session).status() == 201
+    (booked, joined, canceled) = simulate(only: [], () => {
+      move_clock(30m)
+      tasks.all(
+        () => take_seat(tia, session),
+        () => join_line(tia, session),
+        () => cancel(dee, session),
+      )
+    })
+
+    expect [booked, joined, canceled].map(refusal)
+      == ["409 no_open_seat", "409 closed", "409 settled"]
+    wait(5s)
+    expect club.refunds(session) == ["too_few", "too_few"] and balance(dee) == (5, 0)
+  })
+}
+
+test "leaving just after the decision doesn't call a session off" {
+  with_club(club => {
+    session = club.session_needing(1, seats: 1)
+    seat = take_seat(club.tom, session).text_at("id")
+    move_clock(30m)
+    expect leave(club.tom, seat).status() == 200
+    wait(5s)
+    expect decision(club.tom, session) == "on"
+  })
+}
+
+test "a short session is off, even if the service was down until after its start" {
+  outage = each(2h, day * 8)
+  reads_first = each(true, false)
+  with_club(club => {
+    Club { dee, hal, tom, .. } = club
+    session = club.session_needing(2, seats: 3)
+    seat = take_seat(tom, session).text_at("id")
+    kill()
+    move_clock(outage)
+    start([])
+    if reads_first { expect balance(dee) == (5, 0) }
+    expect submit(tom, seat).status() == 409 and attend(hal, seat).status() == 409
+    expect decision(tom, session) == "off"
+    expect club.refunds(session) == ["too_few", "too_few", "too_few"]
+    expect balance(dee) == (5, 0) and dee.get("/me").int_at("spent") == 0
   })
 }
