@@ -3,7 +3,10 @@
 import json
 import tasks
 import server/scenarios
-import ./helpers { Club, attend, balance, confirm, submit, with_club }
+import ./helpers {
+  Club, attend, balance, confirm, decision, leave, line_length, line_up, pass, rulebook, submit,
+  take_seat, with_club,
+}
 
 with scenarios
 
@@ -43,5 +46,31 @@ test "whatever fails, an offer that's retried with its key holds its credits onc
     _ = simulate(() => dee.post("/sessions", body))
     expect dee.post("/sessions", body).status() == 201
     expect balance(club.dee) == (3, 2)
+  })
+}
+
+test "whatever fails, a seat is left and refilled together or not at all" {
+  set_time_limit(5m)
+  with_club(club => {
+    Club { dee, tom, tia, game, .. } = club
+    session = club.session(1)
+    seat = take_seat(tom, session).text_at("id")
+    line_up([tia], session)
+    left = simulate(() => leave(tom, seat))
+    tester = dee.get("/seats/{seat}").text_at("booking.tester")
+    if left.end is :status(200) { expect tester == "tia" }
+    expect (tester, line_length(dee, session), rulebook(tia, game, 1).status()) is ("tom", 1, 404)
+      | ("tia", 0, 200)
+  })
+}
+
+test "whatever fails, a short session's credits go back exactly once" {
+  set_time_limit(5m)
+  with_club(club => {
+    session = club.session_needing(2, seats: 3)
+    expect take_seat(club.tom, session).status() == 201
+    simulate(() => pass(1h))
+    expect scenarios.becomes_true(2m, () => decision(club.dee, session) == "off")
+    expect balance(club.dee) == (5, 0)
   })
 }
