@@ -28,15 +28,46 @@ spec fn State.open_seats_added(self, before: State, session: Str, terms: Terms) 
 
 spec fn State.is_valid_booking(self, tx: Tx, session: Str) -> Bool {
   terms = @sessions.row(session)?.terms else return false
-  tx.user_id != terms.designer
-    and tx.user_id != terms.host
-    and has_first_credits(@accounts.row(tx.user_id))
+  @may_test(tx.user_id, terms)
     and tx.now < terms.starts
-    and @seats.rows_with(it => it.owing_feedback, tx.user_id).size() < 10
-    and @is_blind_to(tx.user_id, terms)
-    and not @is_earlier_host(tx.user_id, terms)
-    and @judgments.row((tx.user_id, terms.prototype)) is none
+    and not @is_short(tx, session)
     and any id: Text { @seats.row(id) == Seat { session, terms } }
+}
+
+spec fn State.may_test(self, member: Str, terms: Terms) -> Bool {
+  member != terms.designer
+    and member != terms.host
+    and has_first_credits(@accounts.row(member))
+    and @seats.rows_with(it => it.owing_feedback, member).size() < 10
+    and @is_blind_to(member, terms)
+    and not @is_earlier_host(member, terms)
+    and @judgments.row((member, terms.prototype)) is none
+}
+
+spec fn State.is_open_seat(self, id: Str, session: Str) -> Bool {
+  @seats.row(id) is some(seat) and seat == Seat { session, terms: seat.terms }
+}
+
+// The place is in the seat's line, and its member could take the seat.
+spec fn State.is_candidate(self, tx: Tx, seat: Seat, key: PlaceKey) -> Bool {
+  member = @places.row(key)?.member else return false
+  key.0 == seat.session
+    and tx.members.get(member)?.disabled != true
+    and @may_test(member, seat.terms)
+}
+
+// The seat is as if the first candidate had taken it, or is open if there's none.
+spec fn State.is_passed_on(self, tx: Tx, was: Seat, now: Seat) -> Bool {
+  if now != Seat { ..was, booking: now.booking } { return false }
+  booking = now.booking else return every key: PlaceKey { not @is_candidate(tx, was, key) }
+  booking == Booking { tester: booking.tester, deadline: was.terms.starts + 168h }
+    and any key: PlaceKey {
+      @is_candidate(tx, was, key)
+        and @places.row(key)?.member == booking.tester
+        and every other: PlaceKey {
+          if @is_candidate(tx, was, other) { key.1 <= other.1 }
+        }
+    }
 }
 
 // They've never had a seat for the game, or it was for this revision and they never played it.
@@ -67,7 +98,7 @@ pub spec fn State.seats_match(self, session: Str) -> Bool {
 }
 
 spec fn State.is_valid_cancellation(self, tx: Tx, session: Str) -> Bool {
-  @sessions.row(session) is not none and every id: Text {
+  @sessions.row(session) is not none and not @is_short(tx, session) and every id: Text {
     if @seats.row(id) is some(seat) and seat.session == session {
       @is_valid_action(tx, seat, :cancel)
     }
@@ -93,11 +124,12 @@ spec fn State.is_valid_action(self, tx: Tx, seat: Seat, action: Action) -> Bool 
   is_in_play =
     seat.booking is not none and not is_before_play(tx, seat) and not has_lapsed(tx, seat)
   may_be_marked = is_in_play and not is_disputed(seat)
+  if @is_short(tx, seat.session) { return false }
   not is_settled(seat) and match action {
     :book => false  // `is_valid_booking` covers this.
     :leave => is_tester and is_before_play(tx, seat)
     :cancel => (is_host or is_designer) and is_before_play(tx, seat)
-    :call_off => not has_record(seat)
+    :call_off => false  // Only a whole session is called off.
     :confirm_attendance => is_host and may_be_marked and attendance_of(seat) != :confirmed
     :report_absence => is_host and may_be_marked and attendance_of(seat) == :unreported
     :submit_feedback(_) =>

@@ -22,22 +22,25 @@ fn check_minimum(tx: Tx, session: Session, seats: SeatCount) {
 }
 
 // The decision that's due, and hasn't been saved yet.
-fn State.due_decision(self, id: Str, now: Moment) -> Decision? {
+fn State.due_decision(self, tx: Tx, id: Str) -> Decision? {
+  claim (result is not none) == @awaits_decision(tx, id)
+  claim (result == :off) == @is_short(tx, id)
+
   session = @session(id)
   minimum = try session.minimum
-  if session.decision() != :pending or now < minimum.decide_at { return none }
+  if session.decision() != :pending or tx.now < minimum.decide_at { return none }
   if @seats.count_by(it => it.taken, id) < minimum.testers { :off } else { :on }
 }
 
 pub fn State.decide_if_due(edit self, tx: Tx, id: Str) {
-  decision = @due_decision(id, tx.now) else return
+  decision = @due_decision(tx, id) else return
   if decision == :off { @close_session(tx, id, :call_off) } else { @go_ahead(id) }
 }
 
 // The job that decides sessions may be running late. No seat changes without this, so until the
 // decision is saved, those who are seated are those who were seated at `decide_at`.
 fn State.follow_decision(edit self, tx: Tx, id: Str) {
-  decision = @due_decision(id, tx.now) else return
+  decision = @due_decision(tx, id) else return
   if decision == :off { fail refused(:settled) }
   @go_ahead(id)
 }

@@ -29,6 +29,18 @@ pub PlaceIndexes is store.Indexes<PlaceKey, Place> {
 
 // From the front to the back.
 fn State.line(self, session: Str) -> List<(PlaceKey, Place)> {
+  claim every at in 0..result.size {
+    result[at].0.0 == session and @places.row(result[at].0) == result[at].1
+  }
+
+  claim every key: PlaceKey {
+    if key.0 == session and @places.row(key) is some(place) { result.has((key, place)) }
+  }
+
+  claim every at in 0..result.size {
+    every ahead in 0..at { result[ahead].0.1 < result[at].0.1 }
+  }
+
   @places.all().under(session).to_list()
 }
 
@@ -47,7 +59,7 @@ pub fn State.position(self, key: PlaceKey) -> Int {
 
 pub fn State.join_line(edit self, tx: Tx, id: Str) -> PlaceKey {
   session = error.found(@sessions.get(id))
-  if session.is_canceled or @due_decision(id, tx.now) == :off or tx.now >= session.terms.starts {
+  if session.is_canceled or @due_decision(tx, id) == :off or tx.now >= session.terms.starts {
     fail error.conflict("The session has started or is canceled.", code: "closed")
   }
 
@@ -82,24 +94,48 @@ pub fn State.leave_line(edit self, tx: Tx, session: Str) {
   @places.remove(key)
 }
 
-// Gives a seat that has just been left to the first in line who can take it. Those ahead of them
-// lose their places.
-fn State.refill(edit self, tx: Tx, id: Str) {
-  seat = @seat(id)
-  for (key, place) in @line(seat.session) {
-    @places.remove(key)
-    if @can_be_seated(tx, place.member, seat.terms) {
-      taken = seat.after(Actor { id: place.member }, :book, tx.now) catch _ {
-        panic("a seat that could be left can be taken")
-      }
-
-      @seats.put(id, taken)
-      return @assign(place.member, id, seat.terms)
-    }
+// The seat goes to the first in line who can take it, and those ahead of them lose their places.
+pub fn State.leave_seat(edit self, tx: Tx, id: Str) {
+  claim if (old @seats).row(id) is some(was) {
+    succeeds == (old self).is_valid_action(tx, was, :leave)
   }
+
+  claim @seats.differs_only_at(old @seats, id)
+  claim if succeeds and (old @seats).row(id) is some(was) {
+    @seats.row(id) is some(saved) and (old self).is_passed_on(tx, was, saved)
+  }
+
+  seat = @seat_after(id, access.actor(tx), :leave, tx.now)
+  next = @next_in_line(tx, @seat(id))
+  @follow_decision(tx, seat.session)
+  @save_seat(id, seat)
+  (key, Place { member, .. }) = next else return @empty_line(seat.session)
+  if member == tx.user_id {
+    panic("a tester can't wait for the game that they're seated at")
+  }
+
+  @save_seat(id, @seat_after(id, Actor { id: member }, :book, tx.now))
+  @assign(member, id, seat.terms)
+  @remove_ahead_of(key)
+  @end_places(member, seat.terms.prototype)
+}
+
+fn State.next_in_line(self, tx: Tx, seat: Seat) -> (PlaceKey, Place)? {
+  claim if result is some((key, place)) {
+    @places.row(key) == place and @is_candidate(tx, seat, key)
+  }
+
+  claim every other: PlaceKey {
+    if @is_candidate(tx, seat, other) { result is some((key, _)) and key.1 <= other.1 }
+  }
+
+  line = @line(seat.session)
+  line.first_where(((_, place)) => @can_be_seated(tx, place.member, seat.terms))
 }
 
 fn State.can_be_seated(self, tx: Tx, member: Str, terms: Terms) -> Bool {
+  claim result == (tx.members.get(member)?.disabled != true and @may_test(member, terms))
+
   @check_may_test(member, terms) catch _ { return false }
   tx.members.get(member)?.disabled != true
 }
@@ -111,6 +147,12 @@ pub fn State.expire_place(edit self, tx: Tx, key: PlaceKey) {
 
 fn State.empty_line(edit self, session: Str) {
   for (key, _) in @line(session) { @places.remove(key) }
+}
+
+fn State.remove_ahead_of(edit self, key: PlaceKey) {
+  for (other, _) in @line(key.0) {
+    if other.1 < key.1 { @places.remove(other) }
+  }
 }
 
 fn State.end_places(edit self, member: Str, prototype: Str) {

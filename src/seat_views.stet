@@ -88,11 +88,17 @@ pub fn to_judge(state: State, viewer: Actor, wanted: Wanted) -> Listing<SeatView
 
 pub fn after_action(edit state: State, tx: Tx, id: Str, action: Action) -> SeatView {
   _ = access.visible_seat(state, access.actor(tx), id)
-  if action is :leave { state.leave_seat(tx, id) } else { state.act_on_seat(tx, id, action) }
-  shown = view(state, access.actor(tx), id, state.seat(id))
+  state.act_on_seat(tx, id, action)
+  view(state, access.actor(tx), id, state.seat(id))
+}
 
-  // A leaver isn't told who got their seat.
-  if action is :leave { SeatView { ..shown, booking: none } } else { shown }
+// A leaver isn't told who got their seat.
+pub fn after_leaving(edit state: State, tx: Tx, id: Str) -> SeatView {
+  claim if succeeds { result.booking is none }
+
+  _ = access.visible_seat(state, access.actor(tx), id)
+  state.leave_seat(tx, id)
+  SeatView { ..view(state, access.actor(tx), id, state.seat(id)), booking: none }
 }
 
 pub fn view(state: State, viewer: Actor, id: Str, seat: Seat) -> SeatView {

@@ -64,7 +64,9 @@ fn take_seat(caller: SignedIn<Text>, request: Request, id: Str) -> Response {
 }
 
 fn leave(caller: SignedIn<Text>, request: Request, id: Str) -> Response {
-  act(caller, request, id, :leave)
+  database.write(request, caller, (state, tx) => {
+    http.json_of(200, seat_views.after_leaving(edit state, tx, id))
+  })
 }
 
 data Attended is Json { attended: Bool }
@@ -129,6 +131,9 @@ fn judge(moderator: Moderator, request: Request, id: Str, action: Action) -> Res
 }
 
 fn act(caller: SignedIn<Text>, request: Request, id: Str, action: Action) -> Response {
+  // These affect the session's line too.
+  require action is not :book | :leave | :cancel | :call_off
+
   database.write(request, caller, (state, tx) => {
     http.json_of(200, seat_views.after_action(edit state, tx, id, action))
   })

@@ -248,6 +248,8 @@ pub fn State.cancel_session(edit self, tx: Tx, id: Str) {
     }
   }
 
+  if not @sessions.has(id) { fail error.not_found() }
+  @follow_decision(tx, id)
   @close_session(tx, id, :cancel)
 }
 
@@ -256,17 +258,17 @@ fn State.close_session(edit self, tx: Tx, id: Str, action: Action) {
   require action is :cancel | :call_off
 
   spec refund: Refund = if action is :cancel { :canceled } else { :too_few }
-  if not @sessions.has(id) { fail error.not_found() }
+  session = @session(id)
   ids = @seat_ids(id)
   for done, seat in ids {
     // No seat comes twice, so the rules see just one step for each.
     invariant every at in done..ids.size { @seats.row(ids[at]) == (old @seats).row(ids[at]) }
     invariant every at in 0..done { @seats.row(ids[at])?.refund == refund }
 
-    @act_on_seat(tx, seat, action)
+    @save_seat(seat, @seat_after(seat, access.actor(tx), action, tx.now))
   }
 
-  @sessions.put(id, Session { ..@session(id), is_canceled: true })
+  @sessions.put(id, Session { ..session, is_canceled: true })
   @empty_line(id)
 }
 
@@ -279,6 +281,12 @@ fn State.seat_ids(self, session: Str) -> List<Text> {
 }
 
 fn State.open_seat(self, session: Str) -> Text? {
+  claim if result is some(id) {
+    @is_open_seat(id, session)
+  } else {
+    every id: Text { not @is_open_seat(id, session) }
+  }
+
   ids = @seat_ids(session)
   ids.first_where(id => @seat(id).status() == :open)
 }
@@ -304,26 +312,22 @@ pub fn State.take_seat(edit self, tx: Tx, session: Str) -> Text {
 
   if not @sessions.has(session) { fail error.not_found() }
   @check_room_for_seat(tx.user_id)
-  open_seat = if @due_decision(session, tx.now) == :off { none } else { @open_seat(session) }
+  open_seat = if @due_decision(tx, session) == :off { none } else { @open_seat(session) }
   id = open_seat else fail error.conflict("The session has no open seat.", code: "no_open_seat")
   @act_on_seat(tx, id, :book)
+  @end_places(tx.user_id, @seat(id).terms.prototype)
   id
-}
-
-pub fn State.leave_seat(edit self, tx: Tx, id: Str) {
-  @act_on_seat(tx, id, :leave)
-  @refill(tx, id)
 }
 
 // After an outage, a seat can come due while its session is still to be called off.
 pub fn State.expire_seat(edit self, tx: Tx, id: Str) {
   session = @seat(id).session
-  if @due_decision(session, tx.now) == :off { return @close_session(tx, session, :call_off) }
+  if @due_decision(tx, session) == :off { return @close_session(tx, session, :call_off) }
   @act_on_seat(tx, id, :expire)
 }
 
-// Every change to a seat goes through here, apart from `refill`.
 pub fn State.act_on_seat(edit self, tx: Tx, id: Str, action: Action) {
+  require action is not :call_off
   claim if action is not :book and (old @seats).row(id) is some(earlier) {
     succeeds == (old self).is_valid_action(tx, earlier, action)
   }
@@ -337,8 +341,8 @@ pub fn State.act_on_seat(edit self, tx: Tx, id: Str, action: Action) {
     keeps_the_rest(tx, (old @seats).row(id), @seats.row(id), action)
   }
 
-  seat = @seat(id).after(access.actor(tx), action, tx.now) catch refusal { fail refused(refusal) }
-  if action is not :call_off { @follow_decision(tx, seat.session) }
+  seat = @seat_after(id, access.actor(tx), action, tx.now)
+  @follow_decision(tx, seat.session)
   if action is :book {
     @check_may_test(tx.user_id, seat.terms)
     @assign(tx.user_id, id, seat.terms)
@@ -349,6 +353,15 @@ pub fn State.act_on_seat(edit self, tx: Tx, id: Str, action: Action) {
     @judgments.put((tx.user_id, seat.terms.prototype), Judgment { seat: id })
   }
 
+  @save_seat(id, seat)
+}
+
+fn State.seat_after(self, id: Str, actor: Actor, action: Action, now: Moment) -> Seat {
+  @seat(id).after(actor, action, now) catch refusal { fail refused(refusal) }
+}
+
+// Every change to a seat goes through here.
+fn State.save_seat(edit self, id: Str, seat: Seat) {
   @seats.put(id, seat)
 
   // A settled seat refuses every action, so if this one is settled, it has only just been.
@@ -381,6 +394,8 @@ fn State.pay(edit self, seat: Seat) {
 
 // Fails with the refusal that they'd get for an open seat on these terms.
 fn State.check_may_test(self, member: Str, terms: Terms) {
+  claim succeeds == @may_test(member, terms)
+
   @check_room_for_seat(member)
   if terms.is_organizer(member) { fail refused(:own_session) }
   @check_welcomed(member)
@@ -413,7 +428,6 @@ fn State.check_blind(self, tester: Str, terms: Terms) {
 
 fn State.assign(edit self, tester: Str, seat: Str, terms: Terms) {
   @assignments.put((tester, terms.prototype), Assignment { revision: terms.revision, seat })
-  @end_places(tester, terms.prototype)
 }
 
 // Whether they host a session of the game that starts no later than this one.
