@@ -37,12 +37,14 @@ pub fn State.decide_if_due(edit self, tx: Tx, id: Str) {
   if decision == :off { @close_session(tx, id, :call_off) } else { @go_ahead(id) }
 }
 
-// The job that decides sessions may be running late. No seat changes without this, so until the
-// decision is saved, those who are seated are those who were seated at `decide_at`.
-fn State.follow_decision(edit self, tx: Tx, id: Str) {
-  decision = @due_decision(tx, id) else return
-  if decision == :off { fail refused(:settled) }
-  @go_ahead(id)
+// The job that decides sessions may be running late. No seat changes without these two, so until
+// the decision is saved, those who are seated are those who were seated at `decide_at`.
+fn State.check_not_short(self, tx: Tx, id: Str) {
+  if @due_decision(tx, id) == :off { fail refused(:settled) }
+}
+
+fn State.go_ahead_if_due(edit self, tx: Tx, id: Str) {
+  if @due_decision(tx, id) == :on { @go_ahead(id) }
 }
 
 fn State.go_ahead(edit self, id: Str) {

@@ -105,10 +105,9 @@ pub fn State.leave_seat(edit self, tx: Tx, id: Str) {
     @seats.row(id) is some(saved) and (old self).is_passed_on(tx, was, saved)
   }
 
-  seat = @seat_after(id, access.actor(tx), :leave, tx.now)
+  seat = @check_action(tx, id, :leave)
   next = @next_in_line(tx, @seat(id))
-  @follow_decision(tx, seat.session)
-  @save_seat(id, seat)
+  @carry_out(tx, id, :leave, seat)
   (key, Place { member, .. }) = next else return @empty_line(seat.session)
   if member == tx.user_id {
     panic("a tester can't wait for the game that they're seated at")
@@ -130,7 +129,13 @@ fn State.next_in_line(self, tx: Tx, seat: Seat) -> (PlaceKey, Place)? {
   }
 
   line = @line(seat.session)
-  line.first_where(((_, place)) => @can_be_seated(tx, place.member, seat.terms))
+  for at, (key, place) in line {
+    invariant every ahead in 0..at { not @is_candidate(tx, seat, line[ahead].0) }
+
+    if @can_be_seated(tx, place.member, seat.terms) { return (key, place) }
+  }
+
+  none
 }
 
 fn State.can_be_seated(self, tx: Tx, member: Str, terms: Terms) -> Bool {

@@ -107,6 +107,10 @@ pub fn words_change_no_action(
 ) -> ProofOnly<Bool> fails nothing {
   claim result
 
+  if action is :book {
+    return words_change_no_booking(edit state, tx, asked, id, words)
+  }
+
   seat = state.seats.get(id) else return proof_only(true)
   caller = Actor { id: tx.user_id, is_moderator: tx.role >= access.moderator_role }
   spec was_reader = state.is_reader(caller, seat)
@@ -114,11 +118,65 @@ pub fn words_change_no_action(
 
   // allow(lost-edit): the copy is the second run's own data
   other.seats.put(id, reworded(seat, words))
-  reply = outcome(() => seat_views.after_action(edit state, tx, asked, action))
-  other_reply = outcome(() => seat_views.after_action(edit other, tx, asked, action))
+  proof checks_alike(state, other, id, words, tx, asked, action)
+  reply = state.reply_to(tx, asked, action)
+  other_reply = other.reply_to(tx, asked, action)
 
   // A designer who hosts can pay for the feedback with this very action.
-  proof_only(was_reader or identical(reply, other_reply) or state.is_reader(caller, state.seat(id)))
+  spec is_reader = state.seats.row(id) is some(later) and state.is_reader(caller, later)
+  prove if reply is :refused(_) or other_reply is :refused(_) { identical(reply, other_reply) }
+  prove if reply is :replied(_) { state.differs_in_words(other, id, words) }
+  prove if reply is :replied(_) and not is_reader { identical(reply, other_reply) } by {
+    views_alike(state, other, id, words, caller, asked)
+  }
+
+  proof_only(was_reader or identical(reply, other_reply) or is_reader)
+}
+
+// Booking also reads tables on disk, which a lemma can't, so it has a proof of its own.
+pub fn words_change_no_booking(
+  edit state: State,
+  tx: Tx,
+  asked: Str,
+  id: Str,
+  words: Words,
+) -> ProofOnly<Bool> fails nothing {
+  claim result
+
+  seat = state.seats.get(id) else return proof_only(true)
+  var other = copy state
+
+  // allow(lost-edit): the copy is the second run's own data
+  other.seats.put(id, reworded(seat, words))
+  proof checks_alike(state, other, id, words, tx, asked, :book)
+  proof counts_alike(state, other, id, words)
+  (refusal, reply) = state.reply_to_booker(tx, asked)
+  (other_refusal, other_reply) = other.reply_to_booker(tx, asked)
+  prove identical(refusal, other_refusal)
+  prove if reply is :refused(_) or other_reply is :refused(_) { identical(reply, other_reply) }
+  proof_only(identical(reply, other_reply))
+}
+
+// Trying to leave any seat, which may pass it to someone in its line.
+pub fn words_change_no_leaving(
+  edit state: State,
+  tx: Tx,
+  asked: Str,
+  id: Str,
+  words: Words,
+) -> ProofOnly<Bool> fails nothing {
+  claim result
+
+  seat = state.seats.get(id) else return proof_only(true)
+  var other = copy state
+
+  // allow(lost-edit): the copy is the second run's own data
+  other.seats.put(id, reworded(seat, words))
+  proof checks_alike(state, other, id, words, tx, asked, :leave)
+  proof lines_alike(state, other, id, words, tx, asked)
+  reply = state.reply_to_leaver(tx, asked)
+  other_reply = other.reply_to_leaver(tx, asked)
+  proof_only(identical(reply, other_reply))
 }
 
 // Whoever acts, the words decide nothing, and aren't copied to another part of the seat. So it's

@@ -51,6 +51,14 @@ pub fn at_session(state: State, viewer: Actor, session: Str, wanted: Wanted) -> 
 
   access.check_oversees(viewer, error.found(state.sessions.get(session)).terms)
   seats = state.seats.all_with_key(it => it.session, session)
+  prove if state.seats_match(session) {
+    every id: Text {
+      if state.seats.rows_with(it => it.session, session).get(id) is some(seat) {
+        state.seats.row(id) == seat and (viewer.is_moderator or seat.terms.is_organizer(viewer.id))
+      }
+    }
+  }
+
   Listing(seats.page(wanted.from, wanted.limit, (id, seat) => page_item(state, viewer, id, seat)))
 }
 

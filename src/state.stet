@@ -1,5 +1,5 @@
 // The stored data.
-part acceptance, decisions, lines, privacy, rules
+part acceptance, decisions, lines, privacy, privacy_lemmas, rules
 
 import error
 import server/private_rows { Private }
@@ -249,7 +249,8 @@ pub fn State.cancel_session(edit self, tx: Tx, id: Str) {
   }
 
   if not @sessions.has(id) { fail error.not_found() }
-  @follow_decision(tx, id)
+  @check_not_short(tx, id)
+  @go_ahead_if_due(tx, id)
   @close_session(tx, id, :cancel)
 }
 
@@ -257,13 +258,26 @@ pub fn State.cancel_session(edit self, tx: Tx, id: Str) {
 fn State.close_session(edit self, tx: Tx, id: Str, action: Action) {
   require action is :cancel | :call_off
 
-  spec refund: Refund = if action is :cancel { :canceled } else { :too_few }
+  spec refund = if action is :cancel { Refund.canceled } else { Refund.too_few }
+  claim if succeeds {
+    @sessions.row(id)?.is_canceled == true and every key: Text {
+      if (old @seats).row(key)?.session == id {
+        @seats.row(key)?.refund == refund
+      } else {
+        @seats.row(key) == (old @seats).row(key)
+      }
+    }
+  }
+
   session = @session(id)
   ids = @seat_ids(id)
   for done, seat in ids {
     // No seat comes twice, so the rules see just one step for each.
     invariant every at in done..ids.size { @seats.row(ids[at]) == (old @seats).row(ids[at]) }
     invariant every at in 0..done { @seats.row(ids[at])?.refund == refund }
+    invariant every key: Text {
+      (old @seats).row(key)?.session == id or @seats.row(key) == (old @seats).row(key)
+    }
 
     @save_seat(seat, @seat_after(seat, access.actor(tx), action, tx.now))
   }
@@ -277,6 +291,8 @@ fn State.close_session(edit self, tx: Tx, id: Str, action: Action) {
 pub fn State.seat(self, id: Str) -> Seat { @seats.get(id) else panic("a seat is never removed") }
 
 fn State.seat_ids(self, session: Str) -> List<Text> {
+  claim every id: Text { result.has(id) == (@seats.row(id)?.session == session) }
+
   @seats.all_with_key(it => it.session, session).keys()
 }
 
@@ -341,15 +357,28 @@ pub fn State.act_on_seat(edit self, tx: Tx, id: Str, action: Action) {
     keeps_the_rest(tx, (old @seats).row(id), @seats.row(id), action)
   }
 
+  seat = @check_action(tx, id, action)
+  if action is :book { @check_may_test(tx.user_id, seat.terms) }
+  @carry_out(tx, id, action, seat)
+}
+
+// Returns the seat as the action would leave it, or fails with a refusal.
+fn State.check_action(self, tx: Tx, id: Str, action: Action) -> Seat {
   seat = @seat_after(id, access.actor(tx), action, tx.now)
-  @follow_decision(tx, seat.session)
-  if action is :book {
-    @check_may_test(tx.user_id, seat.terms)
-    @assign(tx.user_id, id, seat.terms)
+  @check_not_short(tx, seat.session)
+  if action.is_judgment() { @check_impartial(tx.user_id, seat.terms.prototype) }
+  seat
+}
+
+fn State.carry_out(edit self, tx: Tx, id: Str, action: Action, seat: Seat) {
+  claim @seats.row(id) == seat and @seats.differs_only_at(old @seats, id)
+  claim every member: Text {
+    @accounts.row(member)?.name == (old @accounts).row(member)?.name
   }
 
+  @go_ahead_if_due(tx, seat.session)
+  if action is :book { @assign(tx.user_id, id, seat.terms) }
   if action.is_judgment() {
-    @check_impartial(tx.user_id, seat.terms.prototype)
     @judgments.put((tx.user_id, seat.terms.prototype), Judgment { seat: id })
   }
 
