@@ -1,8 +1,8 @@
 import tasks
 import server/scenarios { move_clock, wait }
 import ./helpers {
-  Club, add_prototype, admit, balance, cancel, join_line, leave, leave_line, line_length, line_up,
-  offer, places, refusal, revise, rulebook, sign_up, take_seat, with_club,
+  Club, add_prototype, admit, balance, cancel, id_of, join_line, leave, leave_line, line_length,
+  line_up, offer, places, refusal, revise, rulebook, sign_up, take_seat, with_club,
 }
 
 with scenarios
@@ -21,6 +21,24 @@ test "a line keeps its order, holds no credit and shows no rulebook" {
     expect leave_line(waiters[0], session).status() == 404
     expect join_line(waiters[0], session).int_at("position") == 3
     expect waiters.map(places) == [[(session, 3)], [(session, 1)], [(session, 2)]]
+  })
+}
+
+test "nobody is shown who else waits" {
+  with_club(club => {
+    Club { admin, dee, hal, tom, tia, .. } = club
+    (session, cat) = (club.session(1), admit(admin, "caterina"))
+    expect take_seat(tom, session).status() == 201
+    line_up([cat, tia], session)
+    paths = ["/sessions/{session}", "/sessions/{session}/seats", "/me/sessions", "/me/waiting"]
+    for viewer in [admin, dee, hal, tom, tia] {
+      for path in paths {
+        shown = viewer.get(path)
+        expect not shown.contains("caterina") and not shown.contains(id_of(cat))
+      }
+    }
+
+    expect places(tom) == [] and places(tia) == [(session, 2)]
   })
 }
 
