@@ -4,7 +4,7 @@ import json { Json }
 import tasks
 import unix
 import web
-import ./support/harness { Member, enter, longest_text, start }
+import ./support/harness { Member, enter, longest_text, offer_body, start }
 
 data Revision is Json { rulebook: Text }
 
@@ -63,6 +63,14 @@ fn main() {
   if assigned.rulebook != longest_text(200_000) { panic("the rulebook has changed") }
   _ = ann.api.get("/me/seats?limit=200")
   _ = ann.post("/sessions/{session}/cancel")
+  ann.check_balance(available: 20, held: 0)
+
+  // Its rerun is short, and is called off.
+  decide_at = Clock.now() + 5s
+  rerun = ann.post("/sessions", offer_body(game, 20, decide_at + 1h, decide_at))
+  _ = designers[0].post("/sessions/{rerun}/seats")
+  ann.check_balance(available: 0, held: 20)
+  _ = tasks.sleep(decide_at - Clock.now() + 5s)
   ann.check_balance(available: 20, held: 0)
 
   // On Windows, :term is a kill.

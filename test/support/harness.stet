@@ -72,13 +72,16 @@ pub fn Member.offer(self, prototype: Str, seats: Int, starts: Moment) -> Text {
   @post("/sessions", offer_body(prototype, seats, starts))
 }
 
-pub fn offer_body(prototype: Str, seats: Int, starts: Moment) -> Text {
+// With a `decide_at`, the session needs all of its seats to be taken.
+pub fn offer_body(prototype: Str, seats: Int, starts: Moment, decide_at: Moment? = none) -> Text {
   json.object()
     .put("prototype", prototype)
     .put("revision", 1)
     .put("seats", seats)
     .put("starts", "{starts}")
     .put("place", longest_text(2_000))
+    .put("min_testers", decide_at.map(_ => seats))
+    .put("decide_at", decide_at)
     .finish()
 }
 
