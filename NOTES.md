@@ -52,8 +52,8 @@ None.
 - A member who could no longer take a seat keeps their place, and counts in `waiting`, until a seat
   comes free and the line reaches them. Being passed over costs them only that place.
 - A disabled tester's seat counts toward `min_testers`.
-- A job saves each decision just after `decide_at`. Until it has, a short session's seats and line
-  already refuse everything, but it still shows `pending`, and its credits, testers and host aren't
-  yet free for another session.
+- A job saves each decision just after `decide_at`. Until it has, a short session's seats already
+  refuse everything and nobody can join its line. But it still shows `pending`, and its credits,
+  testers and host aren't yet free for another session.
 - `ADMIN_PASSWORD` is only read when the admin is added, so a restart doesn't undo a change.
 - A token lasts 30 days. Accounts, prototypes and revisions can't be deleted.

@@ -52,6 +52,16 @@ In another shell, Dee and Tom join and are welcomed. She offers three seats, and
 - **Matching.** Seats go to whoever asks first, apart from the session's designer and host. A tester
   gets one seat per game. If they leave it or it's canceled, they can take another, but only for the
   same revision. Only the designer and the assigned testers can read a rulebook.
+- **Waiting.** Anyone who could take a seat at a full session can join its line, and anyone else
+  gets the refusal that they'd get for the seat. When a tester leaves, their seat goes at once to the
+  first in line who isn't disabled and could take it then. Those passed over lose their places, and
+  if nobody is left the seat opens. Getting a seat ends a member's other places for that game, and a
+  line empties when its session starts or is canceled. Waiting holds no credit and assigns no
+  revision. A session shows its line's length as `waiting`, and nobody sees who else is in it.
+- **The least number of testers.** A session may have a `min_testers` and a `decide_at`. It then
+  shows those, and a `decision`: `pending`, `on`, or `off` once it's canceled for any reason. If too
+  few are seated at `decide_at`, even while the service is down, it's canceled and every seat is
+  refunded as `too_few`. Otherwise it's `on`, and isn't decided again if testers leave.
 - **Blindness.** A seat is refused with 409 `not_blind` to the host of an uncanceled session of that
   game that starts no later, and to anyone who has confirmed or rejected its feedback or ruled on
   one of its seats, whatever the revision. A moderator who has only read its feedback isn't barred,
@@ -93,14 +103,17 @@ the same `Idempotency-Key` header.
 | `GET /prototypes` | member | Their own |
 | `POST /prototypes/:id/revisions` | welcomed designer | `rulebook` |
 | `GET /prototypes/:id/revisions/:revision` | designer, assigned tester | The rulebook |
-| `POST /sessions` | designer | `prototype`, `revision`, `seats`, `starts`, `place`, optional `host` (a member's id, or else the designer hosts) |
+| `POST /sessions` | designer | `prototype`, `revision`, `seats`, `starts`, `place`, optional `host` (a member's id, or else the designer hosts). Optionally both `min_testers`, from 1 to `seats`, and `decide_at`, between now and `starts` |
 | `GET /sessions`, `GET /sessions/:id` | member | Those to come, soonest first, or any one |
 | `GET /me/sessions`, `GET /me/seats` | member | Those they offered or host, and their seats |
 | `POST /sessions/:id/cancel` | designer, host | Before it starts |
 | `POST /sessions/:id/seats` | welcomed member | Takes a seat, before it starts |
+| `POST /sessions/:id/waiting` | welcomed member | Joins its line. Returns `session` and `position`, where 1 is next. 409 is `seat_open`, `already_waiting`, or `closed` once it has started or is canceled |
+| `DELETE /sessions/:id/waiting` | member in its line | Leaves the line |
+| `GET /me/waiting` | member | Their places, each with `session` and `position`, soonest session first |
 | `GET /sessions/:id/seats` | designer, host, moderator | Its seats |
 | `GET /seats/:id` | those, and its tester | `status` is `open`, `taken`, `disputed`, `paid` or `refunded` |
-| `POST /seats/:id/leave` | tester | Before the session starts |
+| `POST /seats/:id/leave` | tester | Before the session starts. The reply doesn't say who got the seat |
 | `POST /seats/:id/attendance` | host | `attended`: true or false |
 | `POST /seats/:id/feedback` | tester | `text` |
 | `POST /seats/:id/dispute` | tester, designer | `reason` |
@@ -114,7 +127,7 @@ A rulebook can have 200,000 bytes, feedback 10,000, a title 200 and any other te
 has up to 20 seats, and starts before 25 December 9999 (UTC), so that its times fit RFC 3339. A
 member can store 500 revisions, and hold 10 seats that they haven't sent feedback for. They can offer
 100 sessions in all, counting canceled ones, plus 10 for each credit that they've spent, up to 2,000.
-Beyond any of those they get 409 `over_quota`.
+They can wait in 10 lines, and a line holds 20. Beyond any of those they get 409 `over_quota`.
 
 ## What's proved, and what's tested
 The proofs trust the library's sign-in and store. They're about calls that return, so they don't
@@ -134,8 +147,9 @@ These are proved for every route and job (src/rules.stet), and checked again as 
   it afterwards. Nor does the host of an uncanceled session of it that starts no later.
 - Nobody judges a game's seats while they hold one and have sent no feedback for it.
 - No offer takes a designer past 100 sessions plus 10 for each credit spent, or past 2,000.
-- A seat is taken or left only by its tester, before the session starts. No attendance, feedback or
-  dispute is recorded before then.
+- A seat is left only by its tester, and goes only to a member who asks for it or is in its line.
+  Both happen before the session starts. No attendance, feedback or dispute is recorded before then.
+- A member joins a line only by their own request, at the back, and never has two places in it.
 - Only the host reports an absence, and only the host or a ruling for the tester confirms attendance.
 - Only the tester writes their feedback, and they can replace it only after a rejection. Only a
   moderator with no part in the seat confirms or rejects it, and that's always the text that was sent.
@@ -145,21 +159,32 @@ These are proved for every route and job (src/rules.stet), and checked again as 
   refunded until a moderator with no part in it rules, and the ruling is final. One for the designer
   refunds the seat. One for the tester confirms their attendance, and doesn't refund it.
 - A seat is refunded only for the reason that it shows: its designer or host canceled it before the
-  start, it was empty at the start, the designer won a ruling, or its tester missed their deadline
-  while they were marked absent or owed feedback. That deadline is at least a week after the start,
-  and after each setback.
+  start, its session was short at its decision, it was empty at the start, the designer won a
+  ruling, or its tester missed their deadline while they were marked absent or owed feedback. That
+  deadline is at least a week after the start, and after each setback.
 - A session is marked canceled only along with all of its seats, and it stays canceled.
+- A session's minimum never changes. It's `on` only if enough are seated once `decide_at` has come,
+  and is never decided again.
+- Once a decision is due, none of the session's seats changes unless the decision is saved with it.
+  If the session is short, that change can only be a `too_few` refund, so nobody is paid.
 - A revision never changes, a seat stays tied to its revision, and a tester is only ever assigned
-  one revision of a game.
+  one revision of a game. It only ever comes with a seat, so waiting shows no rulebook.
+
+Two more are checked as each change is saved, but aren't proved for every route:
+- No seat goes to anyone, or opens, while someone ahead of them in its line could take it.
+- A member loses their place only by leaving it, getting a seat for that game or being passed over,
+  or when the session starts or is canceled.
 
 ### What's always accepted
 A server that refused everything would keep those rules. So these are proved of the functions that
-the routes call (src/state.stet), and src/acceptance.stet says what's valid:
+the routes call (src/state.stet, src/lines.stet), and src/acceptance.stet says what's valid:
 - An offer is accepted exactly when it's valid, and then adds that many open seats and holds that
   many credits.
 - A booking is accepted exactly when it's valid, and assigns the tester that seat's revision.
 - A ruling is accepted exactly when it's valid, and is saved as it was given. So is leaving a seat,
   reporting attendance, sending, confirming or rejecting feedback, a dispute, and a refund that's due.
+- A seat that's left goes to the first in its line who isn't disabled and wouldn't be refused it,
+  with the booking that they'd get by taking it. It opens only if there's no such member.
 - Feedback is confirmed or rejected only by a verdict that names the version that's waiting.
 - A booking or an action on a seat changes no other seat, and no unrelated part of that one. A
   deadline moves only for an absence, a rejection or a ruling for the tester, to a week from then.
@@ -168,7 +193,7 @@ the routes call (src/state.stet), and src/acceptance.stet says what's valid:
 - Once feedback is in, the two confirmations are accepted in either order, however late, with the
   same result, unless the seat has been disputed or its tester marked absent (src/seat.stet).
 
-Which seats and sessions count toward a member's quotas is only tested.
+Which seats and sessions count toward a member's quotas, or a session's minimum, is only tested.
 
 ### What's kept hidden
 - A stored rulebook is opened by just one function, which gives it only to its designer or a tester
@@ -177,6 +202,7 @@ Which seats and sessions count toward a member's quotas is only tested.
   moderators who have no part in that seat and don't owe their first feedback on the game. For anyone
   else, changing those words changes nothing in the answer to `GET /seats/:id` or to an action on a
   seat, even a refusal. The version is shown just where the text is (src/privacy.stet).
+- The reply to leaving a seat has no booking in it, so it doesn't name the next tester.
 - `GET /seats/:id` and the three lists of seats give a seat only to its tester, designer or host, or
   a moderator, and give those words only to their readers (src/seat_views.stet).
 
@@ -189,5 +215,7 @@ Nothing checks how long a reply takes.
 That each route asks for the right action and version and sends the right reply, that a valid
 sign-up, welcome or upload is accepted, who appoints moderators, changing a password, disabling a
 member, what a repeated request is sent, the quota on revisions, what's in each list, and that the
-job makes each refund when it's due. Tests also cover races, crashes, disk faults, and members who
-send more than fits in memory (test/flood.stet, test/flood_uploads.stet).
+jobs make each refund and decision when it's due. So are who may join a line, its quotas and
+positions, that places end when they should, and that nobody is shown who waits. Tests also cover
+races, crashes, disk faults, and members who send more than fits in memory (test/flood.stet,
+test/flood_uploads.stet, test/lines.stet).

@@ -189,5 +189,5 @@ spec fn keeps_the_rest(tx: Tx, was: Seat?, now: Seat?, action: Action) -> Bool {
     and (feedback_of(now) == feedback_of(was)
       or action is :submit_feedback(_) | :confirm_feedback(_) | :reject_feedback(_, _) | :decide(_))
     and (dispute_of(now) == dispute_of(was) or action is :dispute(_) | :decide(_))
-    and (now?.refund is none or action is :cancel | :call_off | :decide(_) | :expire)
+    and (now?.refund is none or action is :cancel | :decide(_) | :expire)
 }
