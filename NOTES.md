@@ -1,7 +1,9 @@
 # Notes
 
 ## Open questions
-None.
+- May a designer name as host someone who has a seat at that session? The ticket keeps the seats and
+  has the new host report attendance, so that tester would confirm their own, against rule 4. For
+  now it gets 409 `host_is_seated`, and they can be named once they've left the seat.
 
 ## What must always hold
 1. I'm paid for a seat exactly once, when both my attendance and my feedback are confirmed, in
@@ -27,6 +29,8 @@ None.
     refused.
 17. A session that's short at its decision pays nobody, and each of its credits goes back exactly once.
 18. A session is decided once, by who was seated at its `decide_at`.
+19. Only I can change who hosts my session, and only before it starts.
+20. Once a host has been replaced, they have no say as host over that session or any of its seats.
 
 ## Other rules
 - A tester can still read their revision after they leave their seat, or it's settled or canceled.
@@ -51,9 +55,12 @@ None.
   someone in the line got the seat.
 - A member who could no longer take a seat keeps their place, and counts in `waiting`, until a seat
   comes free and the line reaches them. Being passed over costs them only that place.
+- A member who is named as a session's host keeps any place in its line. They're passed over if it
+  reaches them while they're the host.
+- A host needn't be welcomed, and may be disabled, whether they're named in the offer or later.
 - A disabled tester's seat counts toward `min_testers`.
 - A job saves each decision just after `decide_at`. Until it has, a short session's seats already
-  refuse everything and nobody can join its line. But it still shows `pending`, and its credits,
-  testers and host aren't yet free for another session.
+  refuse everything, and nobody can join its line or change its host. But it still shows `pending`,
+  and its credits, testers and host aren't yet free for another session.
 - `ADMIN_PASSWORD` is only read when the admin is added, so a restart doesn't undo a change.
 - A token lasts 30 days. Accounts, prototypes and revisions can't be deleted.
