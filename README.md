@@ -49,6 +49,9 @@ In another shell, Dee and Tom join and are welcomed. She offers three seats, and
   tester that credit. The welcome gives each newcomer five, once. Signing up gives none, so spare
   accounts can't mint them.
 - **Hosts.** A designer may host, or name another member, who isn't asked but can cancel the session.
+  Until it starts, the designer can swap the host for any member who has no seat at it. The old host
+  is then treated as if they'd never been named. The seats, the line and the credits stay as they
+  are, and it doesn't count as an offer.
 - **Matching.** Seats go to whoever asks first, apart from the session's designer and host. A tester
   gets one seat per game. If they leave it or it's canceled, they can take another, but only for the
   same revision. Only the designer and the assigned testers can read a rulebook.
@@ -107,6 +110,7 @@ the same `Idempotency-Key` header.
 | `GET /sessions`, `GET /sessions/:id` | member | Those to come, soonest first, or any one |
 | `GET /me/sessions`, `GET /me/seats` | member | Those they offered or host, and their seats |
 | `POST /sessions/:id/cancel` | designer, host | Before it starts |
+| `POST /sessions/:id/host` | designer | `host`, a member's id, which may be their own. Returns the session. 409 is `host_is_seated`, or `closed` once it has started or is canceled |
 | `POST /sessions/:id/seats` | welcomed member | Takes a seat, before it starts |
 | `POST /sessions/:id/waiting` | welcomed member | Joins its line. Returns `session` and `position`, where 1 is next. 409 is `seat_open`, `already_waiting`, or `closed` once it has started or is canceled |
 | `DELETE /sessions/:id/waiting` | member in its line | Leaves the line |

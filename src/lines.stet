@@ -59,10 +59,7 @@ pub fn State.position(self, key: PlaceKey) -> Int {
 
 pub fn State.join_line(edit self, tx: Tx, id: Str) -> PlaceKey {
   session = error.found(@sessions.get(id))
-  if session.is_canceled or @due_decision(tx, id) == :off or tx.now >= session.terms.starts {
-    fail error.conflict("The session has started or is canceled.", code: "closed")
-  }
-
+  if @is_closed(tx, id) { fail session_closed() }
   @check_may_test(tx.user_id, session.terms)
   if @open_seat(id) is not none {
     fail error.conflict("The session has an open seat.", code: "seat_open")

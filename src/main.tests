@@ -4,7 +4,7 @@ import server/request_search
 import server/scenarios { move_clock }
 import ./scenes/helpers {
   add_prototype, attend, cancel, change_password, confirm, dispute, join_line, leave, leave_line,
-  log_in, offer, reject, rulebook, sign_up, submit, take_seat, welcome, with_server,
+  log_in, name_host, offer, reject, rulebook, sign_up, submit, take_seat, welcome, with_server,
 }
 
 with scenarios
@@ -41,6 +41,10 @@ fn set_up_customer(name: Str) -> Customer {
   expect join_line(testers[1], upcoming).status() == 201
   expect leave_line(testers[1], upcoming).status() == 204
   expect join_line(testers[1], upcoming).status() == 201
+  for host in [testers[1], testers[0]] {
+    expect name_host(testers[0], upcoming, host).status() == 200
+  }
+
   Customer {
     people: [owner, testers[0], testers[1], stranger],
     staff: [admin],
@@ -58,7 +62,9 @@ test "each route keeps members apart" {
     :shared("POST /sessions/:id/waiting"),
     :shared("GET /sessions"),
     :shared("GET /sessions/:id"),
+    // Any member may be named as a host.
     :shared_input("POST /sessions", "host"),
+    :shared_input("POST /sessions/:id/host", "host"),
   ])
 }
 

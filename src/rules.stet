@@ -113,7 +113,7 @@ pub State is saved_state.Stored {
     own_sessions = sessions.all_changes(before.sessions, (_, was, now) => {
       now is some(session)
         and if was is some(earlier) {
-          session.terms == earlier.terms
+          match_but_for_host(session.terms, earlier.terms)
         } else {
           session.terms.designer == tx.user_id
             and prototypes.get(session.terms.prototype)?.designer == tx.user_id
@@ -121,7 +121,7 @@ pub State is saved_state.Stored {
     })
 
     kept_own_sessions =
-      tx.keeps_rule("only its designer offers a game, on terms that never change", own_sessions)
+      tx.keeps_rule("only its designer offers a game, and only the host may change", own_sessions)
     proved require kept_own_sessions
 
     within_quota = sessions.all_changes(before.sessions, (_, was, _) => {
@@ -147,7 +147,8 @@ pub State is saved_state.Stored {
     seats_keep_terms = seats.all_changes(before.seats, (_, was, now) => {
       now is some(seat)
         and if was is some(earlier) {
-          seat.session == earlier.session and seat.terms == earlier.terms
+          seat.session == earlier.session
+            and follows_session(after, seat.session, earlier.terms, seat.terms)
         } else {
           seat.terms.designer == tx.user_id and sessions.get(seat.session)?.terms == seat.terms
         }
@@ -155,6 +156,38 @@ pub State is saved_state.Stored {
 
     kept_seats_keep_terms = tx.keeps_rule("a seat keeps its session's terms", seats_keep_terms)
     proved require kept_seats_keep_terms
+
+    // ## Hosts
+
+    designer_names_host = sessions.all_changes(before.sessions, (id, was, now) => {
+      earlier = was else return true
+      now?.terms.host == earlier.terms.host
+        or (tx.user_id == earlier.terms.designer
+          and tx.now < earlier.terms.starts
+          and not earlier.is_canceled
+          and not before.is_short(tx, id))
+    })
+
+    named_before_play = seats.all_changes(before.seats, (_, was, now) => {
+      was is none or now?.terms.host == was?.terms.host or is_before_play(tx, was)
+    })
+
+    kept_designer_names_host = tx.keeps_rule(
+      "only its designer changes a session's host, and only before it starts",
+      designer_names_host and named_before_play,
+    )
+    proved require kept_designer_names_host
+
+    // The rules below ask a seat who its host is.
+    host_replaced = sessions.all_changes(before.sessions, (id, was, now) => {
+      host = now?.terms.host
+      was is none
+        or was?.terms.host == host
+        or seats.all_with_key(it => it.session, id).values().all(seat => seat.terms.host == host)
+    })
+
+    kept_host_replaced = tx.keeps_rule("a replaced host keeps none of its seats", host_replaced)
+    proved require kept_host_replaced
 
     // ## Seats
 
@@ -178,8 +211,11 @@ pub State is saved_state.Stored {
     only_strangers = seats.all_changes(before.seats, (_, was, now) => {
       seat = now else return true
       tester = seat.booking?.tester else return true
-      was?.booking?.tester == tester
-        or (tester != seat.terms.designer and tester != seat.terms.host)
+      if was?.booking?.tester == tester {
+        was?.terms.host == seat.terms.host or tester != seat.terms.host
+      } else {
+        tester != seat.terms.designer and tester != seat.terms.host
+      }
     })
 
     kept_only_strangers = tx.keeps_rule("no designer or host is their own tester", only_strangers)
@@ -474,9 +510,13 @@ pub State is saved_state.Stored {
 
     joins_at_back = places.all_changes(before.places, ((session, number), was, now) => {
       place = now else return true
+      if was is some(earlier) {
+        return place.member == earlier.member
+          and follows_session(after, session, earlier.terms, place.terms)
+      }
+
       ahead = before.places.all().under(session).to_list()
-      was is none
-        and place.member == tx.user_id
+      place.member == tx.user_id
         and sessions.get(session)?.terms == place.terms
         and ahead.all(((key, other)) => key.1 < number and other.member != place.member)
     })
@@ -495,9 +535,10 @@ pub State is saved_state.Stored {
 
     tx.guard_rule("a seat goes to the first in line who could take it", in_turn)
 
-    keeps_place = places.all_changes(before.places, ((session, number), was, _) => {
+    keeps_place = places.all_changes(before.places, ((session, number), was, now) => {
       Place { member, terms } = was else return true
-      member == tx.user_id
+      now?.member == member
+        or member == tx.user_id
         or tx.now >= terms.starts
         or sessions.get(session)?.is_canceled == true
         or gets_seat(before, after, member, terms.prototype)
@@ -548,6 +589,14 @@ fn unspent(account: Account?) -> Int {
 fn has_first_credits(account: Account?) -> Bool { (account?.granted else 0) > 0 }
 
 fn sessions_allowed(account: Account?) -> Int { 100 + 10 * min(account?.spent else 0, 190) }
+
+fn match_but_for_host(one: Terms, other: Terms) -> Bool { one == Terms { ..other, host: one.host } }
+
+// Whether a copy of a session's terms is unchanged, or has only been given that session's host.
+fn follows_session(after: State, session: Str, was: Terms, now: Terms) -> Bool {
+  match_but_for_host(now, was)
+    and (now.host == was.host or after.sessions.get(session)?.terms.host == now.host)
+}
 
 fn attendance_of(seat: Seat?) -> Attendance { seat?.booking?.attendance else :unreported }
 

@@ -4,7 +4,7 @@ import ./texts { Note, Report }
 // How long a tester has for each move that's theirs.
 pub const grace = 168h
 
-// What a session was offered on. They never change, and each of its seats has a copy.
+// What a session is offered on. Only the host can change, and each of its seats has a copy.
 pub data Terms { designer: Text, host: Text, prototype: Text, revision: Int, starts: Moment }
 
 pub fn Terms.is_organizer(self, member: Str) -> Bool { member == @designer or member == @host }
@@ -241,6 +241,11 @@ fn Seat.out_of_play(self, now: Moment) -> Refusal? {
 
 // Once anything is on record it stays started, even if the clock is set back.
 fn Seat.has_started(self, now: Moment) -> Bool { now >= @terms.starts or @has_record() }
+
+// A seat is only settled once its session has started or is canceled.
+pub fn Seat.is_upcoming(self, now: Moment) -> Bool {
+  not @has_started(now) and not @status().is_settled
+}
 
 fn Seat.has_record(self) -> Bool {
   booking = @booking else return false

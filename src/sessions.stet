@@ -14,6 +14,7 @@ import ./texts { Note }
 pub fn add_routes(edit router: http.Router<Text>) {
   router.write("POST /sessions", offer)
   router.write("POST /sessions/:id/cancel", cancel)
+  router.write("POST /sessions/:id/host", change_host)
   router.read("GET /sessions", list_upcoming)
   router.read("GET /sessions/:id", show)
   router.read("GET /me/sessions", list_own)
@@ -117,6 +118,16 @@ fn offer(caller: SignedIn<Text>, request: Request, new: Offer) -> Response {
 fn cancel(caller: SignedIn<Text>, request: Request, id: Str) -> Response {
   database.write(request, caller, (state, tx) => {
     state.cancel_session(tx, id)
+    http.json_of(200, view(state, id, state.session(id), tx.now))
+  })
+}
+
+// `host` is a member's id.
+data NewHost is Json { host: Text }
+
+fn change_host(caller: SignedIn<Text>, request: Request, id: Str, new: NewHost) -> Response {
+  database.write(request, caller, (state, tx) => {
+    state.change_host(tx, id, new.host)
     http.json_of(200, view(state, id, state.session(id), tx.now))
   })
 }

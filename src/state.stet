@@ -1,5 +1,5 @@
 // The stored data.
-part acceptance, decisions, lines, privacy, privacy_lemmas, rules
+part acceptance, decisions, hosts, lines, privacy, privacy_lemmas, rules
 
 import error
 import server/private_rows { Private }
@@ -189,6 +189,16 @@ pub fn State.session(self, id: Str) -> Session {
   @sessions.get(id) else panic("a session is never removed")
 }
 
+// A session that's short at its decision is off, even before that's saved.
+fn State.is_closed(self, tx: Tx, id: Str) -> Bool {
+  session = @session(id)
+  session.is_canceled or @due_decision(tx, id) == :off or tx.now >= session.terms.starts
+}
+
+fn session_closed() -> error.Error {
+  error.conflict("The session has started or is canceled.", code: "closed")
+}
+
 // Holds one of the designer's credits for each seat, and returns the session's id.
 pub fn State.offer_session(edit self, edit tx: Tx, session: Session, seats: SeatCount) -> Text {
   spec designer = session.terms.designer
@@ -217,7 +227,7 @@ pub fn State.offer_session(edit self, edit tx: Tx, session: Session, seats: Seat
 fn State.check_terms(self, tx: Tx, terms: Terms) {
   _ = access.own_prototype(self, tx, terms.prototype)
   error.check(@revisions.has((terms.prototype, terms.revision)), "There's no such revision.")
-  error.check(@accounts.has(terms.host), "The host has to be a member's id.")
+  @check_host(terms.host)
   error.check(terms.starts > tx.now, "The session has to start in the future.")
   error.check(terms.starts + grace < end_of_calendar, "The session is too far in the future.")
   quota = @account(terms.designer).session_quota()

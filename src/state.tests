@@ -114,7 +114,7 @@ test "one credit is held for each unsettled seat" {
 }
 
 test "a session and its seats keep their terms" {
-  rule = "only its designer offers a game, on terms that never change"
+  rule = "only its designer offers a game, and only the host may change"
   stolen = Session { terms: Terms { ..sample_terms(), designer: "tom" }, place: "Elsewhere" }
   expect broken_by("tom", state => state.sessions.insert("monday", stolen)) == rule
   expect broken_by("dee", state => {
@@ -755,6 +755,67 @@ test "a tester who leaves at the very time of the decision still counts" {
   state.leave_seat(change_by("tom", now), "seat")
   state.decide_if_due(change_by("", decide_at), "friday")
   expect state.session("friday").decision() == decided
+}
+
+// ## Hosts
+
+fn State.force_session_host(edit self, host: Str) {
+  expect @sessions.update("friday", it => it.terms.host = host)
+}
+
+fn State.force_host(edit self, host: Str) {
+  @force_session_host(host)
+  @edit_seat(it => it.terms.host = host)
+}
+
+const naming_rule: Str = "only its designer changes a session's host, and only before it starts"
+
+test "only its designer changes a session's host" {
+  member = each("dee", "hal", "sam", "tom", "mod", "")
+  expect booked().broken_by(member, state => state.force_host("sam"))
+    == if member == "dee" { "" } else { naming_rule }
+}
+
+test "a host is changed only while the session is still to come" {
+  var canceled = booked()
+  canceled.cancel_session(change_by("dee"), "friday")
+  (state, now, expected) = each(
+    (booked(), starts - 1ms, ""),
+    (booked(), starts, naming_rule),
+    (marked(:absent, :missing), starts - 1ms, naming_rule),
+    (canceled, starts - 1ms, naming_rule),
+    (needing(2), decide_at - 1ms, ""),
+    (needing(2), decide_at, naming_rule),
+  )
+  expect state.broken_at(now, "dee", after => after.force_host("sam")) == expected
+}
+
+test "a session and its seats change hosts together" {
+  expect booked().broken_by("dee", state => state.force_session_host("sam"))
+    == "a replaced host keeps none of its seats"
+  expect booked().broken_by("dee", state => state.edit_seat(it => it.terms.host = "sam"))
+    == "a seat keeps its session's terms"
+}
+
+test "a session's tester can't be made its host" {
+  expect booked().broken_by("dee", state => state.force_host("tom"))
+    == "no designer or host is their own tester"
+}
+
+test "a place in line gets its session's new host, and nothing else about it changes" {
+  (place, expected) = each(
+    (Place { member: "cat", terms: Terms { ..sample_terms(), host: "eve" } }, true),
+    (Place { member: "cat", terms: Terms { ..sample_terms(), host: "dan" } }, false),
+    (Place { member: "cat", terms: Terms { ..sample_terms(), host: "eve", revision: 2 } }, false),
+    (Place { member: "dee", terms: Terms { ..sample_terms(), host: "eve" } }, false),
+  )
+  broken = lined_up().broken_by("dee", state => {
+    state.force_host("eve")
+    state.places.put(("friday", 2), place)
+  })
+
+  expect broken
+    == if expected { "" } else { "a member joins a line themselves, once, and at the back" }
 }
 
 // ## Limits that are too large for a scene

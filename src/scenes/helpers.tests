@@ -152,6 +152,14 @@ pub fn cancel(organizer: TestClient, session: Str) -> Reply {
   organizer.post("/sessions/{session}/cancel", "")
 }
 
+pub fn name_host(designer: TestClient, session: Str, host: TestClient) -> Reply {
+  designer.post("/sessions/{session}/host", json.object().put("host", id_of(host)).finish())
+}
+
+pub fn host_of(viewer: TestClient, session: Str) -> Text {
+  viewer.get("/sessions/{session}").text_at("host")
+}
+
 // Moves the clock on, and gives the server a moment to notice.
 pub fn pass(time: Duration) {
   move_clock(time)

@@ -3,8 +3,8 @@
 import server/scenarios { TestClient, move_clock }
 import server/two_worlds
 import ./helpers {
-  Club, attend, cancel, confirm, dispute, id_of, join_line, leave, new_club, reject, revise,
-  rule_for, submit, take_seat, with_server, write,
+  Club, attend, cancel, confirm, dispute, id_of, join_line, leave, name_host, new_club, reject,
+  revise, rule_for, submit, take_seat, with_server, write,
 }
 
 with scenarios
@@ -23,7 +23,7 @@ fn try_late_requests(club: Club, outsiders: [TestClient], seat: Str) {
   session = club.hal.get("/seats/{seat}").text_at("session")
   for outsider in outsiders {
     _ = (cancel(outsider, session), leave(outsider, seat), attend(outsider, seat, false))
-    _ = join_line(outsider, session)
+    _ = (join_line(outsider, session), name_host(outsider, session, outsider))
   }
 }
 
@@ -31,7 +31,10 @@ fn try_late_requests(club: Club, outsiders: [TestClient], seat: Str) {
 fn Club.play_out(self, seat: Str) {
   session = leave(@tom, seat).text_at("session")
   expect take_seat(@tom, session).text_at("id") == seat
-  for member in [@tom, @tia, @hal, @admin] { _ = join_line(member, session) }
+  for member in [@tom, @tia, @hal, @admin] {
+    _ = (join_line(member, session), name_host(member, session, member))
+  }
+
   move_clock(1h)
   replies = [
     attend(@hal, seat, false),

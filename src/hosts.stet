@@ -1,0 +1,41 @@
+// Who hosts a session.
+part of state
+
+fn State.check_host(self, host: Str) {
+  error.check(@accounts.has(host), "The host has to be a member's id.")
+}
+
+// The session's seats and its line have copies of its terms, so those get the new host too.
+pub fn State.change_host(edit self, tx: Tx, id: Str, host: Str) {
+  @check_host_change(tx, id, host)
+  if @session(id).terms.host == host { return }
+  @go_ahead_if_due(tx, id)
+
+  session = @session(id)
+  @sessions.put(id, Session { ..session, terms: Terms { ..session.terms, host } })
+  for key in @seat_ids(id) {
+    seat = @seat(key)
+    @save_seat(key, Seat { ..seat, terms: Terms { ..seat.terms, host } })
+  }
+
+  for (key, place) in @line(id) {
+    @places.put(key, Place { ..place, terms: Terms { ..place.terms, host } })
+  }
+}
+
+fn State.check_host_change(self, tx: Tx, id: Str, host: Str) {
+  if error.found(@sessions.get(id)).terms.designer != tx.user_id {
+    fail error.forbidden("Only the session's designer can change its host.")
+  }
+
+  @check_host(host)
+
+  // If the clock has been set back, only the seats show that the session has started.
+  seats = @seats.all_with_key(it => it.session, id).values()
+  if @is_closed(tx, id) or not seats.all(seat => seat.is_upcoming(tx.now)) { fail session_closed() }
+
+  // A tester who hosted could confirm their own attendance.
+  if seats.any(seat => seat.is_tester(host)) {
+    fail error.conflict("They'd have to leave their seat first.", code: "host_is_seated")
+  }
+}
