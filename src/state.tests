@@ -741,6 +741,15 @@ test "a short session refuses everything, even before the job has called it off"
   }
 }
 
+test "a change of host at the very time of the decision goes by that decision" {
+  tx = change_by("dee", decide_at)
+  var short = needing(2), full = needing(1)
+  expect short.change_host(tx, "friday", "sam") fails error.Error { status: 409, .. }
+  expect full.broken_at(decide_at, "dee", after => after.change_host(tx, "friday", "sam")) == ""
+  full.change_host(tx, "friday", "sam")
+  expect full.session("friday").decision() == :on
+}
+
 test "a short session's seat that expires first is still refunded as too_few, and once" {
   var state = needing(2)
   tx = change_by("", starts + 168h)

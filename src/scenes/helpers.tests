@@ -153,7 +153,12 @@ pub fn cancel(organizer: TestClient, session: Str) -> Reply {
 }
 
 pub fn name_host(designer: TestClient, session: Str, host: TestClient) -> Reply {
-  designer.post("/sessions/{session}/host", json.object().put("host", id_of(host)).finish())
+  name_host_by_id(designer, session, id_of(host))
+}
+
+// It sends just one request, so it suits a race or a fault.
+pub fn name_host_by_id(designer: TestClient, session: Str, host: Str) -> Reply {
+  designer.post("/sessions/{session}/host", json.object().put("host", host).finish())
 }
 
 pub fn host_of(viewer: TestClient, session: Str) -> Text {

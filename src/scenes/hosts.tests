@@ -1,8 +1,10 @@
 // Changing a session's host. Ned is the new one.
-import server/scenarios { TestClient, move_clock, power_loss, start }
+import tasks
+import server/scenarios { TestClient, day, move_clock, power_loss, start }
 import ./helpers {
-  Club, admit, attend, balance, cancel, confirm, host_of, leave, line_up, name_host, pass, places,
-  refusal, rulebook, submit, take_seat, with_club,
+  Club, admit, attend, balance, cancel, confirm, decision, host_of, id_of, leave, line_length,
+  line_up, name_host, name_host_by_id, offer, pass, places, refusal, rulebook, submit, take_seat,
+  with_club,
 }
 
 with scenarios
@@ -102,5 +104,162 @@ test "a tester can't be named as their session's host until they've left their s
     expect host_of(dee, session) == "hal"
     expect leave(tom, seat).status() == 200 and name_host(dee, session, tom).status() == 200
     expect refusal(take_seat(tom, session)) == "403 own_session"
+  })
+}
+
+test "a session that has started keeps its host, even if the clock is then set back" {
+  is_played = each(true, false)
+  with_club(club => {
+    Club { dee, hal, tom, .. } = club
+    session = club.session(1)
+    if is_played {
+      seat = take_seat(tom, session).text_at("id")
+      move_clock(1h)
+      expect attend(hal, seat, false).status() == 200
+    } else {
+      pass(1h)  // Its empty seat is refunded.
+    }
+
+    move_clock(-1h)
+    expect refusal(name_host(dee, session, dee)) == "409 closed"
+  })
+}
+
+test "the old host can test the game again, and the new one can't" {
+  with_club(club => {
+    Club { admin, dee, hal, game, .. } = club
+    ned = admit(admin, "ned")
+    tenth = offer(dee, game, 1, id_of(hal), starts_in: day * 9).text_at("id")
+    twentieth = offer(dee, game, 2, starts_in: day * 19).text_at("id")
+    expect refusal(take_seat(hal, twentieth)) == "409 not_blind"
+    expect name_host(dee, tenth, ned).status() == 200
+    expect take_seat(hal, twentieth).status() == 201
+    expect refusal(take_seat(ned, twentieth)) == "409 not_blind"
+    expect refusal(take_seat(ned, tenth)) == "403 own_session"
+  })
+}
+
+test "a designer can hand their session on, and take it back" {
+  with_club(club => {
+    Club { admin, dee, hal, tom, game, .. } = club
+    (ned, session) = (admit(admin, "ned"), offer(dee, game, 1).text_at("id"))
+    seat = take_seat(tom, session).text_at("id")
+    for host in [hal, ned, dee] {
+      expect name_host(dee, session, host).text_at("host") == host.name
+      expect times_listed(dee, session) == 1
+    }
+
+    expect times_listed(hal, session) == 0 and times_listed(ned, session) == 0
+    pass(1h)
+    expect attend(dee, seat).text_at("booking.attendance") == "confirmed"
+  })
+}
+
+test "a new host changes nothing about a session's decision" {
+  with_club(club => {
+    Club { admin, dee, hal, tom, tia, .. } = club
+    (cat, ned) = (admit(admin, "cat"), admit(admin, "ned"))
+    (full, short) = (club.session_needing(2, seats: 2), club.session_needing(2, seats: 2))
+    for tester in [tom, tia] { expect take_seat(tester, full).status() == 201 }
+    expect take_seat(cat, short).status() == 201
+    for session in [full, short] {
+      expect name_host(dee, session, ned).text_at("decision") == "pending"
+    }
+
+    pass(30m)
+    expect decision(dee, full) == "on" and name_host(dee, full, hal).text_at("decision") == "on"
+    expect decision(dee, short) == "off" and refusal(name_host(dee, short, hal)) == "409 closed"
+    seats = dee.get("/sessions/{short}/seats")
+    for at in 0..2 { expect seats.text_at("items.{at}.refund") == "too_few" }
+  })
+}
+
+test "a change of host isn't an offer, and the new host can cancel" {
+  set_time_limit(5m)
+  with_club(club => {
+    Club { admin, dee, game, .. } = club
+    for _ in 0..99 {
+      expect cancel(dee, offer(dee, game, 1).text_at("id")).status() == 200
+    }
+
+    (ned, session) = (admit(admin, "ned"), club.session(2))
+    expect refusal(offer(dee, game, 1)) == "409 over_quota"
+    expect name_host(dee, session, ned).status() == 200 and cancel(ned, session).status() == 200
+    seats = dee.get("/sessions/{session}/seats")
+    for at in 0..2 { expect seats.text_at("items.{at}.refund") == "canceled" }
+    expect balance(dee) == (5, 0)
+  })
+}
+
+test "a host who was in the line keeps their place, and is passed over only while they host" {
+  is_replaced = each(true, false)
+  with_club(club => {
+    Club { admin, dee, hal, tom, tia, .. } = club
+    (ned, session) = (admit(admin, "ned"), club.session(1))
+    seat = take_seat(tom, session).text_at("id")
+    line_up([ned, tia], session)
+    expect name_host(dee, session, ned).status() == 200 and places(ned) == [(session, 1)]
+    if is_replaced { expect name_host(dee, session, hal).status() == 200 }
+
+    expect leave(tom, seat).status() == 200 and places(ned).is_empty()
+    expect (dee.get("/seats/{seat}").text_at("booking.tester"), line_length(dee, session))
+      == if is_replaced { ("ned", 1) } else { ("tia", 0) }
+  })
+}
+
+test "the old host can wait for a seat at that session, and has no say over it" {
+  with_club(club => {
+    Club { dee, hal, tom, .. } = club
+    session = club.session(1)
+    seat = take_seat(tom, session).text_at("id")
+    expect name_host(dee, session, dee).status() == 200
+    line_up([hal], session)
+    expect leave(tom, seat).text_at("status") == "taken"
+    expect refusal(cancel(hal, session)) == "403 not_organizer"
+    pass(1h)
+    expect refusal(attend(hal, seat)) == "403 not_host"
+  })
+}
+
+test "a moderator can judge a session's seats once they're replaced, and not once they're named" {
+  with_club(club => {
+    Club { dee, hal, tom, tia, .. } = club
+    for moderator in [hal, tia] { club.appoint(moderator) }
+    session = club.session(1)
+    seat = take_seat(tom, session).text_at("id")
+    expect name_host(dee, session, tia).status() == 200
+    pass(1h)
+    expect submit(tom, seat).status() == 200
+    expect not tia.get("/seats/{seat}").contains("got lost")
+    expect refusal(confirm(tia, seat)) == "403 not_impartial"
+    expect refusal(attend(hal, seat)) == "403 not_host" and confirm(hal, seat).status() == 200
+  })
+}
+
+test "a member who is named as they take a seat gets one or the other" {
+  set_time_limit(5m)
+  with_club(club => {
+    Club { dee, tom, .. } = club
+    (session, host) = (club.session(1), id_of(tom))
+    (named, booked) = simulate(only: [], () => {
+      tasks.all(() => name_host_by_id(dee, session, host), () => take_seat(tom, session))
+    })
+
+    expect (named.status(), booked.status(), host_of(dee, session)) is (200, 403, "tom")
+      | (409, 201, "hal")
+  })
+}
+
+test "a host who cancels as they're replaced is either first or refused" {
+  set_time_limit(5m)
+  with_club(club => {
+    Club { dee, hal, tia, .. } = club
+    (session, host) = (club.session(2), id_of(tia))
+    (named, canceled) = simulate(only: [], () => {
+      tasks.all(() => name_host_by_id(dee, session, host), () => cancel(hal, session))
+    })
+
+    expect (named.status(), canceled.status(), balance(dee)) is (200, 403, (3, 2))
+      | (409, 200, (5, 0))
   })
 }
