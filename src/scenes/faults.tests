@@ -4,8 +4,8 @@ import json
 import tasks
 import server/scenarios
 import ./helpers {
-  Club, attend, balance, confirm, decision, leave, line_length, line_up, pass, rulebook, submit,
-  take_seat, with_club,
+  Club, attend, balance, confirm, decision, host_of, id_of, leave, line_length, line_up,
+  name_host_by_id, pass, rulebook, submit, take_seat, with_club,
 }
 
 with scenarios
@@ -72,5 +72,20 @@ test "whatever fails, a short session's credits go back exactly once" {
     simulate(() => pass(1h))
     expect scenarios.becomes_true(2m, () => decision(club.dee, session) == "off")
     expect balance(club.dee) == (5, 0)
+  })
+}
+
+test "whatever fails, a session and all of its seats have the same host" {
+  set_time_limit(5m)
+  with_club(club => {
+    Club { admin, dee, hal, tom, tia, .. } = club
+    (session, host) = (club.session(2), id_of(admin))
+    seats = [tom, tia].map(tester => take_seat(tester, session).text_at("id"))
+    named = simulate(() => name_host_by_id(dee, session, host))
+    is_replaced = host_of(dee, session) == "admin"
+    if named.end is :status(200) { expect is_replaced }
+    for seat in seats {
+      expect hal.get("/seats/{seat}").status() == if is_replaced { 404 } else { 200 }
+    }
   })
 }

@@ -1,10 +1,10 @@
 // Compares the server with a plain model of who sits and who waits, which shares no code with it.
 // Five members try two sessions, each for its own revision of one game. Both have two seats, and
-// the first needs both filled.
+// the first needs both filled. The second starts a little sooner, so its host can test at neither.
 import server/scenarios { TestClient, move_clock, power_loss, start, wait }
 import ./helpers {
-  admit, balance, cancel, decision, join_line, leave, leave_line, places, revise, rulebook,
-  take_seat, with_club,
+  admit, balance, cancel, decision, host_of, id_of, join_line, leave, leave_line, name_host, offer,
+  places, revise, rulebook, take_seat, with_club,
 }
 
 with scenarios
@@ -17,11 +17,12 @@ type Step =
   | stand(chair: Which, table: Which)
   | queue(Who, Which)
   | give_up(Who, Which)
+  | host(Who?, Which)  // none is Hal, who hosts both at first
   | cancel_second
   | ten_minutes
   | power_cut
 
-data Table { seated: List<Who> = [], line: List<Who> = [], is_off: Bool = false }
+data Table { seated: List<Who> = [], line: List<Who> = [], host: Who? = none, is_off: Bool = false }
 
 data Model {
   tables: List<Table> = [Table {}, Table {}],
@@ -31,8 +32,17 @@ data Model {
 
 fn Model.is_open(self, at: Which) -> Bool { @minutes < 60 and not @tables[at].is_off }
 
+fn Model.hosts(self, who: Who, at: Which) -> Bool {
+  @tables[at].host == who and not @tables[at].is_off
+}
+
 fn Model.may_sit(self, who: Who, at: Which) -> Bool {
+  if @hosts(who, at) or @hosts(who, 1) { return false }
   @is_open(at) and (@has_read.get(who) else at) == at and not @tables[at].seated.has(who)
+}
+
+fn Model.call_off(edit self, at: Which) {
+  @tables[at] = Table { host: @tables[at].host, is_off: true }
 }
 
 fn Model.seat(edit self, who: Who, at: Which) {
@@ -51,7 +61,10 @@ fn Model.apply(edit self, step: Step) -> Bool {
     :stand(chair, at) => {
       if not @is_open(at) { return false }
       _ = @tables[at].seated.remove(chair)
-      if @tables[at].line.first() is some(next) { @seat(next, at) }
+      while @tables[at].seated.size < 2 and not @tables[at].line.is_empty() {
+        next = @tables[at].line.remove(0)
+        if @may_sit(next, at) { @seat(next, at) }
+      }
     }
     :queue(who, at) => {
       if not @may_sit(who, at) or @tables[at].seated.size < 2 { return false }
@@ -59,13 +72,17 @@ fn Model.apply(edit self, step: Step) -> Bool {
       @tables[at].line.push(who)
     }
     :give_up(who, at) => _ = @tables[at].line.remove(@tables[at].line.find(who) else return false)
+    :host(who, at) => {
+      if not @is_open(at) or @tables[at].seated.any(tester => tester == who) { return false }
+      @tables[at].host = who
+    }
     :cancel_second => {
       if not @is_open(1) { return false }
-      @tables[1] = Table { is_off: true }
+      @call_off(1)
     }
     :ten_minutes => {
       @minutes += 10
-      if @minutes == 30 and @tables[0].seated.size < 2 { @tables[0] = Table { is_off: true } }
+      if @minutes == 30 and @tables[0].seated.size < 2 { @call_off(0) }
       if @minutes == 60 {
         for edit each_table in @tables { each_table.line.clear() }
       }
@@ -82,6 +99,9 @@ fn Model.check_member(self, who: Who, member: TestClient, game: Str, sessions: [
     position = own_places.first_where(place => place.0 == session).map(place => place.1)
     expect position == @tables[at].line.find(who).map(ahead => ahead + 1)
     expect (rulebook(member, game, at + 1).status() == 200) == (@has_read.get(who) == at)
+    is_host = @tables[at].host == who
+    expect (host_of(member, session) == member.name) == is_host
+    expect (member.get("/sessions/{session}/seats").status() == 200) == is_host
   }
 }
 
@@ -102,7 +122,10 @@ test "the server agrees with a plain model of lines and decisions" (steps: Steps
   with_club(club => {
     members = List.filled_by(5, who => admit(club.admin, "member-{who}"))
     expect revise(club.dee, club.game, "Newer.").status() == 201
-    sessions = [club.session_needing(2, seats: 2), club.session(2, revision: 2)]
+    sessions = [
+      club.session_needing(2, seats: 2),
+      offer(club.dee, club.game, 2, id_of(club.hal), revision: 2, starts_in: 55m).text_at("id"),
+    ]
     var model = Model {}
     for step in opening + steps {
       reply: scenarios.Reply? = match step {
@@ -113,6 +136,8 @@ test "the server agrees with a plain model of lines and decisions" (steps: Steps
         }
         :queue(who, at) => join_line(members[who], sessions[at])
         :give_up(who, at) => leave_line(members[who], sessions[at])
+        :host(who, at) =>
+          name_host(club.dee, sessions[at], who.map(it => members[it]) else club.hal)
         :cancel_second => cancel(club.dee, sessions[1])
         :ten_minutes => {
           move_clock(10m)  // The next request may well come before the jobs notice.
