@@ -39,6 +39,19 @@ fn earn_credits(admin: Member, tester: Member, designers: [Member]) {
   }
 }
 
+// Takes the 19 seats that are left, and every place in the line.
+fn fill_session(admin: Member, session: Str) {
+  for number in 0..39 {
+    path: Url = if number < 19 {
+      "/sessions/{session}/seats"
+    } else {
+      "/sessions/{session}/waiting"
+    }
+
+    _ = admin.admit("tester-{number}").api.request(path, web.Request { method: "POST" })
+  }
+}
+
 fn main() {
   var server = start(memory_limit: "1G")
   (admin, ann) = (enter("/login", "admin"), enter("/join", "ann"))
@@ -53,6 +66,9 @@ fn main() {
   game = ann.add_prototype()
   session = ann.offer(game, 20, Clock.now() + 1h)
   _ = designers[0].post("/sessions/{session}/seats")
+  fill_session(admin, session)
+  host = designers[1]
+  _ = ann.post("/sessions/{session}/host", json.object().put("host", host.id).finish())
   fill_quota(ann, game)
 
   // All of it is really on the disk.
@@ -62,7 +78,7 @@ fn main() {
   assigned = designers[0].api.get_json<Revision>("/prototypes/{game}/revisions/1")
   if assigned.rulebook != longest_text(200_000) { panic("the rulebook has changed") }
   _ = ann.api.get("/me/seats?limit=200")
-  _ = ann.post("/sessions/{session}/cancel")
+  _ = host.post("/sessions/{session}/cancel")
   ann.check_balance(available: 20, held: 0)
 
   // Its rerun is short, and is called off.
