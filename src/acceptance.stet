@@ -105,6 +105,41 @@ spec fn State.is_valid_cancellation(self, tx: Tx, session: Str) -> Bool {
   }
 }
 
+spec fn State.is_valid_host_change(self, tx: Tx, id: Str, host: Str) -> Bool {
+  session = @sessions.row(id) else return false
+  session.terms.designer == tx.user_id
+    and @accounts.row(host) is not none
+    and tx.now < session.terms.starts
+    and not session.is_canceled
+    and not @is_short(tx, id)
+    and every key: Text {
+      if @seats.row(key) is some(seat) and seat.session == id {
+        is_before_play(tx, seat) and not is_settled(seat) and seat.booking?.tester != host
+      }
+    }
+}
+
+// Whether only this session's host has changed. The rules say when its decision may be saved too.
+spec fn State.keeps_all_but_host(self, before: State, id: Str) -> Bool {
+  was = before.sessions.row(id) else return false
+  now = @sessions.row(id) else return false
+  host = now.terms.host
+  @sessions.differs_only_at(before.sessions, id)
+    and now == Session { ..was, terms: Terms { ..was.terms, host }, minimum: now.minimum }
+    and @seats_differ_in_host(before, id, host)
+    and every key: PlaceKey { @places.row(key)?.member == before.places.row(key)?.member }
+}
+
+// Each seat is as it was, or is at this session and has only been given this host.
+spec fn State.seats_differ_in_host(self, before: State, id: Str, host: Text) -> Bool {
+  every key: Text {
+    @seats.row(key) == before.seats.row(key)
+      or (before.seats.row(key) is some(seat)
+        and seat.session == id
+        and @seats.row(key) == Seat { ..seat, terms: Terms { ..seat.terms, host } })
+  }
+}
+
 // They hold a seat for the game, and have sent no feedback for it.
 spec fn State.is_still_testing(self, member: Str, prototype: Str) -> Bool {
   any id: Text {

@@ -7,15 +7,34 @@ fn State.check_host(self, host: Str) {
 
 // The session's seats and its line have copies of its terms, so those get the new host too.
 pub fn State.change_host(edit self, tx: Tx, id: Str, host: Str) {
+  claim succeeds == (old self).is_valid_host_change(tx, id, host)
+  claim if (old @sessions).row(id)?.terms.host == host { identical(self, old self) }
+  claim identical(@accounts, old @accounts)
+  claim if succeeds {
+    @sessions.row(id)?.terms.host == host and @keeps_all_but_host(old self, id)
+  }
+
+  // Nobody else is left with a say as host over any of its seats.
+  claim if succeeds and (old self).seats_match(id) {
+    every key: Text {
+      if @seats.row(key) is some(seat) and seat.session == id { seat.terms.host == host }
+    }
+  }
+
   @check_host_change(tx, id, host)
   if @session(id).terms.host == host { return }
   @go_ahead_if_due(tx, id)
 
   session = @session(id)
   @sessions.put(id, Session { ..session, terms: Terms { ..session.terms, host } })
-  for key in @seat_ids(id) {
+  ids = @seat_ids(id)
+  for done, key in ids {
+    invariant every at in done..ids.size { @seats.row(ids[at]) == (old @seats).row(ids[at]) }
+    invariant every at in 0..done { @seats.row(ids[at])?.terms.host == host }
+    invariant @seats_differ_in_host(old self, id, host)
+
     seat = @seat(key)
-    @save_seat(key, Seat { ..seat, terms: Terms { ..seat.terms, host } })
+    @seats.put(key, Seat { ..seat, terms: Terms { ..seat.terms, host } })
   }
 
   for (key, place) in @line(id) {

@@ -399,7 +399,7 @@ fn State.seat_after(self, id: Str, actor: Actor, action: Action, now: Moment) ->
   @seat(id).after(actor, action, now) catch refusal { fail refused(refusal) }
 }
 
-// Every change to a seat goes through here.
+// Every action on a seat is saved here.
 fn State.save_seat(edit self, id: Str, seat: Seat) {
   @seats.put(id, seat)
 
