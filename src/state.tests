@@ -827,6 +827,13 @@ test "a place in line gets its session's new host, and nothing else about it cha
     == if expected { "" } else { "a member joins a line themselves, once, and at the back" }
 }
 
+test "a line's copies of the terms still match the session's after a change of host" {
+  var state = lined_up()
+  state.change_host(change_by("dee"), "friday", "eve")
+  terms = Terms { ..sample_terms(), host: "eve" }
+  expect state.line("friday").count(((_, place)) => place.terms == terms) == 3
+}
+
 // ## Limits that are too large for a scene
 
 test "a designer can offer up to 2,000 sessions as they spend, counting those that were canceled" {

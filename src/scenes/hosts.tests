@@ -139,6 +139,16 @@ test "the old host can test the game again, and the new one can't" {
   })
 }
 
+test "a tester keeps their seat if they're named as the host of an earlier session" {
+  with_club(club => {
+    Club { dee, tom, game, .. } = club
+    later = offer(dee, game, 1, starts_in: day).text_at("id")
+    seat = take_seat(tom, later).text_at("id")
+    expect name_host(dee, club.session(1), tom).status() == 200
+    expect tom.get("/seats/{seat}").text_at("status") == "taken"
+  })
+}
+
 test "a designer can hand their session on, and take it back" {
   with_club(club => {
     Club { admin, dee, hal, tom, game, .. } = club
