@@ -146,6 +146,9 @@ These are proved for every route and job (src/rules.stet), and checked again as 
   moderator's five, once per account.
 - No account takes a seat for its own game, or at a session that it hosts. A tester has one seat for
   a game, not counting any that they left or that were canceled.
+- Only its designer changes a session's host, and only before it starts, is canceled or is short at
+  its decision. The new host is never one of its testers. All of its seats get the new host in the
+  same change, so the old one has no more right as host to cancel them or report attendance.
 - Nobody takes a seat or stores a rulebook before they're welcomed.
 - Whoever confirms, rejects or rules on a game's seat goes on record for good, and takes no seat for
   it afterwards. Nor does the host of an uncanceled session of it that starts no later.
@@ -181,7 +184,8 @@ Two more are checked as each change is saved, but aren't proved for every route:
 
 ### What's always accepted
 A server that refused everything would keep those rules. So these are proved of the functions that
-the routes call (src/state.stet, src/lines.stet), and src/acceptance.stet says what's valid:
+the routes call (src/state.stet, src/lines.stet, src/hosts.stet), and src/acceptance.stet says
+what's valid:
 - An offer is accepted exactly when it's valid, and then adds that many open seats and holds that
   many credits.
 - A booking is accepted exactly when it's valid, and assigns the tester that seat's revision.
@@ -194,6 +198,9 @@ the routes call (src/state.stet, src/lines.stet), and src/acceptance.stet says w
   deadline moves only for an absence, a rejection or a ruling for the tester, to a week from then.
 - A valid cancellation is accepted. It marks the session canceled, and refunds all of its seats and
   no others.
+- A change of host is accepted exactly when it's valid, and names the member who was asked for. It
+  changes no account, nobody's place in a line, and nothing else about any seat or session, except
+  to save a decision that's due. Naming the present host changes nothing.
 - Once feedback is in, the two confirmations are accepted in either order, however late, with the
   same result, unless the seat has been disputed or its tester marked absent (src/seat.stet).
 
@@ -222,4 +229,4 @@ member, what a repeated request is sent, the quota on revisions, what's in each 
 jobs make each refund and decision when it's due. So are who may join a line, its quotas and
 positions, that places end when they should, and that nobody is shown who waits. Tests also cover
 races, crashes, disk faults, and members who send more than fits in memory (test/flood.stet,
-test/flood_uploads.stet, test/lines.stet).
+test/flood_hosts.stet, test/flood_uploads.stet, test/lines.stet).
