@@ -135,7 +135,8 @@ They can wait in 10 lines, and a line holds 20. Beyond any of those they get 409
 
 ## What's proved, and what's tested
 The proofs trust the library's sign-in and store. They're about calls that return, so they don't
-rule out a panic, which fails that one request.
+rule out a panic, which fails that one request. They also trust the counts behind a member's quotas
+and a session's minimum: which seats and sessions are counted is only tested.
 
 ### What can never be saved
 These are proved for every route and job (src/rules.stet), and checked again as each change is saved:
@@ -146,17 +147,18 @@ These are proved for every route and job (src/rules.stet), and checked again as 
   moderator's five, once per account.
 - No account takes a seat for its own game, or at a session that it hosts. A tester has one seat for
   a game, not counting any that they left or that were canceled.
-- Only its designer changes a session's host, and only before it starts, is canceled or is short at
-  its decision. The new host is never one of its testers. All of its seats get the new host in the
-  same change, so the old one has no more right as host to cancel them or report attendance.
+- Only its designer changes a session's host, and never once it has started, been canceled or come
+  up short at its decision. The new host is never one of its testers. The old host at once loses a
+  host's right to cancel it or report attendance.
 - Nobody takes a seat or stores a rulebook before they're welcomed.
-- Whoever confirms, rejects or rules on a game's seat goes on record for good, and takes no seat for
-  it afterwards. Nor does the host of an uncanceled session of it that starts no later.
+- Whoever confirms, rejects or rules on a game's seat never takes a seat for that game afterwards.
+- Nobody takes a seat while they host an uncanceled session of that game that starts no later. But a
+  tester who is named as such a host afterwards keeps their seat, so their test may not be blind.
 - Nobody judges a game's seats while they hold one and have sent no feedback for it.
 - No offer takes a designer past 100 sessions plus 10 for each credit spent, or past 2,000.
 - A seat is left only by its tester, and goes only to a member who asks for it or is in its line.
   Both happen before the session starts. No attendance, feedback or dispute is recorded before then.
-- A member joins a line only by their own request, at the back, and never has two places in it.
+- A member joins a line only by their own request, at the back, and only if they aren't in it yet.
 - Only the host reports an absence, and only the host or a ruling for the tester confirms attendance.
 - Only the tester writes their feedback, and they can replace it only after a rejection. Only a
   moderator with no part in the seat confirms or rejects it, and that's always the text that was sent.
@@ -168,14 +170,14 @@ These are proved for every route and job (src/rules.stet), and checked again as 
 - A seat is refunded only for the reason that it shows: its designer or host canceled it before the
   start, its session was short at its decision, it was empty at the start, the designer won a
   ruling, or its tester missed their deadline while they were marked absent or owed feedback. That
-  deadline is at least a week after the start, and after each setback.
+  deadline is at least a week after the start, and after any report of absence, rejection or ruling.
 - A session is marked canceled only along with all of its seats, and it stays canceled.
 - A session's minimum never changes. It's `on` only if enough are seated once `decide_at` has come,
   and is never decided again.
-- Once a decision is due, none of the session's seats changes unless the decision is saved with it.
-  If the session is short, that change can only be a `too_few` refund, so nobody is paid.
+- Once `decide_at` has come, none of the session's seats changes until it's decided. If it's short,
+  its seats can only be refunded as `too_few`, so nobody is paid.
 - A revision never changes, a seat stays tied to its revision, and a tester is only ever assigned
-  one revision of a game. It only ever comes with a seat, so waiting shows no rulebook.
+  one revision of a game. Only getting a seat assigns one, so waiting shows no rulebook.
 
 Two more are checked as each change is saved, but aren't proved for every route:
 - No seat goes to anyone, or opens, while someone ahead of them in its line could take it.
@@ -184,7 +186,7 @@ Two more are checked as each change is saved, but aren't proved for every route:
 
 ### What's always accepted
 A server that refused everything would keep those rules. So these are proved of the functions that
-the routes call (src/state.stet, src/lines.stet, src/hosts.stet), and src/acceptance.stet says
+make each change (src/state.stet, src/lines.stet, src/hosts.stet), and src/acceptance.stet says
 what's valid:
 - An offer is accepted exactly when it's valid, and then adds that many open seats and holds that
   many credits.
@@ -201,10 +203,12 @@ what's valid:
 - A change of host is accepted exactly when it's valid, and names the member who was asked for. It
   changes no account, nobody's place in a line, and nothing else about any seat or session, except
   to save a decision that's due. Naming the present host changes nothing.
-- Once feedback is in, the two confirmations are accepted in either order, however late, with the
-  same result, unless the seat has been disputed or its tester marked absent (src/seat.stet).
+- Once feedback is waiting for review, the two confirmations are accepted in either order, however
+  late, with the same result, unless the seat has been disputed or its tester marked absent
+  (src/seat.stet).
 
-Which seats and sessions count toward a member's quotas, or a session's minimum, is only tested.
+A route first reads the request, and checks that the caller may see any seat that it names. That a
+valid request gets through those steps unchanged is only tested.
 
 ### What's kept hidden
 - A stored rulebook is opened by just one function, which gives it only to its designer or a tester
@@ -215,10 +219,13 @@ Which seats and sessions count toward a member's quotas, or a session's minimum,
   seat, even a refusal. The version is shown just where the text is (src/privacy.stet).
 - The reply to leaving a seat has no booking in it, so it doesn't name the next tester.
 - `GET /seats/:id` and the three lists of seats give a seat only to its tester, designer or host, or
-  a moderator, and give those words only to their readers (src/seat_views.stet).
+  a moderator. They give its feedback only to those who may read it (src/seat_views.stet).
 
-These trust each route to pass the real caller and role. That nothing else gives a secret away, such
-as a list's order, a count or another route's refusal, is only tested: src/scenes/secrets.tests
+The reasons for a dispute and its ruling aren't hidden. Everyone who can see the seat can read them,
+along with any feedback that they quote.
+
+The proofs trust each route to pass the real caller and role. That nothing else gives a secret away,
+such as a list's order, a count or another route's refusal, is only tested: src/scenes/secrets.tests
 compares every route's replies on two servers that differ in one feedback, rejection or rulebook.
 Nothing checks how long a reply takes.
 
