@@ -1,5 +1,53 @@
 # Reviews
 
+## 7 January 2027, a second look, at 36fef63
+**No bug found.** I looked where the review below didn't.
+
+### What I tried
+On the built server:
+- 51,000 random writes, with kills between them, against a model that I wrote from README.md. It
+  agreed on which were accepted, and on the balances, lists, seats and rulebooks that members saw.
+- Logins and logouts with a reused key, odd passwords, guessing, and the admin's own role.
+- A verdict's body in chunks, under other content types, and with a repeated or odd `version`.
+- 10,000 decisions that came due in an outage, which took 5 s at the start, and kills during that.
+- Paging through 10,400 sessions, and through a moderator's queue of 2,000 of the longest disputes.
+- The data's files missing, cut short, changed by a bit, linked to, and copied while in use. Each
+  time it read the same, refused to start, or gave a 500 for just the damaged rulebook.
+- README.md's example, as it's written.
+
+In scenes that I didn't commit, with a simulated clock and disk:
+- Each side of the one-week deadline, a dispute left for 400 days, and tokens and keys that expire.
+- A full or failing disk across a decision and a deadline, and a clock that jumps ahead and back.
+
+### For the owner to decide
+These are besides the nine below. I saw them all. Each could be what you want, but could hurt
+someone. Worst first:
+1. **A moderator can rule on a dispute of their own rejection.** M, a tester at the same table,
+   rejected T's feedback. T disputed that, and M ruled for the designer. T gets nothing, for good.
+2. **Anyone who signs up can see when and where every session is.** An account that was never
+   welcomed got "12 Elm St, door code 4411" from `GET /sessions`, with the designer's name.
+3. **A moderator can be paid for another tester's words.** M sent "x" as feedback, which let them
+   read T's. When the "x" was rejected, M sent T's text, and was paid once the admin confirmed it.
+4. **A tester's week runs on while they can't answer.** One whose attendance was confirmed lost the
+   seat as `no_feedback`, after eight days in which the disk failed. So did one who was disabled for
+   eight days. A clock that was nine days ahead for five seconds refunded a session's seat before it
+   was played, and its tester then got 409 `already_seated` for that game. No route undoes a refund.
+5. **A line can give someone a seat too late to use it.** A tester left just before the start. The
+   next in line then got 409 `started` on leaving, and `already_seated` for the game's next session.
+6. **A tester can keep a designer's credit held with no end.** Having won a dispute over attendance,
+   one sent the same rejected text every six days, 20 times. The designer got 409 `already_disputed`.
+7. **A stolen admin password can't be taken back,** as README.md warns. Once it was changed, a
+   restart didn't reset it, and a second admin got 403 `outranked` on disabling the first.
+8. **A session can be `on` with nobody to play.** A disabled member's seat met the minimum, while
+   another member waited in line, and neither the admin nor the designer could free it. Another
+   session stayed `on` after its only tester left.
+9. **A designer who cancels to mend a rulebook loses those testers.** Each gets 409 `not_blind` for
+   the new revision, even if they never opened the old one.
+10. **A moderator who judged a game under the build at 21d2391 can still take a seat for it.**
+
+Also, NOTES.md says that a token lasts 30 days, but a member keeps only 20 tokens. Each login beyond
+that ends the one that was used longest ago, which then gets 401. That's the library's default.
+
 ## 7 January 2027, at eee6eed
 **No bug found.**
 
