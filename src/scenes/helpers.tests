@@ -141,6 +141,19 @@ pub fn Club.appoint(self, member: TestClient) {
   expect @admin.put("/moderators/{id_of(member)}", "").status() == 204
 }
 
+// Signs up a welcomed moderator.
+pub fn Club.new_moderator(self, name: Str) -> TestClient {
+  member = admit(@admin, name)
+  @appoint(member)
+  member
+}
+
+// The ids of the seats that they're asked to decide.
+pub fn queue_of(moderator: TestClient) -> List<Text> {
+  listed = moderator.get("/moderation/seats")
+  List.filled_by(listed.int_at("items.size"), at => listed.text_at("items.{at}.id"))
+}
+
 // Tom takes the only seat at a session, which then starts. Returns the seat's id.
 pub fn Club.played_seat(self) -> Text {
   seat = take_seat(@tom, @session(1)).text_at("id")
