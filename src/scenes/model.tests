@@ -1,23 +1,27 @@
 // Compares the server with a plain model of a played seat, which shares no code with it.
-import server/scenarios { day, power_loss, start }
+import server/scenarios { TestClient, day, power_loss, start }
 import ./helpers {
-  Club, attend, balance, confirm, dispute, log_in, pass, reject, rule_for, submit, with_club,
+  Club, attend, balance, confirm, dispute, log_in, pass, queue_of, reject, rule_for, submit,
+  with_club,
 }
 
 with scenarios
+
+// One of three moderators.
+type Judge = Int where 0 <= it < 3
 
 type Step =
   | present
   | absent
   | write
-  | accept
-  | send_back
-  | accept_older
-  | send_back_older
+  | accept(Judge)
+  | send_back(Judge)
+  | accept_older(Judge)
+  | send_back_older(Judge)
   | tester_disputes
   | designer_disputes
-  | tester_wins
-  | designer_wins
+  | tester_wins(Judge)
+  | designer_wins(Judge)
   | four_days
   | power_cut
 
@@ -32,20 +36,30 @@ data Model {
   is_refunded: Bool = false,
   days_left: Int = 7,
   times_written: Int = 0,
+  rejections: List<(Judge, Int)> = [],  // who rejected which version
 }
 
 fn Model.is_paid(self) -> Bool { @is_present and @is_accepted }
 
+fn Model.is_partial(self, step: Step) -> Bool {
+  match step {
+    :accept(judge) | :send_back(judge) => @rejections.has((judge, @times_written))
+    :accept_older(judge) | :send_back_older(judge) => @rejections.has((judge, @times_written - 1))
+    :tester_wins(judge) | :designer_wins(judge) => @rejections.any(((by, _)) => by == judge)
+    else => false
+  }
+}
+
 fn Model.allows(self, step: Step) -> Bool {
-  if @is_paid() or @is_refunded { return false }
+  if @is_paid() or @is_refunded or @is_partial(step) { return false }
   match step {
     :present => not @in_dispute and not @is_present
     :absent => not @in_dispute and not @is_present and not @is_absent
     :write => not @is_written
-    :accept | :send_back => not @in_dispute and @is_written and not @is_accepted
-    :accept_older | :send_back_older => false
+    :accept(_) | :send_back(_) => not @in_dispute and @is_written and not @is_accepted
+    :accept_older(_) | :send_back_older(_) => false
     :tester_disputes | :designer_disputes => not @was_disputed
-    :tester_wins | :designer_wins => @in_dispute
+    :tester_wins(_) | :designer_wins(_) => @in_dispute
     :four_days | :power_cut => true
   }
 }
@@ -60,19 +74,26 @@ fn Model.after(self, step: Step) -> Model {
       is_sent_back: false,
       times_written: @times_written + 1,
     }
-    :accept => Model { ..self, is_accepted: true }
-    :send_back => Model { ..self, is_written: false, is_sent_back: true, days_left: 7 }
+    :accept(_) => Model { ..self, is_accepted: true }
+    :send_back(judge) => Model {
+      ..self,
+      is_written: false,
+      is_sent_back: true,
+      days_left: 7,
+      rejections: @rejections + [(judge, @times_written)],
+    }
     :tester_disputes | :designer_disputes => Model { ..self, in_dispute: true, was_disputed: true }
-    :tester_wins => Model {
+    :tester_wins(_) => Model {
       is_present: true,
       is_written: @is_written or @is_sent_back,
       is_accepted: @is_accepted,
       was_disputed: true,
       times_written: @times_written,
+      rejections: @rejections,
     }
-    :designer_wins => Model { ..self, is_refunded: true }
+    :designer_wins(_) => Model { ..self, is_refunded: true }
     :four_days => Model { ..self, days_left: @days_left - 4 }
-    :accept_older | :send_back_older | :power_cut => self
+    :accept_older(_) | :send_back_older(_) | :power_cut => self
   }
 
   lapses = next.days_left <= 0 and not next.in_dispute and (next.is_absent or not next.is_written)
@@ -80,19 +101,19 @@ fn Model.after(self, step: Step) -> Model {
 }
 
 // Returns the reply's status, if the step is a request.
-fn Club.play(self, seat: Str, step: Step, version: Int) -> Int? {
+fn Club.play(self, judges: [TestClient], seat: Str, step: Step, version: Int) -> Int? {
   reply = match step {
     :present => attend(@hal, seat)
     :absent => attend(@hal, seat, false)
     :write => submit(@tom, seat)
-    :accept => confirm(@admin, seat, version)
-    :send_back => reject(@admin, seat, version)
-    :accept_older => confirm(@admin, seat, version - 1)
-    :send_back_older => reject(@admin, seat, version - 1)
+    :accept(judge) => confirm(judges[judge], seat, version)
+    :send_back(judge) => reject(judges[judge], seat, version)
+    :accept_older(judge) => confirm(judges[judge], seat, version - 1)
+    :send_back_older(judge) => reject(judges[judge], seat, version - 1)
     :tester_disputes => dispute(@tom, seat)
     :designer_disputes => dispute(@dee, seat)
-    :tester_wins => rule_for("tester", @admin, seat)
-    :designer_wins => rule_for("designer", @admin, seat)
+    :tester_wins(judge) => rule_for("tester", judges[judge], seat)
+    :designer_wins(judge) => rule_for("designer", judges[judge], seat)
     :four_days => {
       pass(day * 4)
       return none
@@ -109,18 +130,38 @@ fn Club.play(self, seat: Str, step: Step, version: Int) -> Int? {
 
 type Steps = List<Step> where it.size <= 24
 
-test "the server agrees with a plain model of a seat" (steps: Steps) {
+// Few random steps would get as far as these do.
+type Opening = fresh | rejected | rejection_disputed
+
+table steps_of(opening: Opening) -> List<Step> {
+  :fresh              => []
+  :rejected           => [:write, :send_back(0)]
+  :rejection_disputed => [:write, :send_back(0), :tester_disputes]
+}
+
+test "the server agrees with a plain model of a seat" (opening: Opening, steps: Steps) {
   set_time_limit(5m)
   with_club(usual => {
     var club = usual, model = Model {}
+    var judges = ["mo", "nan", "oz"].map(name => usual.new_moderator(name))
     seat = club.played_seat()
-    for step in steps {
-      if club.play(seat, step, model.times_written) is some(status) {
-        expect status == if model.allows(step) { 200 } else { 409 }
+    for step in steps_of(opening) + steps {
+      if club.play(judges, seat, step, model.times_written) is some(status) {
+        expect status
+          == if model.allows(step) { 200 } else if model.is_partial(step) { 403 } else { 409 }
       }
 
       if model.allows(step) { model = model.after(step) }
-      if step == :four_days { club = club.logged_in_again() }  // Tokens last for 30 days.
+      if step == :four_days {
+        // Tokens last for 30 days.
+        club = club.logged_in_again()
+        judges = judges.map(judge => log_in(judge.name))
+      }
+
+      for judge in 0..3 {
+        has_work = model.allows(:accept(judge)) or model.allows(:tester_wins(judge))
+        expect queue_of(judges[judge]).has(seat) == has_work
+      }
 
       dee_has = if model.is_paid() { (4, 0) } else if model.is_refunded { (5, 0) } else { (4, 1) }
       expect balance(club.dee) == dee_has
@@ -130,11 +171,5 @@ test "the server agrees with a plain model of a seat" (steps: Steps) {
 }
 
 fn Club.logged_in_again(self) -> Club {
-  Club {
-    ..self,
-    admin: log_in("admin"),
-    dee: log_in("dee"),
-    hal: log_in("hal"),
-    tom: log_in("tom"),
-  }
+  Club { ..self, dee: log_in("dee"), hal: log_in("hal"), tom: log_in("tom") }
 }
