@@ -31,6 +31,8 @@
 18. A session is decided once, by who was seated at its `decide_at`.
 19. Only I can change who hosts my session, and only before it starts.
 20. Once a host has been replaced, they have no say as host over that session or any of its seats.
+21. My seat's dispute is never ruled on by a moderator who rejected my feedback for that seat, and
+    nobody judges a version again once they've rejected it.
 
 ## Other rules
 - A tester can still read their revision after they leave their seat, or it's settled or canceled.
@@ -46,6 +48,8 @@
   version, but a ruling that sends it back for review isn't.
 - While a seat is disputed, its tester can still send feedback, but nothing can be confirmed.
 - A tester keeps their seat if they're later named as the host of an earlier session of that game.
+- A verdict that names a version which its moderator rejected gets 403 `not_impartial`, even if a
+  rewrite is waiting. They have to name the rewrite's version.
 - A seat that the admin may not judge waits until they may, or there's another moderator.
 - A member who got a seat, a game or credits before a welcome was needed keeps them. They can finish
   that seat and offer sessions, but can't add a revision or take another seat until they're welcomed.

@@ -75,6 +75,11 @@ In another shell, Dee and Tom join and are welcomed. She offers three seats, and
   designer read the feedback. A moderator can't judge a seat that they designed, host or tested.
 - **Versions.** Feedback's text is shown with its `version`: 1, and one more for each rewrite. A
   moderator names the version that they read, and gets 409 `stale_feedback` if another is waiting.
+- **Moderators who reject.** A moderator who has rejected any version of a seat's feedback can't
+  rule on that seat, or judge that version again (403 `not_impartial`), and their queue leaves those
+  out. They can still read the seat, and judge a rewrite. If nobody else can rule, the dispute waits,
+  with its credit held, until the admin appoints someone who can. So does feedback that a ruling sent
+  back. Rejections under an older build weren't recorded, and bar nobody.
 - **Moderators who test.** While a moderator has an unsettled seat for a game and has sent no
   feedback for it, they see only the status of others' feedback on any of its revisions. They can't
   judge its seats (403 `not_impartial`), and their queue leaves those out.
@@ -162,6 +167,8 @@ These are proved for every route and job (src/rules.stet), and checked again as 
 - Only the host reports an absence, and only the host or a ruling for the tester confirms attendance.
 - Only the tester writes their feedback, and they can replace it only after a rejection. Only a
   moderator with no part in the seat confirms or rejects it, and that's always the text that was sent.
+- Whoever rejects a version of a seat's feedback never rules on that seat afterwards, or confirms or
+  rejects that version again.
 - Feedback's version starts at 1, and goes up by one for each rewrite and for nothing else.
 - Neither confirmation is ever taken back.
 - Only the tester or the designer disputes a seat, once between them. It's then neither paid nor
@@ -204,8 +211,8 @@ what's valid:
   changes no account, nobody's place in a line, and nothing else about any seat or session, except
   to save a decision that's due. Naming the present host changes nothing.
 - Once feedback is waiting for review, the two confirmations are accepted in either order, however
-  late, with the same result, unless the seat has been disputed or its tester marked absent
-  (src/seat.stet).
+  late, with the same result, unless the seat has been disputed or its tester marked absent, or that
+  moderator has rejected that version (src/seat.stet).
 
 A route first reads the request, and checks that the caller may see any seat that it names. That a
 valid request gets through those steps unchanged is only tested.

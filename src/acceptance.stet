@@ -174,9 +174,10 @@ spec fn State.is_valid_action(self, tx: Tx, seat: Seat, action: Action) -> Bool 
         and may_be_marked
         and feedback_of(seat) is :submitted(_)
         and seat.booking?.feedback_version == version
+        and not has_rejected_current(tx.user_id, seat)
     }
     :dispute(_) => (is_tester or is_designer) and is_in_play and dispute_of(seat) is none
-    :decide(_) => is_impartial and is_disputed(seat)
+    :decide(_) => is_impartial and is_disputed(seat) and not has_rejected_any(tx.user_id, seat)
     :expire => has_lapsed(tx, seat)
   }
 }

@@ -3,8 +3,9 @@ import server/access_test { Customer }
 import server/request_search
 import server/scenarios { move_clock }
 import ./scenes/helpers {
-  add_prototype, attend, cancel, change_password, confirm, dispute, join_line, leave, leave_line,
-  log_in, name_host, offer, reject, rulebook, sign_up, submit, take_seat, welcome, with_server,
+  add_prototype, attend, cancel, change_password, confirm, dispute, id_of, join_line, leave,
+  leave_line, log_in, name_host, offer, reject, rulebook, sign_up, submit, take_seat, welcome,
+  with_server,
 }
 
 with scenarios
@@ -27,7 +28,11 @@ fn set_up_customer(name: Str) -> Customer {
   for at, seat in seats { expect submit(testers[at], seat).status() == 200 }
   expect attend(owner, seats[0]).status() == 200
   expect confirm(admin, seats[0]).text_at("status") == "paid"
-  expect reject(admin, seats[1]).status() == 200 and submit(testers[1], seats[1]).status() == 200
+
+  // The admin couldn't rule on this dispute if the rejection were theirs.
+  rejecter = sign_up("{name}-rejecter")
+  expect admin.put("/moderators/{id_of(rejecter)}", "").status() == 204
+  expect reject(rejecter, seats[1]).status() == 200 and submit(testers[1], seats[1]).status() == 200
   expect dispute(testers[1], seats[1]).status() == 200
 
   expect cancel(owner, offer(owner, game, 1).text_at("id")).status() == 200

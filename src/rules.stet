@@ -407,6 +407,38 @@ pub State is saved_state.Stored {
       tx.keeps_rule("a disputed seat waits for its ruling, and then follows it", follows_ruling)
     proved require kept_follows_ruling
 
+    // ## Rejections
+
+    rejections_recorded = seats.all_changes(before.seats, (_, was, now) => {
+      earlier = kept_booking(was, now) else return true
+      if earlier.feedback is :rejected(_, _) or feedback_of(now) is not :rejected(_, _) {
+        return now?.booking?.rejections == earlier.rejections
+      }
+
+      rejection = Rejection { moderator: tx.user_id, version: earlier.feedback_version }
+      now?.booking?.rejections == earlier.rejections + [rejection]
+    })
+
+    kept_rejections_recorded =
+      tx.keeps_rule("each rejection goes on record, for good", rejections_recorded)
+    proved require kept_rejections_recorded
+
+    second_opinion = seats.all_changes(before.seats, (_, was, now) => {
+      seat = was else return true
+      if not is_judged(was, now) { return true }
+      if is_disputed(seat) {
+        not has_rejected_any(tx.user_id, seat)
+      } else {
+        not has_rejected_current(tx.user_id, seat)
+      }
+    })
+
+    kept_second_opinion = tx.keeps_rule(
+      "nobody rules on their own rejection, or judges that version again",
+      second_opinion,
+    )
+    proved require kept_second_opinion
+
     // ## The start of a session
 
     seated_in_time = seats.all_changes(before.seats, (_, was, now) => {
@@ -654,6 +686,16 @@ fn is_judged(was: Seat?, now: Seat?) -> Bool {
   winner_of(now) != winner_of(was)
     or (feedback_of(now) != feedback_of(was)
       and feedback_of(now) is :confirmed(_) | :rejected(_, _))
+}
+
+fn has_rejected_any(member: Str, seat: Seat) -> Bool {
+  booking = seat.booking else return false
+  booking.rejections.any(rejection => rejection.moderator == member)
+}
+
+fn has_rejected_current(member: Str, seat: Seat) -> Bool {
+  booking = seat.booking else return false
+  booking.rejections.has(Rejection { moderator: member, version: booking.feedback_version })
 }
 
 fn awaits_first_feedback(seat: Seat, prototype: Str) -> Bool {

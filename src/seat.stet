@@ -17,6 +17,9 @@ pub type Feedback =
   | confirmed(Report)
   | rejected(report: Report, reason: Note)
 
+// Who rejected which version of the feedback.
+pub data Rejection { moderator: Text, version: Int }
+
 pub type Party = tester | designer
 pub data Ruling { winner: Party, reason: Note }
 pub data Dispute { raised_by: Party, reason: Note, ruling: Ruling? = none }
@@ -28,6 +31,7 @@ pub data Booking {
   attendance: Attendance = :unreported,
   feedback: Feedback = :missing,
   feedback_version: Int = 1,  // one more for each rewrite
+  rejections: List<Rejection> = [],
   dispute: Dispute? = none,
 }
 
@@ -86,6 +90,20 @@ pub fn Seat.needs_moderator(self) -> Bool {
   @status() == :disputed or (@status() == :taken and @booking?.feedback is some(:submitted(_)))
 }
 
+fn Seat.was_rejected_by(self, moderator: Str) -> Bool {
+  @booking is some(booking) and booking.rejections.any(it => it.moderator == moderator)
+}
+
+fn Seat.had_version_rejected_by(self, moderator: Str, version: Int) -> Bool {
+  @booking is some(booking) and booking.rejections.has(Rejection { moderator, version })
+}
+
+// Whether a rejection of theirs keeps them from deciding what the seat is waiting for.
+pub fn Seat.needs_another_moderator(self, moderator: Str) -> Bool {
+  if @status() == :disputed { return @was_rejected_by(moderator) }
+  @booking is some(booking) and @had_version_rejected_by(moderator, booking.feedback_version)
+}
+
 pub type Action =
   | book
   | leave
@@ -111,7 +129,7 @@ pub table Refusal   | status: u16 | message: Literal {
   not_host          | 403         | "Only the session's host can do that."
   not_organizer     | 403         | "Only the session's designer or host can do that."
   not_party         | 403         | "Only the seat's tester or designer can dispute it."
-  not_impartial     | 403         | "That takes a moderator who has no part in the seat."
+  not_impartial     | 403         | "That takes a moderator with no part in the seat or its rejection."
   settled           | 409         | "The seat has been settled."
   started           | 409         | "The session has started."
   not_started       | 409         | "The session hasn't started."
@@ -154,6 +172,7 @@ pub fn Seat.after(self, actor: Actor, action: Action, now: Moment) -> Seat {
       }
       :confirm_feedback(version) => if @may_be_judged_by(actor)
           and version == booking.feedback_version
+          and not booking.rejections.has(Rejection { moderator: actor.id, version })
           and booking.feedback is :submitted(report) {
         succeeds and result.booking == Booking { ..booking, feedback: :confirmed(report) }
       }
@@ -184,6 +203,7 @@ pub fn Seat.after(self, actor: Actor, action: Action, now: Moment) -> Seat {
     :confirm_feedback(version) => next.booked().review(version, none)
     :reject_feedback(version, reason) => {
       next.booked().review(version, reason)
+      next.booked().rejections.push(Rejection { moderator: actor.id, version })
       next.booked().allow_time(now)
     }
     :dispute(reason) => {
@@ -210,8 +230,12 @@ fn Seat.wrong_person(self, actor: Actor, action: Action) -> Refusal? {
     :cancel => (@terms.is_organizer(actor.id), Refusal.not_organizer)
     :confirm_attendance | :report_absence => (actor.id == @terms.host, Refusal.not_host)
     :dispute(_) => (@is_tester(actor.id) or actor.id == @terms.designer, Refusal.not_party)
-    :confirm_feedback(_) | :reject_feedback(_, _) | :decide(_) =>
-      (@may_be_judged_by(actor), Refusal.not_impartial)
+    :confirm_feedback(version) | :reject_feedback(version, _) => (
+      @may_be_judged_by(actor) and not @had_version_rejected_by(actor.id, version),
+      Refusal.not_impartial,
+    )
+    :decide(_) =>
+      (@may_be_judged_by(actor) and not @was_rejected_by(actor.id), Refusal.not_impartial)
     :call_off | :expire => return none
   }
 
@@ -309,7 +333,13 @@ pub fn either_order_pays(seat: Seat, moderator: Actor, first: Moment, second: Mo
   require moderator.is_moderator
     and moderator.id != seat.terms.designer
     and moderator.id != seat.terms.host
-    and seat.booking?.tester != moderator.id
+    and seat.booking is some(judged)
+    and judged.tester != moderator.id
+    and not judged.rejections.has(Rejection {
+      moderator: moderator.id,
+      version: judged.feedback_version,
+    })
+
   claim succeeds and result
 
   host = Actor { id: seat.terms.host }

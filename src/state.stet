@@ -8,8 +8,8 @@ import server/store
 import ./access
 import ./credits { Account, welcome_credits }
 import ./seat {
-  Action, Actor, Attendance, Booking, Dispute, Feedback, Party, Refund, Refusal, Ruling, Seat,
-  Terms, grace,
+  Action, Actor, Attendance, Booking, Dispute, Feedback, Party, Refund, Refusal, Rejection, Ruling,
+  Seat, Terms, grace,
 }
 import ./seat_views
 import ./texts { Note, Report, Rulebook, Title }

@@ -150,8 +150,17 @@ test "no designer or host is their own tester" {
     == "no designer or host is their own tester"
 }
 
-// Gives Tom's seat these marks, and moves its credit to him if `pays`.
+fn State.force_rejections(edit self, rejections: List<Rejection>) {
+  @edit_seat(it => if edit it.booking is some(booking) { booking.rejections = rejections })
+}
+
+// Gives Tom's seat these marks, and moves its credit to him if `pays`. If that rejects what he
+// sent, it's put down to the moderator.
 fn State.force_marks(edit self, attendance: Attendance, feedback: Feedback, pays: Bool = false) {
+  if feedback_of(@seat("seat")) is :submitted(_) and feedback is :rejected(_, _) {
+    @force_rejections([Rejection { moderator: "mod", version: 1 }])
+  }
+
   @edit_seat(it => it.booking = Booking {
     ..(it.booking else panic("it's booked")),
     attendance,
@@ -434,6 +443,37 @@ test "while a seat is disputed, its tester can send feedback, but nothing is jud
   expect disputed.broken_by_marks("hal", :absent, sent) == ruling_rule
   verdict: Feedback = each(:confirmed("Fun."), :rejected("Fun.", "Say more."))
   expect disputed.broken_by_marks("mod", :unreported, verdict) == ruling_rule
+}
+
+test "each rejection goes on record, for good" {
+  rule = "each rejection goes on record, for good"
+  (moderator, version) = (each("mod", "other"), each(1, 2))
+  sent = marked(:unreported, :submitted("Fun."))
+  broken = sent.broken_at(starts, "mod", state => {
+    state.force_marks(:unreported, :rejected("Fun.", "Say more."))
+    state.force_rejections([Rejection { moderator, version }])
+  })
+
+  expect broken == if moderator == "mod" and version == 1 { "" } else { rule }
+  expect sent.broken_by("mod", state => state.force_rejections([Rejection { moderator, version }]))
+    == rule
+
+  var rejected = copy sent
+  rejected.force_marks(:unreported, :rejected("Fun.", "Say more."))
+  expect rejected.broken_by("mod", state => state.force_rejections([])) == rule
+}
+
+test "nobody rules on their own rejection, or judges that version again" {
+  rule = "nobody rules on their own rejection, or judges that version again"
+  (moderator, version) = (each("mod", "other"), each(1, 2))
+  judgment: Text = each("confirm", "rule")
+  var state = marked(:confirmed, :submitted("Fun."))
+  state.edit_seat(it => if edit it.booking is some(booking) { booking.feedback_version = 2 })
+  state.force_rejections([Rejection { moderator, version }])
+  if judgment == "rule" { state.force_dispute(toms_dispute()) }
+  is_barred = moderator == "mod" and (judgment == "rule" or version == 2)
+  expect state.broken_at(starts, "mod", after => after.force_judgment(judgment))
+    == if is_barred { rule } else { "" }
 }
 
 test "a seat is taken or left only before its session starts" {

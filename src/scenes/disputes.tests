@@ -57,7 +57,8 @@ test "winning a dispute sends rejected feedback back for review" {
     seat = club.played_seat()
     expect submit(tom, seat).status() == 200 and reject(admin, seat).status() == 200
     expect dispute(tom, seat).status() == 200
-    expect rule_for("tester", admin, seat).text_at("booking.feedback.status") == "submitted"
+    upheld = rule_for("tester", club.new_moderator("mo"), seat)
+    expect upheld.text_at("booking.feedback.status") == "submitted"
   })
 }
 

@@ -39,7 +39,7 @@ fn Club.play_out(self, seat: Str) {
   replies = [
     attend(@hal, seat, false),
     submit(@tom, seat),
-    reject(@admin, seat),
+    reject(@new_moderator("mo"), seat),
     dispute(@tom, seat),
     rule_for("tester", @admin, seat),
     confirm(@admin, seat),

@@ -37,11 +37,10 @@ test "a verdict on feedback that has since been rewritten is refused" {
 
 test "feedback that a ruling sends back for review keeps its version" {
   with_club(club => {
-    Club { admin, tom, .. } = club
+    Club { admin, tom, tia, .. } = club
+    club.appoint(tia)
     seat = club.played_seat()
-    expect [submit(tom, seat), reject(admin, seat), dispute(tom, seat)].all(
-      it => it.status() == 200
-    )
+    expect [submit(tom, seat), reject(tia, seat), dispute(tom, seat)].all(it => it.status() == 200)
     upheld = rule_for("tester", admin, seat)
     expect upheld.text_at("booking.feedback.status") == "submitted"
     expect upheld.int_at("booking.feedback.version") == 1
