@@ -188,8 +188,10 @@ pub fn dispute(party: TestClient, seat: Str) -> Reply {
   party.post("/seats/{seat}/dispute", `{"reason":"That's not what happened."}`)
 }
 
-pub fn rule_for(winner: Str, moderator: TestClient, seat: Str) -> Reply {
-  body = json.object().put("winner", winner).put("reason", "I asked around.").finish()
+data Ruling is Json { winner: Text, reason: Text, number: Int? }
+
+pub fn rule_for(winner: Str, moderator: TestClient, seat: Str, number: Int? = none) -> Reply {
+  body = json.encode(Ruling { winner, reason: "I asked around.", number })
   moderator.post("/moderation/seats/{seat}/ruling", body)
 }
 
