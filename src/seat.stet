@@ -155,7 +155,7 @@ spec fn Seat.is_under_way(self, now: Moment) -> Bool {
 // Returns the seat as it is after the action, or fails with a Refusal.
 pub fn Seat.after(self, actor: Actor, action: Action, now: Moment) -> Seat {
   // The rules in rules.stet would all hold if everything were refused. So this says that each step
-  // toward a tester's pay is accepted, and so is their dispute if the seat hasn't had one.
+  // toward a tester's pay is accepted, and so is their dispute if they haven't raised one.
   claim if @booking is some(booking) and @is_under_way(now) {
     match action {
       :confirm_attendance => if actor.id == @terms.host and booking.attendance != :confirmed {
@@ -176,7 +176,7 @@ pub fn Seat.after(self, actor: Actor, action: Action, now: Moment) -> Seat {
           and booking.feedback is :submitted(report) {
         succeeds and result.booking == Booking { ..booking, feedback: :confirmed(report) }
       }
-      :dispute(_) => if actor.id == booking.tester and booking.dispute is none {
+      :dispute(_) => if actor.id == booking.tester and booking.dispute?.raised_by != :tester {
         succeeds and result.status() == :disputed and result.expiry() is none
       }
       else => true
