@@ -33,12 +33,13 @@
 20. Once a host has been replaced, they have no say as host over that session or any of its seats.
 21. My seat's dispute is never ruled on by a moderator who rejected my feedback for that seat, and
     nobody judges a version again once they've rejected it.
+22. The other side can't use up my dispute, and a ruling falls only on the dispute that it names.
 
 ## Other rules
 - A tester can still read their revision after they leave their seat, or it's settled or canceled.
 - Any member can see a session's title, summary, place, designer and host. Only its designer, its
   host and the moderators see who is seated.
-- Everyone who can see a seat can read its dispute and the ruling.
+- Everyone who can see a seat can read its disputes and their rulings.
 - A host can change "absent" to "attended", but not the other way.
 - A seat has one deadline, so rejecting an absent tester's feedback also puts off their no-show's
   refund.

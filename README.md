@@ -87,9 +87,12 @@ In another shell, Dee and Tom join and are welcomed. She offers three seats, and
   seat empty. It also goes back a week after the host reports a no-show, unless that's corrected or
   disputed, and if the tester sends no feedback within a week of the start or of a rejection. Each
   setback gives the tester a new week. A seat's `expires` says when it's due to go back.
-- **Disputes.** The tester or the designer can dispute an unsettled seat, once between them. That
-  stops its pay and its refund until a moderator rules. A ruling for the designer refunds it. One
-  for the tester confirms their attendance, and sends any rejected feedback back for review.
+- **Disputes.** The tester or the designer can dispute an unsettled seat. That stops its pay and its
+  refund until a moderator rules. A ruling for the designer refunds it. One for the tester confirms
+  their attendance, and sends any rejected feedback back for review. Each side gets one dispute for
+  a seat. A second from the same side, or any while one is open, gets 409 `already_disputed`, which
+  uses up nothing. A seat's `dispute` is the latest, `earlier_dispute` is any before it, and each has
+  its `number`, 1 or 2. A ruling names that number, and gets 409 `stale_dispute` if another is open.
 
 ## API
 Send `Authorization: Bearer TOKEN` and JSON. An error is `{"error": CODE, "message": …}`. A list is
@@ -129,7 +132,7 @@ the same `Idempotency-Key` header.
 | `GET /moderation/seats` | moderator | The feedback and disputes that they can decide |
 | `POST /moderation/seats/:id/confirm-feedback` | moderator | `version`, which is 1 if left out |
 | `POST /moderation/seats/:id/reject-feedback` | moderator | `reason`, and `version` as above |
-| `POST /moderation/seats/:id/ruling` | moderator | `winner`: `tester` or `designer`, and `reason` |
+| `POST /moderation/seats/:id/ruling` | moderator | `winner`: `tester` or `designer`, `reason`, and the dispute's `number`, which is 1 if left out |
 | `GET /healthz` | anyone | |
 
 A rulebook can have 200,000 bytes, feedback 10,000, a title 200 and any other text 2,000. A session
@@ -171,9 +174,10 @@ These are proved for every route and job (src/rules.stet), and checked again as 
   rejects that version again.
 - Feedback's version starts at 1, and goes up by one for each rewrite and for nothing else.
 - Neither confirmation is ever taken back.
-- Only the tester or the designer disputes a seat, once between them. It's then neither paid nor
-  refunded until a moderator with no part in it rules, and the ruling is final. One for the designer
-  refunds the seat. One for the tester confirms their attendance, and doesn't refund it.
+- Only the tester or the designer disputes a seat, once each, and not while a dispute is open. It's
+  then neither paid nor refunded until a moderator with no part in it rules, and that ruling never
+  changes. One for the designer refunds the seat. One for the tester confirms their attendance, and
+  doesn't refund it.
 - A seat is refunded only for the reason that it shows: its designer or host canceled it before the
   start, its session was short at its decision, it was empty at the start, the designer won a
   ruling, or its tester missed their deadline while they were marked absent or owed feedback. That
@@ -202,7 +206,10 @@ what's valid:
   reporting attendance, sending, confirming or rejecting feedback, a dispute, and a refund that's due.
 - A seat that's left goes to the first in its line who isn't disabled and wouldn't be refused it,
   with the booking that they'd get by taking it. It opens only if there's no such member.
-- Feedback is confirmed or rejected only by a verdict that names the version that's waiting.
+- Feedback is confirmed or rejected only by a verdict that names the version that's waiting, and a
+  dispute is decided only by a ruling that names its number.
+- Once the other side's dispute has been ruled on, a side that hasn't raised one can dispute the seat
+  just as it could have if there had been none.
 - A booking or an action on a seat changes no other seat, and no unrelated part of that one. A
   deadline moves only for an absence, a rejection or a ruling for the tester, to a week from then.
 - A valid cancellation is accepted. It marks the session canceled, and refunds all of its seats and

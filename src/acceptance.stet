@@ -176,10 +176,24 @@ spec fn State.is_valid_action(self, tx: Tx, seat: Seat, action: Action) -> Bool 
         and seat.booking?.feedback_version == version
         and not has_rejected_current(tx.user_id, seat)
     }
-    :dispute(_) => (is_tester or is_designer) and is_in_play and dispute_of(seat) is none
-    :decide(_) => is_impartial and is_disputed(seat) and not has_rejected_any(tx.user_id, seat)
+    :dispute(_) => {
+      (is_tester or is_designer)
+        and may_be_marked
+        and has_dispute_left(seat, if is_tester { :tester } else { :designer })
+    }
+    :decide(number, _) => {
+      is_impartial
+        and is_disputed(seat)
+        and not has_rejected_any(tx.user_id, seat)
+        and number == if earlier_dispute_of(seat) is none { 1 } else { 2 }
+    }
     :expire => has_lapsed(tx, seat)
   }
+}
+
+// The rule "each side disputes a seat once" means that if it has had two, one was theirs.
+spec fn has_dispute_left(seat: Seat, party: Party) -> Bool {
+  dispute_of(seat)?.raised_by != party and earlier_dispute_of(seat) is none
 }
 
 // Nobody took the seat, or its tester missed their deadline.
@@ -202,7 +216,7 @@ spec fn shows_action(tx: Tx, seat: Seat, action: Action) -> Bool {
     :confirm_feedback(_) => has_good_feedback(seat)
     :reject_feedback(_, reason) => feedback_of(seat) is :rejected(_, given) and given == reason
     :dispute(reason) => is_disputed(seat) and dispute_of(seat)?.reason == reason
-    :decide(ruling) => dispute_of(seat)?.ruling == ruling
+    :decide(_, ruling) => dispute_of(seat)?.ruling == ruling
     :expire => seat.refund is not none
   }
 }
@@ -214,16 +228,19 @@ spec fn keeps_the_rest(tx: Tx, was: Seat?, now: Seat?, action: Action) -> Bool {
   deadline: Moment? = match action {
     :book => was.map(seat => seat.terms.starts + 168h)
     :leave => none
-    :report_absence | :reject_feedback(_, _) | :decide(Ruling { winner: :tester, .. }) =>
+    :report_absence | :reject_feedback(_, _) | :decide(_, Ruling { winner: :tester, .. }) =>
       earlier.map(at => max(at, tx.now + 168h))
     else => earlier
   }
 
   now?.booking?.deadline == deadline
     and (attendance_of(now) == attendance_of(was)
-      or action is :confirm_attendance | :report_absence | :decide(_))
+      or action is :confirm_attendance | :report_absence | :decide(_, _))
     and (feedback_of(now) == feedback_of(was)
-      or action is :submit_feedback(_) | :confirm_feedback(_) | :reject_feedback(_, _) | :decide(_))
-    and (dispute_of(now) == dispute_of(was) or action is :dispute(_) | :decide(_))
-    and (now?.refund is none or action is :cancel | :decide(_) | :expire)
+      or action is :submit_feedback(_)
+        | :confirm_feedback(_)
+        | :reject_feedback(_, _)
+        | :decide(_, _))
+    and (dispute_of(now) == dispute_of(was) or action is :dispute(_) | :decide(_, _))
+    and (now?.refund is none or action is :cancel | :decide(_, _) | :expire)
 }

@@ -373,7 +373,7 @@ pub State is saved_state.Stored {
         :designer => was?.terms.designer
       }
 
-      dispute_of(was) is not none or (raiser == tx.user_id and dispute.ruling is none)
+      not has_new_dispute(was, now) or (raiser == tx.user_id and dispute.ruling is none)
     })
 
     kept_party_disputes =
@@ -381,15 +381,28 @@ pub State is saved_state.Stored {
     proved require kept_party_disputes
 
     dispute_stays = seats.all_changes(before.seats, (_, was, now) => {
+      if has_new_dispute(was, now) {
+        return earlier_dispute_of(was) is none and earlier_dispute_of(now) == dispute_of(was)
+      }
+
       earlier = dispute_of(was) else return true
       dispute_of(now) is some(dispute)
         and dispute.raised_by == earlier.raised_by
         and dispute.reason == earlier.reason
         and (earlier.ruling is none or dispute.ruling == earlier.ruling)
+        and earlier_dispute_of(now) == earlier_dispute_of(was)
     })
 
     kept_dispute_stays = tx.keeps_rule("a dispute and its ruling stay on record", dispute_stays)
     proved require kept_dispute_stays
+
+    one_each = seats.all_changes(before.seats, (_, was, now) => {
+      not has_new_dispute(was, now)
+        or (not is_disputed(was) and dispute_of(now)?.raised_by != dispute_of(was)?.raised_by)
+    })
+
+    kept_one_each = tx.keeps_rule("each side disputes a seat once, and one at a time", one_each)
+    proved require kept_one_each
 
     follows_ruling = seats.all_changes(before.seats, (_, was, now) => {
       if not is_disputed(was) { return true }
@@ -657,6 +670,15 @@ fn is_disputed(seat: Seat?) -> Bool {
 
 fn dispute_of(seat: Seat?) -> Dispute? { seat?.booking?.dispute }
 
+fn earlier_dispute_of(seat: Seat?) -> Dispute? { seat?.booking?.earlier_dispute }
+
+fn disputes_so_far(seat: Seat?) -> Int {
+  (if dispute_of(seat) is none { 0 } else { 1 })
+    + (if earlier_dispute_of(seat) is none { 0 } else { 1 })
+}
+
+fn has_new_dispute(was: Seat?, now: Seat?) -> Bool { disputes_so_far(now) > disputes_so_far(was) }
+
 fn winner_of(seat: Seat?) -> Party? { dispute_of(seat)?.ruling?.winner }
 
 fn has_record(seat: Seat?) -> Bool {
@@ -683,7 +705,7 @@ fn is_outside_moderator(tx: Tx, seat: Seat) -> Bool {
 
 // Whether this change confirms or rejects the seat's feedback, or rules on its dispute.
 fn is_judged(was: Seat?, now: Seat?) -> Bool {
-  winner_of(now) != winner_of(was)
+  (winner_of(now) is not none and winner_of(now) != winner_of(was))
     or (feedback_of(now) != feedback_of(was)
       and feedback_of(now) is :confirmed(_) | :rejected(_, _))
 }

@@ -32,7 +32,13 @@ pub data Booking {
   feedback: Feedback = :missing,
   feedback_version: Int = 1,  // one more for each rewrite
   rejections: List<Rejection> = [],
-  dispute: Dispute? = none,
+  dispute: Dispute? = none,  // the latest
+  earlier_dispute: Dispute? = none,
+}
+
+// The number of its latest dispute.
+pub fn Booking.dispute_number(self) -> Int {
+  if @earlier_dispute is none { 1 } else { 2 }
 }
 
 // Why a seat's credit went back to the designer.
@@ -115,12 +121,12 @@ pub type Action =
   | confirm_feedback(version: Int)
   | reject_feedback(version: Int, reason: Note)
   | dispute(Note)
-  | decide(Ruling)
+  | decide(number: Int, ruling: Ruling)
   | expire
 
 // Whether it takes a moderator.
 pub fn Action.is_judgment(self) -> Bool {
-  self is :confirm_feedback(_) | :reject_feedback(_, _) | :decide(_)
+  self is :confirm_feedback(_) | :reject_feedback(_, _) | :decide(_, _)
 }
 
 pub table Refusal   | status: u16 | message: Literal {
@@ -142,8 +148,9 @@ pub table Refusal   | status: u16 | message: Literal {
   nothing_to_review | 409         | "No feedback is waiting for review."
   stale_feedback    | 409         | "Another version of the feedback is waiting for review."
   in_dispute        | 409         | "The seat is waiting for a moderator's ruling."
-  already_disputed  | 409         | "A seat can only be disputed once."
+  already_disputed  | 409         | "Each side can dispute a seat once, and one at a time."
   not_disputed      | 409         | "The seat has no open dispute."
+  stale_dispute     | 409         | "The seat's open dispute has another number."
 }
 
 spec fn Seat.is_under_way(self, now: Moment) -> Bool {
@@ -176,7 +183,9 @@ pub fn Seat.after(self, actor: Actor, action: Action, now: Moment) -> Seat {
           and booking.feedback is :submitted(report) {
         succeeds and result.booking == Booking { ..booking, feedback: :confirmed(report) }
       }
-      :dispute(_) => if actor.id == booking.tester and booking.dispute?.raised_by != :tester {
+      :dispute(_) => if actor.id == booking.tester
+          and booking.dispute?.raised_by != :tester
+          and booking.earlier_dispute is none {
         succeeds and result.status() == :disputed and result.expiry() is none
       }
       else => true
@@ -210,8 +219,8 @@ pub fn Seat.after(self, actor: Actor, action: Action, now: Moment) -> Seat {
       raised_by: Party = if @is_tester(actor.id) { :tester } else { :designer }
       next.booked().open_dispute(Dispute { raised_by, reason })
     }
-    :decide(ruling) => {
-      next.booked().close_dispute(ruling)
+    :decide(number, ruling) => {
+      next.booked().close_dispute(number, ruling)
       match ruling.winner {
         :tester => next.booked().uphold(now)
         :designer => next.refund = :ruling
@@ -234,7 +243,7 @@ fn Seat.wrong_person(self, actor: Actor, action: Action) -> Refusal? {
       @may_be_judged_by(actor) and not @had_version_rejected_by(actor.id, version),
       Refusal.not_impartial,
     )
-    :decide(_) =>
+    :decide(_, _) =>
       (@may_be_judged_by(actor) and not @was_rejected_by(actor.id), Refusal.not_impartial)
     :call_off | :expire => return none
   }
@@ -252,7 +261,7 @@ fn Seat.wrong_time(self, action: Action, now: Moment) -> Refusal? {
     :confirm_attendance | :report_absence | :confirm_feedback(_) | :reject_feedback(_, _) => {
       if @status() == :disputed { :in_dispute } else { @out_of_play(now) }
     }
-    :decide(_) => if @status() == :disputed { none } else { :not_disputed }
+    :decide(_, _) => if @status() == :disputed { none } else { :not_disputed }
     :expire => if @has_expired(now) { none } else { :not_due }
   }
 }
@@ -300,12 +309,18 @@ fn Booking.review(edit self, version: Int, objection: Note?) {
   @feedback = if objection is some(reason) { :rejected(report, reason) } else { :confirmed(report) }
 }
 
+// Each side gets one, so after two there are none left.
 fn Booking.open_dispute(edit self, dispute: Dispute) {
-  if @dispute is not none { fail Refusal.already_disputed }
+  is_blocked =
+    @dispute is some(last) and (last.ruling is none or last.raised_by == dispute.raised_by)
+  if is_blocked or @earlier_dispute is not none { fail Refusal.already_disputed }
+  @earlier_dispute = @dispute
   @dispute = dispute
 }
 
-fn Booking.close_dispute(edit self, ruling: Ruling) {
+// A moderator may still be reading the first dispute when the second is raised.
+fn Booking.close_dispute(edit self, number: Int, ruling: Ruling) {
+  if number != @dispute_number() { fail Refusal.stale_dispute }
   edit dispute = @dispute else panic("only a disputed seat can be decided")
   dispute.ruling = ruling
 }

@@ -5,7 +5,9 @@ import json { Json }
 import server/saved_state { Tx }
 import ./access
 import ./paging { Listing, Wanted }
-import ./seat { Action, Actor, Attendance, Booking, Dispute, Feedback, Refund, Seat, Status }
+import ./seat {
+  Action, Actor, Attendance, Booking, Dispute, Feedback, Party, Refund, Ruling, Seat, Status,
+}
 import ./state { State }
 
 pub data SeatView {
@@ -26,8 +28,11 @@ pub data BookingView {
   tester: Text,
   attendance: Attendance,
   feedback: FeedbackView,
-  dispute: Dispute?,
+  dispute: DisputeView?,
+  earlier_dispute: DisputeView?,
 }
+
+pub data DisputeView { number: Int, raised_by: Party, reason: Text, ruling: Ruling? }
 
 pub type FeedbackStatus = missing | submitted | confirmed | rejected
 
@@ -133,7 +138,17 @@ fn booking_view(state: State, booking: Booking, shows_feedback: Bool) -> Booking
     tester: state.account(booking.tester).name,
     attendance: booking.attendance,
     feedback: if shows_feedback { feedback } else { FeedbackView { status: feedback.status } },
-    dispute: booking.dispute,
+    dispute: booking.dispute.map(dispute => dispute_view(dispute, booking.dispute_number())),
+    earlier_dispute: booking.earlier_dispute.map(dispute => dispute_view(dispute, 1)),
+  }
+}
+
+fn dispute_view(dispute: Dispute, number: Int) -> DisputeView {
+  DisputeView {
+    number,
+    raised_by: dispute.raised_by,
+    reason: dispute.reason,
+    ruling: dispute.ruling,
   }
 }
 

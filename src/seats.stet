@@ -115,10 +115,11 @@ fn dispute(caller: SignedIn<Text>, request: Request, id: Str, body: Objection) -
   act(caller, request, id, :dispute(body.reason))
 }
 
-data NewRuling is Json { winner: Party, reason: Note }
+data NewRuling is Json { number: Int = 1, winner: Party, reason: Note }
 
 fn decide(moderator: Moderator, request: Request, id: Str, body: NewRuling) -> Response {
-  judge(moderator, request, id, :decide(Ruling { winner: body.winner, reason: body.reason }))
+  ruling = Ruling { winner: body.winner, reason: body.reason }
+  judge(moderator, request, id, :decide(body.number, ruling))
 }
 
 fn judge(moderator: Moderator, request: Request, id: Str, action: Action) -> Response {

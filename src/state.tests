@@ -406,6 +406,50 @@ test "a ruling can't be reversed or reopened" {
     == "a dispute and its ruling stay on record"
 }
 
+fn State.force_disputes(edit self, earlier: Dispute?, latest: Dispute) {
+  @edit_seat(it => if edit it.booking is some(booking) { booking.earlier_dispute = earlier })
+  @force_dispute(latest)
+}
+
+fn dees_dispute() -> Dispute { Dispute { raised_by: :designer, reason: "He left early." } }
+
+// Tom has disputed his seat, and won.
+fn upheld() -> State {
+  var state = marked(:confirmed, :missing)
+  state.force_ruling(:tester)
+  state
+}
+
+test "each side disputes a seat once, and one at a time" {
+  rule = "each side disputes a seat once, and one at a time"
+  (won, open) = (toms_dispute(:tester), toms_dispute())
+  expect upheld().broken_at(starts, "dee", state => state.force_disputes(won, dees_dispute())) == ""
+  expect upheld().broken_at(starts, "tom", state => state.force_disputes(won, open)) == rule
+  expect in_dispute(:absent, :missing)
+      .broken_at(starts, "dee", state => state.force_disputes(open, dees_dispute()))
+    == rule
+}
+
+test "nobody raises a second dispute in the other side's name" {
+  expect upheld().broken_at(starts, each("tom", "hal", "mod", ""), state => {
+    state.force_disputes(toms_dispute(:tester), dees_dispute())
+  }) == "only its tester or its designer disputes a seat"
+}
+
+test "a second dispute keeps the first on record, and there's no third" {
+  rule = "a dispute and its ruling stay on record"
+  other: Dispute? = each(none, toms_dispute(), toms_dispute(:designer))
+  var state = upheld()
+  expect state.broken_at(starts, "dee", after => after.force_disputes(other, dees_dispute()))
+    == rule
+
+  second = Dispute { ..dees_dispute(), ruling: toms_dispute(:tester).ruling }
+  state.force_disputes(toms_dispute(:tester), second)
+  expect state.broken_at(starts, "mod", after => after.force_disputes(other, second)) == rule
+  expect state.broken_at(starts, "tom", after => after.force_disputes(second, toms_dispute()))
+    == rule
+}
+
 const ruling_rule: Str = "a disputed seat waits for its ruling, and then follows it"
 
 test "a disputed seat is refunded if, and only if, the designer wins" {

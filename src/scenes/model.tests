@@ -22,6 +22,7 @@ type Step =
   | designer_disputes
   | tester_wins(Judge)
   | designer_wins(Judge)
+  | rule_on_other(Judge)  // names the number that the latest dispute doesn't have
   | four_days
   | power_cut
 
@@ -32,7 +33,8 @@ data Model {
   is_accepted: Bool = false,
   is_sent_back: Bool = false,
   in_dispute: Bool = false,
-  was_disputed: Bool = false,
+  has_tester_disputed: Bool = false,
+  has_designer_disputed: Bool = false,
   is_refunded: Bool = false,
   days_left: Int = 7,
   times_written: Int = 0,
@@ -41,11 +43,16 @@ data Model {
 
 fn Model.is_paid(self) -> Bool { @is_present and @is_accepted }
 
+fn Model.disputes(self) -> Int {
+  [@has_tester_disputed, @has_designer_disputed].count(it => it)
+}
+
 fn Model.is_partial(self, step: Step) -> Bool {
   match step {
     :accept(judge) | :send_back(judge) => @rejections.has((judge, @times_written))
     :accept_older(judge) | :send_back_older(judge) => @rejections.has((judge, @times_written - 1))
-    :tester_wins(judge) | :designer_wins(judge) => @rejections.any(((by, _)) => by == judge)
+    :tester_wins(judge) | :designer_wins(judge) | :rule_on_other(judge) =>
+      @rejections.any(((by, _)) => by == judge)
     else => false
   }
 }
@@ -57,8 +64,9 @@ fn Model.allows(self, step: Step) -> Bool {
     :absent => not @in_dispute and not @is_present and not @is_absent
     :write => not @is_written
     :accept(_) | :send_back(_) => not @in_dispute and @is_written and not @is_accepted
-    :accept_older(_) | :send_back_older(_) => false
-    :tester_disputes | :designer_disputes => not @was_disputed
+    :accept_older(_) | :send_back_older(_) | :rule_on_other(_) => false
+    :tester_disputes => not @in_dispute and not @has_tester_disputed
+    :designer_disputes => not @in_dispute and not @has_designer_disputed
     :tester_wins(_) | :designer_wins(_) => @in_dispute
     :four_days | :power_cut => true
   }
@@ -82,18 +90,20 @@ fn Model.after(self, step: Step) -> Model {
       days_left: 7,
       rejections: @rejections + [(judge, @times_written)],
     }
-    :tester_disputes | :designer_disputes => Model { ..self, in_dispute: true, was_disputed: true }
+    :tester_disputes => Model { ..self, in_dispute: true, has_tester_disputed: true }
+    :designer_disputes => Model { ..self, in_dispute: true, has_designer_disputed: true }
     :tester_wins(_) => Model {
       is_present: true,
       is_written: @is_written or @is_sent_back,
       is_accepted: @is_accepted,
-      was_disputed: true,
+      has_tester_disputed: @has_tester_disputed,
+      has_designer_disputed: @has_designer_disputed,
       times_written: @times_written,
       rejections: @rejections,
     }
     :designer_wins(_) => Model { ..self, is_refunded: true }
     :four_days => Model { ..self, days_left: @days_left - 4 }
-    :accept_older(_) | :send_back_older(_) | :power_cut => self
+    :accept_older(_) | :send_back_older(_) | :rule_on_other(_) | :power_cut => self
   }
 
   lapses = next.days_left <= 0 and not next.in_dispute and (next.is_absent or not next.is_written)
@@ -101,7 +111,8 @@ fn Model.after(self, step: Step) -> Model {
 }
 
 // Returns the reply's status, if the step is a request.
-fn Club.play(self, judges: [TestClient], seat: Str, step: Step, version: Int) -> Int? {
+fn Club.play(self, judges: [TestClient], seat: Str, step: Step, model: Model) -> Int? {
+  (version, number) = (model.times_written, model.disputes())
   reply = match step {
     :present => attend(@hal, seat)
     :absent => attend(@hal, seat, false)
@@ -112,8 +123,9 @@ fn Club.play(self, judges: [TestClient], seat: Str, step: Step, version: Int) ->
     :send_back_older(judge) => reject(judges[judge], seat, version - 1)
     :tester_disputes => dispute(@tom, seat)
     :designer_disputes => dispute(@dee, seat)
-    :tester_wins(judge) => rule_for("tester", judges[judge], seat)
-    :designer_wins(judge) => rule_for("designer", judges[judge], seat)
+    :tester_wins(judge) => rule_for("tester", judges[judge], seat, number)
+    :designer_wins(judge) => rule_for("designer", judges[judge], seat, number)
+    :rule_on_other(judge) => rule_for("designer", judges[judge], seat, 3 - number)
     :four_days => {
       pass(day * 4)
       return none
@@ -131,12 +143,14 @@ fn Club.play(self, judges: [TestClient], seat: Str, step: Step, version: Int) ->
 type Steps = List<Step> where it.size <= 24
 
 // Few random steps would get as far as these do.
-type Opening = fresh | rejected | rejection_disputed
+type Opening = fresh | rejected | rejection_disputed | designer_lost | tester_won
 
 table steps_of(opening: Opening) -> List<Step> {
   :fresh              => []
   :rejected           => [:write, :send_back(0)]
   :rejection_disputed => [:write, :send_back(0), :tester_disputes]
+  :designer_lost      => [:designer_disputes, :tester_wins(0)]
+  :tester_won         => [:absent, :tester_disputes, :tester_wins(0)]
 }
 
 test "the server agrees with a plain model of a seat" (opening: Opening, steps: Steps) {
@@ -146,7 +160,7 @@ test "the server agrees with a plain model of a seat" (opening: Opening, steps: 
     var judges = ["mo", "nan", "oz"].map(name => usual.new_moderator(name))
     seat = club.played_seat()
     for step in steps_of(opening) + steps {
-      if club.play(judges, seat, step, model.times_written) is some(status) {
+      if club.play(judges, seat, step, model) is some(status) {
         expect status
           == if model.allows(step) { 200 } else if model.is_partial(step) { 403 } else { 409 }
       }
