@@ -1,8 +1,7 @@
-import json
 import server/scenarios { TestClient, day, kill, start }
 import ./helpers {
-  Club, add_prototype, cancel, confirm, dispute, id_of, offer, pass, refusal, reject, revise,
-  rule_for, rulebook, submit, take_seat, with_club,
+  Club, add_prototype, cancel, confirm, dispute, id_of, offer, offer_on, pass, refusal, reject,
+  revise, rule_for, rulebook, submit, take_seat, with_club,
 }
 
 with scenarios
@@ -76,14 +75,7 @@ test "a seated moderator's verdict is refused before its idempotency key is look
 
 // Dee offers a seat on that day in March. Returns the session's id.
 fn Club.session_on(self, date: Int, host: TestClient, revision: Int = 1) -> Text {
-  body = json.object()
-    .put("prototype", @game)
-    .put("revision", revision)
-    .put("seats", 1)
-    .put("starts", "2027-03-{date.zero_pad(2)}T19:00:00Z")
-    .put("place", "The cafe")
-    .put("host", id_of(host))
-  @dee.post("/sessions", body.finish()).text_at("id")
+  offer_on(date, @dee, @game, host, revision).text_at("id")
 }
 
 test "a host gets no seat at a later session of that game, unless their own is canceled" {

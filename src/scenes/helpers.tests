@@ -74,6 +74,18 @@ pub fn offer(
   designer.post("/sessions", body.finish())
 }
 
+// Offers one seat, in the evening of that day in March.
+pub fn offer_on(date: Int, designer: TestClient, prototype: Str, host: TestClient, revision: Int = 1) -> Reply {
+  body = json.object()
+    .put("prototype", prototype)
+    .put("revision", revision)
+    .put("seats", 1)
+    .put("starts", "2027-03-{date.zero_pad(2)}T19:00:00Z")
+    .put("place", "The cafe")
+    .put("host", id_of(host))
+  designer.post("/sessions", body.finish())
+}
+
 // A member's credits, as (available, held).
 pub fn balance(member: TestClient) -> (Int, Int) {
   account = member.get("/me")

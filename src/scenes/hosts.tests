@@ -2,9 +2,9 @@
 import tasks
 import server/scenarios { TestClient, day, move_clock, power_loss, start }
 import ./helpers {
-  Club, admit, attend, balance, cancel, confirm, decision, host_of, id_of, leave, line_length,
-  line_up, name_host, name_host_by_id, offer, pass, places, refusal, rulebook, submit, take_seat,
-  with_club,
+  Club, add_prototype, admit, attend, balance, cancel, confirm, decision, host_of, id_of, leave,
+  line_length, line_up, log_in, name_host, name_host_by_id, offer, offer_on, pass, places, refusal,
+  revise, rulebook, submit, take_seat, with_club,
 }
 
 with scenarios
@@ -139,13 +139,59 @@ test "the old host can test the game again, and the new one can't" {
   })
 }
 
-test "a tester keeps their seat if they're named as the host of an earlier session" {
+test "a tester can't be named to host their game before they've tested it, on any revision" {
+  revision = each(1, 2)
+  with_club(club => {
+    Club { dee, hal, game, .. } = club
+    expect revise(dee, game, "Newer.").status() == 201
+    tenth = offer_on(10, dee, game, hal).text_at("id")
+    twentieth = offer_on(20, dee, game, dee, revision).text_at("id")
+    expect name_host(dee, tenth, dee).status() == 200
+    seat = take_seat(hal, twentieth).text_at("id")
+
+    expect refusal(name_host(dee, tenth, hal)) == "409 not_blind" and host_of(dee, tenth) == "dee"
+    for date in [15, 20] {
+      expect refusal(offer_on(date, dee, game, hal)) == "409 not_blind"
+    }
+
+    expect balance(dee) == (3, 2) and hal.get("/seats/{seat}").text_at("status") == "taken"
+    expect offer_on(25, dee, game, hal).status() == 201
+    expect offer_on(10, dee, add_prototype(dee), hal).status() == 201
+    expect refusal(name_host(dee, twentieth, hal)) == "409 host_is_seated"
+
+    expect leave(hal, seat).status() == 200 and name_host(dee, tenth, hal).status() == 200
+  })
+}
+
+test "a canceled seat or a place in line doesn't keep a member from hosting" {
+  with_club(club => {
+    Club { dee, hal, tom, tia, game, .. } = club
+    (canceled, full) =
+      (offer_on(20, dee, game, dee).text_at("id"), offer_on(20, dee, game, dee).text_at("id"))
+    short = club.session_needing(2, seats: 2)
+    expect take_seat(tom, canceled).status() == 201 and cancel(dee, canceled).status() == 200
+    expect take_seat(tia, short).status() == 201
+    pass(30m)
+    seat = take_seat(admit(club.admin, "cat"), full).text_at("id")
+    line_up([hal], full)
+
+    sooner = offer(dee, game, 1, id_of(tom), starts_in: 10m).text_at("id")
+    for host in [tia, tom, hal] { expect name_host(dee, sooner, host).status() == 200 }
+    expect leave(log_in("cat"), seat).text_at("status") == "open"
+  })
+}
+
+test "a member who is named to host as they take a later seat gets one or the other" {
+  set_time_limit(5m)
   with_club(club => {
     Club { dee, tom, game, .. } = club
-    later = offer(dee, game, 1, starts_in: day).text_at("id")
-    seat = take_seat(tom, later).text_at("id")
-    expect name_host(dee, club.session(1), tom).status() == 200
-    expect tom.get("/seats/{seat}").text_at("status") == "taken"
+    (session, host) = (club.session(1), id_of(tom))
+    later = offer_on(20, dee, game, dee).text_at("id")
+    (named, booked) = simulate(only: [], () => {
+      tasks.all(() => name_host_by_id(dee, session, host), () => take_seat(tom, later))
+    })
+
+    expect (named.status(), booked.status()) is (200, 409) | (409, 201)
   })
 }
 
