@@ -534,6 +534,21 @@ pub State is saved_state.Stored {
     kept_no_insiders = tx.keeps_rule("no earlier host or judge of a game takes a seat", no_insiders)
     proved require kept_no_insiders
 
+    // This is the rule above in the other order. It reads the seats as they are after the change,
+    // so that one change can't do both.
+    no_seated_hosts = sessions.all_changes(before.sessions, (_, was, now) => {
+      Terms { host, prototype, starts, .. } = now?.terms else return true
+      if was?.terms.host == host { return true }
+      held = seats.all_with_key(it => it.testing, (host, prototype)).values()
+      held.all(seat => seat.terms.starts < starts)
+    })
+
+    kept_no_seated_hosts = tx.keeps_rule(
+      "no tester is named to host their game before they've tested it",
+      no_seated_hosts,
+    )
+    proved require kept_no_seated_hosts
+
     // ## Strangers
 
     testers_welcomed = seats.all_changes(before.seats, (_, was, now) => {

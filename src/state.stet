@@ -64,6 +64,7 @@ pub data SeatIndexes {
   session: store.Index<Text>,
   tester: store.Index<Text>,
   taken: store.Index<Text>,                   // by session
+  testing: store.Index<(Text, Text)>,         // by tester and prototype, unless it's canceled
   owing_feedback: store.Index<Text>,          // by tester
   owing_for_game: store.Index<(Text, Text)>,  // by tester and prototype
   needing_moderator: store.Index<Moment>,     // by when the session started
@@ -75,6 +76,7 @@ pub SeatIndexes is store.Indexes<Text, Seat> {
     @session.add(seat.session)
     if seat.booking is some(booking) {
       @tester.add(booking.tester)
+      if not seat.is_canceled() { @testing.add((booking.tester, seat.terms.prototype)) }
       if seat.status() == :taken { @taken.add(seat.session) }
       if booking.feedback is :missing and not seat.status().is_settled {
         @owing_feedback.add(booking.tester)

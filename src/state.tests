@@ -895,6 +895,29 @@ test "a session's tester can't be made its host" {
     == "no designer or host is their own tester"
 }
 
+test "no tester is named to host their game before they've tested it" {
+  rule = "no tester is named to host their game before they've tested it"
+  (hosts_at, is_offer) = (each(starts - 1ms, starts, starts + 1ms), each(true, false))
+  seat: Text = each("kept", "left", "canceled", "called off", "another game")
+  var state = booked()
+  match seat {
+    "left" => state.edit_seat(it => it.booking = none)
+    "canceled" => state.force_refund(:canceled)
+    "called off" => state.force_refund(:too_few)
+    "another game" => state.edit_seat(it => it.terms.prototype = "other")
+    else => {}
+  }
+
+  terms = Terms { ..sample_terms(), revision: 2, starts: hosts_at }
+  if not is_offer {
+    state.sessions.insert("other", Session { terms, place: "The cafe" })
+  }
+
+  hosted = Session { terms: Terms { ..terms, host: "tom" }, place: "The cafe" }
+  expect state.broken_by("dee", after => after.sessions.put("other", hosted))
+    == if seat == "kept" and hosts_at <= starts { rule } else { "" }
+}
+
 test "a place in line gets its session's new host, and nothing else about it changes" {
   (place, expected) = each(
     (Place { member: "cat", terms: Terms { ..sample_terms(), host: "eve" } }, true),
