@@ -1,9 +1,7 @@
 # Notes
 
 ## Open questions
-- May a designer name as host someone who has a seat at that session? The ticket keeps the seats and
-  has the new host report attendance, so that tester would confirm their own, against rule 4. For
-  now it gets 409 `host_is_seated`, and they can be named once they've left the seat.
+None.
 
 ## What must always hold
 1. I'm paid for a seat exactly once, when both my attendance and my feedback are confirmed, in
@@ -34,6 +32,9 @@
 21. My seat's dispute is never ruled on by a moderator who rejected my feedback for that seat, and
     nobody judges a version again once they've rejected it.
 22. The other side can't use up my dispute, and a ruling falls only on the dispute that it names.
+23. Nobody comes to hold both a seat for a game and the hosting of an uncanceled session of it that
+    starts no later, in either order. So a session's tester can't be named its host, and a host who's
+    in its line is passed over.
 
 ## Other rules
 - A tester can still read their revision after they leave their seat, or it's settled or canceled.
@@ -48,7 +49,6 @@
 - Submitted feedback can't be edited unless it's rejected. Sending the same text again is a new
   version, but a ruling that sends it back for review isn't.
 - While a seat is disputed, its tester can still send feedback, but nothing can be confirmed.
-- A tester keeps their seat if they're later named as the host of an earlier session of that game.
 - A verdict that names a version which its moderator rejected gets 403 `not_impartial`, even if a
   rewrite is waiting. They have to name the rewrite's version.
 - A seat that the admin may not judge waits until they may, or there's another moderator.

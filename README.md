@@ -49,9 +49,12 @@ In another shell, Dee and Tom join and are welcomed. She offers three seats, and
   tester that credit. The welcome gives each newcomer five, once. Signing up gives none, so spare
   accounts can't mint them.
 - **Hosts.** A designer may host, or name another member, who isn't asked but can cancel the session.
-  Until it starts, the designer can swap the host for any member who has no seat at it. The old host
+  Until it starts, the designer can swap the host for a member who has no seat at it. The old host
   is then treated as if they'd never been named. The seats, the line and the credits stay as they
-  are, and it doesn't count as an offer.
+  are, and it doesn't count as an offer. Naming a host, in an offer or a swap, gets 409 `not_blind`
+  if they have a seat for that game, on any revision, at another session that starts at the same
+  time or later. Seats that were left or canceled don't count, nor do places in a line. A host who
+  was named under an older build stays, and naming the present host still gets 200.
 - **Matching.** Seats go to whoever asks first, apart from the session's designer and host. A tester
   gets one seat per game. If they leave it or it's canceled, they can take another, but only for the
   same revision. Only the designer and the assigned testers can read a rulebook.
@@ -118,7 +121,7 @@ the same `Idempotency-Key` header.
 | `GET /sessions`, `GET /sessions/:id` | member | Those to come, soonest first, or any one |
 | `GET /me/sessions`, `GET /me/seats` | member | Those they offered or host, and their seats |
 | `POST /sessions/:id/cancel` | designer, host | Before it starts |
-| `POST /sessions/:id/host` | designer | `host`, a member's id, which may be their own. Returns the session. 409 is `host_is_seated`, or `closed` once it has started or is canceled |
+| `POST /sessions/:id/host` | designer | `host`, a member's id, which may be their own. Returns the session. 409 is `host_is_seated`, `not_blind`, or `closed` once it has started or is canceled |
 | `POST /sessions/:id/seats` | welcomed member | Takes a seat, before it starts |
 | `POST /sessions/:id/waiting` | welcomed member | Joins its line. Returns `session` and `position`, where 1 is next. 409 is `seat_open`, `already_waiting`, or `closed` once it has started or is canceled |
 | `DELETE /sessions/:id/waiting` | member in its line | Leaves the line |
@@ -160,8 +163,8 @@ These are proved for every route and job (src/rules.stet), and checked again as 
   host's right to cancel it or report attendance.
 - Nobody takes a seat or stores a rulebook before they're welcomed.
 - Whoever confirms, rejects or rules on a game's seat never takes a seat for that game afterwards.
-- Nobody takes a seat while they host an uncanceled session of that game that starts no later. But a
-  tester who is named as such a host afterwards keeps their seat, so their test may not be blind.
+- Nobody takes a seat while they host an uncanceled session of that game that starts no later, and
+  nobody is named as the host of such a session while they have a seat that wasn't canceled.
 - Nobody judges a game's seats while they hold one and have sent no feedback for it.
 - No offer takes a designer past 100 sessions plus 10 for each credit spent, or past 2,000.
 - A seat is left only by its tester, and goes only to a member who asks for it or is in its line.

@@ -8,6 +8,7 @@ spec fn State.is_valid_offer(self, tx: Tx, session: Session, seats: Int) -> Bool
   @prototypes.row(terms.prototype)?.designer == tx.user_id
     and @revisions.row((terms.prototype, terms.revision)) is not none
     and @accounts.row(terms.host) is not none
+    and not @is_later_tester(terms.host, terms)
     and tx.now < terms.starts
     and terms.starts < Moment.from_seconds(253_401_696_000)  // 25 December 9999
     and @sessions.rows_with(it => it.designer, terms.designer).size()
@@ -88,6 +89,16 @@ spec fn State.is_earlier_host(self, member: Str, terms: Terms) -> Bool {
   }
 }
 
+spec fn State.is_later_tester(self, member: Str, terms: Terms) -> Bool {
+  any id: Text {
+    @seats.row(id) is some(seat)
+      and not was_canceled(seat)
+      and seat.booking?.tester == member
+      and seat.terms.prototype == terms.prototype
+      and seat.terms.starts >= terms.starts
+  }
+}
+
 // The rule "a seat keeps its session's terms" keeps this true.
 pub spec fn State.seats_match(self, session: Str) -> Bool {
   every id: Text {
@@ -109,6 +120,7 @@ spec fn State.is_valid_host_change(self, tx: Tx, id: Str, host: Str) -> Bool {
   session = @sessions.row(id) else return false
   session.terms.designer == tx.user_id
     and @accounts.row(host) is not none
+    and (host == session.terms.host or not @is_later_tester(host, session.terms))
     and tx.now < session.terms.starts
     and not session.is_canceled
     and not @is_short(tx, id)

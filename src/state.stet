@@ -236,6 +236,8 @@ fn State.check_terms(self, tx: Tx, terms: Terms) {
   if @sessions.count_by(it => it.designer, terms.designer) >= quota {
     fail error.conflict("You may offer {quota} sessions in all.", code: "over_quota")
   }
+
+  @check_not_later_tester(terms.host, terms)
 }
 
 fn State.offer_seat(edit self, id: Str, seat: Seat) {

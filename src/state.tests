@@ -918,6 +918,26 @@ test "no tester is named to host their game before they've tested it" {
     == if seat == "kept" and hosts_at <= starts { rule } else { "" }
 }
 
+// An earlier version let Tom be named.
+test "a host who already has a later seat stays, and can be named again" {
+  var state = booked()
+  terms = Terms { ..sample_terms(), host: "tom", starts: starts - 10m }
+  state.sessions.insert("other", Session {
+    terms,
+    place: "The cafe",
+    minimum: Minimum { testers: 1, decide_at },
+  })
+
+  state.offer_seat("second", Seat {
+    session: "other",
+    terms,
+    booking: Booking { tester: "hal", deadline: starts + 168h },
+  })
+
+  expect state.broken_by("dee", after => after.change_host(change_by("dee"), "other", "tom")) == ""
+  expect state.broken_at(decide_at, "", after => after.go_ahead("other")) == ""
+}
+
 test "a place in line gets its session's new host, and nothing else about it changes" {
   (place, expected) = each(
     (Place { member: "cat", terms: Terms { ..sample_terms(), host: "eve" } }, true),

@@ -75,7 +75,13 @@ pub fn offer(
 }
 
 // Offers one seat, in the evening of that day in March.
-pub fn offer_on(date: Int, designer: TestClient, prototype: Str, host: TestClient, revision: Int = 1) -> Reply {
+pub fn offer_on(
+  date: Int,
+  designer: TestClient,
+  prototype: Str,
+  host: TestClient,
+  revision: Int = 1,
+) -> Reply {
   body = json.object()
     .put("prototype", prototype)
     .put("revision", revision)

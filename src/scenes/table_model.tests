@@ -1,6 +1,7 @@
 // Compares the server with a plain model of who sits and who waits, which shares no code with it.
 // Five members try two sessions, each for its own revision of one game. Both have two seats, and
-// the first needs both filled. The second starts a little sooner, so its host can test at neither.
+// the first needs both filled. The second starts a little sooner, so its host can test at neither,
+// and nobody who is seated can be named its host.
 import server/scenarios { TestClient, move_clock, power_loss, start, wait }
 import ./helpers {
   admit, balance, cancel, decision, host_of, id_of, join_line, leave, leave_line, name_host, offer,
@@ -74,6 +75,7 @@ fn Model.apply(edit self, step: Step) -> Bool {
     :give_up(who, at) => _ = @tables[at].line.remove(@tables[at].line.find(who) else return false)
     :host(who, at) => {
       if not @is_open(at) or @tables[at].seated.any(tester => tester == who) { return false }
+      if at == 1 and @tables[0].seated.any(tester => tester == who) { return false }
       @tables[at].host = who
     }
     :cancel_second => {
@@ -136,8 +138,12 @@ test "the server agrees with a plain model of lines and decisions" (steps: Steps
         }
         :queue(who, at) => join_line(members[who], sessions[at])
         :give_up(who, at) => leave_line(members[who], sessions[at])
-        :host(who, at) =>
+        :host(who, at) => {
+          // A short session's testers aren't free to host the other until the job has called it
+          // off.
+          if at == 1 and model.tables[0].is_off { wait(5s) }
           name_host(club.dee, sessions[at], who.map(it => members[it]) else club.hal)
+        }
         :cancel_second => cancel(club.dee, sessions[1])
         :ten_minutes => {
           move_clock(10m)  // The next request may well come before the jobs notice.
