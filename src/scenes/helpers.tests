@@ -61,13 +61,14 @@ pub fn offer(
   revision: Int = 1,
   starts_in: Duration = 1h,
   min_testers: Int? = none,
+  place: Str = "The cafe",
 ) -> Reply {
   body = json.object()
     .put("prototype", prototype)
     .put("revision", revision)
     .put("seats", seats)
     .put("starts", "{from_now(starts_in)}")
-    .put("place", "The cafe")
+    .put("place", place)
     .put("host", host)
     .put("min_testers", min_testers)
     .put("decide_at", min_testers.map(_ => from_now(starts_in / 2)))

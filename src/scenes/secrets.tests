@@ -3,8 +3,8 @@
 import server/scenarios { TestClient, move_clock }
 import server/two_worlds
 import ./helpers {
-  Club, attend, cancel, confirm, dispute, id_of, join_line, leave, name_host, new_club, reject,
-  revise, rule_for, submit, take_seat, with_server, write,
+  Club, attend, cancel, confirm, dispute, id_of, join_line, leave, name_host, new_club, offer,
+  reject, revise, rule_for, sign_up, submit, take_seat, with_server, write,
 }
 
 with scenarios
@@ -20,7 +20,7 @@ fn Club.shared_table(self) -> Text {
 
 // `two_worlds` can't make up these requests by itself once the session has started.
 fn try_late_requests(club: Club, outsiders: [TestClient], seat: Str) {
-  session = club.hal.get("/seats/{seat}").text_at("session")
+  session = club.dee.get("/seats/{seat}").text_at("session")
   for outsider in outsiders {
     _ = (cancel(outsider, session), leave(outsider, seat), attend(outsider, seat, false))
     _ = (join_line(outsider, session), name_host(outsider, session, outsider))
@@ -167,5 +167,25 @@ test "a revision in play is hidden from its host, moderators and another revisio
     club.play_out(seat)
     expect take_seat(tia, club.session(2, revision: 2)).status() == 201
     worlds.also_get(["/prototypes/{game}/revisions/1", "/prototypes/{game}/revisions/2"])
+  })
+}
+
+test "a session's place is hidden from strangers, even one who was its host or hosts another" {
+  set_time_limit(5m)
+  two_worlds.run(with_server, worlds => {
+    club = new_club()
+    Club { dee, tom, game, .. } = club
+    (stranger, old_host) = (sign_up("sam"), sign_up("sue"))
+    offered = worlds.secretly_either(
+      owner: tom,
+      outsiders: [stranger, old_host],
+      () => offer(dee, game, 1, place: "The library"),
+      () => offer(dee, game, 1, place: "12 Elm St, door code 4411"),
+    )
+    session = offered.text_at("id")
+    for host in [old_host, dee] { expect name_host(dee, session, host).status() == 200 }
+    expect name_host(dee, club.session(1), old_host).status() == 200
+    seat = take_seat(tom, session).text_at("id")
+    try_late_requests(club, [stranger, old_host], seat)
   })
 }
