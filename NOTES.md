@@ -35,11 +35,15 @@ None.
 23. Nobody comes to hold both a seat for a game and the hosting of an uncanceled session of it that
     starts no later, in either order. So a session's tester can't be named its host, and a host who's
     in its line is passed over.
+24. An account that isn't welcomed, isn't a moderator and has no part in my session can't learn its
+    place.
 
 ## Other rules
 - A tester can still read their revision after they leave their seat, or it's settled or canceled.
-- Any member can see a session's title, summary, place, designer and host. Only its designer, its
+- Any member can see a session's title, summary, time, designer and host. Only its designer, its
   host and the moderators see who is seated.
+- A tester who was never welcomed still sees their session's place once their seat is settled or
+  canceled, but not once they've left it.
 - Everyone who can see a seat can read its disputes and their rulings.
 - A host can change "absent" to "attended", but not the other way.
 - A seat has one deadline, so rejecting an absent tester's feedback also puts off their no-show's

@@ -45,6 +45,8 @@ In another shell, Dee and Tom join and are welcomed. She offers three seats, and
   uploading a prototype or a revision gets 403 `not_welcomed`. That goes for moderators and the
   admin too, who can welcome themselves. The service can't spot a second account or a look-alike
   name, so it's for moderators to catch those at the welcome.
+- **Places.** A session is shown without its `place` to an account that isn't welcomed, unless it's
+  a moderator, or that session's designer, host or tester.
 - **Credits.** A seat costs its designer one credit, which is held when it's offered, and pays its
   tester that credit. The welcome gives each newcomer five, once. Signing up gives none, so spare
   accounts can't mint them.
@@ -237,14 +239,16 @@ valid request gets through those steps unchanged is only tested.
 - The reply to leaving a seat has no booking in it, so it doesn't name the next tester.
 - `GET /seats/:id` and the three lists of seats give a seat only to its tester, designer or host, or
   a moderator. They give its feedback only to those who may read it (src/seat_views.stet).
+- A session's `place` is filled in exactly when the viewer is welcomed, a moderator, or its designer,
+  host or tester (src/sessions.stet).
 
 The reasons for a dispute and its ruling aren't hidden. Everyone who can see the seat can read them,
 along with any feedback that they quote.
 
 The proofs trust each route to pass the real caller and role. That nothing else gives a secret away,
 such as a list's order, a count or another route's refusal, is only tested: src/scenes/secrets.tests
-compares every route's replies on two servers that differ in one feedback, rejection or rulebook.
-Nothing checks how long a reply takes.
+compares every route's replies on two servers that differ in one feedback, rejection, rulebook or
+place. Nothing checks how long a reply takes.
 
 ### Only tested
 That each route asks for the right action and version and sends the right reply, that a valid

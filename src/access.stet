@@ -64,6 +64,16 @@ pub fn check_oversees(member: Actor, terms: Terms) {
   if not oversees(member, terms) { fail error.forbidden("You don't run that session.") }
 }
 
+// A session may be at someone's home, and anyone can sign up.
+pub fn may_see_place(state: State, member: Actor, session: Str, terms: Terms) -> Bool {
+  state.account(member.id).is_welcomed()
+    or oversees(member, terms)
+    or state.seats
+      .all_with_key(it => it.session, session)
+      .values()
+      .any(seat => seat.is_tester(member.id))
+}
+
 // A moderator who is testing the game writes their own feedback before they see anyone else's.
 pub fn may_judge(state: State, member: Actor, seat: Seat) -> Bool {
   seat.may_be_judged_by(member) and not state.owes_first_feedback(member.id, seat.terms.prototype)

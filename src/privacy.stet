@@ -26,6 +26,17 @@ pub spec fn State.may_be_sent(self, viewer: Actor, shown: seat_views.SeatView) -
   (has_part or viewer.is_moderator) and (@is_reader(viewer, seat) or not has_words)
 }
 
+// The people who may know where a session is, as README.md has them.
+pub spec fn State.may_know_place(self, member: Actor, session: Str, terms: Terms) -> Bool {
+  has_first_credits(@accounts.row(member.id))
+    or member.is_moderator
+    or member.id == terms.designer
+    or member.id == terms.host
+    or any id: Text {
+      @seats.row(id) is some(seat) and seat.session == session and seat.booking?.tester == member.id
+    }
+}
+
 // Signing up opens an account, and showing a seat panics if its tester has none.
 pub spec fn State.testers_have_accounts(self) -> Bool {
   every id: Text {

@@ -6,8 +6,9 @@ import server/jobs
 import server/rules
 import server/saved_state { Tx }
 import server/verbs { Verbs }
+import ./access
 import ./paging { Listing, Wanted }
-import ./seat { Terms }
+import ./seat { Actor, Terms }
 import ./state { database, Decision, Minimum, SeatCount, Session, State }
 import ./texts { Note }
 
@@ -35,7 +36,7 @@ pub fn decide_overdue() {
   }
 }
 
-// Any member may see this much of any session.
+// Any member may see this much of any session, apart from its place.
 data SessionView is Json {
   id: Text,
   prototype: Text,
@@ -45,7 +46,7 @@ data SessionView is Json {
   designer: Text,
   host: Text,
   starts: Moment,
-  place: Text,
+  place: Text?,
   seats: Int,
   open_seats: Int,
   waiting: Int,
@@ -55,7 +56,13 @@ data SessionView is Json {
   decision: Decision?,
 }
 
-fn view(state: State, id: Str, session: Session, now: Moment) -> SessionView {
+fn view(state: State, viewer: Actor, id: Str, session: Session, now: Moment) -> SessionView {
+  claim if state.may_know_place(viewer, id, session.terms) {
+    result.place == session.place
+  } else {
+    result.place is none
+  }
+
   terms = session.terms
   prototype = state.prototype(terms.prototype)
   seats = state.seats.all_with_key(it => it.session, id).values()
@@ -68,7 +75,7 @@ fn view(state: State, id: Str, session: Session, now: Moment) -> SessionView {
     designer: state.account(terms.designer).name,
     host: state.account(terms.host).name,
     starts: terms.starts,
-    place: session.place,
+    place: if access.may_see_place(state, viewer, id, terms) { session.place } else { none },
     seats: seats.size,
     open_seats: seats.count(seat => seat.status() == :open),
     waiting: state.line_length(id, now),
@@ -111,14 +118,14 @@ fn offer(caller: SignedIn<Text>, request: Request, new: Offer) -> Response {
 
     session = Session { terms, place: new.place, minimum: new.minimum() }
     id = state.offer_session(edit tx, session, new.seats)
-    Created(view(state, id, state.session(id), tx.now)).respond()
+    Created(view(state, access.actor(tx), id, state.session(id), tx.now)).respond()
   })
 }
 
 fn cancel(caller: SignedIn<Text>, request: Request, id: Str) -> Response {
   database.write(request, caller, (state, tx) => {
     state.cancel_session(tx, id)
-    http.json_of(200, view(state, id, state.session(id), tx.now))
+    http.json_of(200, view(state, access.actor(tx), id, state.session(id), tx.now))
   })
 }
 
@@ -128,31 +135,37 @@ data NewHost is Json { host: Text }
 fn change_host(caller: SignedIn<Text>, request: Request, id: Str, new: NewHost) -> Response {
   database.write(request, caller, (state, tx) => {
     state.change_host(tx, id, new.host)
-    http.json_of(200, view(state, id, state.session(id), tx.now))
+    http.json_of(200, view(state, access.actor(tx), id, state.session(id), tx.now))
   })
 }
 
-fn show(_: SignedIn<Text>, request: Request, id: Str) -> SessionView {
-  now = Clock.now()
-  database.read(request, state => view(state, id, error.found(state.sessions.get(id)), now))
+fn show(caller: SignedIn<Text>, request: Request, id: Str) -> SessionView {
+  (viewer, now) = (access.viewer(caller), Clock.now())
+  database.read(request, state => view(state, viewer, id, error.found(state.sessions.get(id)), now))
 }
 
 // Soonest first.
-fn list_upcoming(_: SignedIn<Text>, request: Request, wanted: Wanted) -> Listing<SessionView> {
-  now = Clock.now()
+fn list_upcoming(caller: SignedIn<Text>, request: Request, wanted: Wanted) -> Listing<SessionView> {
+  (viewer, now) = (access.viewer(caller), Clock.now())
   database.read(request, state => {
     upcoming = state.sessions.all_by(it => it.starts).after(now)
     Listing(
-      upcoming.page(wanted.from, wanted.limit, (id, session) => view(state, id, session, now))
+      upcoming.page(
+        wanted.from,
+        wanted.limit,
+        (id, session) => view(state, viewer, id, session, now),
+      )
     )
   })
 }
 
 // Those that the caller offered or hosts, newest first.
 fn list_own(caller: SignedIn<Text>, request: Request, wanted: Wanted) -> Listing<SessionView> {
-  now = Clock.now()
+  (viewer, now) = (access.viewer(caller), Clock.now())
   database.read(request, state => {
     own = state.sessions.all_with_key(it => it.organizer, caller.id).reversed()
-    Listing(own.page(wanted.from, wanted.limit, (id, session) => view(state, id, session, now)))
+    Listing(
+      own.page(wanted.from, wanted.limit, (id, session) => view(state, viewer, id, session, now))
+    )
   })
 }

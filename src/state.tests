@@ -695,6 +695,16 @@ test "a tester who was never welcomed can finish the seat that they have, and be
   expect state.assignments.get(("sam", "game"))?.revision == 1
 }
 
+test "a tester or a designer who was never welcomed sees the place of only their own session" {
+  var state = sample()
+  (sam, terms) = (Actor { id: "sam" }, sample_terms())
+  expect not access.may_see_place(state, sam, "friday", terms)
+  expect access.may_see_place(state, sam, "monday", Terms { ..terms, designer: "sam" })
+  state.force_booking("sam")
+  expect access.may_see_place(state, sam, "friday", terms)
+  expect not access.may_see_place(state, sam, "monday", terms)
+}
+
 test "a designer who was never welcomed can't revise the game that they have" {
   var state = sample()
   expect state.prototypes.update("game", it => it.designer = "sam")
