@@ -112,6 +112,7 @@ spec fn State.is_valid_cancellation(self, tx: Tx, session: Str) -> Bool {
   @sessions.row(session) is not none and not @is_short(tx, session) and every id: Text {
     if @seats.row(id) is some(seat) and seat.session == session {
       @is_valid_action(tx, seat, :cancel)
+        or (may_step_in(tx, seat) and is_before_play(tx, seat) and not is_settled(seat))
     }
   }
 }

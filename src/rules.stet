@@ -718,6 +718,13 @@ fn is_outside_moderator(tx: Tx, seat: Seat) -> Bool {
     and seat.booking?.tester != tx.user_id
 }
 
+// The caller is the admin, and the seat's designer or host is disabled.
+fn may_step_in(tx: Tx, seat: Seat) -> Bool {
+  tx.role >= access.admin_role
+    and (tx.members.get(seat.terms.designer)?.disabled == true
+      or tx.members.get(seat.terms.host)?.disabled == true)
+}
+
 // Whether this change confirms or rejects the seat's feedback, or rules on its dispute.
 fn is_judged(was: Seat?, now: Seat?) -> Bool {
   (winner_of(now) is not none and winner_of(now) != winner_of(was))
