@@ -1,7 +1,10 @@
 # Notes
 
 ## Open questions
-None.
+- What should canceling get once a session has started with an empty seat? The host used to get 409
+  `settled` as soon as that seat was refunded. The ticket gives the admin the host's refusals, and its
+  case 8 wants 409 `started` there, so now everyone who may cancel gets `started`. It's still
+  `settled` if the session was canceled, or its first seat has been settled in any other way.
 
 ## What must always hold
 1. I'm paid for a seat exactly once, when both my attendance and my feedback are confirmed, in
@@ -37,6 +40,7 @@ None.
     in its line is passed over.
 24. An account that isn't welcomed, isn't a moderator and has no part in my session can't learn its
     place.
+25. Only I or my host can cancel my session, or the admin while one of us is disabled.
 
 ## Other rules
 - A tester can still read their revision after they leave their seat, or it's settled or canceled.
@@ -59,7 +63,7 @@ None.
 - A member who got a seat, a game or credits before a welcome was needed keeps them. They can finish
   that seat and offer sessions, but can't add a revision or take another seat until they're welcomed.
 - Disabling or enabling a member twice does no harm. A disabled moderator keeps their role, and a
-  disabled designer's sessions can still be booked.
+  disabled designer's sessions can still be booked until they're canceled.
 - The reply to leaving a seat never has a `booking`, even for a moderator. Its `status` is `taken` if
   someone in the line got the seat.
 - A member who could no longer take a seat keeps their place, and counts in `waiting`, until a seat

@@ -15,8 +15,8 @@ writes get 507 once it's full, so raise it as they grow. 256 MB holds about 45,0
 seats, and far fewer with their feedback. Rulebooks are read from the disk, so watch its free space.
 
 One admin can't disable or dismiss another, so guard the admin's password. A thief who has it can
-welcome accounts, appoint moderators, judge seats and disable any other member. Changing it first
-ends their tokens. But if they change it, nothing in the service can stop them: a restart doesn't
+welcome accounts, appoint moderators, judge seats, and disable any other member and cancel their
+sessions. Changing it first ends their tokens. But if they change it, nothing in the service can stop them: a restart doesn't
 reset it, and a new `ADMIN_NAME` only adds a second admin beside them. What's left is to restore a
 backup from before the theft, which loses all that came after, and change the password at once.
 
@@ -112,7 +112,7 @@ the same `Idempotency-Key` header.
 | `GET /me` | member | Credits `available`, `held`, `earned` and `spent` |
 | `GET /members` | moderator | Everyone's account, with `is_welcomed` and `is_disabled` |
 | `POST /members/:id/welcome` | moderator | Gives the first five credits, and lets them test and upload |
-| `POST /members/:id/disable` | admin | Ends their tokens, and their logins get 403 `shut_out`. Their seats, sessions and credits settle as usual. An admin can't be disabled |
+| `POST /members/:id/disable` | admin | Ends their tokens, and their logins get 403 `shut_out`. It cancels nothing, and their seats, sessions and credits settle as usual. An admin can't be disabled |
 | `POST /members/:id/enable` | admin | Lets them log in again |
 | `PUT`, `DELETE /moderators/:id` | admin | Appoints or dismisses a moderator |
 | `POST /prototypes` | welcomed member | `title`, `rulebook`, optional `summary` |
@@ -122,7 +122,7 @@ the same `Idempotency-Key` header.
 | `POST /sessions` | designer | `prototype`, `revision`, `seats`, `starts`, `place`, optional `host` (a member's id, or else the designer hosts). Optionally both `min_testers`, from 1 to `seats`, and `decide_at`, between now and `starts` |
 | `GET /sessions`, `GET /sessions/:id` | member | Those to come, soonest first, or any one |
 | `GET /me/sessions`, `GET /me/seats` | member | Those they offered or host, and their seats |
-| `POST /sessions/:id/cancel` | designer, host | Before it starts |
+| `POST /sessions/:id/cancel` | designer, host, or the admin while either is disabled | Before it starts. The admin gets the same effects and refusals as the host would |
 | `POST /sessions/:id/host` | designer | `host`, a member's id, which may be their own. Returns the session. 409 is `host_is_seated`, `not_blind`, or `closed` once it has started or is canceled |
 | `POST /sessions/:id/seats` | welcomed member | Takes a seat, before it starts |
 | `POST /sessions/:id/waiting` | welcomed member | Joins its line. Returns `session` and `position`, where 1 is next. 409 is `seat_open`, `already_waiting`, or `closed` once it has started or is canceled |
@@ -183,8 +183,8 @@ These are proved for every route and job (src/rules.stet), and checked again as 
   then neither paid nor refunded until a moderator with no part in it rules, and that ruling never
   changes. One for the designer refunds the seat. One for the tester confirms their attendance, and
   doesn't refund it.
-- A seat is refunded only for the reason that it shows: its designer or host canceled it before the
-  start, its session was short at its decision, it was empty at the start, the designer won a
+- A seat is refunded only for the reason that it shows: it was canceled before the start (by its
+  designer, its host, or the admin while one of those was disabled), its session was short at its decision, it was empty at the start, the designer won a
   ruling, or its tester missed their deadline while they were marked absent or owed feedback. That
   deadline is at least a week after the start, and after any report of absence, rejection or ruling.
 - A session is marked canceled only along with all of its seats, and it stays canceled.
@@ -217,7 +217,7 @@ what's valid:
   just as it could have if there had been none.
 - A booking or an action on a seat changes no other seat, and no unrelated part of that one. A
   deadline moves only for an absence, a rejection or a ruling for the tester, to a week from then.
-- A valid cancellation is accepted. It marks the session canceled, and refunds all of its seats and
+- A valid cancellation is accepted, including the admin's. It marks the session canceled, and refunds all of its seats and
   no others.
 - A change of host is accepted exactly when it's valid, and names the member who was asked for. It
   changes no account, nobody's place in a line, and nothing else about any seat or session, except

@@ -478,7 +478,9 @@ pub State is saved_state.Stored {
       match refund {
         :canceled => {
           is_before_play(tx, seat)
-            and (tx.user_id == seat.terms.designer or tx.user_id == seat.terms.host)
+            and (tx.user_id == seat.terms.designer
+              or tx.user_id == seat.terms.host
+              or may_step_in(tx, seat))
         }
         :too_few => before.is_short(tx, seat.session)
         :unfilled => seat.booking is none and tx.now >= seat.terms.starts

@@ -252,6 +252,8 @@ fn Seat.wrong_person(self, actor: Actor, action: Action) -> Refusal? {
 }
 
 fn Seat.wrong_time(self, action: Action, now: Moment) -> Refusal? {
+  // An empty seat is refunded at the start, which shouldn't change why it's too late to cancel.
+  if action is :cancel and @refund == :unfilled { return :started }
   if @status().is_settled { return :settled }
   match action {
     :book | :leave | :cancel => if @has_started(now) { :started } else { none }

@@ -293,7 +293,8 @@ fn State.close_session(edit self, tx: Tx, id: Str, action: Action) {
       (old @seats).row(key)?.session == id or @seats.row(key) == (old @seats).row(key)
     }
 
-    @save_seat(seat, @seat_after(seat, access.actor(tx), action, tx.now))
+    actor = access.canceler(tx, @seat(seat).terms)
+    @save_seat(seat, @seat_after(seat, actor, action, tx.now))
   }
 
   @sessions.put(id, Session { ..session, is_canceled: true })

@@ -552,6 +552,13 @@ test "only a designer or a host cancels a seat, before it starts" {
   expect sample().broken_by_refund(starts, "dee", :canceled) == reason_rule
 }
 
+test "the admin can't cancel a seat unless its designer or host is disabled" {
+  var after = booked(), tx = saved_state.fake_tx("admin", Moment.epoch(), access.admin_role)
+  after.force_refund(:canceled)
+  saved_state.run_rules(booked(), after, edit tx)
+  expect tx.broken_rule is some(rule) and "{rule.text()}" == reason_rule
+}
+
 fn State.mark_canceled(edit self, is_canceled: Bool) {
   expect @sessions.update("friday", it => it.is_canceled = is_canceled)
 }
