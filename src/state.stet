@@ -219,6 +219,7 @@ pub fn State.offer_session(edit self, edit tx: Tx, session: Session, seats: Seat
   for offered in 0..seats {
     invariant @credits_free(designer) == free - offered and (offered == 0 or offered <= free)
     invariant @open_seats_added(old self, id, session.terms) == offered
+    invariant not @is_later_tester(session.terms.host, session.terms)
 
     @offer_seat(tx.new_id(), Seat { session: id, terms: session.terms })
   }
