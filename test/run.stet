@@ -52,6 +52,34 @@ fn fill_session(admin: Member, session: Str) {
   }
 }
 
+fn uphold(moderator: Member, seat: Str, number: Int) {
+  ruling =
+    json.object().put("number", number).put("winner", "tester").put("reason", longest_text(2_000))
+  _ = moderator.post("/moderation/seats/{seat}/ruling", ruling.finish())
+}
+
+// Both sides dispute a seat, and every text in it is as long as it can be.
+fn dispute_twice(admin: Member, designer: Member) {
+  (tester, rejecter) = (admin.admit("disputer"), admin.admit("rejecter"))
+  _ = admin.api.request("/moderators/{rejecter.id}", web.Request { method: "PUT" })
+  (game, starts) = (designer.add_prototype(), Clock.now() + 5s)
+  seat = tester.post("/sessions/{designer.offer(game, 1, starts)}/seats")
+  _ = tasks.sleep(starts - Clock.now() + 100ms)
+
+  objection = json.object().put("reason", longest_text(2_000)).finish()
+  _ = designer.post("/seats/{seat}/dispute", objection)
+  uphold(admin, seat, 1)
+  _ = tester.post(
+    "/seats/{seat}/feedback",
+    json.object().put("text", longest_text(10_000)).finish(),
+  )
+  _ = rejecter.post("/moderation/seats/{seat}/reject-feedback", objection)
+  _ = tester.post("/seats/{seat}/dispute", objection)
+  uphold(admin, seat, 2)
+  _ = admin.post("/moderation/seats/{seat}/confirm-feedback")
+  tester.check_balance(available: 6, held: 0)
+}
+
 fn main() {
   var server = start(memory_limit: "1G")
   (admin, ann) = (enter("/login", "admin"), enter("/join", "ann"))
@@ -88,6 +116,15 @@ fn main() {
   ann.check_balance(available: 0, held: 20)
   _ = tasks.sleep(decide_at - Clock.now() + 5s)
   ann.check_balance(available: 20, held: 0)
+
+  // The admin cancels a third, whose host is disabled.
+  stranded = ann.offer(game, 20, Clock.now() + 1h)
+  _ = ann.post("/sessions/{stranded}/host", json.object().put("host", host.id).finish())
+  _ = admin.post("/members/{host.id}/disable")
+  _ = admin.post("/sessions/{stranded}/cancel")
+  ann.check_balance(available: 20, held: 0)
+
+  dispute_twice(admin, designers[2])
 
   // On Windows, :term is a kill.
   stopped = exec.stop(server, :term, 10s)
