@@ -16,9 +16,10 @@ seats, and far fewer with their feedback. Rulebooks are read from the disk, so w
 
 One admin can't disable or dismiss another, so guard the admin's password. A thief who has it can
 welcome accounts, appoint moderators, judge seats, and disable any other member and cancel their
-sessions. Changing it first ends their tokens. But if they change it, nothing in the service can stop them: a restart doesn't
-reset it, and a new `ADMIN_NAME` only adds a second admin beside them. What's left is to restore a
-backup from before the theft, which loses all that came after, and change the password at once.
+sessions. Changing it first ends their tokens. But if they change it, nothing in the service can
+stop them: a restart doesn't reset it, and a new `ADMIN_NAME` only adds a second admin beside them.
+What's left is to restore a backup from before the theft, which loses all that came after, and
+change the password at once.
 
 In another shell, Dee and Tom join and are welcomed. She offers three seats, and he takes one:
 
@@ -45,8 +46,8 @@ In another shell, Dee and Tom join and are welcomed. She offers three seats, and
   uploading a prototype or a revision gets 403 `not_welcomed`. That goes for moderators and the
   admin too, who can welcome themselves. The service can't spot a second account or a look-alike
   name, so it's for moderators to catch those at the welcome.
-- **Places.** A session is shown without its `place` to an account that isn't welcomed, unless it's
-  a moderator, or that session's designer, host or tester.
+- **Where it is.** A session is shown without its `place` to an account that isn't welcomed, unless
+  it's a moderator, or that session's designer, host or tester.
 - **Credits.** A seat costs its designer one credit, which is held when it's offered, and pays its
   tester that credit. The welcome gives each newcomer five, once. Signing up gives none, so spare
   accounts can't mint them.
@@ -184,9 +185,10 @@ These are proved for every route and job (src/rules.stet), and checked again as 
   changes. One for the designer refunds the seat. One for the tester confirms their attendance, and
   doesn't refund it.
 - A seat is refunded only for the reason that it shows: it was canceled before the start (by its
-  designer, its host, or the admin while one of those was disabled), its session was short at its decision, it was empty at the start, the designer won a
-  ruling, or its tester missed their deadline while they were marked absent or owed feedback. That
-  deadline is at least a week after the start, and after any report of absence, rejection or ruling.
+  designer, its host, or the admin while one of those was disabled), its session was short at its
+  decision, it was empty at the start, the designer won a ruling, or its tester missed their
+  deadline while they were marked absent or owed feedback. That deadline is at least a week after
+  the start, and after any report of absence, rejection or ruling.
 - A session is marked canceled only along with all of its seats, and it stays canceled.
 - A session's minimum never changes. It's `on` only if enough are seated once `decide_at` has come,
   and is never decided again.
@@ -213,12 +215,12 @@ what's valid:
   with the booking that they'd get by taking it. It opens only if there's no such member.
 - Feedback is confirmed or rejected only by a verdict that names the version that's waiting, and a
   dispute is decided only by a ruling that names its number.
-- Once the other side's dispute has been ruled on, a side that hasn't raised one can dispute the seat
-  just as it could have if there had been none.
+- A side that hasn't disputed a seat can do so after the other has, if the seat is still in play and
+  that dispute has been ruled on.
 - A booking or an action on a seat changes no other seat, and no unrelated part of that one. A
   deadline moves only for an absence, a rejection or a ruling for the tester, to a week from then.
-- A valid cancellation is accepted, including the admin's. It marks the session canceled, and refunds all of its seats and
-  no others.
+- A valid cancellation is accepted, including the admin's. It marks the session canceled, and
+  refunds all of its seats and no others.
 - A change of host is accepted exactly when it's valid, and names the member who was asked for. It
   changes no account, nobody's place in a line, and nothing else about any seat or session, except
   to save a decision that's due. Naming the present host changes nothing.
@@ -251,10 +253,11 @@ compares every route's replies on two servers that differ in one feedback, rejec
 place. Nothing checks how long a reply takes.
 
 ### Only tested
-That each route asks for the right action and version and sends the right reply, that a valid
-sign-up, welcome or upload is accepted, who appoints moderators, changing a password, disabling a
-member, what a repeated request is sent, the quota on revisions, what's in each list, and that the
-jobs make each refund and decision when it's due. So are who may join a line, its quotas and
-positions, that places end when they should, and that nobody is shown who waits. Tests also cover
-races, crashes, disk faults, and members who send more than fits in memory (test/flood.stet,
-test/flood_hosts.stet, test/flood_uploads.stet, test/lines.stet).
+That each route asks for the right action, version and number and sends the right reply, that a
+valid sign-up, welcome or upload is accepted, who appoints moderators, changing a password,
+disabling a member, what a repeated request is sent, the quota on revisions, what's in each list,
+and that the jobs make each refund and decision when it's due. So are that the admin's cancel gets
+the host's refusals, who may join a line, its quotas and positions, that places end when they
+should, and that nobody is shown who waits. Tests also cover races, crashes, disk faults, and
+members who send more than fits in memory (test/flood.stet, test/flood_hosts.stet,
+test/flood_uploads.stet, test/lines.stet).
