@@ -2,8 +2,8 @@
 
 ## Open questions
 - What should canceling get once a session has started with an empty seat? The host used to get 409
-  `settled` as soon as that seat was refunded. The ticket gives the admin the host's refusals, and its
-  case 8 wants 409 `started` there, so now everyone who may cancel gets `started`. It's still
+  `settled` as soon as that seat was refunded. The ticket gives the admin the host's refusals, and
+  its case 8 wants 409 `started` there, so now everyone who may cancel gets `started`. It's still
   `settled` if the session was canceled, or its first seat has been settled in any other way.
 
 ## What must always hold
