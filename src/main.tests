@@ -52,7 +52,7 @@ fn set_up_customer(name: Str) -> Customer {
 
   Customer {
     people: [owner, testers[0], testers[1], stranger],
-    staff: [admin],
+    staff: [admin, rejecter],
     staff_only: ["/members/*", "/moderators/*", "/moderation/*"],
     leavers: [(spare, spare.new_request("POST", "/logout", ""))],
   }
