@@ -31,6 +31,38 @@ test "a token lasts 30 days" {
   })
 }
 
+test "a member keeps 20 tokens, and another login ends the one that was used longest ago" {
+  with_server(() => {
+    var tokens = [sign_up("tom")] + List.filled_by(19, _ => {
+      move_clock(1s)
+      log_in("tom")
+    })
+
+    move_clock(1h)
+    expect tokens[0].get("/me").status() == 200
+    tokens.push(log_in("tom"))
+    for at, token in tokens {
+      expect token.get("/me").status() == if at == 1 { 401 } else { 200 }
+    }
+  })
+}
+
+test "a sign-up or a new password that's retried with its key is refused, though it worked" {
+  with_server(() => {
+    joining = anonymous().with_header("idempotency-key", "join")
+    login = `{"name":"zed","password":"zed password"}`
+    expect joining.post("/join", login).status() == 201
+    expect refusal(joining.post("/join", login)) == "409 taken"
+
+    changing = log_in("zed").with_header("idempotency-key", "change")
+    for status in [200, 401] {
+      expect change_password(changing, "zed password", "a fresh secret").status() == status
+    }
+
+    expect try_login("zed", "a fresh secret").status() == 200
+  })
+}
+
 test "a newcomer gets five credits from a moderator, once" {
   with_server(() => {
     (admin, ann) = (log_in("admin"), sign_up("ann"))

@@ -1,8 +1,8 @@
 import tasks
 import server/scenarios { move_clock, wait }
 import ./helpers {
-  Club, add_prototype, balance, cancel, leave, offer, refusal, revise, rulebook, submit, take_seat,
-  with_club,
+  Club, add_prototype, admit, balance, cancel, join_line, leave, offer, refusal, revise, rulebook,
+  sign_up, submit, take_seat, with_club,
 }
 
 with scenarios
@@ -116,6 +116,21 @@ test "a tester can owe feedback on ten seats at most" {
 
     expect freed.status() == 200
     expect take_seat(tom, eleventh).status() == 201
+  })
+}
+
+test "a tester's quota comes before a full session, and their other refusals come after it" {
+  with_club(club => {
+    Club { admin, tom, tia, .. } = club
+    (_, session) = club.owe_ten()
+    askers = [tom, sign_up("sam"), tia]
+    own_refusals: List<Text> = ["409 over_quota", "403 not_welcomed", "403 own_session"]
+    expect askers.map(asker => refusal(take_seat(asker, session))) == own_refusals
+
+    expect take_seat(admit(admin, "uma"), session).status() == 201
+    expect askers.map(asker => refusal(take_seat(asker, session)))
+      == ["409 over_quota", "409 no_open_seat", "409 no_open_seat"]
+    expect askers.map(asker => refusal(join_line(asker, session))) == own_refusals
   })
 }
 

@@ -1,6 +1,7 @@
 import server/scenarios { day, kill, move_clock, start, wait }
 import ./helpers {
-  Club, attend, balance, cancel, confirm, pass, refusal, reject, submit, take_seat, with_club,
+  Club, attend, balance, cancel, confirm, leave, offer, pass, refusal, reject, submit, take_seat,
+  with_club,
 }
 
 with scenarios
@@ -34,6 +35,48 @@ test "a session that has started can't be canceled, even if the clock is then se
     move_clock(-1h)
     expect refusal(cancel(dee, session)) == "409 started"
     expect balance(dee) == (4, 1)
+  })
+}
+
+test "a late cancel gets `started`, or `settled` once the session's first seat is paid" {
+  has_first_seat = each(true, false)
+  with_club(club => {
+    Club { admin, dee, tom, tia, game, .. } = club
+    session = offer(dee, game, 2).text_at("id")
+    given_up = if has_first_seat { none } else { some(take_seat(tia, session).text_at("id")) }
+    seat = take_seat(tom, session).text_at("id")
+    if given_up is some(first) { expect leave(tia, first).status() == 200 }
+    pass(1h)
+    empty = if has_first_seat { 1 } else { 0 }
+    expect dee.get("/sessions/{session}/seats").text_at("items.{empty}.refund") == "unfilled"
+    expect refusal(cancel(dee, session)) == "409 started"
+    expect refusal(cancel(tom, session)) == "403 not_organizer"
+
+    expect attend(dee, seat).status() == 200 and submit(tom, seat).status() == 200
+    expect confirm(admin, seat).text_at("status") == "paid"
+    expect refusal(cancel(dee, session))
+      == if has_first_seat { "409 settled" } else { "409 started" }
+    expect refusal(cancel(tom, session)) == "403 not_organizer"
+    expect balance(dee) == (4, 0) and dee.get("/me").int_at("spent") == 1
+  })
+}
+
+test "if the clock is set back, any one seat that shows the start keeps a session from a cancel" {
+  (second, expected) =
+    each(("empty", "409 started"), ("attended", "409 started"), ("paid", "409 settled"))
+  with_club(club => {
+    Club { admin, dee, hal, tom, tia, .. } = club
+    session = club.session(2)
+    expect take_seat(tom, session).status() == 201
+    seat = if second == "empty" { "" } else { take_seat(tia, session).text_at("id") }
+    pass(1h)
+    if second != "empty" { expect attend(hal, seat).status() == 200 }
+    if second == "paid" {
+      expect submit(tia, seat).status() == 200 and confirm(admin, seat).status() == 200
+    }
+
+    move_clock(-1h)
+    expect refusal(cancel(dee, session)) == expected
   })
 }
 

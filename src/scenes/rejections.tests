@@ -48,6 +48,22 @@ test "a moderator may judge a rewrite, but nobody who rejected any version rules
   })
 }
 
+test "a moderator who rejected the first version has to name the rewrite to confirm it" {
+  with_club(club => {
+    Club { hal, tom, .. } = club
+    (mo, nan) = (club.new_moderator("mo"), club.new_moderator("nan"))
+    seat = club.played_seat()
+    expect [attend(hal, seat), submit(tom, seat), reject(mo, seat), submit(tom, seat)].all(
+      it => it.status() == 200
+    )
+    expect queue_of(mo) == [seat]
+    expect refusal(confirm(mo, seat)) == "403 not_impartial"
+    expect refusal(confirm(nan, seat)) == "409 stale_feedback"
+    expect refusal(confirm(mo, seat, 3)) == "409 stale_feedback"
+    expect confirm(mo, seat, 2).text_at("status") == "paid" and balance(tom) == (6, 0)
+  })
+}
+
 test "a dispute that nobody may rule on waits for a new moderator, with its credit held" {
   with_club(club => {
     Club { admin, dee, tom, .. } = club

@@ -2,8 +2,8 @@
 import tasks
 import server/scenarios { Reply, TestClient }
 import ./helpers {
-  Club, balance, cancel, id_of, line_length, line_up, log_in, name_host, name_host_by_id, offer,
-  pass, places, refusal, take_seat, with_club,
+  Club, balance, cancel, decision, id_of, line_length, line_up, log_in, name_host, name_host_by_id,
+  offer, pass, places, refusal, take_seat, with_club,
 }
 
 with scenarios
@@ -53,6 +53,26 @@ test "the admin can cancel a disabled host's session, until it starts or they're
     expect club.enable(host).status() == 200
     expect refusal(cancel(admin, third)) == "403 not_organizer"
     expect refusal(cancel(log_in("hal"), second)) == "409 started"
+  })
+}
+
+test "a disabled member can be named host or count toward a minimum, and the admin can cancel" {
+  with_club(club => {
+    Club { admin, dee, hal, tom, game, .. } = club
+    offered = offer(dee, game, 2, club.disable(hal), min_testers: 1)
+    expect offered.status() == 201
+    session = offered.text_at("id")
+    expect take_seat(tom, session).status() == 201
+    _ = club.disable(tom)
+    pass(30m)
+    expect decision(dee, session) == "on"
+
+    canceled = cancel(admin, session)
+    expect canceled.status() == 200
+    expect canceled.text_at("host") == "hal" and canceled.text_at("decision") == "off"
+    seats = dee.get("/sessions/{session}/seats")
+    for at in 0..2 { expect seats.text_at("items.{at}.refund") == "canceled" }
+    expect balance(dee) == (5, 0)
   })
 }
 
