@@ -245,15 +245,6 @@ pub State is saved_state.Stored {
       tx.keeps_rule("only the host or a ruling confirms attendance", host_confirms)
     proved require kept_host_confirms
 
-    outsider_confirms = seats.all_changes(before.seats, (_, was, now) => {
-      seat = now else return true
-      has_good_feedback(was) or not has_good_feedback(seat) or is_outside_moderator(tx, seat)
-    })
-
-    kept_outsider_confirms =
-      tx.keeps_rule("only an outside moderator confirms feedback", outsider_confirms)
-    proved require kept_outsider_confirms
-
     outsider_decides = seats.all_changes(before.seats, (_, was, now) => {
       seat = now else return true
       not is_disputed(was)
@@ -266,22 +257,6 @@ pub State is saved_state.Stored {
     proved require kept_outsider_decides
 
     // ## A tester's protection
-
-    fair_refunds = seats.all_changes(before.seats, (_, was, now) => {
-      earlier = was else return true
-      booking = earlier.booking else return true
-      now?.refund is none
-        or (tx.now < earlier.terms.starts
-          and booking.attendance == :unreported
-          and booking.feedback is :missing)
-        or (tx.now >= booking.deadline and is_testers_move(booking))
-        or is_disputed(earlier)
-        or (now?.refund == :too_few and not has_record(earlier))
-    })
-
-    kept_fair_refunds =
-      tx.keeps_rule("a played seat is refunded only by a missed deadline or a ruling", fair_refunds)
-    proved require kept_fair_refunds
 
     time_to_answer = seats.all_changes(before.seats, (_, was, now) => {
       seat = now else return true
@@ -482,7 +457,7 @@ pub State is saved_state.Stored {
               or tx.user_id == seat.terms.host
               or may_step_in(tx, seat))
         }
-        :too_few => before.is_short(tx, seat.session)
+        :too_few => before.is_short(tx, seat.session) and not has_record(seat)
         :unfilled => seat.booking is none and tx.now >= seat.terms.starts
         :no_show => is_overdue and attendance_of(seat) == :absent
         :no_feedback => is_overdue and feedback_of(seat) is :missing | :rejected(_, _)

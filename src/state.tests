@@ -199,10 +199,10 @@ test "each confirmation comes from the right person" {
   expect booked()
       .broken_by(each("tom", "dee", "mod"), state => state.force_marks(:confirmed, :missing))
     == "only the host or a ruling confirms attendance"
-  expect booked().broken_by(
-    each("tom", "dee", "hal"),
-    state => state.force_marks(:unreported, :confirmed("Fun.")),
-  ) == "only an outside moderator confirms feedback"
+  (member, confirmed) = (each("tom", "dee", "hal"), Feedback.confirmed("Fun."))
+  expect booked().broken_by_marks(member, :unreported, confirmed) == writing_rule
+  expect marked(:unreported, :submitted("Fun.")).broken_by_marks(member, :unreported, confirmed)
+    == "only an outside moderator reviews feedback, once it's sent"
 }
 
 fn State.force_refund(edit self, refund: Refund) {
@@ -231,14 +231,14 @@ test "only an outside moderator ends a dispute" {
 }
 
 test "a played seat is refunded only by a missed deadline or a ruling" {
-  rule = "a played seat is refunded only by a missed deadline or a ruling"
-  expect marked(:absent, :missing).broken_by("", state => state.force_refund(:no_show)) == rule
+  expect marked(:absent, :missing).broken_by("", state => state.force_refund(:no_show))
+    == reason_rule
 
   var overdue = marked(:absent, :submitted("Fun."))
   overdue.set_deadline(Moment.epoch())
   expect overdue.broken_by("", state => state.force_refund(:no_show)) == ""
   overdue.force_marks(each(:unreported, :confirmed), :submitted("Fun."))
-  expect overdue.broken_by("", state => state.force_refund(:no_show)) == rule
+  expect overdue.broken_by("", state => state.force_refund(:no_show)) == reason_rule
 }
 
 fn State.set_deadline(edit self, deadline: Moment) {
@@ -815,6 +815,15 @@ test "a seat is refunded as too_few only if its session is short at its decision
 
   expect needing(2).broken_by_refund(decide_at - 1ms, "", :too_few) == reason_rule
   expect each(needing(1), booked()).broken_by_refund(decide_at, "", :too_few) == reason_rule
+}
+
+test "a seat that has been played isn't refunded as too_few, even if its session is short" {
+  var state = needing(2)
+  state.force_marks(each(:confirmed, :absent), each(:missing, :submitted("Fun.")))
+  expect state.broken_at(each(starts, starts + 200h), "", after => {
+    after.force_refund(:too_few)
+    after.mark_canceled(true)
+  }) == reason_rule
 }
 
 test "once a decision is due, no seat changes without it" {
