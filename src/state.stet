@@ -1,5 +1,7 @@
 // The stored data.
 part acceptance, decisions, hosts, lines, privacy, privacy_lemmas, rules
+part rules/accounts, rules/rulebooks, rules/sessions, rules/hosts, rules/seats, rules/confirmations
+part rules/disputes, rules/judging, rules/refunds, rules/blindness, rules/lines, rules/decisions
 
 import error
 import server/private_rows { Private }
