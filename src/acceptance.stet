@@ -111,8 +111,20 @@ pub spec fn State.seats_match(self, session: Str) -> Bool {
 spec fn State.is_valid_cancellation(self, tx: Tx, session: Str) -> Bool {
   @sessions.row(session) is not none and not @is_short(tx, session) and every id: Text {
     if @seats.row(id) is some(seat) and seat.session == session {
-      @is_valid_action(tx, seat, :cancel)
-        or (may_step_in(tx, seat) and is_before_play(tx, seat) and not is_settled(seat))
+      (tx.user_id == seat.terms.designer or tx.user_id == seat.terms.host or may_step_in(tx, seat))
+        and is_before_play(tx, seat)
+        and not is_settled(seat)
+    }
+  }
+}
+
+// The session is marked canceled, and its seats have this refund. No seat has changed otherwise.
+spec fn State.has_closed(self, before: State, id: Str, refund: Refund) -> Bool {
+  @sessions.row(id)?.is_canceled == true and every key: Text {
+    if before.seats.row(key) is some(seat) and seat.session == id {
+      @seats.row(key) == Seat { ..seat, refund }
+    } else {
+      @seats.row(key) == before.seats.row(key)
     }
   }
 }
@@ -176,8 +188,6 @@ spec fn State.is_valid_action(self, tx: Tx, seat: Seat, action: Action) -> Bool 
   not is_settled(seat) and match action {
     :book => false  // `is_valid_booking` covers this.
     :leave => is_tester and is_before_play(tx, seat)
-    :cancel => (is_host or is_designer) and is_before_play(tx, seat)
-    :call_off => false  // Only a whole session is called off.
     :confirm_attendance => is_host and may_be_marked and attendance_of(seat) != :confirmed
     :report_absence => is_host and may_be_marked and attendance_of(seat) == :unreported
     :submit_feedback(_) =>
@@ -221,8 +231,6 @@ spec fn shows_action(tx: Tx, seat: Seat, action: Action) -> Bool {
   match action {
     :book => seat.booking?.tester == tx.user_id
     :leave => seat.booking is none and seat.refund is none
-    :cancel => seat.refund == :canceled
-    :call_off => seat.refund == :too_few
     :confirm_attendance => attendance_of(seat) == :confirmed
     :report_absence => attendance_of(seat) == :absent
     :submit_feedback(report) => feedback_of(seat) == :submitted(report)
@@ -255,5 +263,5 @@ spec fn keeps_the_rest(tx: Tx, was: Seat?, now: Seat?, action: Action) -> Bool {
         | :reject_feedback(_, _)
         | :decide(_, _))
     and (dispute_of(now) == dispute_of(was) or action is :dispute(_) | :decide(_, _))
-    and (now?.refund is none or action is :cancel | :decide(_, _) | :expire)
+    and (now?.refund is none or action is :decide(_, _) | :expire)
 }

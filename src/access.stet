@@ -22,13 +22,7 @@ pub fn actor(tx: Tx) -> Actor {
   Actor { id: tx.user_id, is_moderator: tx.role >= moderator_role }
 }
 
-// Who a cancellation is made as. The admin stands in for the host while an organizer is disabled.
-pub fn canceler(tx: Tx, terms: Terms) -> Actor {
-  is_stranded = is_disabled(tx, terms.designer) or is_disabled(tx, terms.host)
-  if tx.role >= admin_role and is_stranded { Actor { id: terms.host } } else { actor(tx) }
-}
-
-fn is_disabled(tx: Tx, member: Str) -> Bool { tx.members.get(member)?.disabled == true }
+pub fn is_disabled(tx: Tx, member: Str) -> Bool { tx.members.get(member)?.disabled == true }
 
 // Who a read is for.
 pub fn viewer(caller: SignedIn<Text>) -> Actor {

@@ -34,7 +34,7 @@ fn State.due_decision(self, tx: Tx, id: Str) -> Decision? {
 
 pub fn State.decide_if_due(edit self, tx: Tx, id: Str) {
   decision = @due_decision(tx, id) else return
-  if decision == :off { @close_session(tx, id, :call_off) } else { @go_ahead(id) }
+  if decision == :off { @call_off(id) } else { @go_ahead(id) }
 }
 
 // The job that decides sessions may be running late. No seat changes without these two, so until

@@ -61,7 +61,7 @@ fn State.check_host_change(self, tx: Tx, id: Str, host: Str) {
   @check_host(host)
 
   // If the clock has been set back, only the seats show that the session has started.
-  seats = @seats.all_with_key(it => it.session, id).values()
+  seats = @seats_at(id)
   if @is_closed(tx, id) or not seats.all(seat => seat.is_upcoming(tx.now)) { fail session_closed() }
 
   // A tester who hosted could confirm their own attendance.

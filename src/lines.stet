@@ -139,7 +139,7 @@ fn State.can_be_seated(self, tx: Tx, member: Str, terms: Terms) -> Bool {
   claim result == (tx.members.get(member)?.disabled != true and @may_test(member, terms))
 
   @check_may_test(member, terms) catch _ { return false }
-  tx.members.get(member)?.disabled != true
+  not access.is_disabled(tx, member)
 }
 
 pub fn State.expire_place(edit self, tx: Tx, key: PlaceKey) {

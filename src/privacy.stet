@@ -204,3 +204,11 @@ pub fn words_stay_in_feedback(
   outcome(() => reworded(seat.after(actor, action, now), words))
     == outcome(() => reworded(reworded(seat, words).after(actor, action, now), words))
 }
+
+// Nor do they decide whether its session can be canceled or called off, or which refusal is given.
+pub fn words_change_no_canceling(tx: Tx, seat: Seat, words: Words) -> Bool {
+  claim result
+
+  other = reworded(seat, words)
+  cancel_refusal(tx, seat) == cancel_refusal(tx, other) and is_unused(seat) == is_unused(other)
+}

@@ -110,11 +110,10 @@ pub fn Seat.needs_another_moderator(self, moderator: Str) -> Bool {
   @booking is some(booking) and @had_version_rejected_by(moderator, booking.feedback_version)
 }
 
+// What can be done to a single seat. Canceling is done to a whole session (state/canceling.stet).
 pub type Action =
   | book
   | leave
-  | cancel
-  | call_off
   | confirm_attendance
   | report_absence
   | submit_feedback(Report)
@@ -201,8 +200,6 @@ pub fn Seat.after(self, actor: Actor, action: Action, now: Moment) -> Seat {
       next.booking = Booking { tester: actor.id, deadline: @terms.starts + grace }
     }
     :leave => next.booking = none
-    :cancel => next.refund = :canceled
-    :call_off => next.refund = :too_few
     :confirm_attendance => next.booked().report(:confirmed)
     :report_absence => {
       next.booked().report(:absent)
@@ -236,7 +233,6 @@ fn Seat.wrong_person(self, actor: Actor, action: Action) -> Refusal? {
   (is_allowed, refusal) = match action {
     :book => (not @terms.is_organizer(actor.id), Refusal.own_session)
     :leave | :submit_feedback(_) => (@is_tester(actor.id), Refusal.not_tester)
-    :cancel => (@terms.is_organizer(actor.id), Refusal.not_organizer)
     :confirm_attendance | :report_absence => (actor.id == @terms.host, Refusal.not_host)
     :dispute(_) => (@is_tester(actor.id) or actor.id == @terms.designer, Refusal.not_party)
     :confirm_feedback(version) | :reject_feedback(version, _) => (
@@ -245,20 +241,16 @@ fn Seat.wrong_person(self, actor: Actor, action: Action) -> Refusal? {
     )
     :decide(_, _) =>
       (@may_be_judged_by(actor) and not @was_rejected_by(actor.id), Refusal.not_impartial)
-    :call_off | :expire => return none
+    :expire => return none
   }
 
   if is_allowed { none } else { refusal }
 }
 
 fn Seat.wrong_time(self, action: Action, now: Moment) -> Refusal? {
-  // An empty seat is refunded at the start, which shouldn't change why it's too late to cancel.
-  if action is :cancel and @refund == :unfilled { return :started }
   if @status().is_settled { return :settled }
   match action {
-    :book | :leave | :cancel => if @has_started(now) { :started } else { none }
-    // The service may have been down until after the start.
-    :call_off => if @has_record() { :started } else { none }
+    :book | :leave => if @has_started(now) { :started } else { none }
     :submit_feedback(_) | :dispute(_) => @out_of_play(now)
     :confirm_attendance | :report_absence | :confirm_feedback(_) | :reject_feedback(_, _) => {
       if @status() == :disputed { :in_dispute } else { @out_of_play(now) }
@@ -282,7 +274,7 @@ pub fn Seat.is_upcoming(self, now: Moment) -> Bool {
   not @has_started(now) and not @status().is_settled
 }
 
-fn Seat.has_record(self) -> Bool {
+pub fn Seat.has_record(self) -> Bool {
   booking = @booking else return false
   booking.attendance != :unreported
     or booking.feedback is not :missing

@@ -133,7 +133,7 @@ fn judge(moderator: Moderator, request: Request, id: Str, action: Action) -> Res
 
 fn act(caller: SignedIn<Text>, request: Request, id: Str, action: Action) -> Response {
   // These affect the session's line too.
-  require action is not :book | :leave | :cancel | :call_off
+  require action is not :book | :leave
 
   database.write(request, caller, (state, tx) => {
     http.json_of(200, seat_views.after_action(edit state, tx, id, action))

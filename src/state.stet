@@ -1,5 +1,5 @@
 // The stored data.
-part acceptance, decisions, hosts, lines, privacy, privacy_lemmas, rules
+part acceptance, decisions, hosts, lines, privacy, privacy_lemmas, rules, state/canceling
 part rules/accounts, rules/rulebooks, rules/sessions, rules/hosts, rules/seats, rules/confirmations
 part rules/disputes, rules/judging, rules/refunds, rules/blindness, rules/lines, rules/decisions
 
@@ -252,58 +252,6 @@ fn State.offer_seat(edit self, id: Str, seat: Seat) {
   @seats.insert(id, seat)
 }
 
-// Each seat decides whether the caller may cancel it, and if one refuses, nothing is saved.
-pub fn State.cancel_session(edit self, tx: Tx, id: Str) {
-  claim if (old self).is_valid_cancellation(tx, id) { succeeds }
-  claim if succeeds {
-    @sessions.row(id)?.is_canceled == true and every key: Text {
-      if (old @seats).row(key)?.session == id {
-        @seats.row(key)?.refund == :canceled
-      } else {
-        @seats.row(key) == (old @seats).row(key)
-      }
-    }
-  }
-
-  if not @sessions.has(id) { fail error.not_found() }
-  @check_not_short(tx, id)
-  @go_ahead_if_due(tx, id)
-  @close_session(tx, id, :cancel)
-}
-
-// The action is what refunds each seat.
-fn State.close_session(edit self, tx: Tx, id: Str, action: Action) {
-  require action is :cancel | :call_off
-
-  spec refund = if action is :cancel { Refund.canceled } else { Refund.too_few }
-  claim if succeeds {
-    @sessions.row(id)?.is_canceled == true and every key: Text {
-      if (old @seats).row(key)?.session == id {
-        @seats.row(key)?.refund == refund
-      } else {
-        @seats.row(key) == (old @seats).row(key)
-      }
-    }
-  }
-
-  session = @session(id)
-  ids = @seat_ids(id)
-  for done, seat in ids {
-    // No seat comes twice, so the rules see just one step for each.
-    invariant every at in done..ids.size { @seats.row(ids[at]) == (old @seats).row(ids[at]) }
-    invariant every at in 0..done { @seats.row(ids[at])?.refund == refund }
-    invariant every key: Text {
-      (old @seats).row(key)?.session == id or @seats.row(key) == (old @seats).row(key)
-    }
-
-    actor = access.canceler(tx, @seat(seat).terms)
-    @save_seat(seat, @seat_after(seat, actor, action, tx.now))
-  }
-
-  @sessions.put(id, Session { ..session, is_canceled: true })
-  @empty_line(id)
-}
-
 // ## Seats
 
 pub fn State.seat(self, id: Str) -> Seat { @seats.get(id) else panic("a seat is never removed") }
@@ -312,6 +260,10 @@ fn State.seat_ids(self, session: Str) -> List<Text> {
   claim every id: Text { result.has(id) == (@seats.row(id)?.session == session) }
 
   @seats.all_with_key(it => it.session, session).keys()
+}
+
+fn State.seats_at(self, session: Str) -> List<Seat> {
+  @seats.all_with_key(it => it.session, session).values()
 }
 
 fn State.open_seat(self, session: Str) -> Text? {
@@ -356,12 +308,11 @@ pub fn State.take_seat(edit self, tx: Tx, session: Str) -> Text {
 // After an outage, a seat can come due while its session is still to be called off.
 pub fn State.expire_seat(edit self, tx: Tx, id: Str) {
   session = @seat(id).session
-  if @due_decision(tx, session) == :off { return @close_session(tx, session, :call_off) }
+  if @due_decision(tx, session) == :off { return @call_off(session) }
   @act_on_seat(tx, id, :expire)
 }
 
 pub fn State.act_on_seat(edit self, tx: Tx, id: Str, action: Action) {
-  require action is not :call_off
   claim if action is not :book and (old @seats).row(id) is some(earlier) {
     succeeds == (old self).is_valid_action(tx, earlier, action)
   }

@@ -838,9 +838,13 @@ test "once a decision is due, no seat changes without it" {
 // A running server can't be made to keep its job waiting, so these call the State.
 test "a short session refuses everything, even before the job has called it off" {
   var state = needing(2)
+  expect state.cancel_session(change_by("dee", decide_at), "friday") fails error.Error {
+    status: 409,
+    ..,
+  }
+
   (member, now, action) = each(
     ("tom", decide_at, Action.leave),
-    ("dee", decide_at, Action.cancel),
     ("tom", starts, Action.submit_feedback("Fun.")),
     ("tom", starts, Action.dispute("I came.")),
     ("hal", starts, Action.confirm_attendance),
