@@ -32,6 +32,10 @@ pub State is saved_state.Stored {
     blindness_rules(before, after, edit tx)
     line_rules(before, after, edit tx)
     decision_rules(before, after, edit tx)
+
+    // Those functions' `proved require` lines reach the routes and jobs only if this one has such a
+    // line too. Without it, the prover would ask that the rules hold of any two states.
+    proved require true
   }
 }
 
