@@ -76,21 +76,19 @@ pub fn may_see_place(state: State, member: Actor, session: Str, terms: Terms) ->
       .any(seat => seat.is_tester(member.id))
 }
 
-// A moderator who is testing the game writes their own feedback before they see anyone else's.
-pub fn may_judge(state: State, member: Actor, seat: Seat) -> Bool {
-  seat.may_be_judged_by(member) and not state.owes_first_feedback(member.id, seat.terms.prototype)
-}
-
-// A designer reads feedback once they've paid for it, so they gain nothing by refusing to pay.
+// A designer reads feedback once they've paid for it, so they gain nothing by refusing to pay. A
+// moderator who is testing the game writes their own before they see anyone else's.
 pub fn may_read_feedback(state: State, member: Actor, seat: Seat) -> Bool {
-  seat.is_tester(member.id)
-    or may_judge(state, member, seat)
-    or (member.id == seat.terms.designer and seat.status() == :paid)
+  if seat.involves(member.id) {
+    seat.is_tester(member.id) or (member.id == seat.terms.designer and seat.status() == :paid)
+  } else {
+    member.is_moderator and not state.owes_first_feedback(member.id, seat.terms.prototype)
+  }
 }
 
 // Someone else's seat gets 404, as if it didn't exist.
 pub fn visible_seat(state: State, member: Actor, id: Str) -> Seat {
   seat = error.found(state.seats.get(id))
-  if not (oversees(member, seat.terms) or seat.is_tester(member.id)) { fail error.not_found() }
+  if not (member.is_moderator or seat.involves(member.id)) { fail error.not_found() }
   seat
 }

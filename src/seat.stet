@@ -82,32 +82,39 @@ fn Seat.has_expired(self, now: Moment) -> Bool { @expiry() is some(expiry) and n
 
 pub fn Seat.is_tester(self, member: Str) -> Bool { @booking?.tester == member }
 
+// Whether they're its designer, its host or its tester.
+pub fn Seat.involves(self, member: Str) -> Bool {
+  @terms.is_organizer(member) or @is_tester(member)
+}
+
 // A session that's called off counts as canceled.
 pub fn Seat.is_canceled(self) -> Bool { @refund == :canceled or @refund == :too_few }
 
 pub data Actor { id: Text, is_moderator: Bool = false }
 
-// A moderator can't judge a seat that they have a part in.
-pub fn Seat.may_be_judged_by(self, actor: Actor) -> Bool {
-  actor.is_moderator and not @terms.is_organizer(actor.id) and not @is_tester(actor.id)
+// What a moderator decides.
+pub type Matter = feedback(version: Int) | dispute
+
+// The matter that the seat is waiting on. A dispute comes before its feedback.
+pub fn Seat.open_matter(self) -> Matter? {
+  booking = try @booking
+  match @status() {
+    :disputed => :dispute
+    :taken if booking.feedback is :submitted(_) => :feedback(booking.feedback_version)
+    else => none
+  }
 }
 
-pub fn Seat.needs_moderator(self) -> Bool {
-  @status() == :disputed or (@status() == :taken and @booking?.feedback is some(:submitted(_)))
-}
-
-fn Seat.was_rejected_by(self, moderator: Str) -> Bool {
-  @booking is some(booking) and booking.rejections.any(it => it.moderator == moderator)
-}
-
-fn Seat.had_version_rejected_by(self, moderator: Str, version: Int) -> Bool {
-  @booking is some(booking) and booking.rejections.has(Rejection { moderator, version })
-}
-
-// Whether a rejection of theirs keeps them from deciding what the seat is waiting for.
-pub fn Seat.needs_another_moderator(self, moderator: Str) -> Bool {
-  if @status() == :disputed { return @was_rejected_by(moderator) }
-  @booking is some(booking) and @had_version_rejected_by(moderator, booking.feedback_version)
+// It takes a moderator with no part in the seat. One who has rejected its feedback can't judge that
+// version again, or rule on any dispute. state/judging.stet adds the bar that depends on other
+// seats.
+pub fn Seat.may_be_judged_by(self, actor: Actor, matter: Matter) -> Bool {
+  if not actor.is_moderator or @involves(actor.id) { return false }
+  booking = @booking else return true
+  match matter {
+    :feedback(version) => not booking.rejections.has(Rejection { moderator: actor.id, version })
+    :dispute => not booking.rejections.any(it => it.moderator == actor.id)
+  }
 }
 
 // What can be done to a single seat. Canceling is done to a whole session (state/canceling.stet).
@@ -176,7 +183,8 @@ pub fn Seat.after(self, actor: Actor, action: Action, now: Moment) -> Seat {
           and result.booking
             == Booking { ..booking, feedback: :submitted(report), feedback_version }
       }
-      :confirm_feedback(version) => if @may_be_judged_by(actor)
+      :confirm_feedback(version) => if actor.is_moderator
+          and not @involves(actor.id)
           and version == booking.feedback_version
           and not booking.rejections.has(Rejection { moderator: actor.id, version })
           and booking.feedback is :submitted(report) {
@@ -235,12 +243,9 @@ fn Seat.wrong_person(self, actor: Actor, action: Action) -> Refusal? {
     :leave | :submit_feedback(_) => (@is_tester(actor.id), Refusal.not_tester)
     :confirm_attendance | :report_absence => (actor.id == @terms.host, Refusal.not_host)
     :dispute(_) => (@is_tester(actor.id) or actor.id == @terms.designer, Refusal.not_party)
-    :confirm_feedback(version) | :reject_feedback(version, _) => (
-      @may_be_judged_by(actor) and not @had_version_rejected_by(actor.id, version),
-      Refusal.not_impartial,
-    )
-    :decide(_, _) =>
-      (@may_be_judged_by(actor) and not @was_rejected_by(actor.id), Refusal.not_impartial)
+    :confirm_feedback(version) | :reject_feedback(version, _) =>
+      (@may_be_judged_by(actor, :feedback(version)), Refusal.not_impartial)
+    :decide(_, _) => (@may_be_judged_by(actor, :dispute), Refusal.not_impartial)
     :expire => return none
   }
 
@@ -339,14 +344,13 @@ pub fn either_order_pays(seat: Seat, moderator: Actor, first: Moment, second: Mo
     and booking.dispute is none
     and booking.attendance == :unreported
     and booking.feedback is :submitted(_)
-  require moderator.is_moderator
+    and moderator.is_moderator
     and moderator.id != seat.terms.designer
     and moderator.id != seat.terms.host
-    and seat.booking is some(judged)
-    and judged.tester != moderator.id
-    and not judged.rejections.has(Rejection {
+    and moderator.id != booking.tester
+    and not booking.rejections.has(Rejection {
       moderator: moderator.id,
-      version: judged.feedback_version,
+      version: booking.feedback_version,
     })
 
   claim succeeds and result

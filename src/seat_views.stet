@@ -95,9 +95,7 @@ pub fn to_judge(state: State, viewer: Actor, wanted: Wanted) -> Listing<SeatView
 
   waiting = state.seats.all_by(it => it.needing_moderator)
   Listing(waiting.page(wanted.from, wanted.limit, (id, seat) => {
-    is_theirs =
-      access.may_judge(state, viewer, seat) and not seat.needs_another_moderator(viewer.id)
-    if is_theirs { view(state, viewer, id, seat) } else { none }
+    if state.may_judge(viewer, seat) { view(state, viewer, id, seat) } else { none }
   }))
 }
 

@@ -125,7 +125,8 @@ fn decide(moderator: Moderator, request: Request, id: Str, body: NewRuling) -> R
 fn judge(moderator: Moderator, request: Request, id: Str, action: Action) -> Response {
   // The write checks this too, but a repeated request skips that and gets its stored reply.
   database.read(request, state => {
-    state.check_impartial(moderator.caller.id, error.found(state.seats.get(id)).terms.prototype)
+    seat = error.found(state.seats.get(id))
+    state.check_owes_no_feedback(moderator.caller.id, seat.terms.prototype)
   })
 
   act(moderator.caller, request, id, action)

@@ -1,5 +1,6 @@
 // The stored data.
 part acceptance, decisions, hosts, lines, privacy, privacy_lemmas, rules, state/canceling
+part state/judging
 part rules/accounts, rules/rulebooks, rules/sessions, rules/hosts, rules/seats, rules/confirmations
 part rules/disputes, rules/judging, rules/refunds, rules/blindness, rules/lines, rules/decisions
 
@@ -86,7 +87,7 @@ pub SeatIndexes is store.Indexes<Text, Seat> {
       }
     }
 
-    if seat.needs_moderator() { @needing_moderator.add(seat.terms.starts) }
+    if seat.open_matter() is not none { @needing_moderator.add(seat.terms.starts) }
     @expires.add(seat.expiry()?.at)
   }
 }
@@ -277,13 +278,6 @@ fn State.open_seat(self, session: Str) -> Text? {
   ids.first_where(id => @seat(id).status() == :open)
 }
 
-// Whether they have an unsettled seat for the game, and have sent no feedback for it.
-pub fn State.owes_first_feedback(self, member: Str, prototype: Str) -> Bool {
-  claim result == @is_still_testing(member, prototype)
-
-  @seats.count_by(it => it.owing_for_game, (member, prototype)) > 0
-}
-
 // Seats go to whoever asks first. Returns the id of the one that they got.
 pub fn State.take_seat(edit self, tx: Tx, session: Str) -> Text {
   claim if (old self).seats_match(session) { succeeds == (old self).is_valid_booking(tx, session) }
@@ -335,7 +329,7 @@ pub fn State.act_on_seat(edit self, tx: Tx, id: Str, action: Action) {
 fn State.check_action(self, tx: Tx, id: Str, action: Action) -> Seat {
   seat = @seat_after(id, access.actor(tx), action, tx.now)
   @check_not_short(tx, seat.session)
-  if action.is_judgment() { @check_impartial(tx.user_id, seat.terms.prototype) }
+  if action.is_judgment() { @check_owes_no_feedback(tx.user_id, seat.terms.prototype) }
   seat
 }
 
@@ -372,12 +366,6 @@ fn State.save_seat(edit self, id: Str, seat: Seat) {
 
 fn refused(refusal: Refusal) -> error.Error {
   error.new(refusal.status, "{refusal.message}", code: "{refusal}")
-}
-
-pub fn State.check_impartial(self, moderator: Str, prototype: Str) {
-  if @owes_first_feedback(moderator, prototype) {
-    fail error.new(403, "Send your own feedback on this game first.", code: "not_impartial")
-  }
 }
 
 fn State.pay(edit self, seat: Seat) {
