@@ -1,5 +1,5 @@
 // Which requests have to be accepted. The rules in rules.stet would all hold if everything were
-// refused, so the claims in state.stet use these to say that a valid request goes through. Like the
+// refused, so the claims in state/ use these to say that a valid request goes through. Like the
 // rules, they take their limits from README.md and not from the code.
 part of state
 

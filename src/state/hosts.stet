@@ -5,16 +5,6 @@ fn State.check_host(self, host: Str) {
   error.check(@accounts.has(host), "The host has to be a member's id.")
 }
 
-// Whoever hosts a game learns it, so they can't go on to a blind test of it.
-fn State.check_not_later_tester(self, host: Str, terms: Terms) {
-  claim succeeds == not @is_later_tester(host, terms)
-
-  held = @seats.all_with_key(it => it.testing, (host, terms.prototype)).values()
-  if held.any(seat => seat.terms.starts >= terms.starts) {
-    fail error.conflict("They have a seat to test this game then or later.", code: "not_blind")
-  }
-}
-
 // The session's seats and its line have copies of its terms, so those get the new host too.
 pub fn State.change_host(edit self, tx: Tx, id: Str, host: Str) {
   claim succeeds == (old self).is_valid_host_change(tx, id, host)
