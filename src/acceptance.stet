@@ -49,9 +49,9 @@ spec fn State.is_open_seat(self, id: Str, session: Str) -> Bool {
   @seats.row(id) is some(seat) and seat == Seat { session, terms: seat.terms }
 }
 
-// The place is in the seat's line, and its member could take the seat.
-spec fn State.is_candidate(self, tx: Tx, seat: Seat, key: PlaceKey) -> Bool {
-  member = @places.row(key)?.member else return false
+// The spot is in the seat's line, and its member could take the seat.
+spec fn State.is_candidate(self, tx: Tx, seat: Seat, key: SpotKey) -> Bool {
+  member = @spots.row(key)?.member else return false
   key.0 == seat.session
     and tx.members.get(member)?.disabled != true
     and @may_test(member, seat.terms)
@@ -60,12 +60,12 @@ spec fn State.is_candidate(self, tx: Tx, seat: Seat, key: PlaceKey) -> Bool {
 // The seat is as if the first candidate had taken it, or is open if there's none.
 spec fn State.is_passed_on(self, tx: Tx, was: Seat, now: Seat) -> Bool {
   if now != Seat { ..was, booking: now.booking } { return false }
-  booking = now.booking else return every key: PlaceKey { not @is_candidate(tx, was, key) }
+  booking = now.booking else return every key: SpotKey { not @is_candidate(tx, was, key) }
   booking == Booking { tester: booking.tester, deadline: was.terms.starts + 168h }
-    and any key: PlaceKey {
+    and any key: SpotKey {
       @is_candidate(tx, was, key)
-        and @places.row(key)?.member == booking.tester
-        and every other: PlaceKey {
+        and @spots.row(key)?.member == booking.tester
+        and every other: SpotKey {
           if @is_candidate(tx, was, other) { key.1 <= other.1 }
         }
     }
@@ -152,7 +152,7 @@ spec fn State.keeps_all_but_host(self, before: State, id: Str) -> Bool {
   @sessions.differs_only_at(before.sessions, id)
     and now == Session { ..was, terms: Terms { ..was.terms, host }, minimum: now.minimum }
     and @seats_differ_in_host(before, id, host)
-    and every key: PlaceKey { @places.row(key)?.member == before.places.row(key)?.member }
+    and every key: SpotKey { @spots.row(key)?.member == before.spots.row(key)?.member }
 }
 
 // Each seat is as it was, or is at this session and has only been given this host.

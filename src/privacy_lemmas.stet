@@ -55,7 +55,7 @@ fn State.reply_to_booker(edit self, tx: Tx, id: Str) -> (error.Error?, SeatReply
 }
 
 spec fn State.has_candidate(self, tx: Tx, id: Str) -> Bool {
-  @seats.row(id) is some(seat) and any key: PlaceKey { @is_candidate(tx, seat, key) }
+  @seats.row(id) is some(seat) and any key: SpotKey { @is_candidate(tx, seat, key) }
 }
 
 // All that a leaver learns about the line is whether anyone in it took the seat.

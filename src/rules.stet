@@ -1,6 +1,6 @@
 // The rules that every change to the stored data has to follow, whichever route or job makes it.
 // Each subject has a file in rules/. Every rule is checked as a change is saved, and all but two,
-// `in_turn` and `keeps_place` in rules/lines.stet, are proved as well.
+// `in_turn` and `keeps_spot` in rules/lines.stet, are proved as well.
 part of state
 
 pub State is saved_state.Stored {
@@ -17,7 +17,7 @@ pub State is saved_state.Stored {
       seats: _,
       assignments: _,
       judgments: _,
-      places: _,
+      spots: _,
     } = after
 
     account_rules(before, after, edit tx)

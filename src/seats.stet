@@ -103,9 +103,14 @@ fn confirm_feedback(
   judge(moderator, request, id, :confirm_feedback(confirmation.version))
 }
 
-data Rejection is Json { version: Int = 1, reason: Note }
+data NewRejection is Json { version: Int = 1, reason: Note }
 
-fn reject_feedback(moderator: Moderator, request: Request, id: Str, body: Rejection) -> Response {
+fn reject_feedback(
+  moderator: Moderator,
+  request: Request,
+  id: Str,
+  body: NewRejection,
+) -> Response {
   judge(moderator, request, id, :reject_feedback(body.version, body.reason))
 }
 

@@ -31,6 +31,8 @@ pub PrototypeIndexes is store.Indexes<Text, Prototype> {
 pub data Revision { rulebook: Rulebook }
 
 pub type SeatCount = Int where 1 <= it <= 20
+
+// Its place is the address where it's played.
 pub data Session { terms: Terms, place: Note, is_canceled: Bool = false, minimum: Minimum? = none }
 
 // An organizer is a session's designer or its host.
@@ -107,9 +109,10 @@ pub type State {
   pub readonly assignments: store.Table<(Text, Text), Assignment, store.OnDisk> = store.Table(),
   // By moderator and prototype.
   pub readonly judgments: store.Table<(Text, Text), Judgment, store.OnDisk> = store.Table(),
-  pub readonly places: store.Table<PlaceKey, Place, store.InMemory, PlaceIndexes> = store.Table(),
+  pub readonly spots: store.Table<SpotKey, Spot, store.InMemory, SpotIndexes> = store.Table(),
 }
 
-pub State is store.Tables
+// Saved data has this table under its first name.
+pub State is store.Tables { spots as "places" }
 
 pub const database = saved_state.Database<State>.new()

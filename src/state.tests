@@ -720,8 +720,8 @@ test "a designer who was never welcomed can't revise the game that they have" {
 
 // ## Lines
 
-fn State.force_place(edit self, number: Int, member: Str) {
-  @places.put(("friday", number), Place { member, terms: sample_terms() })
+fn State.force_spot(edit self, number: Int, member: Str) {
+  @spots.put(("friday", number), Spot { member, terms: sample_terms() })
 }
 
 // Tom has the seat. Sam, who can't take it, is first in line, and then come Cat and Dan.
@@ -732,16 +732,16 @@ fn lined_up() -> State {
     state.welcome(change_by("mod"), name)
   }
 
-  for ahead, name in ["sam", "cat", "dan"] { state.force_place(ahead + 1, name) }
+  for ahead, name in ["sam", "cat", "dan"] { state.force_spot(ahead + 1, name) }
   state
 }
 
 test "a member joins a line themselves, once, and at the back" {
   rule = "a member joins a line themselves, once, and at the back"
-  expect lined_up().broken_by("eve", state => state.force_place(4, "eve")) == ""
-  expect lined_up().broken_by("dee", state => state.force_place(4, "eve")) == rule
-  expect lined_up().broken_by("cat", state => state.force_place(4, "cat")) == rule
-  expect lined_up().broken_by("eve", state => state.force_place(each(0, 3), "eve")) == rule
+  expect lined_up().broken_by("eve", state => state.force_spot(4, "eve")) == ""
+  expect lined_up().broken_by("dee", state => state.force_spot(4, "eve")) == rule
+  expect lined_up().broken_by("cat", state => state.force_spot(4, "cat")) == rule
+  expect lined_up().broken_by("eve", state => state.force_spot(each(0, 3), "eve")) == rule
 }
 
 test "a seat goes to the first in line who could take it" {
@@ -761,20 +761,20 @@ test "a seat changes hands only if its tester leaves it to someone in its line" 
     == "only its tester takes or leaves a seat"
 }
 
-test "nobody loses their place without a reason" {
-  rule = "nobody loses their place without a reason"
+test "nobody loses their spot without a reason" {
+  rule = "nobody loses their spot without a reason"
   (member, number) = each(("sam", 1), ("cat", 2), ("dan", 3))
-  key: PlaceKey = ("friday", number)
+  key: SpotKey = ("friday", number)
   var state = lined_up()
-  expect state.broken_by(member, after => after.places.remove(key)) == ""
-  expect state.broken_at(starts, "", after => after.places.remove(key)) == ""
-  expect state.broken_at(starts - 1ms, "", after => after.places.remove(key)) == rule
+  expect state.broken_by(member, after => after.spots.remove(key)) == ""
+  expect state.broken_at(starts, "", after => after.spots.remove(key)) == ""
+  expect state.broken_at(starts - 1ms, "", after => after.spots.remove(key)) == rule
 
   // Dan couldn't take the seat either, but the line doesn't get as far as him.
   state.record_judge("dan")
   broken = state.broken_by("tom", after => {
     after.force_booking("cat")
-    after.places.remove(key)
+    after.spots.remove(key)
   })
 
   expect broken == if member == "dan" { rule } else { "" }
@@ -968,16 +968,16 @@ test "a host who already has a later seat stays, and can be named again" {
   expect state.broken_at(decide_at, "", after => after.go_ahead("other")) == ""
 }
 
-test "a place in line gets its session's new host, and nothing else about it changes" {
-  (place, expected) = each(
-    (Place { member: "cat", terms: Terms { ..sample_terms(), host: "eve" } }, true),
-    (Place { member: "cat", terms: Terms { ..sample_terms(), host: "dan" } }, false),
-    (Place { member: "cat", terms: Terms { ..sample_terms(), host: "eve", revision: 2 } }, false),
-    (Place { member: "dee", terms: Terms { ..sample_terms(), host: "eve" } }, false),
+test "a spot in line gets its session's new host, and nothing else about it changes" {
+  (spot, expected) = each(
+    (Spot { member: "cat", terms: Terms { ..sample_terms(), host: "eve" } }, true),
+    (Spot { member: "cat", terms: Terms { ..sample_terms(), host: "dan" } }, false),
+    (Spot { member: "cat", terms: Terms { ..sample_terms(), host: "eve", revision: 2 } }, false),
+    (Spot { member: "dee", terms: Terms { ..sample_terms(), host: "eve" } }, false),
   )
   broken = lined_up().broken_by("dee", state => {
     state.force_host("eve")
-    state.places.put(("friday", 2), place)
+    state.spots.put(("friday", 2), spot)
   })
 
   expect broken
@@ -988,7 +988,7 @@ test "a line's copies of the terms still match the session's after a change of h
   var state = lined_up()
   state.change_host(change_by("dee"), "friday", "eve")
   terms = Terms { ..sample_terms(), host: "eve" }
-  expect state.line("friday").count(((_, place)) => place.terms == terms) == 3
+  expect state.line("friday").count(((_, spot)) => spot.terms == terms) == 3
 }
 
 // ## Limits that are too large for a scene

@@ -1,25 +1,25 @@
-// The routes for waiting lists. A member is only ever shown their own places.
+// The routes for waiting lists. A member is only ever shown their own spots.
 import json { Json }
 import server/http { Created, Reply, Request, Response, SignedIn }
 import server/jobs
 import server/saved_state { Tx }
 import server/verbs { Verbs }
 import ./paging { Listing, Wanted }
-import ./state { database, PlaceKey, State }
+import ./state { database, SpotKey, State }
 
 pub fn add_routes(edit router: http.Router<Text>) {
   router.write("POST /sessions/:id/waiting", join)
   router.write("DELETE /sessions/:id/waiting", leave)
   router.read("GET /me/waiting", list_own)
-  router.background(() => jobs.when_due(database, s => s.places.times(it => it.expires), expire))
+  router.background(() => jobs.when_due(database, s => s.spots.times(it => it.expires), expire))
 }
 
-fn expire(edit state: State, edit tx: Tx, key: PlaceKey) { state.expire_place(tx, key) }
+fn expire(edit state: State, edit tx: Tx, key: SpotKey) { state.expire_spot(tx, key) }
 
-data PlaceView is Json { session: Text, position: Int }
+data SpotView is Json { session: Text, position: Int }
 
-fn view(state: State, key: PlaceKey) -> PlaceView {
-  PlaceView { session: key.0, position: state.position(key) }
+fn view(state: State, key: SpotKey) -> SpotView {
+  SpotView { session: key.0, position: state.position(key) }
 }
 
 fn join(caller: SignedIn<Text>, request: Request, id: Str) -> Response {
@@ -37,10 +37,10 @@ fn leave(caller: SignedIn<Text>, request: Request, id: Str) -> Response {
 }
 
 // Soonest session first.
-fn list_own(caller: SignedIn<Text>, request: Request, wanted: Wanted) -> Listing<PlaceView> {
+fn list_own(caller: SignedIn<Text>, request: Request, wanted: Wanted) -> Listing<SpotView> {
   now = Clock.now()
   database.read(request, state => {
-    own = state.places.all_by(it => it.soonest).under(caller.id).after((caller.id, now))
+    own = state.spots.all_by(it => it.soonest).under(caller.id).after((caller.id, now))
     Listing(own.page(wanted.from, wanted.limit, (key, _) => view(state, key)))
   })
 }

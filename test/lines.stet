@@ -5,11 +5,11 @@ import tasks
 import web
 import ./support/harness { Member, new_session, outlast }
 
-data Place is Json { position: Int }
-data Places is Json { items: List<Place> }
+data Spot is Json { position: Int }
+data Spots is Json { items: List<Spot> }
 
 fn positions(member: Member) -> List<Int> {
-  member.api.get_json<Places>("/me/waiting").items.map(place => place.position)
+  member.api.get_json<Spots>("/me/waiting").items.map(spot => spot.position)
 }
 
 fn rejoin_often(member: Member, session: Str) {
@@ -44,6 +44,6 @@ fn main() {
     if positions(last).count(position => position == 20) < 9 { panic("a line lost its order") }
     for seat in seats { _ = tester.post("/seats/{seat}/leave") }
     for seat in seats { _ = last.api.get("/seats/{seat}") }
-    if not positions(last).is_empty() { panic("a place outlasted its seat") }
+    if not positions(last).is_empty() { panic("a spot outlasted its seat") }
   })
 }

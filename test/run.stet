@@ -39,7 +39,7 @@ fn earn_credits(admin: Member, tester: Member, designers: [Member]) {
   }
 }
 
-// Takes the 19 seats that are left, and every place in the line.
+// Takes the 19 seats that are left, and every spot in the line.
 fn fill_session(admin: Member, session: Str) {
   for number in 0..39 {
     path: Url = if number < 19 {

@@ -2,19 +2,19 @@
 part of state
 
 fn line_rules(before: State, after: State, edit tx: Tx) {
-  State { sessions, seats, places, .. } = after
+  State { sessions, seats, spots, .. } = after
 
-  joins_at_back = places.all_changes(before.places, ((session, number), was, now) => {
-    place = now else return true
+  joins_at_back = spots.all_changes(before.spots, ((session, number), was, now) => {
+    spot = now else return true
     if was is some(earlier) {
-      return place.member == earlier.member
-        and follows_session(after, session, earlier.terms, place.terms)
+      return spot.member == earlier.member
+        and follows_session(after, session, earlier.terms, spot.terms)
     }
 
-    ahead = before.places.all().under(session).to_list()
-    place.member == tx.user_id
-      and sessions.get(session)?.terms == place.terms
-      and ahead.all(((key, other)) => key.1 < number and other.member != place.member)
+    ahead = before.spots.all().under(session).to_list()
+    spot.member == tx.user_id
+      and sessions.get(session)?.terms == spot.terms
+      and ahead.all(((key, other)) => key.1 < number and other.member != spot.member)
   })
 
   kept_joins_at_back =
@@ -24,25 +24,24 @@ fn line_rules(before: State, after: State, edit tx: Tx) {
   in_turn = seats.all_changes(before.seats, (_, was, now) => {
     seat = now else return true
     if was is none or was?.booking?.tester == seat.booking?.tester { return true }
-    line = before.places.all().under(seat.session).values()
-    next = line.first_where(place => before.could_take(tx, place.member, seat.terms))
+    line = before.spots.all().under(seat.session).values()
+    next = line.first_where(spot => before.could_take(tx, spot.member, seat.terms))
     if was?.booking is none { next is none } else { seat.booking?.tester == next?.member }
   })
 
   tx.guard_rule("a seat goes to the first in line who could take it", in_turn)
 
-  keeps_place = places.all_changes(before.places, ((session, number), was, now) => {
-    Place { member, terms } = was else return true
+  keeps_spot = spots.all_changes(before.spots, ((session, number), was, now) => {
+    Spot { member, terms } = was else return true
     now?.member == member
       or member == tx.user_id
       or tx.now >= terms.starts
       or sessions.get(session)?.is_canceled == true
       or gets_seat(before, after, member, terms.prototype)
-      or (not before.could_take(tx, member, terms)
-        and reaches_place(before, after, session, number))
+      or (not before.could_take(tx, member, terms) and reaches_spot(before, after, session, number))
   })
 
-  tx.guard_rule("nobody loses their place without a reason", keeps_place)
+  tx.guard_rule("nobody loses their spot without a reason", keeps_spot)
 }
 
 // Whether they could sign in and take an open seat on these terms.
@@ -70,14 +69,14 @@ fn gets_seat(before: State, after: State, member: Str, prototype: Str) -> Bool {
   newly_seated(before.seats.get(id), after.seats.get(id)) == member
 }
 
-// Whether a seat at the session is left in this change, and goes to nobody ahead of that place.
-fn reaches_place(before: State, after: State, session: Str, number: Int) -> Bool {
-  line = before.places.all().under(session).to_list()
+// Whether a seat at the session is left in this change, and goes to nobody ahead of that spot.
+fn reaches_spot(before: State, after: State, session: Str, number: Int) -> Bool {
+  line = before.spots.all().under(session).to_list()
   before.seats.all_with_key(it => it.session, session).keys().any(id => {
     (old_tester, new_tester) =
       (before.seats.get(id)?.booking?.tester, after.seats.get(id)?.booking?.tester)
     old_tester is not none
       and new_tester != old_tester
-      and line.all(((key, place)) => key.1 >= number or new_tester != place.member)
+      and line.all(((key, spot)) => key.1 >= number or new_tester != spot.member)
   })
 }

@@ -62,5 +62,5 @@ fn seat_rules(before: State, after: State, edit tx: Tx) {
 }
 
 fn State.waits_at(self, member: Str, session: Str) -> Bool {
-  @places.all().under(session).values().any(place => place.member == member)
+  @spots.all().under(session).values().any(spot => spot.member == member)
 }

@@ -2,8 +2,8 @@ import json
 import tasks
 import server/scenarios { Reply, TestClient, as_user, anonymous, day, kill, move_clock, start }
 import ./helpers {
-  Club, attend, change_password, confirm, submit, with_club, id_of, log_in, refusal, sign_up,
-  welcome, with_server,
+  Club, attend, change_password, confirm, id_of, log_in, refusal, sign_up, submit, welcome,
+  with_club, with_server,
 }
 
 with scenarios

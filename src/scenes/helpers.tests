@@ -149,10 +149,10 @@ pub fn confirm(moderator: TestClient, seat: Str, version: Int? = none) -> Reply 
   moderator.post("/moderation/seats/{seat}/confirm-feedback", body)
 }
 
-data Rejection is Json { reason: Text, version: Int? }
+data RejectionBody is Json { reason: Text, version: Int? }
 
 pub fn reject(moderator: TestClient, seat: Str, version: Int? = none) -> Reply {
-  body = json.encode(Rejection { reason: "Say where.", version })
+  body = json.encode(RejectionBody { reason: "Say where.", version })
   moderator.post("/moderation/seats/{seat}/reject-feedback", body)
 }
 
@@ -207,10 +207,10 @@ pub fn dispute(party: TestClient, seat: Str) -> Reply {
   party.post("/seats/{seat}/dispute", `{"reason":"That's not what happened."}`)
 }
 
-data Ruling is Json { winner: Text, reason: Text, number: Int? }
+data RulingBody is Json { winner: Text, reason: Text, number: Int? }
 
 pub fn rule_for(winner: Str, moderator: TestClient, seat: Str, number: Int? = none) -> Reply {
-  body = json.encode(Ruling { winner, reason: "I asked around.", number })
+  body = json.encode(RulingBody { winner, reason: "I asked around.", number })
   moderator.post("/moderation/seats/{seat}/ruling", body)
 }
 
@@ -236,7 +236,7 @@ pub fn line_length(viewer: TestClient, session: Str) -> Int {
 }
 
 // Each is a session and a position.
-pub fn places(member: TestClient) -> List<(Text, Int)> {
+pub fn spots(member: TestClient) -> List<(Text, Int)> {
   listed = member.get("/me/waiting")
   List.filled_by(listed.int_at("items.size"), at => {
     (listed.text_at("items.{at}.session"), listed.int_at("items.{at}.position"))

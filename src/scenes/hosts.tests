@@ -3,8 +3,8 @@ import tasks
 import server/scenarios { TestClient, day, move_clock, power_loss, start }
 import ./helpers {
   Club, add_prototype, admit, attend, balance, cancel, confirm, decision, host_of, id_of, leave,
-  line_length, line_up, log_in, name_host, name_host_by_id, offer, offer_on, pass, places, refusal,
-  revise, rulebook, submit, take_seat, with_club,
+  line_length, line_up, log_in, name_host, name_host_by_id, offer, offer_on, pass, refusal, revise,
+  rulebook, spots, submit, take_seat, with_club,
 }
 
 with scenarios
@@ -30,7 +30,7 @@ test "a new host takes over a full session, which keeps its seats, its line and 
     expect named.text_at("host") == "ned" and named.text_at("id") == session
     expect named.int_at("open_seats") == 0 and named.int_at("waiting") == 2
     expect balance(dee) == (3, 2) and dee.get("/sessions/{session}/seats").body == seated
-    expect places(cat) == [(session, 1)] and places(eve) == [(session, 2)]
+    expect spots(cat) == [(session, 1)] and spots(eve) == [(session, 2)]
 
     power_loss()
     start([])
@@ -163,7 +163,7 @@ test "a tester can't be named to host their game before they've tested it, on an
   })
 }
 
-test "a canceled seat or a place in line doesn't keep a member from hosting" {
+test "a canceled seat or a spot in line doesn't keep a member from hosting" {
   with_club(club => {
     Club { dee, hal, tom, tia, game, .. } = club
     (canceled, full) =
@@ -247,17 +247,17 @@ test "a change of host isn't an offer, and the new host can cancel" {
   })
 }
 
-test "a host who was in the line keeps their place, and is passed over only while they host" {
+test "a host who was in the line keeps their spot, and is passed over only while they host" {
   is_replaced = each(true, false)
   with_club(club => {
     Club { admin, dee, hal, tom, tia, .. } = club
     (ned, session) = (admit(admin, "ned"), club.session(1))
     seat = take_seat(tom, session).text_at("id")
     line_up([ned, tia], session)
-    expect name_host(dee, session, ned).status() == 200 and places(ned) == [(session, 1)]
+    expect name_host(dee, session, ned).status() == 200 and spots(ned) == [(session, 1)]
     if is_replaced { expect name_host(dee, session, hal).status() == 200 }
 
-    expect leave(tom, seat).status() == 200 and places(ned).is_empty()
+    expect leave(tom, seat).status() == 200 and spots(ned).is_empty()
     expect (dee.get("/seats/{seat}").text_at("booking.tester"), line_length(dee, session))
       == if is_replaced { ("ned", 1) } else { ("tia", 0) }
   })

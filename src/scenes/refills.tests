@@ -3,8 +3,7 @@ import tasks
 import server/scenarios { day, power_loss, start }
 import ./helpers {
   Club, add_prototype, admit, attend, balance, confirm, id_of, join_line, leave, leave_line,
-  line_length, line_up, offer, pass, places, refusal, revise, rulebook, submit, take_seat,
-  with_club,
+  line_length, line_up, offer, pass, refusal, revise, rulebook, spots, submit, take_seat, with_club,
 }
 
 with scenarios
@@ -27,7 +26,7 @@ test "a seat that's left goes to the first in line, who is paid for it" {
     expect dan.get("/me/seats").text_at("items.0.id") == seat
     expect [cat, dan, eve].map(member => rulebook(member, game, 1).status()) == [404, 200, 404]
     expect tom.get("/sessions/{session}").int_at("open_seats") == 0
-    expect line_length(tom, session) == 2 and places(eve) == [(session, 1)]
+    expect line_length(tom, session) == 2 and spots(eve) == [(session, 1)]
     expect refusal(take_seat(admit(admin, "fay"), session)) == "409 no_open_seat"
 
     pass(1h)
@@ -51,7 +50,7 @@ test "the reply to a leaver doesn't say who got their seat, even if they're a mo
   })
 }
 
-test "those who can't take the seat at that moment are passed over, and lose their places" {
+test "those who can't take the seat at that moment are passed over, and lose their spots" {
   with_club(club => {
     Club { admin, dee, hal, tom, tia, game } = club
     (bob, mo) = (admit(admin, "bob"), admit(admin, "mo"))
@@ -109,7 +108,7 @@ test "a member who waits for two revisions gets a seat for just one" {
 
     expect leave(tia, seat).status() == 200
     expect [1, 2].map(revision => rulebook(cat, game, revision).status()) == [404, 200]
-    expect places(cat) == [(other_game, 1)] and places(dan) == [(older, 1)]
+    expect spots(cat) == [(other_game, 1)] and spots(dan) == [(older, 1)]
     expect take_seat(dan, club.session(1, revision: 2)).status() == 201
     expect line_length(dan, older) == 0
   })

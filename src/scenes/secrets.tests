@@ -3,8 +3,8 @@
 import server/scenarios { TestClient, move_clock }
 import server/two_worlds
 import ./helpers {
-  Club, attend, cancel, confirm, dispute, id_of, join_line, leave, name_host, new_club, offer,
-  reject, revise, rule_for, sign_up, submit, take_seat, with_server, write,
+  Club, attend, cancel, confirm, dispute, join_line, leave, name_host, new_club, offer, reject,
+  revise, rule_for, sign_up, submit, take_seat, with_server, write,
 }
 
 with scenarios

@@ -3,7 +3,7 @@ import tasks
 import server/scenarios { Reply, TestClient }
 import ./helpers {
   Club, balance, cancel, decision, id_of, line_length, line_up, log_in, name_host, name_host_by_id,
-  offer, pass, places, refusal, take_seat, with_club,
+  offer, pass, refusal, spots, take_seat, with_club,
 }
 
 with scenarios
@@ -33,7 +33,7 @@ test "the admin can cancel a disabled designer's session, and a moderator can't"
     expect cancel(admin, session).json_at("is_canceled") == "true"
     expect refusal(cancel(admin, session)) == "409 settled"
     expect tom.get("/seats/{seat}").text_at("refund") == "canceled"
-    expect places(tia).is_empty() and line_length(tia, session) == 0
+    expect spots(tia).is_empty() and line_length(tia, session) == 0
     expect club.enable(designer).status() == 200 and balance(log_in("dee")) == (5, 0)
   })
 }

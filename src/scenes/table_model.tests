@@ -5,7 +5,7 @@
 import server/scenarios { TestClient, move_clock, power_loss, start, wait }
 import ./helpers {
   admit, balance, cancel, decision, host_of, id_of, join_line, leave, leave_line, name_host, offer,
-  places, revise, rulebook, take_seat, with_club,
+  revise, rulebook, spots, take_seat, with_club,
 }
 
 with scenarios
@@ -96,9 +96,9 @@ fn Model.apply(edit self, step: Step) -> Bool {
 }
 
 fn Model.check_member(self, who: Who, member: TestClient, game: Str, sessions: [Text]) {
-  own_places = places(member)
+  own_spots = spots(member)
   for at, session in sessions {
-    position = own_places.first_where(place => place.0 == session).map(place => place.1)
+    position = own_spots.first_where(spot => spot.0 == session).map(spot => spot.1)
     expect position == @tables[at].line.find(who).map(ahead => ahead + 1)
     expect (rulebook(member, game, at + 1).status() == 200) == (@has_read.get(who) == at)
     is_host = @tables[at].host == who

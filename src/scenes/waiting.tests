@@ -2,7 +2,7 @@ import tasks
 import server/scenarios { move_clock, wait }
 import ./helpers {
   Club, add_prototype, admit, balance, cancel, id_of, join_line, leave, leave_line, line_length,
-  line_up, offer, places, refusal, revise, rulebook, sign_up, take_seat, with_club,
+  line_up, offer, refusal, revise, rulebook, sign_up, spots, take_seat, with_club,
 }
 
 with scenarios
@@ -20,7 +20,7 @@ test "a line keeps its order, holds no credit and shows no rulebook" {
     expect leave_line(waiters[0], session).status() == 204
     expect leave_line(waiters[0], session).status() == 404
     expect join_line(waiters[0], session).int_at("position") == 3
-    expect waiters.map(places) == [[(session, 3)], [(session, 1)], [(session, 2)]]
+    expect waiters.map(spots) == [[(session, 3)], [(session, 1)], [(session, 2)]]
   })
 }
 
@@ -38,7 +38,7 @@ test "nobody is shown who else waits" {
       }
     }
 
-    expect places(tom) == [] and places(tia) == [(session, 2)]
+    expect spots(tom) == [] and spots(tia) == [(session, 2)]
   })
 }
 
@@ -89,7 +89,7 @@ test "a member can wait in ten lines, and a line empties when its session starts
     (canceled, started) = (sessions[3], sessions[12])
     expect cancel(dee, canceled).int_at("waiting") == 0
     move_clock(8h)
-    expect places(cat) == sessions[4..12].reversed().map(session => (session, 1))
+    expect spots(cat) == sessions[4..12].reversed().map(session => (session, 1))
     for session in [canceled, started] {
       expect line_length(cat, session) == 0 and leave_line(cat, session).status() == 404
       expect refusal(join_line(dan, session)) == "409 closed"
@@ -97,14 +97,14 @@ test "a member can wait in ten lines, and a line empties when its session starts
 
     expect sessions[..3].map(session => join_line(cat, session).status()) == [201, 201, 409]
 
-    // The place is gone for good.
+    // The spot is gone for good.
     wait(5s)
     move_clock(-8h)
     expect line_length(cat, started) == 0
   })
 }
 
-test "taking a seat ends a member's places for that game, and no others" {
+test "taking a seat ends a member's spots for that game, and no others" {
   with_club(club => {
     Club { admin, dee, tom, tia, .. } = club
     (full, other_game) = (club.session(1), offer(dee, add_prototype(dee), 1).text_at("id"))
@@ -115,11 +115,11 @@ test "taking a seat ends a member's places for that game, and no others" {
     }
 
     expect take_seat(tia, club.session(1)).status() == 201
-    expect places(tia) == [(other_game, 1)] and places(cat) == [(full, 1), (other_game, 2)]
+    expect spots(tia) == [(other_game, 1)] and spots(cat) == [(full, 1), (other_game, 2)]
   })
 }
 
-test "members who join a line at once get a place each" {
+test "members who join a line at once get a spot each" {
   set_time_limit(5m)
   with_club(club => {
     session = club.session(1)

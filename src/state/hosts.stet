@@ -38,8 +38,8 @@ pub fn State.change_host(edit self, tx: Tx, id: Str, host: Str) {
     @seats.put(key, Seat { ..seat, terms: Terms { ..seat.terms, host } })
   }
 
-  for (key, place) in @line(id) {
-    @places.put(key, Place { ..place, terms: Terms { ..place.terms, host } })
+  for (key, spot) in @line(id) {
+    @spots.put(key, Spot { ..spot, terms: Terms { ..spot.terms, host } })
   }
 }
 

@@ -47,7 +47,7 @@ pub fn State.take_seat(edit self, tx: Tx, session: Str) -> Text {
   open_seat = if @due_decision(tx, session) == :off { none } else { @open_seat(session) }
   id = open_seat else fail error.conflict("The session has no open seat.", code: "no_open_seat")
   @act_on_seat(tx, id, :book)
-  @end_places(tx.user_id, @seat(id).terms.prototype)
+  @end_spots(tx.user_id, @seat(id).terms.prototype)
   id
 }
 
