@@ -46,6 +46,10 @@ fn change_by(member: Str, now: Moment = Moment.epoch()) -> Tx {
   saved_state.fake_tx(member, now, role)
 }
 
+fn change_as_admin(member: Str, now: Moment) -> Tx {
+  saved_state.fake_tx(member, now, access.admin_role)
+}
+
 // Returns the name of the first rule that this edit breaks, or "".
 fn broken_by(member: Str, make_edit: fn(edit State)) -> Text {
   sample().broken_by(member, make_edit)
@@ -57,7 +61,11 @@ fn State.broken_by(self, member: Str, make_edit: fn(edit State)) -> Text {
 }
 
 fn State.broken_at(self, now: Moment, member: Str, make_edit: fn(edit State)) -> Text {
-  var after = copy self, tx = change_by(member, now)
+  @broken_in(change_by(member, now), make_edit)
+}
+
+fn State.broken_in(self, take change: Tx, make_edit: fn(edit State)) -> Text {
+  var after = copy self, tx = change
   make_edit(edit after)
   saved_state.run_rules(self, after, edit tx)
   if tx.broken_rule is some(rule) { "{rule.text()}" } else { "" }
@@ -94,6 +102,13 @@ test "only its designer adds a revision, and it never changes" {
 }
 
 fn State.edit_seat(edit self, change: fn(edit Seat)) { expect @seats.update("seat", change) }
+
+fn State.edit_booking(edit self, change: fn(edit Booking)) {
+  @edit_seat(seat => {
+    edit booking = seat.booking else panic("the seat is booked")
+    change(edit booking)
+  })
+}
 
 fn State.force_seats(edit self, count: Int) {
   for number in 0..count { @seats.insert("{number}", sample_seat()) }
@@ -151,7 +166,7 @@ test "no designer or host is their own tester" {
 }
 
 fn State.force_rejections(edit self, rejections: List<Rejection>) {
-  @edit_seat(it => if edit it.booking is some(booking) { booking.rejections = rejections })
+  @edit_booking(it => it.rejections = rejections)
 }
 
 // Gives Tom's seat these marks, and moves its credit to him if `pays`. If that rejects what he
@@ -161,12 +176,7 @@ fn State.force_marks(edit self, attendance: Attendance, feedback: Feedback, pays
     @force_rejections([Rejection { moderator: "mod", version: 1 }])
   }
 
-  @edit_seat(it => it.booking = Booking {
-    ..(it.booking else panic("it's booked")),
-    attendance,
-    feedback,
-  })
-
+  @edit_booking(it => it = Booking { ..it, attendance, feedback })
   if pays { @pay(@seat("seat")) }
 }
 
@@ -241,9 +251,7 @@ test "a played seat is refunded only by a missed deadline or a ruling" {
   expect overdue.broken_by("", state => state.force_refund(:no_show)) == reason_rule
 }
 
-fn State.set_deadline(edit self, deadline: Moment) {
-  @edit_seat(it => if edit it.booking is some(booking) { booking.deadline = deadline })
-}
+fn State.set_deadline(edit self, deadline: Moment) { @edit_booking(it => it.deadline = deadline) }
 
 test "a tester has a week for each move" {
   rule = "a tester has a week for each move"
@@ -289,9 +297,7 @@ test "only the host reports an absence, and nobody erases it" {
 fn State.broken_by_version(self, member: Str, feedback: Feedback, version: Int) -> Text {
   @broken_at(starts, member, state => {
     state.force_marks(:unreported, feedback)
-    state.edit_seat(it => if edit it.booking is some(booking) {
-      booking.feedback_version = version
-    })
+    state.edit_booking(it => it.feedback_version = version)
   })
 }
 
@@ -342,11 +348,10 @@ test "only an outside moderator reviews feedback, once it's sent" {
 
 test "a moderator can't review a seat that they have a part in" {
   sent = marked(:unreported, :submitted("Fun."))
-  var after = copy sent
-  var tx = saved_state.fake_tx(each("tom", "dee", "hal"), starts, access.admin_role)
-  after.force_marks(:unreported, each(:confirmed("Fun."), :rejected("Fun.", "Say more.")))
-  saved_state.run_rules(sent, after, edit tx)
-  expect tx.broken_rule is some(rule) and "{rule.text()}".starts_with("only an outside moderator")
+  verdict: Feedback = each(:confirmed("Fun."), :rejected("Fun.", "Say more."))
+  tx = change_as_admin(each("tom", "dee", "hal"), starts)
+  expect sent.broken_in(tx, state => state.force_marks(:unreported, verdict))
+    == "only an outside moderator reviews feedback, once it's sent"
 }
 
 test "only its tester or a ruling for them reopens feedback" {
@@ -358,7 +363,7 @@ test "only its tester or a ruling for them reopens feedback" {
 
 // It leaves the tester more than a week, as the end of a dispute has to.
 fn State.force_dispute(edit self, dispute: Dispute?) {
-  @edit_seat(it => if edit it.booking is some(booking) { booking.dispute = dispute })
+  @edit_booking(it => it.dispute = dispute)
   @set_deadline(starts + 200h)
 }
 
@@ -407,7 +412,7 @@ test "a ruling can't be reversed or reopened" {
 }
 
 fn State.force_disputes(edit self, earlier: Dispute?, latest: Dispute) {
-  @edit_seat(it => if edit it.booking is some(booking) { booking.earlier_dispute = earlier })
+  @edit_booking(it => it.earlier_dispute = earlier)
   @force_dispute(latest)
 }
 
@@ -512,7 +517,7 @@ test "nobody rules on their own rejection, or judges that version again" {
   (moderator, version) = (each("mod", "other"), each(1, 2))
   judgment: Text = each("confirm", "rule")
   var state = marked(:confirmed, :submitted("Fun."))
-  state.edit_seat(it => if edit it.booking is some(booking) { booking.feedback_version = 2 })
+  state.edit_booking(it => it.feedback_version = 2)
   state.force_rejections([Rejection { moderator, version }])
   if judgment == "rule" { state.force_dispute(toms_dispute()) }
   is_barred = moderator == "mod" and (judgment == "rule" or version == 2)
@@ -553,10 +558,8 @@ test "only a designer or a host cancels a seat, before it starts" {
 }
 
 test "the admin can't cancel a seat unless its designer or host is disabled" {
-  var after = booked(), tx = saved_state.fake_tx("admin", Moment.epoch(), access.admin_role)
-  after.force_refund(:canceled)
-  saved_state.run_rules(booked(), after, edit tx)
-  expect tx.broken_rule is some(rule) and "{rule.text()}" == reason_rule
+  tx = change_as_admin("admin", Moment.epoch())
+  expect booked().broken_in(tx, state => state.force_refund(:canceled)) == reason_rule
 }
 
 fn State.mark_canceled(edit self, is_canceled: Bool) {
