@@ -1,11 +1,10 @@
 // Each of these runs many times, with a crash, a power loss, a full disk or a failed sync at each
 // write in turn.
-import json
 import tasks
 import server/scenarios
 import ./helpers {
-  Club, attend, balance, confirm, decision, host_of, id_of, leave, line_length, line_up,
-  name_host_by_id, pass, rulebook, submit, take_seat, with_club,
+  Club, OfferBody, attend, balance, confirm, decision, host_of, id_of, leave, line_length, line_up,
+  name_host_by_id, pass, rulebook, send_offer, submit, take_seat, with_club,
 }
 
 with scenarios
@@ -36,15 +35,9 @@ test "whatever fails, an offer that's retried with its key holds its credits onc
   set_time_limit(5m)
   with_club(club => {
     dee = club.dee.with_header("idempotency-key", "friday")
-    body = json.object()
-      .put("prototype", club.game)
-      .put("revision", 1)
-      .put("seats", 2)
-      .put("starts", "2030-01-01T19:00:00Z")
-      .put("place", "The cafe")
-      .finish()
-    _ = simulate(() => dee.post("/sessions", body))
-    expect dee.post("/sessions", body).status() == 201
+    body = OfferBody { prototype: club.game, starts: "2030-01-01T19:00:00Z", seats: 2 }
+    _ = simulate(() => send_offer(dee, body))
+    expect send_offer(dee, body).status() == 201
     expect balance(club.dee) == (3, 2)
   })
 }

@@ -51,6 +51,23 @@ pub fn rulebook(reader: TestClient, prototype: Str, revision: Int) -> Reply {
   reader.get("/prototypes/{prototype}/revisions/{revision}")
 }
 
+// The body of POST /sessions. An optional field is left out if it's none, and is null if it's
+// some(none). `starts` is text, so that a scene can send one that isn't a time.
+pub data OfferBody is Json {
+  prototype: Text,
+  starts: Text,
+  seats: Int = 1,
+  revision: Int = 1,
+  place: Text = "The cafe",
+  host: Text?? = none,
+  min_testers: Int?? = none,
+  decide_at: Moment?? = none,
+}
+
+pub fn send_offer(designer: TestClient, body: OfferBody) -> Reply {
+  designer.post("/sessions", json.encode(body))
+}
+
 // Offers a session that starts in an hour. The host is a member's id. Any minimum is decided
 // halfway to the start.
 pub fn offer(
@@ -63,16 +80,16 @@ pub fn offer(
   min_testers: Int? = none,
   place: Str = "The cafe",
 ) -> Reply {
-  body = json.object()
-    .put("prototype", prototype)
-    .put("revision", revision)
-    .put("seats", seats)
-    .put("starts", "{from_now(starts_in)}")
-    .put("place", place)
-    .put("host", host)
-    .put("min_testers", min_testers)
-    .put("decide_at", min_testers.map(_ => from_now(starts_in / 2)))
-  designer.post("/sessions", body.finish())
+  send_offer(designer, OfferBody {
+    prototype,
+    starts: "{from_now(starts_in)}",
+    seats,
+    revision,
+    place,
+    host: some(host),
+    min_testers: some(min_testers),
+    decide_at: some(min_testers.map(_ => from_now(starts_in / 2))),
+  })
 }
 
 // Offers one seat, in the evening of that day in March.
@@ -83,14 +100,8 @@ pub fn offer_on(
   host: TestClient,
   revision: Int = 1,
 ) -> Reply {
-  body = json.object()
-    .put("prototype", prototype)
-    .put("revision", revision)
-    .put("seats", 1)
-    .put("starts", "2027-03-{date.zero_pad(2)}T19:00:00Z")
-    .put("place", "The cafe")
-    .put("host", id_of(host))
-  designer.post("/sessions", body.finish())
+  starts = "2027-03-{date.zero_pad(2)}T19:00:00Z"
+  send_offer(designer, OfferBody { prototype, starts, revision, host: id_of(host) })
 }
 
 // A member's credits, as (available, held).

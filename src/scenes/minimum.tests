@@ -1,9 +1,9 @@
 import json
 import tasks
-import server/scenarios { Reply, day, kill, move_clock, power_loss, start, wait }
+import server/scenarios { day, kill, move_clock, power_loss, start, wait }
 import ./helpers {
-  Club, attend, balance, cancel, confirm, decision, from_now, id_of, join_line, leave, offer, pass,
-  refusal, revise, submit, take_seat, with_club,
+  Club, OfferBody, attend, balance, cancel, confirm, decision, from_now, id_of, join_line, leave,
+  offer, pass, refusal, revise, send_offer, submit, take_seat, with_club,
 }
 
 with scenarios
@@ -13,28 +13,10 @@ fn Club.refunds(self, session: Str) -> List<Text> {
   List.filled_by(seats.int_at("items.size"), at => seats.text_at("items.{at}.refund"))
 }
 
-fn Club.offer_needing(
-  self,
-  seats: Int,
-  testers: Int?,
-  decide_at: Moment?,
-  starts: Moment,
-) -> Reply {
-  body = json.object()
-    .put("prototype", @game)
-    .put("revision", 1)
-    .put("seats", seats)
-    .put("starts", starts)
-    .put("place", "The cafe")
-    .put("host", id_of(@hal))
-    .put("min_testers", testers)
-    .put("decide_at", decide_at)
-  @dee.post("/sessions", body.finish())
-}
-
 test "a minimum is from 1 to the seats, and is decided between now and the start" {
   with_club(club => {
     (soon, starts) = (from_now(30m), from_now(1h))
+    usual = OfferBody { prototype: club.game, starts: "{starts}", seats: 4, host: id_of(club.hal) }
     wrong: List<(Int?, Moment?)> = [
       (0, soon),
       (5, soon),
@@ -45,11 +27,12 @@ test "a minimum is from 1 to the seats, and is decided between now and the start
       (3, starts + 1h),
     ]
     for (testers, decide_at) in wrong {
-      expect club.offer_needing(4, testers, decide_at, starts).status() == 400
+      body = OfferBody { ..usual, min_testers: some(testers), decide_at: some(decide_at) }
+      expect send_offer(club.dee, body).status() == 400
     }
 
     expect balance(club.dee) == (5, 0)
-    shown = club.offer_needing(4, 4, soon, starts)
+    shown = send_offer(club.dee, OfferBody { ..usual, min_testers: 4, decide_at: soon })
     expect shown.int_at("min_testers") == 4 and shown.json_at("decide_at") == json.encode(soon)
     expect shown.text_at("decision") == "pending"
   })

@@ -3,7 +3,8 @@ import tasks
 import time
 import server/scenarios { Reply, wait }
 import ./helpers {
-  Club, attend, balance, cancel, confirm, offer, refusal, revise, submit, take_seat, with_club,
+  Club, OfferBody, attend, balance, cancel, confirm, offer, refusal, revise, send_offer, submit,
+  take_seat, with_club,
 }
 
 with scenarios
@@ -75,8 +76,7 @@ test "a session shows what it was offered with" {
 }
 
 fn Club.offer_at(self, starts: Str) -> Reply {
-  body = `{"prototype":"GAME","revision":1,"seats":1,"starts":"STARTS","place":"Mars"}`
-  @dee.post("/sessions", body.replace("GAME", @game).replace("STARTS", starts))
+  send_offer(@dee, OfferBody { prototype: @game, starts })
 }
 
 test "a session at the end of the calendar can be offered and booked" {
