@@ -2,7 +2,7 @@ import json
 import tasks
 import server/scenarios { Reply, TestClient, as_user, anonymous, day, kill, move_clock, start }
 import ./helpers {
-  Club, attend, change_password, confirm, id_of, log_in, refusal, sign_up, submit, welcome,
+  Club, attend, change_password, confirm, id_of, items, log_in, refusal, sign_up, submit, welcome,
   with_club, with_server,
 }
 
@@ -99,13 +99,11 @@ test "a list comes in pages" {
 }
 
 test "a member who has just been appointed can still retry a write, and gets its first reply" {
-  with_server(() => {
-    (admin, ann) = (log_in("admin"), sign_up("ann"))
-    expect welcome(admin, ann).status() == 200
-    retrying = ann.with_header("idempotency-key", "tides")
+  with_club(club => {
+    retrying = club.tom.with_header("idempotency-key", "tides")
     body = `{"title":"Tides","rulebook":"Draw two."}`
     first = retrying.post("/prototypes", body)
-    expect admin.put("/moderators/{id_of(ann)}", "").status() == 204
+    club.appoint(club.tom)
     again = retrying.post("/prototypes", body)
     expect again.status() == 201 and again.body == first.body
   })
@@ -159,13 +157,8 @@ test "of two password changes at the same time, one wins" {
 }
 
 fn disabled_names(admin: TestClient) -> List<Text> {
-  listed = json.parse(admin.get("/members").body)
-  var names = List<Text>()
-  for member in listed.at("items").items() {
-    if member.at("is_disabled").bool() { names.push(member.at("name").text()) }
-  }
-
-  names
+  disabled = items(admin.get("/members")).filter(member => member.json_at("is_disabled") == "true")
+  disabled.map(member => member.text_at("name"))
 }
 
 test "only the admin disables or enables a member, and never themselves" {
@@ -195,11 +188,8 @@ test "a disabled member is shut out until they're enabled, and their seats settl
     seat = club.played_seat()
     expect attend(hal, seat).status() == 200 and submit(tom, seat).status() == 200
     renewed = as_user("tom").with_login(change_password(tom, "tom password", "a fresh secret"))
-    (ids, before) = ([id_of(renewed), id_of(dee)], admin.get("/seats/{seat}"))
-    for id in ids {
-      expect admin.post("/members/{id}/disable", "").status() == 200
-    }
-
+    before = admin.get("/seats/{seat}")
+    ids = [renewed, dee].map(member => club.disable(member))
     for _ in 0..2 {
       expect renewed.get("/me").status() == 401
       expect refusal(try_login("tom", "a fresh secret")) == "403 shut_out"
@@ -210,10 +200,7 @@ test "a disabled member is shut out until they're enabled, and their seats settl
 
     expect admin.get("/seats/{seat}").body == before.body
     expect confirm(admin, seat).text_at("status") == "paid"
-    for id in ids {
-      expect admin.post("/members/{id}/enable", "").status() == 200
-    }
-
+    for id in ids { club.enable(id) }
     expect disabled_names(admin).is_empty()
     expect renewed.get("/me").status() == 401
     expect as_user("tom").with_login(try_login("tom", "a fresh secret")).get("/me").int_at("earned")

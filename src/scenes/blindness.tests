@@ -1,6 +1,6 @@
 import server/scenarios { TestClient, day, kill, start }
 import ./helpers {
-  Club, add_prototype, cancel, confirm, dispute, id_of, offer, offer_on, pass, refusal, reject,
+  Club, add_prototype, cancel, confirm, dispute, offer, offer_on, pass, queue_of, refusal, reject,
   revise, rule_for, rulebook, submit, take_seat, with_club,
 }
 
@@ -17,8 +17,7 @@ test "a seated moderator reads and judges nothing on that game until they've sen
     expect submit(tom, seat).status() == 200 and submit(tom, elsewhere).status() == 200
 
     expect tia.get("/seats/{seat}").json_at("booking.feedback") == `{"status":"submitted"}`
-    queue = tia.get("/moderation/seats")
-    expect queue.int_at("items.size") == 1 and queue.text_at("items.0.id") == elsewhere
+    expect queue_of(tia) == [elsewhere]
     for verdict in [confirm(tia, seat), reject(tia, seat)] {
       expect refusal(verdict) == "403 not_impartial"
     }
@@ -42,7 +41,7 @@ test "a seated moderator can't rule either, until they've sent feedback or their
       it => it.status() == 200
     )
     expect tia.get("/seats/{seat}").json_at("booking.feedback") == `{"status":"rejected"}`
-    expect tia.get("/moderation/seats").int_at("items.size") == 0
+    expect queue_of(tia).is_empty()
     expect refusal(rule_for("designer", tia, seat)) == "403 not_impartial"
 
     if way_out == "refund" {
@@ -112,7 +111,7 @@ test "whoever has judged a game gets no seat for it, even after a dismissal and 
     }
 
     expect judged.status() == 200
-    expect admin.delete("/moderators/{id_of(tia)}").status() == 204
+    club.dismiss(tia)
     kill()
     start([])
 

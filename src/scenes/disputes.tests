@@ -1,8 +1,8 @@
 import tasks
 import server/scenarios { day, power_loss, start }
 import ./helpers {
-  Club, attend, balance, confirm, dispute, id_of, pass, refusal, reject, rule_for, submit,
-  with_club, write,
+  Club, attend, balance, confirm, dispute, pass, refusal, reject, rule_for, submit, with_club,
+  write,
 }
 
 with scenarios
@@ -70,7 +70,7 @@ test "only the two parties can dispute, and nobody judges their own case" {
     for other in [hal, admin] { expect refusal(dispute(other, seat)) == "403 not_party" }
     expect dispute(tom, seat).status() == 200
     for party in [dee, hal, tom] {
-      expect admin.put("/moderators/{id_of(party)}", "").status() == 204
+      club.appoint(party)
       expect refusal(rule_for("designer", party, seat)) == "403 not_impartial"
     }
   })

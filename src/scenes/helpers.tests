@@ -36,6 +36,14 @@ pub fn admit(moderator: TestClient, name: Str) -> TestClient {
 // The status and code of an error, as in "409 already_welcomed".
 pub fn refusal(reply: Reply) -> Text { "{reply.status()} {reply.text_at("error")}" }
 
+// The items of a list, each of which can be read as a reply of its own.
+pub fn items(list: Reply) -> List<Reply> {
+  List.filled_by(list.int_at("items.size"), at => Reply {
+    ..list,
+    body: list.json_at("items.{at}"),
+  })
+}
+
 // Returns its id. The first revision reads "NAME's rules".
 pub fn add_prototype(designer: TestClient) -> Text {
   body = json.object().put("title", "A game").put("rulebook", "{designer.name}'s rules").finish()
@@ -171,6 +179,21 @@ pub fn Club.appoint(self, member: TestClient) {
   expect @admin.put("/moderators/{id_of(member)}", "").status() == 204
 }
 
+pub fn Club.dismiss(self, member: TestClient) {
+  expect @admin.delete("/moderators/{id_of(member)}").status() == 204
+}
+
+// Returns their id, which they can no longer ask for.
+pub fn Club.disable(self, member: TestClient) -> Text {
+  id = id_of(member)
+  expect @admin.post("/members/{id}/disable", "").status() == 200
+  id
+}
+
+pub fn Club.enable(self, id: Str) {
+  expect @admin.post("/members/{id}/enable", "").status() == 200
+}
+
 // Signs up a welcomed moderator.
 pub fn Club.new_moderator(self, name: Str) -> TestClient {
   member = admit(@admin, name)
@@ -180,8 +203,7 @@ pub fn Club.new_moderator(self, name: Str) -> TestClient {
 
 // The ids of the seats that they're asked to decide.
 pub fn queue_of(moderator: TestClient) -> List<Text> {
-  listed = moderator.get("/moderation/seats")
-  List.filled_by(listed.int_at("items.size"), at => listed.text_at("items.{at}.id"))
+  items(moderator.get("/moderation/seats")).map(seat => seat.text_at("id"))
 }
 
 // Tom takes the only seat at a session, which then starts. Returns the seat's id.
@@ -193,6 +215,11 @@ pub fn Club.played_seat(self) -> Text {
 
 pub fn cancel(organizer: TestClient, session: Str) -> Reply {
   organizer.post("/sessions/{session}/cancel", "")
+}
+
+// Why each of the session's seats was refunded.
+pub fn Club.refunds(self, session: Str) -> List<Text> {
+  items(@dee.get("/sessions/{session}/seats")).map(seat => seat.text_at("refund"))
 }
 
 pub fn name_host(designer: TestClient, session: Str, host: TestClient) -> Reply {
@@ -248,10 +275,7 @@ pub fn line_length(viewer: TestClient, session: Str) -> Int {
 
 // Each is a session and a position.
 pub fn spots(member: TestClient) -> List<(Text, Int)> {
-  listed = member.get("/me/waiting")
-  List.filled_by(listed.int_at("items.size"), at => {
-    (listed.text_at("items.{at}.session"), listed.int_at("items.{at}.position"))
-  })
+  items(member.get("/me/waiting")).map(spot => (spot.text_at("session"), spot.int_at("position")))
 }
 
 pub fn from_now(time: Duration) -> Moment { Moment.from_ms(checkpoint().at) + time }

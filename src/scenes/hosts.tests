@@ -2,17 +2,15 @@
 import tasks
 import server/scenarios { TestClient, day, move_clock, power_loss, start }
 import ./helpers {
-  Club, add_prototype, admit, attend, balance, cancel, confirm, decision, host_of, id_of, leave,
-  line_length, line_up, log_in, name_host, name_host_by_id, offer, offer_on, pass, refusal, revise,
-  rulebook, spots, submit, take_seat, with_club,
+  Club, add_prototype, admit, attend, balance, cancel, confirm, decision, host_of, id_of, items,
+  leave, line_length, line_up, log_in, name_host, name_host_by_id, offer, offer_on, pass, refusal,
+  revise, rulebook, spots, submit, take_seat, with_club,
 }
 
 with scenarios
 
 fn times_listed(member: TestClient, session: Str) -> Int {
-  listed = member.get("/me/sessions")
-  ids = List.filled_by(listed.int_at("items.size"), at => listed.text_at("items.{at}.id"))
-  ids.count(id => id == session)
+  items(member.get("/me/sessions")).count(listed => listed.text_at("id") == session)
 }
 
 test "a new host takes over a full session, which keeps its seats, its line and its credits" {
@@ -225,8 +223,7 @@ test "a new host changes nothing about a session's decision" {
     pass(30m)
     expect decision(dee, full) == "on" and name_host(dee, full, hal).text_at("decision") == "on"
     expect decision(dee, short) == "off" and refusal(name_host(dee, short, hal)) == "409 closed"
-    seats = dee.get("/sessions/{short}/seats")
-    for at in 0..2 { expect seats.text_at("items.{at}.refund") == "too_few" }
+    expect club.refunds(short) == ["too_few", "too_few"]
   })
 }
 
@@ -241,8 +238,7 @@ test "a change of host isn't an offer, and the new host can cancel" {
     (ned, session) = (admit(admin, "ned"), club.session(2))
     expect refusal(offer(dee, game, 1)) == "409 over_quota"
     expect name_host(dee, session, ned).status() == 200 and cancel(ned, session).status() == 200
-    seats = dee.get("/sessions/{session}/seats")
-    for at in 0..2 { expect seats.text_at("items.{at}.refund") == "canceled" }
+    expect club.refunds(session) == ["canceled", "canceled"]
     expect balance(dee) == (5, 0)
   })
 }

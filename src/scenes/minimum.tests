@@ -8,11 +8,6 @@ import ./helpers {
 
 with scenarios
 
-fn Club.refunds(self, session: Str) -> List<Text> {
-  seats = @dee.get("/sessions/{session}/seats")
-  List.filled_by(seats.int_at("items.size"), at => seats.text_at("items.{at}.refund"))
-}
-
 test "a minimum is from 1 to the seats, and is decided between now and the start" {
   with_club(club => {
     (soon, starts) = (from_now(30m), from_now(1h))

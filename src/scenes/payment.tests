@@ -1,8 +1,8 @@
 import tasks
 import server/scenarios { move_clock }
 import ./helpers {
-  Club, add_prototype, attend, balance, confirm, id_of, offer, refusal, reject, submit, take_seat,
-  with_club,
+  Club, add_prototype, attend, balance, confirm, offer, queue_of, refusal, reject, submit,
+  take_seat, with_club,
 }
 
 with scenarios
@@ -64,9 +64,9 @@ test "each step is for one person, once the session has started" {
     expect confirm(hal, seat).status() == 403
 
     for party in [dee, hal, tom] {
-      expect admin.put("/moderators/{id_of(party)}", "").status() == 204
+      club.appoint(party)
       expect refusal(confirm(party, seat)) == "403 not_impartial"
-      expect party.get("/moderation/seats").int_at("items.size") == 0
+      expect queue_of(party).is_empty()
     }
   })
 }
@@ -79,7 +79,7 @@ test "rejected feedback can be rewritten, and the designer reads it only once it
     expect refusal(submit(tom, seat)) == "409 already_submitted"
     expect admin.get("/moderation/seats").text_at("items.0.booking.feedback.text") == "tom got lost"
     expect reject(admin, seat).status() == 200
-    expect admin.get("/moderation/seats").int_at("items.size") == 0
+    expect queue_of(admin).is_empty()
     expect tom.get("/seats/{seat}").text_at("booking.feedback.reason") == "Say where."
     expect submit(tom, seat).status() == 200
     expect confirm(admin, seat, 2).text_at("status") == "taken"
@@ -107,12 +107,12 @@ test "a moderator reads feedback until they're dismissed, even by repeating a re
     Club { admin, tom, tia, .. } = club
     seat = club.played_seat()
     expect submit(tom, seat).status() == 200
-    expect admin.put("/moderators/{id_of(tia)}", "").status() == 204
+    club.appoint(tia)
     expect tia.get("/moderation/seats").text_at("items.0.booking.feedback.text") == "tom got lost"
     repeating = tia.with_header("idempotency-key", "review")
     for _ in 0..2 { expect confirm(repeating, seat).contains("got lost") }
 
-    expect admin.delete("/moderators/{id_of(tia)}").status() == 204
+    club.dismiss(tia)
     expect tia.get("/seats/{seat}").status() == 404
     expect confirm(repeating, seat).status() == 403
 
@@ -129,10 +129,9 @@ test "a moderator's list has just what's waiting for them, oldest session first"
     sooner = take_seat(tia, club.session(1)).text_at("id")
     move_clock(2h)
     expect submit(tom, later).status() == 200 and submit(tia, sooner).status() == 200
-    waiting = admin.get("/moderation/seats")
-    expect waiting.text_at("items.0.id") == sooner and waiting.text_at("items.1.id") == later
+    expect queue_of(admin) == [sooner, later]
 
     expect confirm(admin, sooner).text_at("status") == "taken"
-    expect admin.get("/moderation/seats").text_at("items.0.id") == later
+    expect queue_of(admin) == [later]
   })
 }

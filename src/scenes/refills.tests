@@ -53,16 +53,15 @@ test "the reply to a leaver doesn't say who got their seat, even if they're a mo
 test "those who can't take the seat at that moment are passed over, and lose their spots" {
   with_club(club => {
     Club { admin, dee, hal, tom, tia, game } = club
-    (bob, mo) = (admit(admin, "bob"), admit(admin, "mo"))
+    (bob, mo) = (admit(admin, "bob"), club.new_moderator("mo"))
     (quin, cat) = (admit(admin, "quin"), admit(admin, "cat"))
-    club.appoint(mo)
     past_seat = club.played_seat()
     ian = admit(admin, "ian")
     session = offer(dee, game, 1, starts_in: day * 20).text_at("id")
     seat = take_seat(tia, session).text_at("id")
     line_up([bob, ian, mo, quin, cat], session)
 
-    expect admin.post("/members/{id_of(bob)}/disable", "").status() == 200
+    _ = club.disable(bob)
     expect offer(dee, game, 1, id_of(ian), starts_in: day * 10).status() == 201
     expect submit(tom, past_seat).status() == 200 and confirm(mo, past_seat).status() == 200
     for designer in [hal, tom] {
@@ -88,7 +87,7 @@ test "a seat opens if everyone in its line is passed over" {
     session = club.session(1)
     seat = take_seat(tom, session).text_at("id")
     line_up([tia], session)
-    expect admin.post("/members/{id_of(tia)}/disable", "").status() == 200
+    _ = club.disable(tia)
     expect leave(tom, seat).text_at("status") == "open" and line_length(tom, session) == 0
     expect take_seat(tom, session).status() == 201
   })

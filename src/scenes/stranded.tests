@@ -1,21 +1,12 @@
 // Canceling a session whose designer or host has been disabled.
 import tasks
-import server/scenarios { Reply, TestClient }
+import server/scenarios
 import ./helpers {
   Club, balance, cancel, decision, id_of, line_length, line_up, log_in, name_host, name_host_by_id,
   offer, pass, refusal, spots, take_seat, with_club,
 }
 
 with scenarios
-
-// Returns their id, which they can no longer ask for.
-fn Club.disable(self, member: TestClient) -> Text {
-  id = id_of(member)
-  expect @admin.post("/members/{id}/disable", "").status() == 200
-  id
-}
-
-fn Club.enable(self, id: Str) -> Reply { @admin.post("/members/{id}/enable", "") }
 
 test "the admin can cancel a disabled designer's session, and a moderator can't" {
   with_club(club => {
@@ -34,7 +25,8 @@ test "the admin can cancel a disabled designer's session, and a moderator can't"
     expect refusal(cancel(admin, session)) == "409 settled"
     expect tom.get("/seats/{seat}").text_at("refund") == "canceled"
     expect spots(tia).is_empty() and line_length(tia, session) == 0
-    expect club.enable(designer).status() == 200 and balance(log_in("dee")) == (5, 0)
+    club.enable(designer)
+    expect balance(log_in("dee")) == (5, 0)
   })
 }
 
@@ -50,7 +42,7 @@ test "the admin can cancel a disabled host's session, until it starts or they're
     pass(1h)
     expect refusal(cancel(admin, second)) == "409 started"
 
-    expect club.enable(host).status() == 200
+    club.enable(host)
     expect refusal(cancel(admin, third)) == "403 not_organizer"
     expect refusal(cancel(log_in("hal"), second)) == "409 started"
   })
@@ -70,8 +62,7 @@ test "a disabled member can be named host or count toward a minimum, and the adm
     canceled = cancel(admin, session)
     expect canceled.status() == 200
     expect canceled.text_at("host") == "hal" and canceled.text_at("decision") == "off"
-    seats = dee.get("/sessions/{session}/seats")
-    for at in 0..2 { expect seats.text_at("items.{at}.refund") == "canceled" }
+    expect club.refunds(session) == ["canceled", "canceled"]
     expect balance(dee) == (5, 0)
   })
 }

@@ -1,7 +1,5 @@
 import server/scenarios { TestClient }
-import ./helpers {
-  Club, id_of, name_host, refusal, rulebook, sign_up, take_seat, welcome, with_club,
-}
+import ./helpers { Club, name_host, refusal, rulebook, sign_up, take_seat, welcome, with_club }
 
 with scenarios
 
@@ -58,7 +56,7 @@ test "a moderator who was never welcomed sees places until they're dismissed" {
     (sessions, sam) = ([club.session(1)], sign_up("sam"))
     club.appoint(sam)
     expect sees_places(sam, sessions) == [true]
-    expect club.admin.delete("/moderators/{id_of(sam)}").status() == 204
+    club.dismiss(sam)
     expect sees_places(sam, sessions) == [false]
   })
 }
