@@ -2,14 +2,14 @@
 
 ## What must always hold
 1. I'm paid for a seat exactly once, when both my attendance and my feedback are confirmed, in
-   either order. A confirmation is never taken back, and if I've done my part, I don't lose my credit
-   because a host or a moderator is slow.
-2. No credit appears or vanishes, and nobody spends one that's held or that they don't have. A seat's
-   credit stays held until it goes to the tester or back to the designer, and then the seat never
-   changes again.
+   either order. A confirmation is never taken back, and if I've done my part, I don't lose my
+   credit because a host or a moderator is slow.
+2. No credit appears or vanishes, and nobody spends one that's held or that they don't have. A
+   seat's credit stays held until it goes to the tester or back to the designer, and then the seat
+   never changes again.
 3. Nobody earns credits by testing their own game, or confirms their own attendance or feedback.
-4. As a tester I see only the revision that I was assigned, and its text never changes. Waiting for a
-   seat shows me no rulebook.
+4. As a tester I see only the revision that I was assigned, and its text never changes. Waiting for
+   a seat shows me no rulebook.
 5. Nobody comes to hold both a seat for a game and the hosting of an uncanceled session of it that
    starts no later, in either order.
 6. Only I, a moderator with no part in my seat, and a designer who has paid for it can learn what my
@@ -21,16 +21,17 @@
    rejected my feedback for that seat never makes that ruling, or judges that version again.
 9. Once my session starts, my seat can't be left or canceled, with one exception. A session with a
    minimum is decided once, by who was seated at its `decide_at`. If it was short, it's off from
-   then, even if that's saved after its start: it pays nobody, and each credit goes back exactly once.
+   then, even if that's saved after its start: it pays nobody, and each credit goes back exactly
+   once.
 10. Only I or my host can cancel my session, or the admin while one of us is disabled.
 11. Only I can change who hosts my session, and only before it starts. A host who has been replaced
     has no say as host over that session or any of its seats.
 12. While I'm in a line and could take its seat, nobody behind me or outside the line gets it first.
     Waiting never gets me a seat that I didn't ask for or would have been refused.
-13. Until they're welcomed, nobody takes a seat or stores a rulebook. Nor can they learn my session's
-    place, unless they're a moderator or have a part in it.
-14. Once I've changed my password or been disabled, none of my earlier tokens ever works again. Being
-    disabled changes none of my seats, sessions or credits.
+13. Until they're welcomed, nobody takes a seat or stores a rulebook. Nor can they learn my
+    session's place, unless they're a moderator or have a part in it.
+14. Once I've changed my password or been disabled, none of my earlier tokens ever works again.
+    Being disabled changes none of my seats, sessions or credits.
 
 ## Other rules
 - A cancel that comes too late gets 409 `settled` if the session is canceled or was short at its
@@ -46,22 +47,16 @@
   refund.
 - If a host never reports on a tester who sent feedback, the credit stays held until the tester or
   the designer disputes the seat.
-- Sending the same text again after a rejection is a new version, but a ruling that sends it back for
-  review isn't.
+- Sending the same text again after a rejection is a new version, but a ruling that sends it back
+  for review isn't.
 - While a seat is disputed, its tester can still send feedback, but nothing can be confirmed.
-- The reply to leaving a seat never has a `booking`, even for a moderator. Its `status` is `taken` if
-  someone in the line got the seat.
-- A member who could no longer take a seat, such as one who has been named the host, stays in the
-  line and counts in `waiting` until a seat comes free and the line reaches them. Being passed over
-  takes them out of only that line.
+- The reply to leaving a seat never has a `booking`, even for a moderator. Its `status` is `taken`
+  if someone in the line got the seat.
+- A member who could no longer take a seat, such as one who has been named the host, keeps their
+  spot and counts in `waiting` until a seat comes free and the line reaches them. Being passed over
+  costs them only that spot.
 - A job saves each decision just after `decide_at`. Until it has, a short session's seats already
   refuse everything, and nobody can join its line or change its host. But it still shows `pending`,
   and its credits, testers and host aren't yet free for another session.
-- Any member can see a session's title, summary, time, designer and host.
-- A host needn't be welcomed, and may be disabled.
-- Disabling or enabling a member twice does no harm. A disabled moderator keeps their role, a
-  disabled designer's sessions can still be booked, and a disabled tester counts toward `min_testers`.
-- A member who got a seat, a game or credits before a welcome was needed keeps them. They can finish
-  that seat and offer sessions, but can't add a revision or take another seat until they're welcomed.
-- `ADMIN_PASSWORD` is only read when the admin is added.
-- A token lasts 30 days. Accounts, prototypes and revisions can't be deleted.
+- Disabling or enabling a member twice does no harm, and a disabled moderator keeps their role.
+- Accounts, prototypes and revisions can't be deleted.
