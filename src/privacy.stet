@@ -18,6 +18,8 @@ spec fn State.is_reader(self, member: Actor, seat: Seat) -> Bool {
 // The viewer has a part in that seat or is a moderator, and gets its words only if they're a
 // reader.
 pub spec fn State.may_be_sent(self, viewer: Actor, shown: seat_views.SeatView) -> Bool {
+  // A proof about a page only passes this on from its items, and is slow if it looks inside.
+  opaque
   seat = @seats.row(shown.id) else return false
   has_part = viewer.id == seat.terms.designer
     or viewer.id == seat.terms.host

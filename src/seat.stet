@@ -184,7 +184,9 @@ pub fn Seat.after(self, actor: Actor, action: Action, now: Moment) -> Seat {
             == Booking { ..booking, feedback: :submitted(report), feedback_version }
       }
       :confirm_feedback(version) => if actor.is_moderator
-          and not @involves(actor.id)
+          and actor.id != @terms.designer
+          and actor.id != @terms.host
+          and actor.id != booking.tester
           and version == booking.feedback_version
           and not booking.rejections.has(Rejection { moderator: actor.id, version })
           and booking.feedback is :submitted(report) {
